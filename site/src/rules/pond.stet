@@ -1,0 +1,72 @@
+// One day's water at one dam, counted in whole units.
+//
+// A day is twelve watches of two hours. It starts at the evening bell, so the first six are the
+// night, and the last six are working hours.
+
+pub const watch_count = 12
+pub const night_watches = 6
+
+pub type Watch = Int where 0 <= it < watch_count
+pub type Units = Int where it >= 0
+
+// The water that passes a point in each watch of a day.
+pub type Stream = List<Units> where it.size == watch_count
+
+pub fn is_working(watch: Int) -> Bool { watch >= night_watches }
+
+// What a mill asks of the river. The defaults are for a site that has no mill.
+pub data Thirst {
+  // The machines won't turn on less than this in a watch.
+  least: Units = 0,
+  // The wheel has no use for more than this in a watch.
+  most: Units = 0,
+  // What the pond may hold back overnight.
+  storage: Units = 0,
+}
+
+// What became of the water in one watch. `stored` is what's in the pond when the watch ends.
+pub data Passage { arriving: Units, used: Units, spilled: Units, stored: Units }
+
+pub fn Passage.leaving(self) -> Units { @used + @spilled }
+
+pub type Day = List<Passage> where it.size == watch_count
+
+// Each unit that arrives is in the pond or has gone downstream, and the pond starts and ends the
+// day empty.
+pub spec fn is_balanced(day: Day) -> Bool {
+  day[watch_count - 1].stored == 0 and every watch in 0..watch_count {
+    before = if watch == 0 { 0 } else { day[watch - 1].stored }
+    before + day[watch].arriving == day[watch].stored + day[watch].used + day[watch].spilled
+  }
+}
+
+fn shortfall(arriving: Units, thirst: Thirst) -> Units { max(0, thirst.most - arriving) }
+
+// The pond keeps only as much of the night's water as the wheel will lack the next day. So it's
+// empty again by evening, and every day of a season is the same.
+pub fn run_day(arriving: Stream, thirst: Thirst) -> Day {
+  claim every watch in 0..watch_count { result[watch].arriving == arriving[watch] }
+  claim is_balanced(result)
+  claim every passage in result {
+    passage.stored <= thirst.storage and passage.used <= thirst.most
+  }
+
+  lack = arriving[night_watches..].sum(units => shortfall(units, thirst))
+  goal = min(thirst.storage, lack)
+  var day = List<Passage>(), stored = 0
+  for watch, units in arriving {
+    held = if is_working(watch) {
+      -min(stored, shortfall(units, thirst))
+    } else {
+      min(units, goal - stored)
+    }
+
+    stored += held
+    leaving = units - held
+    offered = min(leaving, thirst.most)
+    used = if is_working(watch) and offered >= thirst.least { offered } else { 0 }
+    day.push(Passage { arriving: units, used, spilled: leaving - used, stored })
+  }
+
+  day
+}
