@@ -1,0 +1,78 @@
+// The mills on the river, and a day's water on its way past all of them.
+import json { Json }
+import ./design { Design, Setting }
+import ./fall { Dams }
+import ./millers { Miller }
+import ./pond { Day, Stream, Thirst, Units, watch_count }
+import ./valley { DamHeight, Site, places, site_count }
+
+// A brook carries `swell` times what it does in a drought.
+pub table Season | title: Str       | swell: Size {
+  freshet        | "Spring freshet" | 3
+  ordinary       | "Ordinary water" | 2
+  drought        | "Summer drought" | 1
+}
+
+pub data Mill { owner: Miller, design: Design }
+pub Mill is Json
+
+// What stands at each site.
+pub type River = List<Mill?> where it.size == site_count
+
+pub fn with_mill(river: River, site: Site, mill: Mill?) -> River {
+  var changed = river
+  changed[site] = mill
+  changed
+}
+
+pub fn dam_height(mill: Mill?) -> DamHeight { mill?.design.dam else 0 }
+
+pub fn dams(river: River) -> Dams { river.map(dam_height) }
+
+// The one place where a wheel gets its fall, so no two wheels can be given the same stretch.
+pub fn setting(river: River, site: Site) -> Setting {
+  claim result.fall == fall.stretch(dams(river), site).feet()
+
+  heights = dams(river)
+  Setting { fall: fall.stretch(heights, site).feet(), backwater: fall.backwater(heights, site) }
+}
+
+pub fn brook(site: Site, season: Season) -> Units { places[site].brook * season.swell }
+
+// Water takes one watch to get from a site to the next. What leaves in the last watch of a day
+// arrives in the first of the next.
+fn watch_before(watch: Int) -> Int {
+  if watch == 0 { watch_count - 1 } else { watch - 1 }
+}
+
+fn inflow(above: Day?, joining: Units) -> Stream {
+  day = above else return List.filled(watch_count, joining)
+  List.filled_by(watch_count, watch => day[watch_before(watch)].leaving() + joining)
+}
+
+fn thirst(river: River, site: Site) -> Thirst {
+  mill = river[site] else return Thirst {}
+  mill.design.thirst(setting(river, site))
+}
+
+// A day's water at each site.
+pub fn flow(river: River, season: Season) -> List<Day> {
+  claim result.size == site_count
+
+  // No water is lost or made at a dam, or between one dam and the next.
+  claim every day in result { pond.is_balanced(day) }
+  claim every passage in result[0] { passage.arriving == brook(0, season) }
+  claim every site in 1..site_count {
+    every watch in 0..watch_count {
+      sent = result[site - 1][(watch + watch_count - 1) % watch_count]
+      result[site][watch].arriving == sent.used + sent.spilled + brook(site, season)
+    }
+  }
+
+  var days = List<Day>()
+  for site in 0..site_count {
+    days.push(pond.run_day(inflow(days.last(), brook(site, season)), thirst(river, site)))
+  }
+
+  days
+}
