@@ -1,0 +1,61 @@
+// Turns water into goods, and goods into dollars.
+import ./almanac { Year }
+import ./design { Setting }
+import ./millers { Miller }
+import ./pond { Day }
+import ./river { Mill, River, Season, flow, setting }
+import ./valley { site_count }
+
+// What a mill makes in a month of each season. A horsepower that's kept up for one watch a day
+// makes a bushel or a yard a month.
+pub data Output { mill: Mill, freshet: Int, ordinary: Int, drought: Int }
+
+// The output at each site.
+pub type Outputs = List<Output?> where it.size == site_count
+
+pub fn output(mill: Mill, seat: Setting, day_in: fn(Season) -> Day) -> Output {
+  Output {
+    mill,
+    freshet: monthly_goods(mill, seat, day_in(:freshet)),
+    ordinary: monthly_goods(mill, seat, day_in(:ordinary)),
+    drought: monthly_goods(mill, seat, day_in(:drought)),
+  }
+}
+
+fn monthly_goods(mill: Mill, seat: Setting, day: Day) -> Int {
+  day.sum(passage => mill.design.power(seat, passage.used))
+}
+
+pub fn outputs(river: River) -> Outputs {
+  flows = Season.all.map(season => flow(river, season))
+  List.filled_by(site_count, site => {
+    river[site].map(mill => output(mill, setting(river, site), season => flows[Int(season)][site]))
+  })
+}
+
+pub fn Output.goods(self, year: Year) -> Int {
+  months = year.weather
+  @freshet * months.freshet + @ordinary * months.ordinary + @drought * months.drought
+}
+
+// A mill that wouldn't cover its upkeep stays shut for the year.
+pub fn Output.earnings(self, year: Year) -> Int {
+  works = @mill.design.works
+  max(0, @goods(year) * year.price(works.trade) / 100 - works.upkeep)
+}
+
+pub fn Output.earnings_over(self, years: [Year]) -> Int { years.sum(year => @earnings(year)) }
+
+pub fn income(all: Outputs, miller: Miller, year: Year) -> Int {
+  claim result >= 0
+
+  all.sum(it => if it is some(made) and made.mill.owner == miller {
+    made.earnings(year)
+  } else {
+    0
+  })
+}
+
+pub fn income_over(all: Outputs, miller: Miller, years: [Year]) -> Int {
+  years.sum(year => income(all, miller, year))
+}
