@@ -43,7 +43,8 @@ pub spec fn is_balanced(day: Day) -> Bool {
 fn shortfall(arriving: Units, thirst: Thirst) -> Units { max(0, thirst.most - arriving) }
 
 // The pond keeps only as much of the night's water as the wheel will lack the next day. So it's
-// empty again by evening, and every day of a season is the same.
+// empty again by evening, and every day of a season is the same. The sluice is shut as late in the
+// night as will fill it, which is what leaves the mill below dry at dawn.
 pub fn run_day(arriving: Stream, thirst: Thirst) -> Day {
   claim every watch in 0..watch_count { result[watch].arriving == arriving[watch] }
   claim is_balanced(result)
@@ -58,7 +59,8 @@ pub fn run_day(arriving: Stream, thirst: Thirst) -> Day {
     held = if is_working(watch) {
       -min(stored, shortfall(units, thirst))
     } else {
-      min(units, goal - stored)
+      still_to_come = arriving[watch + 1..night_watches].sum()
+      (goal - stored - still_to_come).clamp(0, units)
     }
 
     stored += held

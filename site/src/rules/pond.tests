@@ -6,15 +6,15 @@ test "with no pond, the night's water goes over the dam" {
   expect day.map(it => it.leaving()) == steady
 }
 
-test "a small pond fills early in the night, and runs out before evening" {
+test "a small pond fills just before dawn, and runs out before evening" {
   day = run_day(steady, Thirst { most: 20, storage: 25 })
-  expect day.map(it => it.stored) == [10, 20, 25, 25, 25, 25, 15, 5, 0, 0, 0, 0]
-  expect day.map(it => it.leaving()) == [0, 0, 5, 10, 10, 10, 20, 20, 15, 10, 10, 10]
+  expect day.map(it => it.stored) == [0, 0, 0, 5, 15, 25, 15, 5, 0, 0, 0, 0]
+  expect day.map(it => it.leaving()) == [10, 10, 10, 5, 0, 0, 20, 20, 15, 10, 10, 10]
 }
 
 test "a large pond keeps only what the wheel can use" {
   day = run_day(steady, Thirst { most: 12, storage: 500 })
-  expect day.map(it => it.leaving()) == [0, 8, 10, 10, 10, 10, 12, 12, 12, 12, 12, 12]
+  expect day.map(it => it.leaving()) == [10, 10, 10, 10, 8, 0, 12, 12, 12, 12, 12, 12]
 }
 
 test "water that's too little to turn the machines is spilled" {

@@ -19,10 +19,9 @@ pub Mill is Json
 // What stands at each site.
 pub type River = List<Mill?> where it.size == site_count
 
-pub fn with_mill(river: River, site: Site, mill: Mill?) -> River {
-  var changed = river
-  changed[site] = mill
-  changed
+pub fn with_mill(take river: River, site: Site, mill: Mill?) -> River {
+  river[site] = mill
+  river
 }
 
 pub fn dam_height(mill: Mill?) -> DamHeight { mill?.design.dam else 0 }

@@ -1,0 +1,223 @@
+// The state of a game. It changes only when a miller makes a move, or a year ends.
+import json { Json }
+import ./almanac { Almanac, Year, first_year, year_count }
+import ./design { Design, building_cost }
+import ./earnings { income, income_over, outputs }
+import ./millers { Amounts, Dollars, Miller, miller_count }
+import ./river { Mill, River, dam_height, with_mill }
+import ./valley { Site, dam_limit, site_count }
+
+pub const starting_cash = 900
+
+// A miller sells a lesser mill for this many years of its earnings, on top of what it's worth.
+pub const years_purchase = 6
+
+pub type Turn = Int where 0 <= it <= year_count
+
+pub type Game {
+  pub readonly seed: u32,
+  pub readonly almanac: Almanac,
+  pub readonly turn: Turn = 0,
+  pub readonly river: River,
+  pub readonly cash: Amounts,
+}
+
+pub Game is Json
+
+pub type Move = build(Site, Design, payments: Amounts) | buy_out(Site) | pull_down(Site)
+pub Move is Json
+
+pub type Refusal =
+  | game_over
+  | wrong_owner
+  | above_the_limit
+  | not_invented
+  | too_poor
+  | declined(Miller)
+
+pub fn Game.new(seed: u32, river: River, cash: Dollars = starting_cash) -> Game {
+  Game { seed, almanac: almanac.draw(seed), river, cash: List.filled(miller_count, cash) }
+}
+
+pub fn Game.date(self) -> Int { first_year + @turn }
+
+pub fn Game.is_over(self) -> Bool { @turn == year_count }
+
+// Once the game is over, this is its last year.
+pub fn Game.year(self) -> Year { @almanac[min(@turn, year_count - 1)] }
+
+pub fn Game.years_left(self) -> [Year] { @almanac[@turn..] }
+
+pub fn Game.purse(self, miller: Miller) -> Dollars { @cash[Int(miller)] }
+
+// What a miller will earn from now to the end of the game, if nothing on the river changes.
+pub fn Game.prospects(self, miller: Miller) -> Int {
+  income_over(outputs(@river), miller, @years_left())
+}
+
+// The largest fortune at the end wins.
+pub fn Game.fortune(self, miller: Miller) -> Int {
+  var total: Int = @purse(miller)
+  for site, standing in @river {
+    if standing is some(mill) and mill.owner == miller { total += mill.design.worth(site) }
+  }
+
+  total
+}
+
+// The earnings that a higher dam would take from each neighbor, upstream or down, over the rest of
+// the game. Work that leaves the dam no higher needs nobody's consent, and so has no damages.
+pub fn Game.damages(self, site: Site, mill: Mill) -> Amounts {
+  spec altered = outputs(with_mill(@river, site, mill))
+  claim every neighbor: Miller {
+    is_owed = neighbor != mill.owner and mill.design.dam > dam_height(@river[site])
+    lost = @prospects(neighbor) - income_over(altered, neighbor, @years_left())
+    result[Int(neighbor)] == (if is_owed { max(0, lost) } else { 0 })
+  }
+
+  if mill.design.dam <= dam_height(@river[site]) { return millers.no_payments }
+  before = outputs(@river)
+  after = outputs(with_mill(@river, site, mill))
+  Miller.all.map(neighbor => {
+    lost =
+      income_over(before, neighbor, @years_left()) - income_over(after, neighbor, @years_left())
+    if neighbor == mill.owner { 0 } else { max(0, lost) }
+  })
+}
+
+// What a neighbor asks for a loss. They always accept this, and may settle for less.
+pub fn asking_price(loss: Dollars) -> Dollars { loss + loss / 2 }
+
+// The least that a neighbor will accept for a loss this year, which the page keeps secret.
+pub fn Game.settling_price(self, neighbor: Miller, loss: Dollars) -> Dollars {
+  claim loss <= result <= asking_price(loss)
+
+  mood = ((@seed +% u32(@turn * miller_count + Int(neighbor))) *% 2_654_435_761) >> 16
+  margin = neighbor.least_margin + mood % (neighbor.most_margin - neighbor.least_margin + 1)
+  loss + loss * margin / 100
+}
+
+// Whether no other mill of the same owner has more left to earn.
+pub fn Game.is_best_mill(self, site: Site) -> Bool {
+  all = outputs(@river)
+  this = all[site] else return false
+  not all.any(it => {
+    it is some(other)
+      and other.mill.owner == this.mill.owner
+      and other.earnings_over(@years_left()) > this.earnings_over(@years_left())
+  })
+}
+
+// A miller only parts with their best mill for all that it would ever have earned.
+pub fn Game.buyout_price(self, site: Site) -> Dollars {
+  made = outputs(@river)[site] else return 0
+  left = @years_left()
+  years = if @is_best_mill(site) { left.size } else { min(left.size, years_purchase) }
+  made.mill.design.worth(site) + made.earnings_over(left[..years])
+}
+
+pub fn Game.play(edit self, miller: Miller, move: Move) {
+  claim if fails { identical(self, old self) }
+
+  // Whatever the move, if it leaves any dam higher then no other miller ends up poorer for it.
+  claim if any site in 0..site_count { dam_height(@river[site]) > dam_height(old @river[site]) } {
+    every other: Miller {
+      other == miller
+        or @purse(other) + @prospects(other) >= old @purse(other) + old @prospects(other)
+    }
+  }
+
+  claim every other: Miller { other == miller or @purse(other) >= old @purse(other) }
+
+  if @is_over() { fail Refusal.game_over }
+  match move {
+    :build(site, design, payments) => @build(site, Mill { owner: miller, design }, payments)
+    :buy_out(site) => @buy_out(miller, site)
+    :pull_down(site) => @pull_down(miller, site)
+  }
+}
+
+// Why a mill can't be built, whatever the neighbors say.
+pub fn Game.obstacle(self, site: Site, mill: Mill, compensation: Int) -> Refusal? {
+  if @river[site] is some(standing) and standing.owner != mill.owner { return :wrong_owner }
+  if not (1 <= mill.design.dam <= dam_limit(site)) { return :above_the_limit }
+  if not almanac.is_invented(mill.design.wheel, @date()) { return :not_invented }
+  if @cost_of(site, mill.design) + compensation > @purse(mill.owner) { return :too_poor }
+  none
+}
+
+pub fn Game.cost_of(self, site: Site, design: Design) -> Dollars {
+  building_cost(site, @river[site]?.design, design)
+}
+
+fn Game.build(edit self, site: Site, mill: Mill, payments: Amounts) {
+  spec damages = old @damages(site, mill)
+  spec all_agree = every neighbor: Miller {
+    payments[Int(neighbor)] >= (old self).settling_price(neighbor, damages[Int(neighbor)])
+  }
+
+  claim if fails { identical(self, old self) }
+  claim if succeeds {
+    identical(self, Game { ..old self, river: with_mill(old @river, site, mill), cash: @cash })
+  }
+
+  claim succeeds == (all_agree and old @obstacle(site, mill, payments.sum()) is none)
+  claim if succeeds {
+    every other: Miller {
+      other == mill.owner or @purse(other) == old @purse(other) + payments[Int(other)]
+    }
+  }
+
+  claim if succeeds {
+    @cash.sum() == old @cash.sum() - old @cost_of(site, mill.design)
+  }
+
+  if @obstacle(site, mill, payments.sum()) is some(refusal) { fail refusal }
+  losses = @damages(site, mill)
+  for neighbor in Miller.all {
+    if payments[Int(neighbor)] < @settling_price(neighbor, losses[Int(neighbor)]) {
+      fail Refusal.declined(neighbor)
+    }
+  }
+
+  @cash[Int(mill.owner)] -= @cost_of(site, mill.design) + payments.sum()
+  @receive(payments)
+  @river = with_mill(@river, site, mill)
+}
+
+fn Game.receive(edit self, amounts: Amounts) {
+  @cash = List.filled_by(miller_count, index => @cash[index] + amounts[index])
+}
+
+fn Game.buy_out(edit self, buyer: Miller, site: Site) {
+  claim @cash.sum() == old @cash.sum()
+
+  mill = @river[site] else fail Refusal.wrong_owner
+  if mill.owner == buyer { fail Refusal.wrong_owner }
+  price = @buyout_price(site)
+  if price > @purse(buyer) { fail Refusal.too_poor }
+  @cash[Int(buyer)] -= price
+  @cash[Int(mill.owner)] += price
+  @river[site] = Mill { ..mill, owner: buyer }
+}
+
+fn Game.pull_down(edit self, owner: Miller, site: Site) {
+  mill = @river[site] else fail Refusal.wrong_owner
+  if mill.owner != owner { fail Refusal.wrong_owner }
+  @cash[Int(owner)] += mill.design.salvage()
+  @river[site] = none
+}
+
+pub fn Game.end_year(edit self) {
+  // The earnings that neighbors are paid for are the ones that they would really have had.
+  claim every miller: Miller {
+    @purse(miller) + @prospects(miller) == old @purse(miller) + old @prospects(miller)
+  }
+
+  claim @river == old @river and @turn == min(old @turn + 1, year_count)
+
+  if @is_over() { return }
+  made = outputs(@river)
+  @receive(Miller.all.map(miller => income(made, miller, @year())))
+  @turn += 1
+}

@@ -1,0 +1,75 @@
+import ./helpers { game_with, gristmill }
+import ./millers { no_payments }
+
+const higher = Design { ..gristmill(5), dam: 8 }
+
+fn neighbors() -> Game { game_with([(4, :crane), (5, :you)]) }
+
+fn final_purse(take game: Game, miller: Miller) -> Int {
+  while not game.is_over() { game.end_year() }
+  game.purse(miller)
+}
+
+test "a neighbor refuses a dollar too little, and is then paid in full" {
+  var game = neighbors()
+  loss = game.damages(5, Mill { owner: :you, design: higher })[1]
+  price = game.settling_price(:crane, loss)
+  expect price > loss > 1000
+  expect game.play(:you, :build(5, higher, [0, price - 1, 0, 0, 0])) fails Refusal.declined(:crane)
+  expect game.play(:you, :build(5, higher, [0, 0, price, 0, 0])) fails Refusal.declined(:crane)
+  game.play(:you, :build(5, higher, [0, price, 0, 0, 0]))
+  expect game.purse(:you) == 10_000 - price - 5 * (64 - 36)
+  expect final_purse(game, :crane) == final_purse(neighbors(), :crane) + price - loss
+}
+
+test "the mill below is owed too, if a larger pond starves it" {
+  greedy = Design { dam: 12, wheel: :breast, works: :merchant_mill, ponds_at_night: true }
+  expect neighbors().damages(4, Mill { owner: :crane, design: greedy })[0] > 0
+}
+
+test "ponding behind the same dam needs no consent" {
+  var game = neighbors()
+  ponding = Design { dam: 6, wheel: :breast, works: :merchant_mill, ponds_at_night: true }
+  game.play(:crane, :build(4, ponding, no_payments))
+  expect game.prospects(:you) < neighbors().prospects(:you)
+}
+
+test "an empty site can be flooded for nothing" {
+  var game = neighbors()
+  game.play(:crane, :build(4, Design { ..higher, dam: 20 }, no_payments))
+  expect game.purse(:crane) == 10_000 - 5 * (400 - 36)
+}
+
+test "moves that break a rule are refused" {
+  var game = game_with([(4, :crane), (5, :you)], cash: 100)
+  turbine = Design { ..gristmill(5), wheel: :turbine }
+  expect game.play(:you, :build(4, higher, no_payments)) fails Refusal.wrong_owner
+  expect game.play(
+    :you,
+    :build(0, Design { ..higher, dam: 9 }, no_payments),
+  ) fails Refusal.above_the_limit
+  expect game.play(:you, :build(5, turbine, no_payments)) fails Refusal.not_invented
+  expect game.play(:you, :build(0, higher, no_payments)) fails Refusal.too_poor
+  expect game.play(:you, :buy_out(4)) fails Refusal.too_poor
+  expect game.play(:you, :buy_out(each(3, 5))) fails Refusal.wrong_owner
+  expect game.play(:you, :pull_down(each(3, 4))) fails Refusal.wrong_owner
+  for _ in 0..20 { game.end_year() }
+  expect game.play(:you, :pull_down(5)) fails Refusal.game_over
+}
+
+test "a lesser mill sells for six years' earnings, and the best for all that are left" {
+  var game = game_with([(0, :crane), (4, :crane)])
+  lesser = outputs(game.river)[0] else panic("no mill")
+  price = 100 + 96 + 150 + lesser.earnings_over(game.almanac[..6])
+  game.play(:you, :buy_out(0))
+  expect (game.purse(:you), game.purse(:crane)) == (10_000 - price, 10_000 + price)
+  expect game.river[0]?.owner == :you
+  expect game.buyout_price(4) == 380 + game.prospects(:crane)
+}
+
+test "pulling a mill down frees its site, and sells its machinery" {
+  var game = neighbors()
+  expect game.fortune(:crane) == 10_380
+  game.play(:crane, :pull_down(4))
+  expect game.river[4] is none and game.fortune(:crane) == 10_150
+}
