@@ -10,7 +10,7 @@ pub table Wheel | title: Str | efficiency: Size | drag: Size | intake: Size | le
   undershot | "Undershot" | 35 | 2 | 30 | 1 | 100
   breast    | "Breast"    | 60 | 3 | 60 | 5 | 400
   overshot  | "Overshot"  | 80 | 8 | 26 | 8 | 400
-  turbine   | "Turbine"   | 85 | 0 | 50 | 3 | 3000
+  turbine   | "Turbine"   | 85 | 0 | 50 | 8 | 3000
 }
 
 pub Wheel is Json
@@ -41,11 +41,9 @@ pub fn land_price(site: Site) -> Size { 200 + 20 * site }
 // Anything that's been built is worth half of what it cost.
 pub fn resale(cost: Size) -> Size { cost / 2 }
 
-// What the machinery fetches when a mill is pulled down.
-pub fn Design.salvage(self) -> Size { resale(@wheel.cost) + resale(@works.cost) }
-
+// What a mill adds to its owner's fortune, and what it fetches if it's pulled down.
 pub fn Design.worth(self, site: Site) -> Size {
-  resale(land_price(site) + dam_cost(site, @dam)) + @salvage()
+  resale(land_price(site) + dam_cost(site, @dam) + @wheel.cost + @works.cost)
 }
 
 // The cost of building `wanted` in place of what's standing. Old machinery is traded in, and

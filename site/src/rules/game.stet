@@ -7,8 +7,6 @@ import ./millers { Amounts, Dollars, Miller, miller_count }
 import ./river { Mill, River, dam_height, with_mill }
 import ./valley { Site, dam_limit, site_count }
 
-pub const starting_cash = 900
-
 // A miller sells a lesser mill for this many years of its earnings, on top of what it's worth.
 pub const years_purchase = 6
 
@@ -35,8 +33,8 @@ pub type Refusal =
   | too_poor
   | declined(Miller)
 
-pub fn Game.new(seed: u32, river: River, cash: Dollars = starting_cash) -> Game {
-  Game { seed, almanac: almanac.draw(seed), river, cash: List.filled(miller_count, cash) }
+pub fn Game.new(seed: u32, river: River, cash: Amounts) -> Game {
+  Game { seed, almanac: almanac.draw(seed), river, cash }
 }
 
 pub fn Game.date(self) -> Int { first_year + @turn }
@@ -64,6 +62,9 @@ pub fn Game.fortune(self, miller: Miller) -> Int {
 
   total
 }
+
+// The fortune that a miller will end with, if nothing on the river changes.
+pub fn Game.outlook(self, miller: Miller) -> Int { @fortune(miller) + @prospects(miller) }
 
 // The earnings that a higher dam would take from each neighbor, upstream or down, over the rest of
 // the game. Work that leaves the dam no higher needs nobody's consent, and so has no damages.
@@ -204,7 +205,7 @@ fn Game.buy_out(edit self, buyer: Miller, site: Site) {
 fn Game.pull_down(edit self, owner: Miller, site: Site) {
   mill = @river[site] else fail Refusal.wrong_owner
   if mill.owner != owner { fail Refusal.wrong_owner }
-  @cash[Int(owner)] += mill.design.salvage()
+  @cash[Int(owner)] += mill.design.worth(site)
   @river[site] = none
 }
 

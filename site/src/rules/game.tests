@@ -67,9 +67,9 @@ test "a lesser mill sells for six years' earnings, and the best for all that are
   expect game.buyout_price(4) == 380 + game.prospects(:crane)
 }
 
-test "pulling a mill down frees its site, and sells its machinery" {
+test "pulling a mill down frees its site, and fetches its worth" {
   var game = neighbors()
   expect game.fortune(:crane) == 10_380
   game.play(:crane, :pull_down(4))
-  expect game.river[4] is none and game.fortune(:crane) == 10_150
+  expect game.river[4] is none and game.purse(:crane) == 10_380
 }

@@ -11,5 +11,5 @@ pub fn gristmill(site: Site) -> Design {
 pub fn game_with(owners: [(Site, Miller)], cash: Dollars = 10_000) -> Game {
   var river: River = List.filled(site_count, none)
   for (site, owner) in owners { river[site] = Mill { owner, design: gristmill(site) } }
-  Game(1, river, cash: cash)
+  Game(1, river, List.filled(5, cash))
 }

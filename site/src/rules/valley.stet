@@ -11,6 +11,8 @@ pub const tallest_dam = 24
 pub type Site = Int where 0 <= it < site_count
 pub type DamHeight = Int where 0 <= it <= tallest_dam
 
+pub const all_sites: [Site; site_count] = [0, 1, 2, 3, 4, 5, 6, 7, 8, 9]
+
 pub data Place {
   name: Text,
   // The height of the riverbed at the foot of the dam.
