@@ -14,6 +14,12 @@ pub table Miller | title: Str | full_name: Str   | temper: Str                  
 
 pub Miller is Json
 
+pub fn rivals() -> List<Miller> { Miller.all.filter(miller => miller != :you) }
+
+pub fn Miller.mid_sentence(self) -> Str {
+  if self == :you { "you" } else { @title }
+}
+
 pub type Dollars = Int where it >= 0
 
 // An amount for each miller, in the order of the table above.

@@ -21,7 +21,7 @@ pub fn little_mill(site: Site) -> Design {
 
 // Seven little mills, so two of the rivals start with a second one, and less cash.
 pub fn new_game(seed: u32, start: Start) -> Game {
-  var rng = random.new(seed), rivals = Miller.all.filter(miller => miller != :you)
+  var rng = random.new(seed), rivals = millers.rivals()
   rng.shuffle(edit rivals)
   var river: River = List.filled(site_count, none)
   for index, site in settled_sites.filter(it => it != start.site) {

@@ -1,5 +1,4 @@
 // How a miller decides what to do next. A plan is only a proposal, which Game.play still judges.
-import json { Json }
 import ./almanac
 import ./design { Design, Wheel, Works }
 import ./earnings
@@ -11,7 +10,6 @@ import ./valley { DamHeight, Site, all_sites, dam_limit, places, site_count }
 
 // `gain` is what the moves would add to their maker's final fortune.
 pub data Plan { moves: List<Move>, gain: Int }
-pub Plan is Json
 
 // The most profitable plan that a miller can afford now. Unless `may_ask_you`, it leaves out those
 // that need the player's consent.

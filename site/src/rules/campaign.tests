@@ -1,0 +1,58 @@
+import ./design { Design }
+import ./helpers { game_with, gristmill }
+import ./opening { Start }
+import ./river { setting }
+import ./valley { all_sites }
+
+const higher = Design { ..gristmill(5), dam: 8, wheel: :overshot }
+
+test "a neighbor who is offered too little won't deal again until next year" {
+  var campaign = Campaign(game_with([(4, :crane), (5, :you)]), :sleepy)
+  expect campaign.attempt(:build(5, higher, [0, 1, 0, 0, 0])) == Refusal.declined(:crane)
+  expect campaign.attempt(:build(5, higher, [0, 9000, 0, 0, 0])) == Refusal.declined(:crane)
+  expect campaign.game.purse(:you) == 10_000 and campaign.entries.is_empty()
+  campaign.end_year()
+  expect campaign.offended.is_empty()
+}
+
+test "the chronicle says what was done" {
+  var campaign = Campaign(game_with([(4, :crane), (5, :you)]), :keen)
+  expect campaign.attempt(:build(5, higher, [0, 3000, 0, 0, 0])) is none
+  price = campaign.game.buyout_price(4)
+  expect campaign.attempt(:buy_out(4)) is none and campaign.attempt(:pull_down(4)) is none
+  expect campaign.entries.map(entry => entry.text) == [
+    "At Heron Bend, you raised the dam to 8 ft, put in an overshot wheel and paid Crane $3,000.",
+    "At Middle Ford, you bought Crane out for ${price.with_commas()}.",
+    "At Middle Ford, you pulled down the mill.",
+  ]
+}
+
+test "a player who refuses every letter keeps their mill and all of its fall" {
+  start = each(Start.hills, Start.middle, Start.meadows)
+  var campaign = Campaign(opening.new_game(7, start), :ruthless), letters = 0
+  at_first = setting(campaign.game.river, start.site)
+  while not campaign.game.is_over() {
+    campaign.end_year()
+    if campaign.letter is not none { letters += 1 }
+    campaign.answer(false)
+    expect campaign.game.river[start.site]?.owner == :you
+    expect setting(campaign.game.river, start.site) == at_first
+  }
+
+  expect letters > 0
+}
+
+test "agreeing to a letter never costs you, and the little mills give way to a few giants" {
+  var campaign = Campaign(opening.new_game(each(1, 2, 3), :middle), :keen), most_mills = 0
+  while not campaign.game.is_over() {
+    campaign.end_year()
+    before = campaign.game.outlook(:you)
+    campaign.answer(true)
+    expect campaign.game.outlook(:you) >= before
+    most_mills = max(most_mills, campaign.game.river.count(mill => mill is not none))
+  }
+
+  expect most_mills >= 8 and campaign.game.river.count(mill => mill is not none) <= 6
+  expect all_sites.count(site => setting(campaign.game.river, site).fall >= 12) >= 2
+  expect campaign.fortunes.size == 21
+}

@@ -1,0 +1,72 @@
+// Puts what the millers do into words.
+import json { Json }
+import ./design { Design, Wheel }
+import ./game { Game, Move }
+import ./millers { Amounts, Miller }
+import ./valley { Site, places }
+
+pub data Entry { date: Int, miller: Miller, site: Site, text: Text }
+pub Entry is Json
+
+pub fn dollars(amount: Int) -> Text {
+  if amount < 0 { "−${amount.abs().with_commas()}" } else { "${amount.with_commas()}" }
+}
+
+pub fn signed_dollars(amount: Int) -> Text {
+  if amount > 0 { "+{dollars(amount)}" } else { dollars(amount) }
+}
+
+// Joins phrases as in "a, b and c".
+pub fn listed(phrases: [Text]) -> Text {
+  if phrases.size < 2 { return phrases.join("") }
+  "{phrases[..phrases.size - 1].join(", ")} and {phrases[phrases.size - 1]}"
+}
+
+// `game` is as it was before the move.
+pub fn entry(game: Game, miller: Miller, move: Move) -> Entry {
+  (site, deed) = match move {
+    :build(site, design, payments) =>
+      (site, listed(work(game.river[site]?.design, design) + paid(payments)))
+    :buy_out(site) => (
+      site,
+      "bought {game.river[site]?.owner.mid_sentence() else "nobody"} out for {dollars(game.buyout_price(site))}",
+    )
+    :pull_down(site) => (site, "pulled down the mill")
+  }
+
+  Entry {
+    date: game.date(),
+    miller,
+    site,
+    text: "At {places[site].name}, {miller.mid_sentence()} {deed}.",
+  }
+}
+
+table with_article(wheel: Wheel) -> Str {
+  :undershot => "an undershot wheel"
+  :breast    => "a breast wheel"
+  :overshot  => "an overshot wheel"
+  :turbine   => "a turbine"
+}
+
+fn work(standing: Design?, design: Design) -> List<Text> {
+  building = "built a {design.works.title.lower_ascii()}"
+  before = standing else return ["bought the site", building]
+  var jobs = List<Text>()
+  if design.dam > before.dam { jobs.push("raised the dam to {design.dam} ft") }
+  if design.dam < before.dam { jobs.push("lowered the dam to {design.dam} ft") }
+  if design.wheel != before.wheel { jobs.push("put in {with_article(design.wheel)}") }
+  if design.works != before.works { jobs.push(building) }
+  if design.ponds_at_night != before.ponds_at_night {
+    jobs.push(if design.ponds_at_night { "began ponding at night" } else { "stopped ponding" })
+  }
+
+  jobs
+}
+
+fn paid(payments: Amounts) -> List<Text> {
+  owed = Miller.all.filter(miller => payments[Int(miller)] > 0)
+  owed.map(miller => "paid {miller.mid_sentence()} {dollars(payments[Int(miller)])}")
+}
+
+expect (dollars(-1200), signed_dollars(5), signed_dollars(0)) == ("−$1,200", "+$5", "$0")
