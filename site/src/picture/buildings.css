@@ -1,0 +1,6 @@
+.wall, .roof, .footing, .trim { stroke: #3d3024; stroke-width: 1; stroke-linejoin: round }
+.footing { fill: #b5ad9a; stroke-opacity: 0.4 }
+.roof { fill: var(--miller) }
+.trim { fill: #f7f0de }
+.windows { fill: #4a4a52; stroke: #3d3024; stroke-width: 0.7; transition: fill 0.6s }
+.running .windows { fill: #ffe08a }
