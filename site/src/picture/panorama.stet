@@ -1,9 +1,11 @@
 // The side view of the valley, with all that's laid over it.
+import ../daylight
 import ../rules/river
 import ../session
 import ./landscape { Hills }
 import ./layout { height, width }
 import ./scene { RiverScene }
+import ./sky { Light, Sky, TimeControls }
 
 pub view Panorama() {
   <section class="scroller" aria-label="The valley">
@@ -13,14 +15,16 @@ pub view Panorama() {
         role="img"
         aria-label="The river from the side, falling from a lake on the left to the sea on the right"
       >
-        <rect width={width} height={height} fill="#cfe6ee"/>
+        <Sky/>
         <Hills/>
         <RiverScene
           river={session.game.river}
-          days={river.flow(session.game.river, :ordinary)}
-          watch={8}
+          days={river.flow(session.game.river, daylight.season)}
+          watch={daylight.watch}
         />
+        <Light/>
       </svg>
+      <TimeControls/>
     </div>
   </section>
 }
