@@ -29,6 +29,16 @@ p { margin: 0 }
 .miller-lyman { --miller: #17756b }
 .miller-none { --miller: #756a5b }
 
+.named::before {
+  content: "";
+  display: inline-block;
+  width: 0.7em;
+  height: 0.7em;
+  margin-right: 0.4em;
+  border-radius: 50%;
+  background: var(--miller);
+}
+
 .gain { color: var(--gain) }
 .loss { color: var(--loss) }
 

@@ -1,7 +1,13 @@
+import ./panels/masthead { Masthead }
+import ./picture/gazette { Gazette }
 import ./picture/panorama { Panorama }
 
 view Page() {
-  <main class="light">
-    <Panorama/>
-  </main>
+  <div class="page light">
+    <Masthead/>
+    <main>
+      <Panorama/>
+      <Gazette/>
+    </main>
+  </div>
 }

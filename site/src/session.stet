@@ -9,3 +9,5 @@ live saved = storage.slot("campaign", Campaign(opening.new_game(1, :middle), :ke
 pub live current = @saved.value
 pub live game = @current.game
 pub live outputs = earnings.outputs(@game.river)
+
+pub fn end_year() { @saved.change(campaign => campaign.end_year()) }

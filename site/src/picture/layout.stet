@@ -16,6 +16,10 @@ pub fn dam_x(site: Int) -> Int { 176 + site * site_spacing }
 
 pub fn bed_y(site: Site) -> Int { y_of(places[site].bed) }
 
+// These turn the picture's coordinates into percentages, for the HTML that's laid over it.
+pub fn across(x: Int) -> F64 { 100.0 * F64(x) / F64(width) }
+pub fn down(y: Int) -> F64 { 100.0 * F64(y) / F64(height) }
+
 // The part of a path that follows the riverbed from the site above down to this one.
 pub fn reach(site: Site) -> Text {
   (x, from, to) = (dam_x(site), reach_top(site), bed_y(site) + channel_depth)

@@ -1,9 +1,11 @@
 // The side view of the valley, with all that's laid over it.
 import ../daylight
-import ../rules/river
-import ../session
+import ../desk
+import ../rules/valley { all_sites }
+import ./gauge { Gauge }
 import ./landscape { Hills }
 import ./layout { height, width }
+import ./plates { SiteButton }
 import ./scene { RiverScene }
 import ./sky { Light, Sky, TimeControls }
 
@@ -17,13 +19,11 @@ pub view Panorama() {
       >
         <Sky/>
         <Hills/>
-        <RiverScene
-          river={session.game.river}
-          days={river.flow(session.game.river, daylight.season)}
-          watch={daylight.watch}
-        />
+        <RiverScene river={desk.river} days={desk.days} watch={daylight.watch}/>
         <Light/>
+        <Gauge river={desk.river} selected={desk.site}/>
       </svg>
+      for site in all_sites { <SiteButton site={site}/> }
       <TimeControls/>
     </div>
   </section>

@@ -16,6 +16,15 @@ pub fn signed_dollars(amount: Int) -> Text {
   if amount > 0 { "+{dollars(amount)}" } else { dollars(amount) }
 }
 
+pub fn ordinal(rank: Int) -> Text {
+  match rank {
+    1 => "1st"
+    2 => "2nd"
+    3 => "3rd"
+    else => "{rank}th"
+  }
+}
+
 // Joins phrases as in "a, b and c".
 pub fn listed(phrases: [Text]) -> Text {
   if phrases.size < 2 { return phrases.join("") }

@@ -63,6 +63,11 @@ pub fn Game.fortune(self, miller: Miller) -> Int {
   total
 }
 
+// Millers with equal fortunes share a place.
+pub fn Game.rank(self, miller: Miller) -> Int {
+  1 + Miller.all.count(other => @fortune(other) > @fortune(miller))
+}
+
 // The fortune that a miller will end with, if nothing on the river changes.
 pub fn Game.outlook(self, miller: Miller) -> Int { @fortune(miller) + @prospects(miller) }
 

@@ -1,0 +1,31 @@
+// The bar along the top, with the player's money and the button that ends the year.
+import ../rules/almanac { final_year }
+import ../rules/chronicle { dollars, ordinal }
+import ../rules/earnings { income }
+import ../session
+
+pub view Masthead() {
+  live game = session.game
+
+  <header>
+    <h1>"Six Feet of Fall"</h1>
+    <dl>
+      <div><dt>"Cash"</dt><dd id="cash">{dollars(@game.purse(:you))}</dd></div>
+      <div>
+        <dt>"Income"</dt><dd id="income">{dollars(income(session.outputs, :you, @game.year()))}</dd>
+      </div>
+      <div>
+        <dt>"Fortune"</dt>
+        <dd id="fortune">
+          "{dollars(@game.fortune(:you))} " <small>{ordinal(@game.rank(:you))}</small>
+        </dd>
+      </div>
+      <div><dt>"Years left"</dt><dd id="years-left">"{final_year - @game.date()}"</dd></div>
+    </dl>
+    <div class="buttons">
+      if not @game.is_over() {
+        <button class="primary" on.click={session.end_year()}>"End {@game.date()}"</button>
+      }
+    </div>
+  </header>
+}
