@@ -45,3 +45,23 @@ p { margin: 0 }
 @media (prefers-reduced-motion: reduce) {
   * { animation: none !important; transition: none !important }
 }
+
+/* A slip of paper that has the figures for a move, and its buttons. */
+.slip {
+  display: flex;
+  flex: 1.3 1 14.5rem;
+  flex-direction: column;
+  justify-content: space-between;
+  align-self: stretch;
+  gap: 0.5rem;
+  padding: 0.7rem 0.9rem;
+  border: 1px solid var(--rule);
+  border-radius: var(--radius);
+  background: var(--paper);
+}
+
+.figures-list { margin: 0 }
+.figures-list > div { display: flex; justify-content: space-between; gap: 0.6rem; padding: 0.2rem 0 }
+.figures-list > div + div { border-top: 1px dotted var(--rule) }
+.figures-list dd { margin: 0; font-weight: 700; white-space: nowrap }
+.figures-list small { display: block; color: var(--faded); font-size: 0.72rem; line-height: 1 }

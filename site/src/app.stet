@@ -1,4 +1,5 @@
 import ./panels/masthead { Masthead }
+import ./panels/site_panel { SitePanel }
 import ./picture/gazette { Gazette }
 import ./picture/panorama { Panorama }
 
@@ -8,6 +9,7 @@ view Page() {
     <main>
       <Panorama/>
       <Gazette/>
+      <SitePanel/>
     </main>
   </div>
 }

@@ -1,18 +1,41 @@
 // What the player is looking at, and the changes that they're thinking of.
 import ./daylight
+import ./rules/design { Design }
 import ./rules/earnings
-import ./rules/river { flow }
+import ./rules/opening { little_mill }
+import ./rules/river { Mill, River, flow, with_mill }
 import ./rules/valley { Site, all_sites }
 import ./session
 
 var chosen_site: Site? = none
+var sketch: Design? = none
 
 live home = all_sites.first_where(it => session.game.river[it]?.owner == :you)
 pub live site: Site = @chosen_site else @home else 0
+pub live standing = session.game.river[@site]
+pub live can_build = not session.game.is_over() and (@standing is none or @standing?.owner == :you)
 
-// The river as the picture shows it.
-pub live river = session.game.river
-pub live outputs = earnings.outputs(@river)
-pub live days = flow(@river, daylight.season)
+// What's on the drawing board. It stays there from year to year, while the player saves up for it.
+pub live draft = @sketch else @standing?.design else little_mill(@site)
+pub live has_changes = @can_build and @standing?.design != @draft
 
-pub fn select(chosen: Site) { @chosen_site = chosen }
+// The river as the picture shows it, which is as it would be with the draft built.
+pub live shown: River = if @has_changes { with_draft(@draft) } else { session.game.river }
+pub live outputs = earnings.outputs(@shown)
+pub live days = flow(@shown, daylight.season)
+
+pub fn with_draft(design: Design) -> River {
+  with_mill(session.game.river, @site, Mill { owner: :you, design })
+}
+
+pub fn select(chosen: Site) {
+  if chosen != @site { discard() }
+  @chosen_site = chosen
+}
+
+pub fn revise(design: Design) {
+  @chosen_site = @site
+  @sketch = design
+}
+
+pub fn discard() { @sketch = none }

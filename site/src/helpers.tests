@@ -19,3 +19,6 @@ pub fn open_game(owners: [(Site, Miller)], cash: Dollars = 10_000) -> BrowserTab
 }
 
 pub fn text_of(tab: BrowserTab, selector: Str) -> Text { tab.texts(css(selector)).join(" | ") }
+
+// Picks a wheel or works on the drawing board.
+pub fn choose(tab: BrowserTab, title: Str) { tab.click(css("[data-choice='{title}']")) }

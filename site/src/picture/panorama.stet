@@ -19,9 +19,9 @@ pub view Panorama() {
       >
         <Sky/>
         <Hills/>
-        <RiverScene river={desk.river} days={desk.days} watch={daylight.watch}/>
+        <RiverScene river={desk.shown} days={desk.days} watch={daylight.watch}/>
         <Light/>
-        <Gauge river={desk.river} selected={desk.site}/>
+        <Gauge river={desk.shown} selected={desk.site}/>
       </svg>
       for site in all_sites { <SiteButton site={site}/> }
       <TimeControls/>

@@ -7,8 +7,8 @@ import ../session
 import ./layout { across, bed_y, dam_x, down, site_spacing }
 
 pub view SiteButton(site: Site) {
-  live mill = desk.river[site]
-  live seat = setting(desk.river, site)
+  live mill = desk.shown[site]
+  live seat = setting(desk.shown, site)
   live earned = desk.outputs[site]?.earnings(session.game.year()) else 0
   live change = @earned - (session.outputs[site]?.earnings(session.game.year()) else 0)
 

@@ -1,0 +1,58 @@
+import test_tabs { css }
+import ../helpers { choose, open_game, text_of }
+
+with test_tabs
+
+test "a better wheel and works cost and earn what the bill says" {
+  tab = open_game([(5, :you)])
+  choose(tab, "Breast")
+  choose(tab, "Flour mill")
+
+  // 97, 64 and 32 hp make 4,626 bushels. Over 20 years that's $3,500 more, and the mill is worth
+  // $500 more.
+  expect text_of(tab, ".slip dd") == "$1,150 | $217 → $392 | +$2,850"
+  expect text_of(tab, ".wheels .earns") == "earns $196 | earns $392 | earns $0 | from 1840"
+  expect text_of(tab, ".change") == "+$175 a year" and text_of(tab, "#cash") == "$10,000"
+  tab.click("Build it")
+  expect text_of(tab, "#cash, #income") == "$8,850 | $392"
+  expect not tab.is_visible("Build it") and tab.count(css(".change")) == 0
+}
+
+test "a site that's for sale can be bought and built on" {
+  tab = open_game([(5, :you)])
+  tab.click("Middle Ford")
+  tab.click("Buy the site and build")
+  expect text_of(tab, "#cash, #income") == "$9,240 | $434"
+}
+
+test "a draft that's too dear waits on the board until there's money for it" {
+  tab = open_game([(5, :you)], cash: 200)
+  choose(tab, "Breast")
+  expect tab.is_visible("You need $150 more.") and tab.is_disabled("Build it")
+  tab.click("End 1830")
+  tab.click("Build it")
+  expect text_of(tab, "#cash") == "$67"
+}
+
+test "a draft can be discarded, and doesn't follow you to another site" {
+  tab = open_game([(0, :you), (5, :you)])
+  tab.click("Heron Bend")
+  tab.type("Height of the dam", "20")
+  expect text_of(tab, "#dam-note") == "It backs 14 ft of water onto Middle Ford."
+  expect text_of(tab, "#plate-2 .figures") == "Under water"
+  tab.click("Discard")
+  expect tab.value("Height of the dam") == "6"
+  tab.type("Height of the dam", "20")
+  tab.click("High Force")
+  expect tab.value("Height of the dam") == "8" and text_of(tab, "#plate-2 .figures") == "For sale"
+}
+
+test "a higher dam shows what it takes from the mill above" {
+  tab = open_game([(4, :crane), (5, :you)])
+  tab.type("Height of the dam", "8")
+  expect text_of(tab, "#plate-4 span") == "Crane | 4 ft · $138 | −$79 a year"
+  expect tab.attribute(css(".gauge [data-site='4']"), "height") == "20"
+
+  // Crane asks for 20 years of $79, and half as much again.
+  expect text_of(tab, ".slip dd").starts_with("$140 | $2,370 | ")
+}

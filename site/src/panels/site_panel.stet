@@ -1,0 +1,53 @@
+// All that can be done at the site that's selected.
+import icons { Icon }
+import ../desk
+import ../rules/valley { natural_fall, places, site_count }
+import ./bill { Bill }
+import ./drawing_board { DamChoice, WheelChoice, WorksChoice }
+
+pub view SitePanel() {
+  live holder = match desk.standing?.owner {
+    none => "For sale, with {natural_fall(desk.site)} ft of natural fall"
+    some(:you) => "Your mill"
+    some(rival) => "{rival.full_name}'s mill"
+  }
+
+  <section class="site-panel" aria-labelledby="site-name" tabindex="-1">
+    <header>
+      <button
+        class="icon small"
+        aria-label="Next site upstream"
+        disabled={desk.site == 0}
+        on.click={desk.select(desk.site - 1)}
+      >
+        <Icon name={icons.chevron_left}/>
+      </button>
+      <button
+        class="icon small"
+        aria-label="Next site downstream"
+        disabled={desk.site == site_count - 1}
+        on.click={desk.select(desk.site + 1)}
+      >
+        <Icon name={icons.chevron_right}/>
+      </button>
+      <h2 id="site-name">{places[desk.site].name}</h2>
+      <p class="named miller-{desk.standing?.owner.name else "none"}">{@holder}</p>
+    </header>
+    <div class="parts">
+      if desk.can_build {
+        <DamChoice/>
+        <WheelChoice/>
+        <WorksChoice/>
+        <div class="slip">
+          if desk.has_changes {
+            <Bill/>
+          } else {
+            <p class="muted">
+              "Try another dam, wheel or works. The valley shows what would happen to every mill, and nothing is spent until you build."
+            </p>
+          }
+        </div>
+      }
+    </div>
+  </section>
+}
