@@ -1,3 +1,4 @@
+import widgets/toasts
 import ./panels/masthead { Masthead }
 import ./panels/site_panel { SitePanel }
 import ./picture/gazette { Gazette }
@@ -11,5 +12,6 @@ view Page() {
       <Gazette/>
       <SitePanel/>
     </main>
+    <toasts.ToastList/>
   </div>
 }

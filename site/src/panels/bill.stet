@@ -1,19 +1,29 @@
 // What the draft would cost and earn, and the button that builds it.
+import widgets/toasts
 import ../desk
 import ../rules/almanac { final_year }
 import ../rules/chronicle { dollars, signed_dollars }
 import ../rules/earnings { income }
 import ../rules/estimate { Estimate }
-import ../rules/millers
+import ../rules/millers { Amounts, no_payments }
 import ../session
+import ./bargain { Bargain }
 
 pub view Bill() {
-  live estimate = Estimate(session.game, desk.site, desk.draft)
-  live owed = millers.rivals().filter(rival => @estimate.losses[Int(rival)] > 0)
-  live lacking = @estimate.cost + @estimate.asks.sum() - session.game.purse(:you)
+  var is_bargaining = false
 
-  fn build() {
-    if session.attempt(:build(desk.site, desk.draft, @estimate.asks)) is none { desk.discard() }
+  live estimate = Estimate(session.game, desk.site, desk.draft)
+  live owed = @estimate.owed()
+  live offended = @owed.first_where(rival => session.current.offended.has(rival))
+  live lacking = @estimate.cost + @estimate.losses.sum() - session.game.purse(:you)
+
+  fn build(payments: Amounts) {
+    @is_bargaining = false
+    refusal = session.attempt(:build(desk.site, desk.draft, payments))
+    if refusal is none { desk.discard() }
+    if refusal is some(:declined(rival)) {
+      toasts.show("{rival.full_name} turns you down. Nothing was paid or built.", kind: :warning)
+    }
   }
 
   <dl class="figures-list">
@@ -37,17 +47,41 @@ pub view Bill() {
     </div>
     <Outcome gain={@estimate.benefit - @estimate.asks.sum()}/>
   </dl>
-  if @lacking > 0 {
-    <p class="loss" role="status">"You need {dollars(@lacking)} more."</p>
+  if @offended is some(rival) {
+    <p class="loss" role="status">"{rival.title} won't hear another offer this year."</p>
+  } else if @lacking > 0 {
+    <p class="loss" role="status">
+      "You need {if @owed.is_empty() { "" } else { "at least " }}{dollars(@lacking)} more."
+    </p>
   }
   <div class="row">
-    <button class="primary" disabled={@lacking > 0} on.click={build()}>
-      if desk.standing is none { "Buy the site and build" } else { "Build it" }
-    </button>
+    if @owed.is_empty() {
+      <button class="primary" disabled={@lacking > 0} on.click={build(no_payments)}>
+        if desk.standing is none { "Buy the site and build" } else { "Build it" }
+      </button>
+    } else {
+      <button
+        class="primary"
+        disabled={@lacking > 0 or @offended is not none}
+        on.click={@is_bargaining = true}
+      >
+        "Make an offer…"
+      </button>
+    }
     if desk.standing is not none {
       <button class="ghost" on.click={desk.discard()}>"Discard"</button>
     }
   </div>
+  if @is_bargaining {
+    // Another tab can change what's owed, and then the offers start over.
+    <Bargain
+      key={@estimate.asks}
+      estimate={@estimate}
+      purse={session.game.purse(:you)}
+      on.offer={build(value)}
+      on.close={@is_bargaining = false}
+    />
+  }
 }
 
 // The last line of a list of figures, which says whether the move is worth making.

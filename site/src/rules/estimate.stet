@@ -2,7 +2,7 @@
 import ./design { Design }
 import ./earnings { income, income_over, outputs }
 import ./game { Game, asking_price }
-import ./millers { Amounts, Dollars }
+import ./millers { Amounts, Dollars, Miller }
 import ./river { Mill, with_mill }
 import ./valley { Site }
 
@@ -30,3 +30,5 @@ pub fn Estimate.new(game: Game, site: Site, design: Design) -> Estimate {
     benefit: income_over(made, :you, game.years_left()) - game.prospects(:you) + added_worth - cost,
   }
 }
+
+pub fn Estimate.owed(self) -> List<Miller> { Miller.all.filter(miller => @losses[Int(miller)] > 0) }

@@ -1,0 +1,62 @@
+// Where the player makes an offer to each neighbor whom a higher dam would hurt.
+import widgets/dialog
+import ../rules/almanac { final_year }
+import ../rules/chronicle { dollars }
+import ../rules/estimate { Estimate }
+import ../rules/millers { Amounts, Dollars, Miller }
+
+pub view Bargain(estimate: Estimate, purse: Int, on.offer: Amounts, on.close) {
+  var offers = estimate.asks
+
+  live total = estimate.cost + @offers.sum()
+
+  <dialog.Dialog aria-label="Settle with your neighbors" on.close={on.close()}>
+    <div class="stack">
+      <h2>"Settle with your neighbors"</h2>
+      <p>
+        "You can offer less than they ask. But anyone who turns you down won't hear another offer this year."
+      </p>
+      for rival in estimate.owed() {
+        <Offer
+          rival={rival}
+          loss={estimate.losses[Int(rival)]}
+          ask={estimate.asks[Int(rival)]}
+          offer={edit @offers[Int(rival)]}
+        />
+      }
+      <p id="total" class.loss={@total > purse}>
+        "With the building, that comes to {dollars(@total)}. You have {dollars(purse)}."
+      </p>
+      <div class="row">
+        <button class="primary" disabled={@total > purse} on.click={on.offer(@offers)}>
+          "Offer and build"
+        </button>
+        <button class="ghost" on.click={on.close()}>"Not now"</button>
+      </div>
+    </div>
+  </dialog.Dialog>
+}
+
+view Offer(rival: Miller, loss: Dollars, ask: Dollars, edit offer: Dollars) {
+  <div class="offer miller-{rival.name}">
+    <p><b class="named">{rival.full_name}</b>" {rival.temper}."</p>
+    <p class="terms">"Would lose {dollars(loss)} by {final_year}, and asks {dollars(ask)}."</p>
+    <div class="amount">
+      <input
+        type="range"
+        aria-label="Offer to {rival.title}"
+        min="0"
+        max={ask}
+        value={edit @offer}
+      />
+      <b>{dollars(@offer)}</b>
+    </div>
+    if @offer < loss {
+      <p class="loss">"That doesn't cover the loss, so it will be refused."</p>
+    } else if @offer < ask {
+      <p>"That covers the loss, and might do."</p>
+    } else {
+      <p class="gain">"That's sure to be accepted."</p>
+    }
+  </div>
+}
