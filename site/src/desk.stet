@@ -2,6 +2,7 @@
 import ./daylight
 import ./rules/design { Design }
 import ./rules/earnings
+import ./rules/game { Move, Refusal }
 import ./rules/opening { little_mill }
 import ./rules/river { Mill, River, flow, with_mill }
 import ./rules/valley { Site, all_sites }
@@ -39,3 +40,17 @@ pub fn revise(design: Design) {
 }
 
 pub fn discard() { @sketch = none }
+
+pub fn make(move: Move) -> Refusal? {
+  if session.attempt(move) is some(refusal) { return refusal }
+  discard()
+
+  // If a cleared site stayed selected, the picture would at once propose a new mill for it.
+  if move is :pull_down(_) { @chosen_site = none }
+  none
+}
+
+pub fn undo() {
+  session.take_back()
+  discard()
+}

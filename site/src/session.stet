@@ -1,16 +1,44 @@
 // The game that's being played, which is saved in the browser after every change.
 import storage
+import extra/undo { History }
 import ./rules/campaign { Campaign }
 import ./rules/earnings
 import ./rules/game { Move, Refusal }
 import ./rules/opening
 
-live saved = storage.slot("campaign", Campaign(opening.new_game(1, :middle), :keen))
+var history = History<Campaign>.new()
+
+live saved = storage.slot(
+  "campaign",
+  Campaign(opening.new_game(1, :middle), :keen),
+  on.outside_change: @history.clear(),
+)
 
 pub live current = @saved.value
 pub live game = @current.game
 pub live outputs = earnings.outputs(@game.river)
+pub live can_undo = @history.can_undo()
 
-pub fn end_year() { @saved.change(campaign => campaign.end_year()) }
+pub fn end_year() {
+  @history.clear()
+  @saved.change(campaign => campaign.end_year())
+}
 
-pub fn attempt(move: Move) -> Refusal? { @saved.change(campaign => campaign.attempt(move)) }
+pub fn attempt(move: Move) -> Refusal? {
+  (before, refusal) = @saved.change(campaign => (copy campaign, campaign.attempt(move)))
+
+  // An offer stands, or the player could find a neighbor's lowest price at no risk.
+  pays_damages = move is :build(_, _, payments) and payments.sum() > 0
+  if pays_damages or refusal is some(:declined(_)) {
+    @history.clear()
+  } else if refusal is none {
+    @history.record(before)
+  }
+
+  refusal
+}
+
+pub fn take_back() {
+  var earlier = copy @current
+  if @history.undo(edit earlier) { @saved.set(earlier) }
+}

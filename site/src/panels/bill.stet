@@ -19,9 +19,7 @@ pub view Bill() {
 
   fn build(payments: Amounts) {
     @is_bargaining = false
-    refusal = session.attempt(:build(desk.site, desk.draft, payments))
-    if refusal is none { desk.discard() }
-    if refusal is some(:declined(rival)) {
+    if desk.make(:build(desk.site, desk.draft, payments)) is some(:declined(rival)) {
       toasts.show("{rival.full_name} turns you down. Nothing was paid or built.", kind: :warning)
     }
   }

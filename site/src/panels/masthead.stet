@@ -1,4 +1,5 @@
 // The bar along the top, with the player's money and the button that ends the year.
+import ../desk
 import ../rules/almanac { final_year }
 import ../rules/chronicle { dollars, ordinal }
 import ../rules/earnings { income }
@@ -23,6 +24,7 @@ pub view Masthead() {
       <div><dt>"Years left"</dt><dd id="years-left">"{final_year - @game.date()}"</dd></div>
     </dl>
     <div class="buttons">
+      <button class="ghost" disabled={not session.can_undo} on.click={desk.undo()}>"Undo"</button>
       if not @game.is_over() {
         <button class="primary" on.click={session.end_year()}>"End {@game.date()}"</button>
       }

@@ -2,10 +2,13 @@
 import icons { Icon }
 import ../desk
 import ../rules/valley { natural_fall, places, site_count }
+import ../session
 import ./bill { Bill }
 import ./drawing_board { DamChoice, WheelChoice, WorksChoice }
+import ./holdings { OwnMill, Particulars, RivalMill }
 
 pub view SitePanel() {
+  live output = session.outputs[desk.site]
   live holder = match desk.standing?.owner {
     none => "For sale, with {natural_fall(desk.site)} ft of natural fall"
     some(:you) => "Your mill"
@@ -39,14 +42,14 @@ pub view SitePanel() {
         <WheelChoice/>
         <WorksChoice/>
         <div class="slip">
-          if desk.has_changes {
-            <Bill/>
+          if not desk.has_changes and @output is some(made) {
+            <OwnMill made={made}/>
           } else {
-            <p class="muted">
-              "Try another dam, wheel or works. The valley shows what would happen to every mill, and nothing is spent until you build."
-            </p>
+            <Bill/>
           }
         </div>
+      } else if @output is some(made) {
+        if session.game.is_over() { <Particulars made={made}/> } else { <RivalMill made={made}/> }
       }
     </div>
   </section>

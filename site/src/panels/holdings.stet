@@ -1,0 +1,90 @@
+// A mill as it stands, which the player can pull down if it's theirs, or buy if it isn't.
+import ../daylight
+import ../desk
+import ../rules/chronicle { dollars }
+import ../rules/earnings { Output }
+import ../rules/game { years_purchase }
+import ../rules/river { setting }
+import ../rules/survey { verdict }
+import ../session
+import ./bill { Outcome }
+
+pub view OwnMill(made: Output) {
+  live design = made.mill.design
+
+  <div>
+    <h3>"In {daylight.season.title.lower_ascii()}"</h3>
+    <p id="verdict">
+      {verdict(@design, setting(desk.shown, desk.site), desk.days[desk.site]).advice}
+    </p>
+  </div>
+  <p class="muted">"Try any change, and watch the valley. Nothing is spent until you build."</p>
+  <button class="small" on.click={_ = desk.make(:pull_down(desk.site))}>
+    "Pull it down, and get {dollars(@design.worth(desk.site))}"
+  </button>
+}
+
+pub view RivalMill(made: Output) {
+  live game = session.game
+  live owner = made.mill.owner
+  live price = @game.buyout_price(desk.site)
+  live worth = made.mill.design.worth(desk.site)
+  live lacking = @price - @game.purse(:you)
+
+  <Particulars made={made}/>
+  <div class="slip">
+    <h3>"{@owner.title}'s terms"</h3>
+    <p id="terms">
+      if @game.is_best_mill(desk.site) {
+        "“It's the best mill I have. You'll pay what it's worth, and all it would ever have earned me.”"
+      } else {
+        "“I could spare it, for what it's worth and up to {years_purchase} years of its earnings.”"
+      }
+    </p>
+    <p class="muted">
+      "Once it's yours, you can run it, or pull it down and let a dam below take its fall."
+    </p>
+  </div>
+  <div class="slip">
+    <dl class="figures-list" id="price">
+      <div><dt>"Land and buildings"</dt><dd>{dollars(@worth)}</dd></div>
+      <div><dt>"Earnings given up"</dt><dd>{dollars(@price - @worth)}</dd></div>
+      <Outcome gain={made.earnings_over(@game.years_left()) + @worth - @price}/>
+    </dl>
+    if @lacking > 0 { <p class="loss">"You need {dollars(@lacking)} more."</p> }
+    <button class="primary" disabled={@lacking > 0} on.click={_ = desk.make(:buy_out(desk.site))}>
+      "Buy {@owner.title} out for {dollars(@price)}"
+    </button>
+  </div>
+}
+
+pub view Particulars(made: Output) {
+  live design = made.mill.design
+  live seat = setting(session.game.river, desk.site)
+  live unit = match @design.works.trade {
+    :grain => "bushels"
+    :cloth => "yards"
+  }
+
+  <div class="slip">
+    <dl class="figures-list" id="particulars">
+      <div><dt>"Dam"</dt><dd>"{@design.dam} ft, with {@seat.fall} ft of fall"</dd></div>
+      <div>
+        <dt>"Wheel"</dt><dd>"{@design.wheel.title}, at {@design.wheel.efficiency_in(@seat)}%"</dd>
+      </div>
+      <div><dt>"Works"</dt><dd>{@design.works.title}</dd></div>
+      <div>
+        <dt>"The night's water"</dt>
+        <dd>
+          if @design.ponds_at_night { "Ponded" } else { "Let by" }
+        </dd>
+      </div>
+      <div>
+        <dt>"This year"</dt>
+        <dd>
+          "{made.goods(session.game.year()).with_commas()} {@unit}, for {dollars(made.earnings(session.game.year()))} clear"
+        </dd>
+      </div>
+    </dl>
+  </div>
+}
