@@ -1,8 +1,11 @@
 import widgets/toasts
+import ./desk
 import ./panels/masthead { Masthead }
+import ./panels/post { LetterPanel }
 import ./panels/site_panel { SitePanel }
 import ./picture/gazette { Gazette }
 import ./picture/panorama { Panorama }
+import ./session
 
 view Page() {
   <div class="page light">
@@ -10,7 +13,11 @@ view Page() {
     <main>
       <Panorama/>
       <Gazette/>
-      <SitePanel/>
+      if session.current.letter is some(letter) and desk.agreed is some(agreed) {
+        <LetterPanel letter={letter} agreed={agreed}/>
+      } else {
+        <SitePanel/>
+      }
     </main>
     <toasts.ToastList/>
   </div>

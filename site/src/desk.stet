@@ -4,6 +4,7 @@ import ./rules/design { Design }
 import ./rules/earnings
 import ./rules/game { Move, Refusal }
 import ./rules/opening { little_mill }
+import ./rules/planner
 import ./rules/river { Mill, River, flow, with_mill }
 import ./rules/valley { Site, all_sites }
 import ./session
@@ -20,8 +21,23 @@ pub live can_build = not session.game.is_over() and (@standing is none or @stand
 pub live draft = @sketch else @standing?.design else little_mill(@site)
 pub live has_changes = @can_build and @standing?.design != @draft
 
-// The river as the picture shows it, which is as it would be with the draft built.
-pub live shown: River = if @has_changes { with_draft(@draft) } else { session.game.river }
+// The game as it would be if the player agreed to the letter that's waiting.
+pub live agreed = if session.current.letter is some(letter) {
+  planner.rehearse(session.game, letter.writer, letter.moves)
+} else {
+  none
+}
+
+// The river as it would be if a letter's plan were carried out, or else the player's draft.
+pub live proposed: River? = if @agreed is some(game) {
+  game.river
+} else if @has_changes {
+  with_draft(@draft)
+} else {
+  none
+}
+
+pub live shown = @proposed else session.game.river
 pub live outputs = earnings.outputs(@shown)
 pub live days = flow(@shown, daylight.season)
 
@@ -53,4 +69,16 @@ pub fn make(move: Move) -> Refusal? {
 pub fn undo() {
   session.take_back()
   discard()
+}
+
+pub fn answer(agrees: Bool) {
+  session.answer(agrees)
+
+  // The mill that was on the drawing board may have been sold.
+  if agrees { clear() }
+}
+
+pub fn clear() {
+  discard()
+  @chosen_site = none
 }

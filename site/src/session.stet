@@ -17,6 +17,7 @@ live saved = storage.slot(
 pub live current = @saved.value
 pub live game = @current.game
 pub live outputs = earnings.outputs(@game.river)
+pub live income = earnings.income(@outputs, :you, @game.year())
 pub live can_undo = @history.can_undo()
 
 pub fn end_year() {
@@ -42,3 +43,5 @@ pub fn take_back() {
   var earlier = copy @current
   if @history.undo(edit earlier) { @saved.set(earlier) }
 }
+
+pub fn answer(agrees: Bool) { @saved.change(campaign => campaign.answer(agrees)) }

@@ -3,7 +3,6 @@ import widgets/toasts
 import ../desk
 import ../rules/almanac { final_year }
 import ../rules/chronicle { dollars, signed_dollars }
-import ../rules/earnings { income }
 import ../rules/estimate { Estimate }
 import ../rules/millers { Amounts, no_payments }
 import ../session
@@ -37,12 +36,7 @@ pub view Bill() {
         <dd>{dollars(@estimate.asks[Int(rival)])}</dd>
       </div>
     }
-    <div>
-      <dt>"Your income"</dt>
-      <dd>
-        "{dollars(income(session.outputs, :you, session.game.year()))} → {dollars(@estimate.income)}"
-      </dd>
-    </div>
+    <IncomeChange to={@estimate.income}/>
     <Outcome gain={@estimate.benefit - @estimate.asks.sum()}/>
   </dl>
   if @offended is some(rival) {
@@ -80,6 +74,10 @@ pub view Bill() {
       on.close={@is_bargaining = false}
     />
   }
+}
+
+pub view IncomeChange(to: Int) {
+  <div><dt>"Your income"</dt><dd>"{dollars(session.income)} → {dollars(to)}"</dd></div>
 }
 
 // The last line of a list of figures, which says whether the move is worth making.

@@ -2,7 +2,6 @@
 import ../desk
 import ../rules/almanac { final_year }
 import ../rules/chronicle { dollars, ordinal }
-import ../rules/earnings { income }
 import ../session
 
 pub view Masthead() {
@@ -13,7 +12,7 @@ pub view Masthead() {
     <dl>
       <div><dt>"Cash"</dt><dd id="cash">{dollars(@game.purse(:you))}</dd></div>
       <div>
-        <dt>"Income"</dt><dd id="income">{dollars(income(session.outputs, :you, @game.year()))}</dd>
+        <dt>"Income"</dt><dd id="income">{dollars(session.income)}</dd>
       </div>
       <div>
         <dt>"Fortune"</dt>
@@ -26,7 +25,9 @@ pub view Masthead() {
     <div class="buttons">
       <button class="ghost" disabled={not session.can_undo} on.click={desk.undo()}>"Undo"</button>
       if not @game.is_over() {
-        <button class="primary" on.click={session.end_year()}>"End {@game.date()}"</button>
+        <button class="primary" disabled={desk.agreed is not none} on.click={session.end_year()}>
+          "End {@game.date()}"
+        </button>
       }
     </div>
   </header>

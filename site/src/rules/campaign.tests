@@ -42,7 +42,7 @@ test "a player who refuses every letter keeps their mill and all of its fall" {
   expect letters > 0
 }
 
-test "agreeing to a letter never costs you, and the little mills give way to a few giants" {
+test "letters about your only mill never cost you, and little mills give way to a few giants" {
   var campaign = Campaign(opening.new_game(each(1, 2, 3), :middle), :keen), most_mills = 0
   while not campaign.game.is_over() {
     campaign.end_year()

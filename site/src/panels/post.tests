@@ -1,0 +1,47 @@
+import json
+import test_tabs { BrowserTab, open_tab }
+import ../helpers { open_game, text_of }
+import ../rules/design { Design }
+
+with test_tabs
+
+const higher = Design { dam: 8, wheel: :undershot, works: :gristmill }
+
+fn letter_from_crane(moves: List<Move>) -> BrowserTab {
+  tab = open_game([(4, :you), (5, :crane), (8, :you)])
+  saved = tab.stored(:local, "campaign") else panic("nothing is saved")
+  letter = json.encode(Letter { writer: :crane, moves })
+  tab.store(:local, "campaign", saved.replace(`"rivalry"`, `"letter":` + letter + `,"rivalry"`))
+  tab
+}
+
+test "a neighbor's dam goes up only if you agree, and you get what the letter offers" {
+  tab = letter_from_crane([:build(5, higher, [1975, 0, 0, 0, 0])])
+  expect text_of(tab, "#letter-text")
+    == "Neighbor, I mean to have a dam of 8 ft at Heron Bend. "
+      + "I reckon it would take $1,580 from your earnings by 1850, and I offer you $1,975."
+  expect text_of(tab, ".slip dd") == "$1,975 | $459 → $380 | +$395"
+  expect tab.is_disabled("End 1830")
+  (reply, outcome) = each(("Agree", "$11,975 | 4 ft · $138"), ("Refuse", "$10,000 | 6 ft · $217"))
+  tab.click(reply)
+  expect text_of(tab, "#cash, #plate-4 .figures") == outcome
+  expect not tab.is_disabled("End 1830")
+}
+
+test "an offer for your lesser mill is shown for the poor bargain that it is" {
+  tab = letter_from_crane([:buy_out(4), :pull_down(4), :build(5, higher, [0, 0, 0, 0, 0])])
+  expect text_of(tab, "#letter-text").contains("buy your mill at Middle Ford")
+  expect text_of(tab, ".slip dd") == "$1,682 | $459 → $242 | −$3,038"
+  tab.click("Agree")
+  expect text_of(tab, "#cash, #plate-4 .figures") == "$11,682 | Under water"
+}
+
+test "sooner or later, a rival writes" {
+  tab = open_tab("/")
+  for date in 1830..1850 {
+    tab.click("End {date}")
+    if tab.is_visible("Refuse") { break }
+  }
+
+  expect text_of(tab, "#letter-title").starts_with("A letter from ")
+}
