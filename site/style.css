@@ -65,3 +65,14 @@ p { margin: 0 }
 .figures-list > div + div { border-top: 1px dotted var(--rule) }
 .figures-list dd { margin: 0; font-weight: 700; white-space: nowrap }
 .figures-list small { display: block; color: var(--faded); font-size: 0.72rem; line-height: 1 }
+
+.card-panel {
+  display: grid;
+  grid-template-columns: minmax(0, 1fr);
+  align-content: start;
+  gap: 0.5rem;
+  padding: 0.9rem 1.1rem;
+  border: 1px solid var(--rule);
+  border-radius: var(--radius);
+  background: var(--paper);
+}

@@ -3,6 +3,7 @@ import ./desk
 import ./panels/masthead { Masthead }
 import ./panels/post { LetterPanel }
 import ./panels/site_panel { SitePanel }
+import ./panels/water_chart { WaterChart }
 import ./picture/gazette { Gazette }
 import ./picture/panorama { Panorama }
 import ./session
@@ -18,6 +19,9 @@ view Page() {
       } else {
         <SitePanel/>
       }
+      <div class="reports">
+        <WaterChart/>
+      </div>
     </main>
     <toasts.ToastList/>
   </div>

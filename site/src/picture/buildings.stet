@@ -1,5 +1,5 @@
 // The mill buildings, which stand on the far bank behind their dams.
-import ../rules/design { Works }
+import ../rules/design { Design, Works }
 import ../rules/river { Mill }
 import ../rules/valley { Site }
 import ./layout { bed_y, dam_x, pixels_per_foot }
@@ -16,6 +16,11 @@ table shape_of(works: Works) -> Shape {
   :fulling_mill   => Shape { bays: 4, floors: 1, wall: "#cf9470" }
   :woolen_mill    => Shape { bays: 6, floors: 3, wall: "#c67c5a" }
   :cotton_factory => Shape { bays: 11, floors: 5, wall: "#b96a4c" }
+}
+
+// A little above the top of a mill's roof.
+pub fn roof_y(site: Site, design: Design) -> Int {
+  bed_y(site) - design.dam * pixels_per_foot - shape_of(design.works).floors * floor_height - 42
 }
 
 pub view Building(site: Site, mill: Mill, is_running: Bool) {

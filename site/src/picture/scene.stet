@@ -1,9 +1,10 @@
 // The river and its mills during one watch.
 import ../rules/design { Design }
 import ../rules/fall
-import ../rules/pond { Day, Passage, Watch }
+import ../rules/pond { Day, Passage, Watch, is_working }
 import ../rules/river { River, dams, setting }
 import ../rules/valley { Site, all_sites, lake_level }
+import ./bubbles { Complaint }
 import ./buildings { Building }
 import ./landscape { Ground }
 import ./layout { bed_y, channel_depth, dam_x, pixels_per_foot, y_of }
@@ -57,6 +58,9 @@ pub view RiverScene(river: River, days: List<Day>, watch: Watch) {
     <Dam site={site} feet={mill.design.dam}/>
   }
   <Ground/>
+  for site in all_sites {
+    if is_working(watch) and days[site][watch].used == 0 { <Complaint river={river} site={site}/> }
+  }
 }
 
 // How many pixels a pond's surface has sunk. It's only for show, since a mill's fall is measured
