@@ -2,7 +2,9 @@ import widgets/toasts
 import ./desk
 import ./panels/masthead { Masthead }
 import ./panels/post { LetterPanel }
+import ./panels/records { Records }
 import ./panels/site_panel { SitePanel }
+import ./panels/standings { Standings }
 import ./panels/water_chart { WaterChart }
 import ./picture/gazette { Gazette }
 import ./picture/panorama { Panorama }
@@ -21,6 +23,8 @@ view Page() {
       }
       <div class="reports">
         <WaterChart/>
+        <Standings/>
+        <Records/>
       </div>
     </main>
     <toasts.ToastList/>
