@@ -1,6 +1,9 @@
 import widgets/toasts
 import ./desk
+import ./panels/finale { Finale }
+import ./panels/help { Help }
 import ./panels/masthead { Masthead }
+import ./panels/new_river { NewRiver }
 import ./panels/post { LetterPanel }
 import ./panels/records { Records }
 import ./panels/site_panel { SitePanel }
@@ -10,12 +13,17 @@ import ./picture/gazette { Gazette }
 import ./picture/panorama { Panorama }
 import ./session
 
+type Popup = help | new_game
+
 view Page() {
+  var popup: Popup? = none
+
   <div class="page light">
-    <Masthead/>
+    <Masthead on.help={@popup = :help} on.new_game={@popup = :new_game}/>
     <main>
       <Panorama/>
       <Gazette/>
+      if session.game.is_over() { <Finale on.again={@popup = :new_game}/> }
       if session.current.letter is some(letter) and desk.agreed is some(agreed) {
         <LetterPanel letter={letter} agreed={agreed}/>
       } else {
@@ -27,6 +35,8 @@ view Page() {
         <Records/>
       </div>
     </main>
+    if @popup == :help { <Help on.close={@popup = none}/> }
+    if @popup == :new_game { <NewRiver on.close={@popup = none}/> }
     <toasts.ToastList/>
   </div>
 }

@@ -1,10 +1,10 @@
 // The game that's being played, which is saved in the browser after every change.
 import storage
 import extra/undo { History }
-import ./rules/campaign { Campaign }
+import ./rules/campaign { Campaign, Rivalry }
 import ./rules/earnings
 import ./rules/game { Move, Refusal }
-import ./rules/opening
+import ./rules/opening { Start }
 
 var history = History<Campaign>.new()
 
@@ -45,3 +45,8 @@ pub fn take_back() {
 }
 
 pub fn answer(agrees: Bool) { @saved.change(campaign => campaign.answer(agrees)) }
+
+pub fn start_over(start: Start, rivalry: Rivalry) {
+  @history.clear()
+  @saved.set(Campaign(opening.new_game(u32(Random.below(1_000_000_000)), start), rivalry))
+}

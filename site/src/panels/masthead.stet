@@ -4,7 +4,7 @@ import ../rules/almanac { final_year }
 import ../rules/chronicle { dollars, ordinal }
 import ../session
 
-pub view Masthead() {
+pub view Masthead(on.help, on.new_game) {
   live game = session.game
 
   <header>
@@ -23,6 +23,8 @@ pub view Masthead() {
       <div><dt>"Years left"</dt><dd id="years-left">"{final_year - @game.date()}"</dd></div>
     </dl>
     <div class="buttons">
+      <button class="ghost" on.click={on.help()}>"How to play"</button>
+      <button class="ghost" on.click={on.new_game()}>"New game"</button>
       <button class="ghost" disabled={not session.can_undo} on.click={desk.undo()}>"Undo"</button>
       if not @game.is_over() {
         <button class="primary" disabled={desk.agreed is not none} on.click={session.end_year()}>

@@ -36,7 +36,6 @@ pub view Standings() {
     row => row.miller,
     @columns,
     default_sort: "-fortune",
-    is_paged: false,
   )
 
   <section class="card-panel">

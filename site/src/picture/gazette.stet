@@ -22,7 +22,7 @@ pub view Gazette() {
         "Yours is the mill with the red roof. Try a better wheel and bigger works for it below, or "
         "pick a site that's for sale. Then end the year. The largest fortune in {final_year} wins."
       </p>
-    } else if @news.is_empty() {
+    } else if @news.is_empty() and not session.game.is_over() {
       <p>"Your rivals have built nothing this year."</p>
     }
     <ul>

@@ -1,0 +1,38 @@
+import widgets/dialog
+import ../rules/almanac { final_year }
+
+pub view Help(on.close) {
+  <dialog.Dialog aria-label="How to play" on.close={on.close()}>
+    <div class="stack">
+      <h2 tabindex="-1" autofocus style.outline="none">"How to play"</h2>
+      <p>
+        "Pick a site, build what you can afford, and end the year. The largest fortune in {final_year} wins. "
+        "That's your cash, and half of what your mills would cost to build."
+      </p>
+      <p>
+        <b>"Power is water times fall. "</b>
+        "Raise your dam past the site above, and each foot that you gain is a foot that its wheel loses. "
+        "The staff on the right shows who has each of the river's sixty feet."
+      </p>
+      <p>
+        <b>"A higher dam needs consent. "</b>
+        "Everyone that it hurts, upstream or down, must be paid at least what they'd lose by {final_year}. "
+        "An empty site can be flooded for nothing, so be quick."
+      </p>
+      <p>
+        <b>"Ponds save the night's water. "</b>
+        "Mills work from six to six, and water takes two hours to reach the next site. "
+        "So your pond can leave the mill below dry at dawn, and shutting your sluice needs nobody's leave."
+      </p>
+      <p>
+        <b>"Grain is steady, and cloth pays more. "</b>
+        "But looms stand still without enough power, and the almanac warns of a panic."
+      </p>
+      <p>
+        <b>"Giants need room. "</b>
+        "Buy the mill above yours, pull it down, and take its fall with one tall dam."
+      </p>
+      <button class="primary" on.click={on.close()}>"Back to the river"</button>
+    </div>
+  </dialog.Dialog>
+}
