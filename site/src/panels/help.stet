@@ -22,7 +22,7 @@ pub view Help(on.close) {
       <p>
         <b>"Ponds save the night's water. "</b>
         "Mills work from six to six, and water takes two hours to reach the next site. "
-        "So your pond can leave the mill below dry at dawn, and shutting your sluice needs nobody's leave."
+        "So your pond can leave the mill below dry at dawn, and you only owe them for it if you've raised your dam past its natural fall."
       </p>
       <p>
         <b>"Grain is steady, and cloth pays more. "</b>

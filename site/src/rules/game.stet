@@ -5,7 +5,7 @@ import ./design { Design, building_cost }
 import ./earnings { income, income_over, outputs }
 import ./millers { Amounts, Dollars, Miller, miller_count }
 import ./river { Mill, River, dam_height, with_mill }
-import ./valley { Site, dam_limit, site_count }
+import ./valley { Site, dam_limit, natural_fall, site_count }
 
 // A miller sells a lesser mill for this many years of its earnings, on top of what it's worth.
 pub const years_purchase = 6
@@ -71,17 +71,24 @@ pub fn Game.rank(self, miller: Miller) -> Int {
 // The fortune that a miller will end with, if nothing on the river changes.
 pub fn Game.outlook(self, miller: Miller) -> Int { @fortune(miller) + @prospects(miller) }
 
+// Ponding behind a dam that's already been raised counts too. Otherwise a miller could raise it
+// with the sluice open, pay nothing to those below, and then shut the sluice.
+fn Game.needs_consent(self, site: Site, design: Design) -> Bool {
+  design.dam > dam_height(@river[site])
+    or (design.ponds_at_night and design.dam > natural_fall(site))
+}
+
 // The earnings that a higher dam would take from each neighbor, upstream or down, over the rest of
-// the game. Work that leaves the dam no higher needs nobody's consent, and so has no damages.
+// the game. Work that needs no consent has no damages.
 pub fn Game.damages(self, site: Site, mill: Mill) -> Amounts {
   spec altered = outputs(with_mill(@river, site, mill))
   claim every neighbor: Miller {
-    is_owed = neighbor != mill.owner and mill.design.dam > dam_height(@river[site])
+    is_owed = neighbor != mill.owner and @needs_consent(site, mill.design)
     lost = @prospects(neighbor) - income_over(altered, neighbor, @years_left())
     result[Int(neighbor)] == (if is_owed { max(0, lost) } else { 0 })
   }
 
-  if mill.design.dam <= dam_height(@river[site]) { return millers.no_payments }
+  if not @needs_consent(site, mill.design) { return millers.no_payments }
   before = outputs(@river)
   after = outputs(with_mill(@river, site, mill))
   Miller.all.map(neighbor => {

@@ -27,7 +27,15 @@ test "the mill below is owed too, if a larger pond starves it" {
   expect neighbors().damages(4, Mill { owner: :crane, design: greedy })[0] > 0
 }
 
-test "ponding behind the same dam needs no consent" {
+test "raising a dam first and ponding afterward doesn't get round the mill below" {
+  var game = neighbors()
+  open = Design { dam: 12, wheel: :breast, works: :merchant_mill }
+  game.play(:crane, :build(4, open, no_payments))
+  shut = Design { ..open, ponds_at_night: true }
+  expect game.play(:crane, :build(4, shut, no_payments)) fails Refusal.declined(:you)
+}
+
+test "ponding behind a dam of the natural height needs no consent" {
   var game = neighbors()
   ponding = Design { dam: 6, wheel: :breast, works: :merchant_mill, ponds_at_night: true }
   game.play(:crane, :build(4, ponding, no_payments))

@@ -63,14 +63,24 @@ fn mergers(game: Game, miller: Miller, site: Site) -> List<List<Move>> {
   builds(cleared, miller, site, clearing)
 }
 
-// For each likely height of dam, the moves that have been made and then the best mill to build.
+// For each likely dam, with and without ponding, the moves that have been made and then the best
+// mill to build.
 fn builds(game: Game, owner: Miller, site: Site, made: List<Move>) -> List<List<Move>> {
-  likely_heights(game, site).filter_map(dam => {
-    bare = Mill { owner, design: Design { dam, wheel: :undershot, works: :gristmill } }
-    budget = game.purse(owner) - settlement(game, site, bare).sum()
-    design = try best_design(game, site, bare, budget)
-    made + [Move.build(site, design, settlement(game, site, Mill { owner, design }))]
-  })
+  var plans = List<List<Move>>()
+  for dam in likely_heights(game, site) {
+    for ponds_at_night in [false, true] {
+      bare = Mill {
+        owner,
+        design: Design { dam, wheel: :undershot, works: :gristmill, ponds_at_night },
+      }
+
+      budget = game.purse(owner) - settlement(game, site, bare).sum()
+      design = best_design(game, site, bare, budget) else continue
+      plans.push(made + [Move.build(site, design, settlement(game, site, Mill { owner, design }))])
+    }
+  }
+
+  plans
 }
 
 // The present height, the greatest, and each that brings the pond just to the foot of another site.
@@ -92,7 +102,7 @@ fn settlement(game: Game, site: Site, mill: Mill) -> Amounts {
 
 // The most profitable machinery to put behind `mill`'s dam.
 fn best_design(game: Game, site: Site, mill: Mill, budget: Int) -> Design? {
-  choices = designs(mill.design.dam, game.date()).filter(it => game.cost_of(site, it) <= budget)
+  choices = refits(mill.design, game.date()).filter(it => game.cost_of(site, it) <= budget)
   if choices.is_empty() { return none }
   river = with_mill(game.river, site, mill)
   seat = setting(river, site)
@@ -109,12 +119,10 @@ fn best_design(game: Game, site: Site, mill: Mill, budget: Int) -> Design? {
   })
 }
 
-fn designs(dam: DamHeight, date: Int) -> List<Design> {
+fn refits(design: Design, date: Int) -> List<Design> {
   var all = List<Design>()
   for wheel in Wheel.all.filter(it => almanac.is_invented(it, date)) {
-    for works in Works.all {
-      for ponds_at_night in [false, true] { all.push(Design { dam, wheel, works, ponds_at_night }) }
-    }
+    for works in Works.all { all.push(Design { ..design, wheel, works }) }
   }
 
   all
