@@ -3,6 +3,7 @@ import ../daylight
 import ../desk
 import ../rules/valley { all_sites }
 import ./gauge { Gauge }
+import ./handle { DamHandle }
 import ./landscape { Hills }
 import ./layout { height, width }
 import ./plates { SiteButton }
@@ -24,6 +25,7 @@ pub view Panorama() {
         <Gauge river={desk.shown} selected={desk.site}/>
       </svg>
       for site in all_sites { <SiteButton site={site}/> }
+      if desk.can_build and desk.agreed is none { <DamHandle key={desk.site}/> }
       <TimeControls/>
     </div>
   </section>

@@ -1,0 +1,47 @@
+// A grip on the crest of the selected dam, for dragging it up and down. The slider on the drawing
+// board does the same from a keyboard.
+import icons { Icon }
+import page
+import ../desk
+import ../rules/design { Design }
+import ../rules/valley { DamHeight, dam_limit }
+import ./layout { across, bed_y, dam_x, down, pixels_per_foot }
+
+// Where a drag began.
+data Grip { screen_y: F64, dam: DamHeight }
+
+pub view DamHandle() {
+  var grip: Grip? = none
+
+  fn drag(screen_y: F64) {
+    start = @grip else return
+    picture = page.rect(".panorama") else return
+    one_foot = F64(pixels_per_foot) * picture.width / F64(layout.width)
+    feet = F64(start.dam) + (start.screen_y - screen_y) / one_foot
+    desk.revise(Design { ..desk.draft, dam: feet.round().to_int_clamped(1, dam_limit(desk.site)) })
+  }
+
+  fn abandon() {
+    if @grip.take() is some(start) { desk.revise(Design { ..desk.draft, dam: start.dam }) }
+  }
+
+  <div
+    class="handle"
+    aria-hidden="true"
+    style.left="{across(dam_x(desk.site) - 18)}%"
+    style.top="{down(bed_y(desk.site) - desk.draft.dam * pixels_per_foot)}%"
+    on.pointerdown={
+      if event.button == 0 {
+        @grip = Grip { screen_y: event.client_y, dam: desk.draft.dam }
+      }
+    }
+    on.pointermove={drag(event.client_y)}
+    on.pointerup={@grip = none}
+    on.pointercancel={abandon()}
+  >
+    <Icon name={icons.chevrons_up_down}/>
+    <span>
+      if desk.has_changes { "{desk.draft.dam} ft, proposed" } else { "Drag to raise" }
+    </span>
+  </div>
+}
