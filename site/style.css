@@ -7,6 +7,7 @@
   --font-size: 14px;
   --font-heading: "Iowan Old Style", "Palatino Linotype", Palatino, Georgia, "Liberation Serif", serif;
   --background: #f6efdf;
+  --secondary: #e9ddc2;
   --paper: #fffaee;
   --ink: #2c241b;
   --faded: #6a5c49;
@@ -20,6 +21,7 @@ body { color: var(--ink) }
 h1, h2, h3 { font-family: var(--font-heading); margin: 0 }
 h2 { font-size: 1.35rem }
 p { margin: 0 }
+dialog { background: var(--background) }
 
 /* Each miller has one color, wherever they appear. */
 .miller-you { --miller: #b93520 }
@@ -60,6 +62,8 @@ p { margin: 0 }
   background: var(--paper);
 }
 
+.slip:only-child { max-width: 30rem }
+
 .figures-list { margin: 0 }
 .figures-list > div { display: flex; justify-content: space-between; gap: 0.6rem; padding: 0.2rem 0 }
 .figures-list > div + div { border-top: 1px dotted var(--rule) }
@@ -67,6 +71,7 @@ p { margin: 0 }
 .figures-list small { display: block; color: var(--faded); font-size: 0.72rem; line-height: 1 }
 
 .card-panel {
+  --background: var(--paper);
   display: grid;
   grid-template-columns: minmax(0, 1fr);
   align-content: start;

@@ -1,4 +1,4 @@
-import test_tabs { css, open_tab }
+import test_tabs { css, open_blank_tab, open_tab }
 
 import ./helpers { open_game, text_of }
 
@@ -37,4 +37,34 @@ test "the news has only this year's moves" {
   first = text_of(tab, ".gazette li")
   tab.click("End 1831")
   expect not text_of(tab, ".gazette li").contains(first)
+}
+
+test "on a phone, the page fits and the valley scrolls to the selected site" {
+  tab = open_blank_tab()
+  tab.resize(390, 800)
+  tab.visit("/")
+  expect not tab.overflows_horizontally(css("html"))
+  expect 100.0 < tab.bounding_box(css("#plate-5")).x < 200.0
+  tab.click("Next site downstream")
+  expect 100.0 < tab.bounding_box(css("#plate-6")).x < 200.0
+}
+
+test "a save that can't be read gives a new game" {
+  tab = open_game([(5, :you)], cash: 77)
+  saved = tab.stored(:local, "campaign") else panic("nothing is saved")
+  tab.store(:local, "campaign", saved.replace("[77,", each("[", "[-1,", "?")))
+  tab.reload()
+  expect text_of(tab, "#cash") == "$1,500"
+}
+
+test "a draft is dropped when another tab changes the game" {
+  tab = open_game([(5, :you)])
+  tab.type("Height of the dam", "9")
+  open_tab("/").click("End 1830")
+  expect tab.value("Height of the dam") == "6"
+}
+
+test "clicking about at random breaks nothing" {
+  set_time_limit(120s)
+  open_tab("/").run_random_steps(150)
 }

@@ -1,10 +1,11 @@
 // The season and the time of day that the picture shows. They have no effect on the game.
+import browser
 import ./rules/pond { Watch, is_working, watch_count }
 import ./rules/river { Season }
 
 pub var season = Season.ordinary
 pub var watch: Watch = 7
-pub var is_running = true
+pub var is_running = not window.match_media("(prefers-reduced-motion: reduce)").matches
 
 pub live is_night = not is_working(@watch)
 

@@ -41,6 +41,13 @@ pub live shown = @proposed else session.game.river
 pub live outputs = earnings.outputs(@shown)
 pub live days = flow(@shown, daylight.season)
 
+// Another tab may have built on the site, or begun a new game.
+task drop_stale_draft {
+  restart on session.outside_changes
+
+  discard()
+}
+
 pub fn with_draft(design: Design) -> River {
   with_mill(session.game.river, @site, Mill { owner: :you, design })
 }

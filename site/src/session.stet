@@ -8,10 +8,13 @@ import ./rules/opening { Start }
 
 var history = History<Campaign>.new()
 
+// How many times another tab has changed the game.
+pub var outside_changes = 0
+
 live saved = storage.slot(
   "campaign",
   Campaign(opening.new_game(1, :middle), :keen),
-  on.outside_change: @history.clear(),
+  on.outside_change: catch_up(),
 )
 
 pub live current = @saved.value
@@ -19,6 +22,11 @@ pub live game = @current.game
 pub live outputs = earnings.outputs(@game.river)
 pub live income = earnings.income(@outputs, :you, @game.year())
 pub live can_undo = @history.can_undo()
+
+fn catch_up() {
+  @history.clear()
+  @outside_changes += 1
+}
 
 pub fn end_year() {
   @history.clear()

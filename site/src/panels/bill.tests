@@ -38,7 +38,8 @@ test "a draft can be discarded, and doesn't follow you to another site" {
   tab = open_game([(0, :you), (5, :you)])
   tab.click("Heron Bend")
   tab.type("Height of the dam", "20")
-  expect text_of(tab, "#dam-note") == "It backs 14 ft of water onto Middle Ford."
+  expect text_of(tab, "#dam-note")
+    == "It backs 14 ft of water onto Middle Ford, and reaches Alder Fork."
   expect text_of(tab, "#plate-2 .figures") == "Under water"
   tab.click("Discard")
   expect tab.value("Height of the dam") == "6"

@@ -12,6 +12,8 @@ import ../session
 pub view DamChoice() {
   live seat = setting(desk.shown, desk.site)
   live overreach = desk.draft.dam - natural_fall(desk.site)
+  live crest = places[desk.site].bed + desk.draft.dam
+  live farthest = places.find_where(place => place.bed < @crest) else desk.site
 
   <fieldset class="dam">
     <legend>"Dam"</legend>
@@ -29,7 +31,8 @@ pub view DamChoice() {
     </div>
     <p id="dam-note">
       if @overreach > 0 {
-        "It backs {@overreach} ft of water onto {places[desk.site - 1].name}. "
+        "It backs {@overreach} ft of water onto {places[desk.site - 1].name}"
+        if @farthest < desk.site - 1 { ", and reaches {places[@farthest].name}. " } else { ". " }
       } else if desk.site == 0 {
         "It can't stand higher than the lake. "
       } else {

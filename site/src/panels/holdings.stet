@@ -4,7 +4,7 @@ import ../desk
 import ../rules/chronicle { dollars }
 import ../rules/earnings { Output }
 import ../rules/game { years_purchase }
-import ../rules/river { setting }
+import ../rules/river { Mill, setting }
 import ../rules/survey { verdict }
 import ../session
 import ./bill { Outcome }
@@ -19,8 +19,12 @@ pub view OwnMill(made: Output) {
     </p>
   </div>
   <p class="muted">"Try any change, and watch the valley. Nothing is spent until you build."</p>
-  <button class="small" on.click={_ = desk.make(:pull_down(desk.site))}>
-    "Pull it down, and get {dollars(@design.worth(desk.site))}"
+}
+
+// This is kept away from where Build and Buy were, so that a double click on those can't hit it.
+pub view PullDown(mill: Mill) {
+  <button class="small end" on.click={_ = desk.make(:pull_down(desk.site))}>
+    "Pull it down, and get {dollars(mill.design.worth(desk.site))}"
   </button>
 }
 
@@ -80,7 +84,9 @@ pub view Particulars(made: Output) {
         </dd>
       </div>
       <div>
-        <dt>"This year"</dt>
+        <dt>
+          if session.game.is_over() { "Last year" } else { "This year" }
+        </dt>
         <dd>
           "{made.goods(session.game.year()).with_commas()} {@unit}, for {dollars(made.earnings(session.game.year()))} clear"
         </dd>

@@ -5,7 +5,7 @@ import ../rules/valley { natural_fall, places, site_count }
 import ../session
 import ./bill { Bill }
 import ./drawing_board { DamChoice, WheelChoice, WorksChoice }
-import ./holdings { OwnMill, Particulars, RivalMill }
+import ./holdings { OwnMill, Particulars, PullDown, RivalMill }
 
 pub view SitePanel() {
   live output = session.outputs[desk.site]
@@ -35,6 +35,7 @@ pub view SitePanel() {
       </button>
       <h2 id="site-name">{places[desk.site].name}</h2>
       <p class="named miller-{desk.standing?.owner.name else "none"}">{@holder}</p>
+      if desk.can_build and desk.standing is some(mill) { <PullDown mill={mill}/> }
     </header>
     <div class="parts">
       if desk.can_build {

@@ -9,6 +9,7 @@ const thickness = 12
 
 pub view Gauge(river: River, selected: Site) {
   <g class="gauge">
+    <rect class="board" x={left - 22} y={y_of(lake_level) - 25} width="42" height="337" rx="4"/>
     <text x={left + thickness} y={y_of(lake_level) - 10}>"Feet"</text>
     <rect x={left} y={y_of(lake_level)} width={thickness} height={lake_level * pixels_per_foot}/>
     for feet in 0..=lake_level by 12 { <text x={left - 5} y={y_of(feet) + 4}>"{feet}"</text> }

@@ -19,11 +19,14 @@ pub view Gazette() {
     <h2>"{@date}. {headline(@date)}"</h2>
     if session.game.turn == 0 {
       <p>
-        "Yours is the mill with the red roof. Try a better wheel and bigger works for it below, or "
+        "Yours is the mill with the red roof. Try a higher dam, a better wheel or bigger works, or "
         "pick a site that's for sale. Then end the year. The largest fortune in {final_year} wins."
       </p>
     } else if @news.is_empty() and not session.game.is_over() {
       <p>"Your rivals have built nothing this year."</p>
+    }
+    if session.current.letter is some(letter) {
+      <p><b>"{letter.writer.full_name} has written to you, and awaits your answer below."</b></p>
     }
     <ul>
       for index, entry in @news key index {

@@ -1,18 +1,30 @@
 // The side view of the valley, with all that's laid over it.
+import browser
 import ../daylight
 import ../desk
 import ../rules/valley { all_sites }
 import ./gauge { Gauge }
 import ./handle { DamHandle }
 import ./landscape { Hills }
-import ./layout { height, width }
+import ./layout { dam_x, height, width }
 import ./plates { SiteButton }
 import ./scene { RiverScene }
 import ./sky { Light, Sky, TimeControls }
 
+// On a narrower screen than this, the picture scrolls sideways.
+const least_width = 1120
+
 pub view Panorama() {
-  <section class="scroller" aria-label="The valley">
-    <div class="panorama">
+  task keep_site_in_view {
+    restart on desk.site
+
+    await next_draw()
+    screen = window.inner_width.to_int_clamped(0, least_width)
+    Window.scroll("valley", dam_x(desk.site) * least_width / width - screen / 2, 0)
+  }
+
+  <section id="valley" class="scroller" aria-label="The valley">
+    <div class="panorama" style.min-width="{least_width}px">
       <svg
         viewBox="0 0 {width} {height}"
         role="img"
@@ -26,7 +38,7 @@ pub view Panorama() {
       </svg>
       for site in all_sites { <SiteButton site={site}/> }
       if desk.can_build and desk.agreed is none { <DamHandle key={desk.site}/> }
-      <TimeControls/>
     </div>
+    <div class="pinned"><TimeControls/></div>
   </section>
 }

@@ -4,7 +4,7 @@
   padding: 8.3cqw 0.15cqw 0;
   border-radius: 0.6em;
   background: none;
-  font-size: 0.8cqw;
+  font-size: max(9.6px, 0.8cqw);
   line-height: 1.45;
   white-space: nowrap;
   cursor: pointer;

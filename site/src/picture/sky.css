@@ -16,7 +16,7 @@
   font-size: max(12px, 0.92cqw);
 }
 .clock, .seasons { display: flex; align-items: center; gap: 0.5em }
-.clock input { flex: 1; width: 8em; min-width: 0; accent-color: #f0d08a }
+.clock input { flex: 1; width: 8em; min-width: 0; filter: hue-rotate(35deg) brightness(2.3) }
 .clock p { width: 11.5em; line-height: 1.25; white-space: nowrap }
 .hours { display: block }
 
@@ -32,3 +32,8 @@ button {
 }
 button[aria-pressed="true"] { background: #f6ecd8; color: var(--ink) }
 :focus-visible { outline-color: #fff }
+
+/* Where the picture scrolls, these would cover the lower mills. */
+@media (max-width: 1119px) {
+  .time { position: static; padding: 0.6rem 1rem; background: #5b4736 }
+}

@@ -3,7 +3,7 @@
 import json { Json }
 import ./chronicle { Entry }
 import ./game { Game, Move, Refusal }
-import ./millers { Miller }
+import ./millers { Amounts, Miller }
 import ./planner
 
 // In any two years, each rival carries out this many plans at most.
@@ -27,7 +27,7 @@ pub type Campaign {
   pub readonly offended: List<Miller> = [],
   pub readonly entries: List<Entry> = [],
   // Every miller's fortune as each year began.
-  pub readonly fortunes: List<List<Int>>,
+  pub readonly fortunes: List<Amounts>,
 }
 
 pub Campaign is Json
@@ -36,7 +36,7 @@ pub fn Campaign.new(take game: Game, rivalry: Rivalry) -> Campaign {
   Campaign { fortunes: [fortunes_in(game)], game, rivalry }
 }
 
-fn fortunes_in(game: Game) -> List<Int> { Miller.all.map(miller => game.fortune(miller)) }
+fn fortunes_in(game: Game) -> Amounts { Miller.all.map(miller => game.fortune(miller)) }
 
 // Makes a move for the player, or says why not. An offer that's too low offends the neighbor.
 pub fn Campaign.attempt(edit self, move: Move) -> Refusal? {
