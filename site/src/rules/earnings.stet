@@ -27,6 +27,15 @@ fn monthly_goods(mill: Mill, seat: Setting, day: Day) -> Int {
 }
 
 pub fn outputs(river: River) -> Outputs {
+  // A mill's goods come from its own stretch of fall, and the water that goes through its wheel.
+  claim every site in 0..site_count {
+    match river[site] {
+      some(mill) =>
+        result[site] == output(mill, setting(river, site), season => flow(river, season)[site])
+      none => result[site] is none
+    }
+  }
+
   flows = Season.all.map(season => flow(river, season))
   List.filled_by(site_count, site => {
     river[site].map(mill => output(mill, setting(river, site), season => flows[Int(season)][site]))

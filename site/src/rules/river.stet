@@ -75,3 +75,9 @@ pub fn flow(river: River, season: Season) -> List<Day> {
 
   days
 }
+
+// However the mills pond it, the sea gets all that the brooks bring in a day.
+pub proof fn all_water_reaches_the_sea(river: River, season: Season) {
+  claim flow(river, season)[site_count - 1].sum(passage => passage.used + passage.spilled)
+    == watch_count * places.sum(place => place.brook) * season.swell
+}
