@@ -6,8 +6,8 @@
   --radius: 6px;
   --font-size: 14px;
   --font-heading: "Iowan Old Style", "Palatino Linotype", Palatino, Georgia, "Liberation Serif", serif;
-  --background: #f6efdf;
-  --secondary: #e9ddc2;
+  --background: light-dark(#f6efdf, #1c1712);
+  --secondary: light-dark(#ece1c8, #2c241b);
   --paper: #fffaee;
   --ink: #2c241b;
   --faded: #6a5c49;

@@ -17,6 +17,7 @@ pub view Bargain(estimate: Estimate, purse: Int, on.offer: Amounts, on.close) {
         "You can offer less than they ask. But anyone who turns you down won't hear another offer this year."
       </p>
       for rival in estimate.owed() {
+        // allow(old-index): each miller's place in the offers is fixed.
         <Offer
           rival={rival}
           loss={estimate.losses[Int(rival)]}
