@@ -35,3 +35,11 @@ test "the fortunes and the chronicle grow with the years" {
   tab.click("Fortunes")
   expect tab.attribute(css(".line.miller-you"), "d") == "M 0,120 20,104 h 0"
 }
+
+test "a dry year is forecast, and earns less" {
+  tab = open_game([(5, :you)])
+  saved = tab.stored(:local, "campaign") else panic("nothing is saved")
+  tab.store(:local, "campaign", saved.replace("fair", "dry"))
+  expect text_of(tab, "#this-year").contains("dry year, with 1 month of freshet and 6 of drought")
+  expect text_of(tab, "#income") == "$179"
+}

@@ -62,6 +62,6 @@ fn power_from(units: pond.Units) -> Int {
 }
 
 fn steps(day: Day, scale: F64) -> Text {
-  levels = day.map(passage => F64(baseline) - F64(passage.arriving) * scale)
+  levels = day.map(passage => (F64(baseline) - F64(passage.arriving) * scale).to_fixed(1))
   "M 0 {levels[0]} " + levels.map(level => "V {level} h {column}").join(" ")
 }

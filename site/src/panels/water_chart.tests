@@ -18,6 +18,9 @@ test "a pond's water can be followed through the day, and down to the wheel that
   expect tab.attribute(css("[data-watch='6'] .used"), "height") == "104"
   expect tab.attribute(css("[data-watch='0'] .used"), "height") == "0"
 
+  // The line of what arrives is level, at nine twentieths of the tallest bar.
+  expect tab.attribute(css("path.arriving"), "d") == "M 0 93.2" + " V 93.2 h 36".repeat(12)
+
   below = css(".machinery[data-site='5'] .turning")
   tab.type("Time of day", "6")
   expect tab.count(below) == 0 and text_of(tab, ".bubble") == "Low water!"

@@ -56,3 +56,10 @@ test "letters about your only mill never cost you, and little mills give way to 
   expect all_sites.count(site => setting(campaign.game.river, site).fall >= 12) >= 2
   expect campaign.fortunes.size == 21
 }
+
+test "sleepy rivals build every other year, and keen ones every year" {
+  (rivalry, builds) = each((Rivalry.sleepy, 1), (Rivalry.keen, 2))
+  var campaign = Campaign(game_with([]), rivalry)
+  campaign.end_year()
+  expect campaign.entries.size == builds * 2
+}
