@@ -129,7 +129,18 @@ pub fn Game.buyout_price(self, site: Site) -> Dollars {
   made.mill.design.worth(site) + made.earnings_over(left[..years])
 }
 
+spec fn Game.may_build(self, site: Site, mill: Mill, payments: Amounts) -> Bool {
+  losses = @damages(site, mill)
+  @obstacle(site, mill, payments.sum()) is none and every neighbor: Miller {
+    payments[Int(neighbor)] >= @settling_price(neighbor, losses[Int(neighbor)])
+  }
+}
+
 pub fn Game.play(edit self, miller: Miller, move: Move) {
+  claim if move is :build(site, design, payments) and not old @is_over() {
+    succeeds == old @may_build(site, Mill { owner: miller, design }, payments)
+  }
+
   claim if fails { identical(self, old self) }
 
   // Whatever the move, if it leaves any dam higher then no other miller ends up poorer for it.
@@ -164,17 +175,12 @@ pub fn Game.cost_of(self, site: Site, design: Design) -> Dollars {
 }
 
 fn Game.build(edit self, site: Site, mill: Mill, payments: Amounts) {
-  spec damages = old @damages(site, mill)
-  spec all_agree = every neighbor: Miller {
-    payments[Int(neighbor)] >= (old self).settling_price(neighbor, damages[Int(neighbor)])
-  }
-
   claim if fails { identical(self, old self) }
   claim if succeeds {
     identical(self, Game { ..old self, river: with_mill(old @river, site, mill), cash: @cash })
   }
 
-  claim succeeds == (all_agree and old @obstacle(site, mill, payments.sum()) is none)
+  claim succeeds == old @may_build(site, mill, payments)
   claim if succeeds {
     every other: Miller {
       other == mill.owner or @purse(other) == old @purse(other) + payments[Int(other)]
