@@ -7,7 +7,7 @@
   --font-size: 14px;
   --font-heading: "Iowan Old Style", "Palatino Linotype", Palatino, Georgia, "Liberation Serif", serif;
   --background: light-dark(#f6efdf, #1c1712);
-  --secondary: light-dark(#ece1c8, #2c241b);
+  --secondary: light-dark(#f0e6cf, #2c241b);
   --paper: #fffaee;
   --ink: #2c241b;
   --faded: #6a5c49;

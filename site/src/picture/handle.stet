@@ -5,6 +5,7 @@ import page
 import ../desk
 import ../rules/design { Design }
 import ../rules/valley { DamHeight, dam_limit }
+import ../session
 import ./layout { across, bed_y, dam_x, down, pixels_per_foot }
 
 // Where a drag began.
@@ -40,8 +41,10 @@ pub view DamHandle() {
     on.pointercancel={abandon()}
   >
     <Icon name={icons.chevrons_up_down}/>
-    <span>
-      if desk.has_changes { "{desk.draft.dam} ft, proposed" } else { "Drag to raise" }
-    </span>
+    if desk.has_changes {
+      <span>"{desk.draft.dam} ft, proposed"</span>
+    } else if session.game.turn == 0 {
+      <span>"Drag to raise"</span>
+    }
   </div>
 }
