@@ -7,7 +7,6 @@
   --font-size: 14px;
   --font-heading: "Iowan Old Style", "Palatino Linotype", Palatino, Georgia, "Liberation Serif", serif;
   --background: light-dark(#f6efdf, #1c1712);
-  --secondary: light-dark(#f0e6cf, #2c241b);
   --paper: #fffaee;
   --ink: #2c241b;
   --faded: #6a5c49;
@@ -22,6 +21,7 @@ h1, h2, h3 { font-family: var(--font-heading); margin: 0 }
 h2 { font-size: 1.35rem }
 p { margin: 0 }
 dialog { background: var(--background) }
+button.small, .slip button:not(.primary, .ghost) { background: #e9ddc2 }
 
 /* Each miller has one color, wherever they appear. */
 .miller-you { --miller: #b93520 }
