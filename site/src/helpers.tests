@@ -1,19 +1,20 @@
 import json
 import test_tabs { BrowserTab, css, open_tab }
 import ./rules/campaign { Campaign }
-import ./rules/helpers { game_with }
+import ./rules/game { Game }
+import ./rules/helpers { fair_game, gristmill }
 import ./rules/millers { Dollars, Miller }
 import ./rules/valley { Site }
 
-// Opens a game of little mills in which every year is fair, with grain at 10¢ and cloth at 15¢, so
-// that its figures can be worked out by hand. The mills at sites 4 and 5 each earn $217 a year, as
-// rules/earnings.tests shows.
+// Opens a game of little mills in which every year is fair. The mills at sites 4 and 5 each earn
+// $217 a year, as rules/earnings.tests shows.
 pub fn open_game(owners: [(Site, Miller)], cash: Dollars = 10_000) -> BrowserTab {
-  game = game_with(owners, cash: cash)
-  steady = List.filled(20, `{"weather":"fair","grain":10,"cloth":15}`).join(",")
-  saved = json.encode(Campaign(game, :keen)).replace(json.encode(game.almanac), "[{steady}]")
+  open_saved(fair_game(owners.map(((site, owner)) => (site, owner, gristmill(site))), cash: cash))
+}
+
+pub fn open_saved(game: Game) -> BrowserTab {
   tab = open_tab("/")
-  tab.store(:local, "campaign", saved)
+  tab.store(:local, "campaign", json.encode(Campaign(game, :keen)))
   tab.reload()
   tab
 }

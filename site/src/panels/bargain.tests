@@ -1,5 +1,6 @@
-import test_tabs { BrowserTab }
-import ../helpers { open_game, text_of }
+import test_tabs { BrowserTab, open_tab }
+import ../helpers { choose, open_game, open_saved, text_of }
+import ../rules/helpers as rule_helpers { fair_game, flour_mill, gristmill }
 import ../rules/millers { Dollars }
 
 with test_tabs
@@ -48,4 +49,43 @@ test "walking away costs nothing, and the next talk starts afresh" {
   tab.click("Not now")
   tab.click("Make an offer…")
   expect tab.value("Offer to Crane") == "2370"
+}
+
+// Crane's mill above would be flooded by a foot, and your pond can help or hurt his mill below.
+fn bargain_between_two_mills(works: Str, ponds: Bool) -> BrowserTab {
+  tab = open_saved(fair_game([
+    (4, :crane, gristmill(4)), (5, :you, gristmill(5)), (6, :crane, flour_mill(6)),
+  ]))
+  tab.type("Height of the dam", "7")
+  choose(tab, "Breast")
+  choose(tab, works)
+  if ponds { tab.click("Pond the night's water") }
+  expect tab.is_visible("Crane asks")
+  tab.click("Make an offer…")
+  tab
+}
+
+test "a neighbor's mill that gains doesn't offset one that loses" {
+  // With ponding, Two Waters would gain $1,700.
+  tab = bargain_between_two_mills("Flour mill", each(false, true))
+  expect text_of(tab, ".terms") == "Would lose $720 by 1850, and asks $1,080."
+  tab.type("Offer to Crane", "719")
+  tab.click("Offer and build")
+  expect tab.is_visible("Josiah Crane turns you down. Nothing was paid or built.")
+}
+
+test "the losses of a neighbor's mills are added up" {
+  // Middle Ford would lose $720, and Two Waters $120.
+  tab = bargain_between_two_mills("Merchant mill", true)
+  expect text_of(tab, ".terms") == "Would lose $840 by 1850, and asks $1,260."
+}
+
+test "in the first game, ponding doesn't let you flood Thayer for nothing" {
+  tab = open_tab("/")
+  tab.click("End 1830")
+  tab.type("Height of the dam", "13")
+  choose(tab, "Fulling mill")
+  expect tab.is_visible("Thayer asks")
+  tab.click("Pond the night's water")
+  expect tab.is_visible("Thayer asks")
 }

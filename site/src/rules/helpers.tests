@@ -1,3 +1,5 @@
+import json
+import ./almanac { first_year }
 import ./design { Design }
 import ./game { Game }
 import ./millers { Dollars, Miller }
@@ -8,8 +10,30 @@ pub fn gristmill(site: Site) -> Design {
   Design { dam: natural_fall(site), wheel: :undershot, works: :gristmill }
 }
 
+pub fn flour_mill(site: Site) -> Design {
+  Design { dam: natural_fall(site), wheel: :breast, works: :flour_mill }
+}
+
+pub fn ponding(design: Design) -> Design { Design { ..design, ponds_at_night: true } }
+
 pub fn game_with(owners: [(Site, Miller)], cash: Dollars = 10_000) -> Game {
   var river: River = List.filled(site_count, none)
   for (site, owner) in owners { river[site] = Mill { owner, design: gristmill(site) } }
   Game(1, river, List.filled(5, cash))
+}
+
+// Every year is fair, with grain at 10¢ and cloth at 15¢, so figures can be worked out by hand.
+pub fn fair_game(
+  mills: [(Site, Miller, Design)],
+  date: Int = first_year,
+  cash: Dollars = 10_000,
+) -> Game {
+  var river: River = List.filled(site_count, none)
+  for (site, owner, design) in mills { river[site] = Mill { owner, design } }
+  game = Game(1, river, List.filled(5, cash))
+  steady = List.filled(20, `{"weather":"fair","grain":10,"cloth":15}`).join(",")
+  saved = json.encode(game)
+    .replace(json.encode(game.almanac), "[{steady}]")
+    .replace(`"turn":0`, `"turn":` + "{date - first_year}")
+  json.try_decode<Game>(saved) else panic("the game can't be read back")
 }
