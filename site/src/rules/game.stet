@@ -71,6 +71,16 @@ pub fn Game.rank(self, miller: Miller) -> Int {
 // The fortune that a miller will end with, if nothing on the river changes.
 pub fn Game.outlook(self, miller: Miller) -> Int { @fortune(miller) + @prospects(miller) }
 
+// What a miller's losing mills would lose by the end, of those that are still theirs on `altered`.
+pub spec fn Game.harm_to(self, miller: Miller, altered: River) -> Int {
+  range_list(0, site_count).sum(site => {
+    is_kept = @river[site]?.owner == miller and altered[site]?.owner == miller
+    before = outputs(@river)[site]?.earnings_over(@years_left()) else 0
+    after = outputs(altered)[site]?.earnings_over(@years_left()) else 0
+    if is_kept and after < before { before - after } else { 0 }
+  })
+}
+
 // Ponding behind a dam that's already been raised counts too. Otherwise a miller could raise it
 // with the sluice open, pay nothing to those below, and then shut the sluice.
 fn Game.needs_consent(self, site: Site, design: Design) -> Bool {
@@ -148,6 +158,13 @@ pub fn Game.play(edit self, miller: Miller, move: Move) {
     every other: Miller {
       other == miller
         or @purse(other) + @prospects(other) >= old @purse(other) + old @prospects(other)
+    }
+  }
+
+  // A gain can be taken away again for free, so it's no payment for what another mill loses.
+  claim if succeeds and move is :build(site, design, _) and old @needs_consent(site, design) {
+    every other: Miller {
+      other == miller or @purse(other) >= old @purse(other) + (old self).harm_to(other, @river)
     }
   }
 
