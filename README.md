@@ -23,7 +23,7 @@ The rest is only tested: the figures for costs, power, earnings and buyouts, whe
 
 ## Where the brief was silent
 
-- "The earnings it would take away" are all of them up to 1850, at the almanac's weather and prices, which everyone can read in advance. They're netted over a neighbor's mills, and mills downstream count too.
+- "The earnings it would take away" are all of them up to 1850, at the almanac's weather and prices, which everyone can read in advance. They're counted mill by mill, upstream and down, whoever builds. A mill that would gain counts as nothing, and offsets no other.
 - Ponding behind a dam of no more than the site's natural fall is free, even if it starves someone. Any work that leaves a taller one ponding needs consent, so you can't raise it first and shut the sluice afterward.
 - A new dam counts as a higher one. An empty site can be flooded for nothing. No dam is over 24 feet, or higher than the lake.
 - Fall is measured from the crest, however far the pond is drawn down.

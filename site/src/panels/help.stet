@@ -17,6 +17,7 @@ pub view Help(on.close) {
       <p>
         <b>"A higher dam needs consent. "</b>
         "Everyone that it hurts, upstream or down, must be paid at least what they'd lose by {final_year}. "
+        "That's counted mill by mill, so one that would gain offsets no other. "
         "An empty site can be flooded for nothing, so be quick."
       </p>
       <p>

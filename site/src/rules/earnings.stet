@@ -1,10 +1,10 @@
 // Turns water into goods, and goods into dollars.
 import ./almanac { Year }
 import ./design { Setting }
-import ./millers { Miller }
+import ./millers { Dollars, Miller }
 import ./pond { Day }
 import ./river { Mill, River, Season, flow, setting }
-import ./valley { site_count }
+import ./valley { all_sites, site_count }
 
 // What a mill makes in a month of each season. A horsepower that's kept up for one watch a day
 // makes a bushel or a yard a month.
@@ -67,4 +67,14 @@ pub fn income(all: Outputs, miller: Miller, year: Year) -> Int {
 
 pub fn income_over(all: Outputs, miller: Miller, years: [Year]) -> Int {
   years.sum(year => income(all, miller, year))
+}
+
+// What a change to the river takes from the mills that a miller keeps. A mill that gains counts as
+// nothing, and offsets no other.
+pub fn loss_over(before: Outputs, after: Outputs, miller: Miller, years: [Year]) -> Dollars {
+  all_sites.sum(site => match (before[site], after[site]) {
+    (some(was), some(now)) if was.mill.owner == miller and now.mill.owner == miller =>
+      max(0, was.earnings_over(years) - now.earnings_over(years))
+    else => 0
+  })
 }

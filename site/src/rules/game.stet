@@ -2,7 +2,7 @@
 import json { Json }
 import ./almanac { Almanac, Year, first_year, year_count }
 import ./design { Design, building_cost }
-import ./earnings { income, income_over, outputs }
+import ./earnings { income, income_over, loss_over, outputs }
 import ./millers { Amounts, Dollars, Miller, miller_count }
 import ./river { Mill, River, dam_height, with_mill }
 import ./valley { Site, dam_limit, natural_fall, site_count }
@@ -91,20 +91,17 @@ fn Game.needs_consent(self, site: Site, design: Design) -> Bool {
 // The earnings that a higher dam would take from each neighbor, upstream or down, over the rest of
 // the game. Work that needs no consent has no damages.
 pub fn Game.damages(self, site: Site, mill: Mill) -> Amounts {
-  spec altered = outputs(with_mill(@river, site, mill))
   claim every neighbor: Miller {
     is_owed = neighbor != mill.owner and @needs_consent(site, mill.design)
-    lost = @prospects(neighbor) - income_over(altered, neighbor, @years_left())
-    result[Int(neighbor)] == (if is_owed { max(0, lost) } else { 0 })
+    harm = @harm_to(neighbor, with_mill(@river, site, mill))
+    result[Int(neighbor)] == (if is_owed { harm } else { 0 })
   }
 
   if not @needs_consent(site, mill.design) { return millers.no_payments }
   before = outputs(@river)
   after = outputs(with_mill(@river, site, mill))
   Miller.all.map(neighbor => {
-    lost =
-      income_over(before, neighbor, @years_left()) - income_over(after, neighbor, @years_left())
-    if neighbor == mill.owner { 0 } else { max(0, lost) }
+    if neighbor == mill.owner { 0 } else { loss_over(before, after, neighbor, @years_left()) }
   })
 }
 
