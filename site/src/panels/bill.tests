@@ -1,4 +1,4 @@
-import test_tabs { css }
+import test_tabs { BrowserTab, css, open_tab }
 import ../helpers { choose, open_game, text_of }
 
 with test_tabs
@@ -56,4 +56,36 @@ test "a higher dam shows what it takes from the mill above" {
 
   // Crane asks for 20 years of $79, and half as much again.
   expect text_of(tab, ".slip dd").starts_with("$140 | $2,370 | ")
+}
+
+fn draw_a_pond_above_pike(dam: Int) -> BrowserTab {
+  tab = open_game([(5, :pike)])
+  tab.click("Middle Ford")
+  tab.type("Height of the dam", "{dam}")
+  choose(tab, "Breast")
+  choose(tab, "Merchant mill")
+  tab.click("Pond the night's water")
+  tab
+}
+
+test "a new dam of the natural fall ponds for free, though the mill below loses by it" {
+  tab = draw_a_pond_above_pike(6)
+  expect text_of(tab, "#plate-5 .change") == "−$31 a year" and not tab.is_visible("Pike asks")
+  tab.click("Buy the site and build")
+  expect text_of(tab, "#cash, #plate-5 .figures") == "$6,740 | 6 ft · $186"
+}
+
+test "a new dam that's a foot taller needs consent" {
+  tab = draw_a_pond_above_pike(7)
+  tab.click("Make an offer…")
+  expect text_of(tab, ".terms") == "Would lose $580 by 1850, and asks $870."
+}
+
+test "in the first game, nobody is paid for a pond of the natural height at Raven Gorge" {
+  tab = open_tab("/")
+  tab.click("Raven Gorge")
+  choose(tab, "Fulling mill")
+  tab.click("Pond the night's water")
+  tab.click("Buy the site and build")
+  expect text_of(tab, "#cash") == "${1500 - 220 - 192 - 100 - 600}"
 }
