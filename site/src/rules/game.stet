@@ -97,6 +97,12 @@ pub fn Game.damages(self, site: Site, mill: Mill) -> Amounts {
     result[Int(neighbor)] == (if is_owed { harm } else { 0 })
   }
 
+  // Within the natural fall, nobody is owed for anything but the raising of a standing dam.
+  spec is_raised = @river[site] is some(standing) and standing.design.dam < mill.design.dam
+  claim if mill.design.dam <= natural_fall(site) and not is_raised {
+    every loss in result { loss == 0 }
+  }
+
   if not @needs_consent(site, mill.design) { return millers.no_payments }
   before = outputs(@river)
   after = outputs(with_mill(@river, site, mill))
