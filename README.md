@@ -17,15 +17,15 @@ These are proved for every arrangement of mills, and for the rivals' moves as we
 
 - **No stretch of fall powers two wheels.** A wheel has the drop from its dam's crest to the highest water backed up from below, and no foot of that is another wheel's. A mill's goods are worked out from that fall and the water through its wheel, and its power is never more than the one times the other. (fall.stet, earnings.stet, design.stet)
 - **All water is stored or passed downstream, in whole units.** That holds at each dam in each two hours. No pond holds more than its mill may store, what leaves one site reaches the next two hours later, and each day the sea gets all that the brooks brought. (pond.stet, river.stet)
-- **A neighbor agrees to a higher dam only when the payment covers the earnings that it would take away.** After any move that leaves a dam higher, every other miller's cash and remaining earnings add up to no less than before. Those earnings are the ones that the years really pay, if nothing else changes. A lawful, affordable build goes ahead just when each neighbor's price is met, that price is between their loss and half as much again, and a refused move changes no mill and no purse. (game.stet)
+- **A neighbor agrees to a higher dam only when the payment covers the earnings that it would take away.** After any move that raises a dam, or leaves a new one taller than its natural fall, every other miller's cash and remaining earnings add up to no less than before. Those earnings are the ones that the years really pay, if nothing else changes. A lawful, affordable build goes ahead just when each neighbor's price is met, that price is between their loss and half as much again, and a refused move changes no mill and no purse. (game.stet)
 
 The rest is only tested: the figures for costs, power, earnings and buyouts, when a pond fills and empties, how the rivals choose their moves, that they wait for your answer before they flood or buy your mill, that a refused offer ends the talks for a year, saving, Undo, and all that the page draws and says.
 
 ## Where the brief was silent
 
 - "The earnings it would take away" are all of them up to 1850, at the almanac's weather and prices, which everyone can read in advance. They're counted mill by mill, upstream and down, whoever builds. A mill that would gain counts as nothing, and offsets no other.
-- Ponding behind a dam of no more than the site's natural fall is free, even if it starves someone. Any work that leaves a taller one ponding needs consent, so you can't raise it first and shut the sluice afterward.
-- A new dam counts as a higher one. An empty site can be flooded for nothing. No dam is over 24 feet, or higher than the lake.
+- Three kinds of work need consent: raising a standing dam, building a new one taller than its site's natural fall, and any work that leaves such a tall dam ponding. So you can't raise it first and shut the sluice afterward. A new dam of no more than the natural fall needs none, ponding or not.
+- An empty site can be flooded for nothing. No dam is over 24 feet, or higher than the lake.
 - Fall is measured from the crest, however far the pond is drawn down.
 - A rival sells a lesser mill for its worth and six years' earnings, and their best for its worth and all its remaining earnings. So a buyout, unlike a higher dam, can leave the seller poorer in the end. You can always refuse one.
 - A mill that wouldn't cover its upkeep earns nothing, so nobody goes into debt.

@@ -16,6 +16,7 @@ pub view Help(on.close) {
       </p>
       <p>
         <b>"A higher dam needs consent. "</b>
+        "That's any standing dam that's raised, or a new one that's taller than its site's natural fall. "
         "Everyone that it hurts, upstream or down, must be paid at least what they'd lose by {final_year}. "
         "That's counted mill by mill, so one that would gain offsets no other. "
         "An empty site can be flooded for nothing, so be quick."
@@ -23,7 +24,8 @@ pub view Help(on.close) {
       <p>
         <b>"Ponds save the night's water. "</b>
         "Mills work from six to six, and water takes two hours to reach the next site. "
-        "So your pond can leave the mill below dry at dawn, and you only owe them for it if you've raised your dam past its natural fall."
+        "So your pond can leave the mill below dry at dawn. "
+        "You only owe them for it if your dam is taller than its natural fall, or if you're raising a standing dam."
       </p>
       <p>
         <b>"Grain is steady, and cloth pays more. "</b>

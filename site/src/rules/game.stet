@@ -81,10 +81,11 @@ pub spec fn Game.harm_to(self, miller: Miller, altered: River) -> Int {
   })
 }
 
-// Ponding behind a dam that's already been raised counts too. Otherwise a miller could raise it
-// with the sluice open, pay nothing to those below, and then shut the sluice.
+// A new dam may take its site's natural fall for free. Ponding behind a taller dam counts even if
+// it isn't being raised. Otherwise a miller could raise it with the sluice open, pay nothing to
+// those below, and then shut the sluice.
 fn Game.needs_consent(self, site: Site, design: Design) -> Bool {
-  design.dam > dam_height(@river[site])
+  design.dam > (@river[site]?.design.dam else natural_fall(site))
     or (design.ponds_at_night and design.dam > natural_fall(site))
 }
 
@@ -156,8 +157,11 @@ pub fn Game.play(edit self, miller: Miller, move: Move) {
 
   claim if fails { identical(self, old self) }
 
-  // Whatever the move, if it leaves any dam higher then no other miller ends up poorer for it.
-  claim if any site in 0..site_count { dam_height(@river[site]) > dam_height(old @river[site]) } {
+  // Whatever the move, if it raises a dam, or leaves a new one taller than its natural fall, then
+  // no other miller ends up poorer for it.
+  claim if any site in 0..site_count {
+    dam_height(@river[site]) > ((old @river)[site]?.design.dam else natural_fall(site))
+  } {
     every other: Miller {
       other == miller
         or @purse(other) + @prospects(other) >= old @purse(other) + old @prospects(other)

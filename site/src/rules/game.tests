@@ -1,4 +1,4 @@
-import ./helpers { game_with, gristmill }
+import ./helpers { fair_game, game_with, gristmill }
 import ./millers { no_payments }
 
 const higher = Design { ..gristmill(5), dam: 8 }
@@ -40,6 +40,12 @@ test "ponding behind a dam of the natural height needs no consent" {
   ponding = Design { dam: 6, wheel: :breast, works: :merchant_mill, ponds_at_night: true }
   game.play(:crane, :build(4, ponding, no_payments))
   expect game.prospects(:you) < neighbors().prospects(:you)
+}
+
+test "raising a low dam needs consent, even within its natural fall" {
+  var game = fair_game([(4, :crane, Design { ..gristmill(4), dam: 5 }), (5, :you, gristmill(5))])
+  raised = Design { dam: 6, wheel: :breast, works: :merchant_mill, ponds_at_night: true }
+  expect game.play(:crane, :build(4, raised, no_payments)) fails Refusal.declined(:you)
 }
 
 test "an empty site can be flooded for nothing" {
