@@ -1,17 +1,30 @@
 import json
 import test_tabs { BrowserTab, open_tab }
-import ../helpers { open_game, text_of }
+import ../helpers { open_game, open_saved, text_of }
 import ../rules/design { Design }
+import ../rules/helpers as rule_helpers { below_thayer, flour_mill, gristmill, thayers_giant }
+import ../rules/millers { Dollars }
 
 with test_tabs
 
 const higher = Design { dam: 8, wheel: :undershot, works: :gristmill }
 
+fn deliver(tab: BrowserTab, letter: Letter) {
+  saved = tab.stored(:local, "campaign") else panic("nothing is saved")
+  field = `"letter":` + json.encode(letter)
+  tab.store(:local, "campaign", saved.replace(`"rivalry"`, field + `,"rivalry"`))
+}
+
 fn letter_from_crane(moves: List<Move>) -> BrowserTab {
   tab = open_game([(4, :you), (5, :crane), (8, :you)])
-  saved = tab.stored(:local, "campaign") else panic("nothing is saved")
-  letter = json.encode(Letter { writer: :crane, moves })
-  tab.store(:local, "campaign", saved.replace(`"rivalry"`, `"letter":` + letter + `,"rivalry"`))
+  deliver(tab, Letter { writer: :crane, moves })
+  tab
+}
+
+fn letter_from_thayer(game: Game, offer: Dollars) -> BrowserTab {
+  tab = open_saved(game)
+  moves: List<Move> = [:pull_down(4), :build(5, thayers_giant, [offer, 0, 0, 0, 0])]
+  deliver(tab, Letter { writer: :thayer, moves })
   tab
 }
 
@@ -34,6 +47,19 @@ test "an offer for your lesser mill is shown for the poor bargain that it is" {
   expect text_of(tab, ".slip dd") == "$1,682 | $459 → $242 | −$3,038"
   tab.click("Agree")
   expect text_of(tab, "#cash, #plate-4 .figures") == "$11,682 | Under water"
+}
+
+test "a letter names the mill that would be pulled down, and gives the whole plan's loss" {
+  (game, loss, offer) =
+    each((below_thayer(6, gristmill(6)), 84, 105), (below_thayer(7, flour_mill(7)), 546, 682))
+  tab = letter_from_thayer(game, offer)
+  expect text_of(tab, "#letter-text")
+    == "Neighbor, I mean to pull down my mill at Middle Ford. "
+      + "I mean to have a dam of 12 ft at Heron Bend. "
+      + "I reckon it would take ${loss} from your earnings by 1850, and I offer you ${offer}."
+  (reply, outcome) = each(("Agree", "$10,{offer} | Under water"), ("Refuse", "$10,000 | 6 ft"))
+  tab.click(reply)
+  expect text_of(tab, "#cash, #plate-4 .figures").starts_with(outcome)
 }
 
 test "sooner or later, a rival writes" {

@@ -37,3 +37,14 @@ pub fn fair_game(
     .replace(`"turn":0`, `"turn":` + "{date - first_year}")
   json.try_decode<Game>(saved) else panic("the game can't be read back")
 }
+
+// In 1836, Thayer ponds at Middle Ford and Heron Bend, and you have one mill.
+pub fn below_thayer(site: Site, design: Design) -> Game {
+  fair_game(
+    [(4, :thayer, ponding(flour_mill(4))), (5, :thayer, ponding(flour_mill(5))), (site, :you, design)],
+    date: 1836,
+  )
+}
+
+// What she might build at Heron Bend in place of both.
+pub const thayers_giant = Design { dam: 12, wheel: :breast, works: :merchant_mill, ponds_at_night: true }
