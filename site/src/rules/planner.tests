@@ -1,4 +1,6 @@
-import ./helpers { below_thayer, flour_mill, game_with, gristmill, thayers_giant }
+import random
+import ./helpers { below_thayer, fair_game, flour_mill, game_with, gristmill, thayers_giant }
+import ./valley { natural_fall }
 
 test "a plan gains just what it says" {
   var idle = game_with([(5, :crane)], cash: 2000)
@@ -29,4 +31,55 @@ test "a rival's offer covers what pulling down their own pond takes from you" {
   cleared = rehearse(game, :thayer, [:pull_down(4)]) else panic("refused")
   expect settlement(cleared, 5, Mill { owner: :thayer, design: thayers_giant })
     == [offer, 0, 0, 0, 0]
+}
+
+// A river with a working mill at most sites, so that each pond matters to those below it.
+fn crowded_game(seed: u32) -> Game {
+  var rng = random.new(seed), mills = List<(Site, Miller, Design)>()
+  for site in all_sites {
+    if rng.below(4) == 0 { continue }
+    design = Design {
+      dam: min(dam_limit(site), natural_fall(site) - 1 + rng.below(3)),
+      wheel: Wheel.all[rng.below(2)],
+      works: Works.all[rng.below(4)],
+      ponds_at_night: rng.below(3) > 0,
+    }
+
+    mills.push((site, Miller.all[rng.below(3)], design))
+  }
+
+  fair_game(mills, date: 1830 + rng.below(20), cash: 100_000)
+}
+
+fn earnings_at(game: Game, site: Site) -> Int {
+  earnings.outputs(game.river)[site]?.earnings_over(game.years_left()) else 0
+}
+
+test "any plan whose dam needs consent offers you its whole loss, and a quarter more" (seed: u32) {
+  game = crowded_game(seed)
+  for site, standing in game.river {
+    mill = standing else continue
+    if mill.owner == :you { continue }
+    for moves in builds(game, mill.owner, site, []) + mergers(game, mill.owner, site) {
+      some(:build(_, design, _)) = moves.last() else panic("a plan ends with a build")
+      is_a_tall_pond = design.ponds_at_night and design.dam > natural_fall(site)
+      after = rehearse(game, mill.owner, moves) else panic("refused")
+      var loss = 0, price = 0
+      for yours in all_sites.filter(it => game.river[it]?.owner == :you) {
+        if after.river[yours] is none {
+          price += game.buyout_price(yours)
+        } else {
+          loss += max(0, earnings_at(game, yours) - earnings_at(after, yours))
+        }
+      }
+
+      offer = after.purse(:you) - game.purse(:you)
+      expect needs_your_consent(game, moves) == (offer > 0)
+      if design.dam > mill.design.dam or is_a_tall_pond {
+        expect offer >= price + loss + loss / 4
+      } else {
+        expect offer == price
+      }
+    }
+  }
 }
