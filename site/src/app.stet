@@ -1,5 +1,4 @@
 import widgets/toasts
-import ./desk
 import ./panels/finale { Finale }
 import ./panels/help { Help }
 import ./panels/masthead { Masthead }
@@ -24,8 +23,8 @@ view Page() {
       <Panorama/>
       <Gazette/>
       if session.game.is_over() { <Finale on.again={@popup = :new_game}/> }
-      if session.current.letter is some(letter) and desk.agreed is some(agreed) {
-        <LetterPanel letter={letter} agreed={agreed}/>
+      if session.proposal is some(proposal) {
+        <LetterPanel letter={proposal}/>
       } else {
         <SitePanel/>
       }

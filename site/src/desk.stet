@@ -4,7 +4,6 @@ import ./rules/design { Design }
 import ./rules/earnings
 import ./rules/game { Move, Refusal }
 import ./rules/opening { little_mill }
-import ./rules/planner
 import ./rules/river { Mill, River, flow, with_mill }
 import ./rules/valley { Site, all_sites }
 import ./session
@@ -21,16 +20,9 @@ pub live can_build = not session.game.is_over() and (@standing is none or @stand
 pub live draft = @sketch else @standing?.design else little_mill(@site)
 pub live has_changes = @can_build and @standing?.design != @draft
 
-// The game as it would be if the player agreed to the letter that's waiting.
-pub live agreed = if session.current.letter is some(letter) {
-  planner.rehearse(session.game, letter.writer, letter.moves)
-} else {
-  none
-}
-
 // The river as it would be if a letter's plan were carried out, or else the player's draft.
-pub live proposed: River? = if @agreed is some(game) {
-  game.river
+pub live proposed: River? = if session.proposal is some(proposal) {
+  proposal.agreed.river
 } else if @has_changes {
   with_draft(@draft)
 } else {

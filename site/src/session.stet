@@ -19,6 +19,7 @@ live saved = storage.slot(
 
 pub live current = @saved.value
 pub live game = @current.game
+pub live proposal = @current.proposal()
 pub live outputs = earnings.outputs(@game.river)
 pub live income = earnings.income(@outputs, :you, @game.year())
 pub live can_undo = @history.can_undo()

@@ -22,6 +22,11 @@ pub view Help(on.close) {
         "An empty site can be flooded for nothing, so be quick."
       </p>
       <p>
+        <b>"Rivals must ask you too. "</b>
+        "If their dam needs consent, and their whole plan would cost any mill of yours, they write and offer at least your loss and a quarter more. "
+        "If they'd buy a mill of yours, that one fetches only its price."
+      </p>
+      <p>
         <b>"Ponds save the night's water. "</b>
         "Mills work from six to six, and water takes two hours to reach the next site. "
         "So your pond can leave the mill below dry at dawn. "

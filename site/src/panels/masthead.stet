@@ -27,7 +27,11 @@ pub view Masthead(on.help, on.new_game) {
       <button class="ghost" on.click={on.new_game()}>"New game"</button>
       <button class="ghost" disabled={not session.can_undo} on.click={desk.undo()}>"Undo"</button>
       if not @game.is_over() {
-        <button class="primary" disabled={desk.agreed is not none} on.click={session.end_year()}>
+        <button
+          class="primary"
+          disabled={session.proposal is not none}
+          on.click={session.end_year()}
+        >
           "End {@game.date()}"
         </button>
       }

@@ -1,18 +1,16 @@
 // A rival's letter, which asks for the player's consent or for one of their mills.
 import ../desk
 import ../rules/almanac { final_year }
-import ../rules/campaign { Letter }
 import ../rules/chronicle { dollars }
 import ../rules/earnings { income }
 import ../rules/game { Game, Move }
+import ../rules/millers { Miller }
+import ../rules/proposal { Proposal }
 import ../rules/valley { places }
 import ../session
 import ./bill { IncomeChange, Outcome }
 
-// `agreed` is the game as it would be if the player said yes.
-pub view LetterPanel(letter: Letter, agreed: Game) {
-  live payment = agreed.purse(:you) - session.game.purse(:you)
-  live loss = session.game.prospects(:you) - agreed.prospects(:you)
+pub view LetterPanel(letter: Proposal) {
   live year = session.game.year()
 
   <section aria-labelledby="letter-title" class="miller-{letter.writer.name}">
@@ -20,9 +18,9 @@ pub view LetterPanel(letter: Letter, agreed: Game) {
       <h2 id="letter-title">"A letter from {letter.writer.full_name}"</h2>
       <p id="letter-text">
         "Neighbor, "
-        for index, move in letter.moves key index { {request(session.game, move)} }
-        "I reckon it would take {dollars(@loss)} from your earnings by {final_year}, and I offer you "
-        <b>{dollars(@payment)}</b>
+        for index, move in letter.moves key index { {request(session.game, letter.writer, move)} }
+        "I reckon it would take {dollars(letter.loss)} from your earnings by {final_year}, and I offer you "
+        <b>{dollars(letter.payment)}</b>
         "."
       </p>
       <p class="signature">
@@ -32,9 +30,9 @@ pub view LetterPanel(letter: Letter, agreed: Game) {
     </article>
     <div class="slip">
       <dl class="figures-list">
-        <div><dt>"Paid to you now"</dt><dd>{dollars(@payment)}</dd></div>
+        <div><dt>"Paid to you now"</dt><dd>{dollars(letter.payment)}</dd></div>
         <IncomeChange to={income(desk.outputs, :you, @year)}/>
-        <Outcome gain={agreed.outlook(:you) - session.game.outlook(:you)}/>
+        <Outcome gain={letter.agreed.outlook(:you) - session.game.outlook(:you)}/>
       </dl>
       <p class="muted">
         "The valley shows what's proposed. Fall that you give up is hard to get back."
@@ -47,11 +45,16 @@ pub view LetterPanel(letter: Letter, agreed: Game) {
   </section>
 }
 
-fn request(game: Game, move: Move) -> Text {
+// A rival only ever buys a mill to pull it down, so one sentence tells of both.
+fn request(game: Game, writer: Miller, move: Move) -> Text {
   match move {
-    :buy_out(site) if game.river[site]?.owner == :you =>
-      "I should like to buy your mill at {places[site].name}, and pull it down. "
+    :buy_out(_) => ""
+    :pull_down(site) => match game.river[site]?.owner {
+      some(:you) => "I should like to buy your mill at {places[site].name}, and pull it down. "
+      some(owner) if owner != writer =>
+        "I mean to buy {owner.title}'s mill at {places[site].name}, and pull it down. "
+      else => "I mean to pull down my mill at {places[site].name}. "
+    }
     :build(site, design, _) => "I mean to have a dam of {design.dam} ft at {places[site].name}. "
-    :buy_out(_) | :pull_down(_) => ""
   }
 }

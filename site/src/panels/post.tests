@@ -1,8 +1,11 @@
 import json
 import test_tabs { BrowserTab, open_tab }
 import ../helpers { open_game, open_saved, text_of }
+import ../rules/campaign { Letter }
 import ../rules/design { Design }
-import ../rules/helpers as rule_helpers { below_thayer, flour_mill, gristmill, thayers_giant }
+import ../rules/helpers as rule_helpers {
+  below_thayer, fair_game, flour_mill, gristmill, ponding, thayers_giant,
+}
 import ../rules/millers { Dollars }
 
 with test_tabs
@@ -57,9 +60,46 @@ test "a letter names the mill that would be pulled down, and gives the whole pla
     == "Neighbor, I mean to pull down my mill at Middle Ford. "
       + "I mean to have a dam of 12 ft at Heron Bend. "
       + "I reckon it would take ${loss} from your earnings by 1850, and I offer you ${offer}."
-  (reply, outcome) = each(("Agree", "$10,{offer} | Under water"), ("Refuse", "$10,000 | 6 ft"))
+  (reply, outcome) = each(("Agree", "$10,{offer} | Under water"), ("Refuse", "$10,000 | Thayer"))
   tab.click(reply)
-  expect text_of(tab, "#cash, #plate-4 .figures").starts_with(outcome)
+  expect text_of(tab, "#cash, #plate-4 span").starts_with(outcome)
+}
+
+test "a letter names another rival's mill that would be pulled down" {
+  tab = open_game([(3, :you), (4, :pike), (5, :crane)])
+  giant = Move.build(5, Design { ..higher, dam: 13 }, [2000, 0, 0, 0, 0])
+  deliver(tab, Letter { writer: :crane, moves: [:buy_out(4), :pull_down(4), giant] })
+  expect text_of(tab, "#letter-text").starts_with(
+    "Neighbor, I mean to buy Pike's mill at Middle Ford, and pull it down. I mean to have"
+  )
+}
+
+test "a letter's loss leaves out your mill that would gain" {
+  tab = open_saved(fair_game([
+    (4, :you, gristmill(4)), (5, :crane, gristmill(5)), (6, :you, flour_mill(6)),
+  ]))
+  design = Design { ..ponding(flour_mill(5)), dam: 7 }
+  deliver(tab, Letter { writer: :crane, moves: [:build(5, design, [900, 0, 0, 0, 0])] })
+  expect text_of(tab, "#letter-text").contains("take $720 from your earnings")
+  expect text_of(tab, ".slip dd").ends_with("+${(900 - 720 + 1700).with_commas()}")
+}
+
+test "a letter's loss has both the mill that you'd sell and the one that you'd keep" {
+  game = fair_game(
+    [
+      (4, :you, ponding(flour_mill(4))), (5, :thayer, ponding(flour_mill(5))),
+      (7, :you, flour_mill(7)),
+    ],
+    date: 1836,
+    cash: 20_000,
+  )
+  tab = open_saved(game)
+  giant = Move.build(5, thayers_giant, [682, 0, 0, 0, 0])
+  expect text_of(tab, "#plate-4 .figures") == "6 ft · $531"
+  deliver(tab, Letter { writer: :thayer, moves: [:buy_out(4), :pull_down(4), giant] })
+  (loss, offer) = (dollars(14 * 531 + 546), dollars(game.buyout_price(4) + 682))
+  expect text_of(tab, "#letter-text")
+    .ends_with("take {loss} from your earnings by 1850, and I offer you {offer}.")
 }
 
 test "sooner or later, a rival writes" {

@@ -10,6 +10,7 @@ import ./layout { dam_x, height, width }
 import ./plates { SiteButton }
 import ./scene { RiverScene }
 import ./sky { Light, Sky, TimeControls }
+import ../session
 
 // On a narrower screen than this, the picture scrolls sideways.
 const least_width = 1120
@@ -37,7 +38,7 @@ pub view Panorama() {
         <Gauge river={desk.shown} selected={desk.site}/>
       </svg>
       for site in all_sites { <SiteButton site={site}/> }
-      if desk.can_build and desk.agreed is none { <DamHandle key={desk.site}/> }
+      if desk.can_build and session.proposal is none { <DamHandle key={desk.site}/> }
     </div>
     <div class="pinned"><TimeControls/></div>
   </section>

@@ -5,6 +5,7 @@ import ./chronicle { Entry }
 import ./game { Game, Move, Refusal }
 import ./millers { Amounts, Miller }
 import ./planner
+import ./proposal { Proposal }
 
 // In any two years, each rival carries out this many plans at most.
 pub table Rivalry | title: Str | plans: Int | character: Str {
@@ -96,6 +97,12 @@ fn Campaign.take_turn(edit self, rival: Miller, may_write: Bool) {
 
     @carry_out(rival, plan.moves)
   }
+}
+
+// What the letter that's waiting proposes.
+pub fn Campaign.proposal(self) -> Proposal? {
+  letter = try @letter
+  Proposal.of(@game, letter.writer, letter.moves)
 }
 
 // A writer who is turned down does the next best thing.

@@ -81,10 +81,16 @@ pub spec fn Game.harm_to(self, miller: Miller, altered: River) -> Int {
   })
 }
 
+pub fn Game.loss_to(self, miller: Miller, altered: River) -> Dollars {
+  claim result == @harm_to(miller, altered)
+
+  loss_over(outputs(@river), outputs(altered), miller, @years_left())
+}
+
 // A new dam may take its site's natural fall for free. Ponding behind a taller dam counts even if
 // it isn't being raised. Otherwise a miller could raise it with the sluice open, pay nothing to
 // those below, and then shut the sluice.
-fn Game.needs_consent(self, site: Site, design: Design) -> Bool {
+pub fn Game.needs_consent(self, site: Site, design: Design) -> Bool {
   design.dam > (@river[site]?.design.dam else natural_fall(site))
     or (design.ponds_at_night and design.dam > natural_fall(site))
 }

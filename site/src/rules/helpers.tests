@@ -41,10 +41,19 @@ pub fn fair_game(
 // In 1836, Thayer ponds at Middle Ford and Heron Bend, and you have one mill.
 pub fn below_thayer(site: Site, design: Design) -> Game {
   fair_game(
-    [(4, :thayer, ponding(flour_mill(4))), (5, :thayer, ponding(flour_mill(5))), (site, :you, design)],
+    [
+      (4, :thayer, ponding(flour_mill(4))),
+      (5, :thayer, ponding(flour_mill(5))),
+      (site, :you, design),
+    ],
     date: 1836,
   )
 }
 
 // What she might build at Heron Bend in place of both.
-pub const thayers_giant = Design { dam: 12, wheel: :breast, works: :merchant_mill, ponds_at_night: true }
+pub const thayers_giant = Design {
+  dam: 12,
+  wheel: :breast,
+  works: :merchant_mill,
+  ponds_at_night: true,
+}

@@ -59,24 +59,25 @@ fn mergers(game: Game, miller: Miller, site: Site) -> List<List<Move>> {
   above = game.river[..site].find_last_where(mill => mill is not none) else return []
   var clearing: List<Move> = [:pull_down(above)]
   if game.river[above]?.owner != miller { clearing.insert(0, :buy_out(above)) }
-  cleared = rehearse(game, miller, clearing) else return []
-  builds(cleared, miller, site, clearing)
+  builds(game, miller, site, clearing)
 }
 
-// For each likely dam, with and without ponding, the moves that have been made and then the best
+// For each likely dam, with and without ponding, the moves that clear the way and then the best
 // mill to build.
-fn builds(game: Game, owner: Miller, site: Site, made: List<Move>) -> List<List<Move>> {
+fn builds(game: Game, owner: Miller, site: Site, clearing: List<Move>) -> List<List<Move>> {
+  cleared = rehearse(game, owner, clearing) else return []
   var plans = List<List<Move>>()
-  for dam in likely_heights(game, site) {
+  for dam in likely_heights(cleared, site) {
     for ponds_at_night in [false, true] {
       bare = Mill {
         owner,
         design: Design { dam, wheel: :undershot, works: :gristmill, ponds_at_night },
       }
 
-      budget = game.purse(owner) - settlement(game, site, bare).sum()
-      design = best_design(game, site, bare, budget) else continue
-      plans.push(made + [Move.build(site, design, settlement(game, site, Mill { owner, design }))])
+      budget = cleared.purse(owner) - settlement(game, cleared, site, bare).sum()
+      design = best_design(cleared, site, bare, budget) else continue
+      payments = settlement(game, cleared, site, Mill { owner, design })
+      plans.push(clearing + [Move.build(site, design, payments)])
     }
   }
 
@@ -95,8 +96,15 @@ fn likely_heights(game: Game, site: Site) -> List<DamHeight> {
   heights
 }
 
-fn settlement(game: Game, site: Site, mill: Mill) -> Amounts {
-  losses = game.damages(site, mill)
+// What to pay for a mill that's built once `game` has been `cleared` for it. The player answers for
+// the plan as a whole, so they're paid for all that it takes, if that's more than the build does.
+fn settlement(game: Game, cleared: Game, site: Site, mill: Mill) -> Amounts {
+  var losses = cleared.damages(site, mill)
+  if mill.owner != :you and cleared.needs_consent(site, mill.design) {
+    whole_loss = game.loss_to(:you, with_mill(cleared.river, site, mill))
+    losses[Int(Miller.you)] = max(losses[Int(Miller.you)], whole_loss)
+  }
+
   Miller.all.map(neighbor => game.settling_price(neighbor, losses[Int(neighbor)]))
 }
 

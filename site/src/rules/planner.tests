@@ -29,7 +29,7 @@ test "a rival only plans to flood your mill when it may ask you" {
 test "a rival's offer covers what pulling down their own pond takes from you" {
   (game, offer) = each((below_thayer(6, gristmill(6)), 105), (below_thayer(7, flour_mill(7)), 682))
   cleared = rehearse(game, :thayer, [:pull_down(4)]) else panic("refused")
-  expect settlement(cleared, 5, Mill { owner: :thayer, design: thayers_giant })
+  expect settlement(game, cleared, 5, Mill { owner: :thayer, design: thayers_giant })
     == [offer, 0, 0, 0, 0]
 }
 
