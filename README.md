@@ -27,6 +27,7 @@ The rest is only tested: the figures for costs, power, earnings and buyouts, whe
 - Three kinds of work need consent: raising a standing dam, building a new one taller than its site's natural fall, and any work that leaves such a tall dam ponding. So you can't raise it first and shut the sluice afterward. A new dam of no more than the natural fall needs none, ponding or not.
 - A rival's plan that needs consent for its dam is put to you whole. Your loss runs from the river as it stands to the river as the whole plan leaves it, over the mills that you'd keep. If you'd lose anything, the rival must write and wait, and offers at least that and a quarter more, rounded down. They offer more if the building alone would take more, once the way is cleared. The price of any mill that you'd sell comes on top. The letter gives your loss with that mill's earnings added, and names each mill that would be pulled down.
 - All other damages, whether you pay them or one rival pays another, are reckoned from the river as it stands when the building is done.
+- A letter that's waiting in a game saved under older rules is withdrawn if it pays anyone less than these rules ask, and its plan isn't carried out.
 - An empty site can be flooded for nothing. No dam is over 24 feet, or higher than the lake.
 - Fall is measured from the crest, however far the pond is drawn down.
 - A rival sells a lesser mill for its worth and six years' earnings, and their best for its worth and all its remaining earnings. So a buyout, unlike a higher dam, can leave the seller poorer in the end. You can always refuse one.

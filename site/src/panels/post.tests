@@ -7,6 +7,7 @@ import ../rules/helpers as rule_helpers {
   below_thayer, fair_game, flour_mill, gristmill, ponding, thayers_giant,
 }
 import ../rules/millers { Dollars }
+import ../rules/valley { Site }
 
 with test_tabs
 
@@ -84,22 +85,52 @@ test "a letter's loss leaves out your mill that would gain" {
   expect text_of(tab, ".slip dd").ends_with("+${(900 - 720 + 1700).with_commas()}")
 }
 
-test "a letter's loss has both the mill that you'd sell and the one that you'd keep" {
-  game = fair_game(
-    [
-      (4, :you, ponding(flour_mill(4))), (5, :thayer, ponding(flour_mill(5))),
-      (7, :you, flour_mill(7)),
-    ],
-    date: 1836,
-    cash: 20_000,
-  )
-  tab = open_saved(game)
-  giant = Move.build(5, thayers_giant, [682, 0, 0, 0, 0])
-  expect text_of(tab, "#plate-4 .figures") == "6 ft · $531"
+// Your pond at Middle Ford feeds your mill at Long Meadow, which would lose $546.
+fn offer_for_your_pond(damages: Dollars) -> BrowserTab {
+  mills: List<(Site, Miller, Design)> = [
+    (4, :you, ponding(flour_mill(4))),
+    (5, :thayer, ponding(flour_mill(5))),
+    (7, :you, flour_mill(7)),
+  ]
+
+  tab = open_saved(fair_game(mills, date: 1836, cash: 20_000))
+  giant = Move.build(5, thayers_giant, [damages, 0, 0, 0, 0])
   deliver(tab, Letter { writer: :thayer, moves: [:buy_out(4), :pull_down(4), giant] })
-  (loss, offer) = (dollars(14 * 531 + 546), dollars(game.buyout_price(4) + 682))
-  expect text_of(tab, "#letter-text")
+  tab
+}
+
+test "a letter's loss has both the mill that you'd sell and the one that you'd keep" {
+  // Middle Ford is your best mill. It's worth $880, and earns $531 a year.
+  (loss, offer) = (dollars(14 * 531 + 546), dollars(880 + 14 * 531 + 682))
+  expect text_of(offer_for_your_pond(682), "#letter-text")
     .ends_with("take {loss} from your earnings by 1850, and I offer you {offer}.")
+}
+
+fn expect_withdrawn(tab: BrowserTab, date: Int, cash: Dollars = 10_000) {
+  tab.reload()
+  expect not tab.is_visible("Agree") and not tab.screen().contains("has written to you")
+  expect text_of(tab, "#cash") == dollars(cash)
+  tab.click("End {date}")
+  expect tab.is_visible("End {date + 1}")
+}
+
+test "an old letter that offers you too little is withdrawn, and the game goes on" {
+  expect_withdrawn(letter_from_thayer(below_thayer(6, gristmill(6)), each(35, 104)), 1836)
+}
+
+test "an old letter is withdrawn if only a mill's price would cover the rest of your loss" {
+  expect_withdrawn(offer_for_your_pond(each(0, 681)), 1836, cash: 20_000)
+}
+
+test "an old letter that pays another rival too little is withdrawn" {
+  tab = open_saved(fair_game([
+    (4, :pike, gristmill(4)), (5, :crane, gristmill(5)), (6, :pike, flour_mill(6)),
+    (8, :you, gristmill(8)),
+  ]))
+  design = Design { ..ponding(flour_mill(5)), dam: 7 }
+  to_pike = each(0, 1080)
+  deliver(tab, Letter { writer: :crane, moves: [:build(5, design, [2000, 0, 0, to_pike, 0])] })
+  if to_pike == 0 { expect_withdrawn(tab, 1830) } else { expect tab.is_visible("Agree") }
 }
 
 test "sooner or later, a rival writes" {

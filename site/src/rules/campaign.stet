@@ -23,7 +23,8 @@ pub Letter is Json
 pub type Campaign {
   pub readonly game: Game,
   pub readonly rivalry: Rivalry,
-  pub readonly letter: Letter? = none,
+  // Others read this through `proposal`, which checks it.
+  letter: Letter? = none,
   // Those who have turned the player down, and will hear no other offer of damages this year.
   pub readonly offended: List<Miller> = [],
   pub readonly entries: List<Entry> = [],
@@ -99,7 +100,8 @@ fn Campaign.take_turn(edit self, rival: Miller, may_write: Bool) {
   }
 }
 
-// What the letter that's waiting proposes.
+// What the letter that's waiting proposes. One that was saved under older rules is withdrawn if it
+// pays anyone too little.
 pub fn Campaign.proposal(self) -> Proposal? {
   letter = try @letter
   Proposal.of(@game, letter.writer, letter.moves)
@@ -107,10 +109,13 @@ pub fn Campaign.proposal(self) -> Proposal? {
 
 // A writer who is turned down does the next best thing.
 pub fn Campaign.answer(edit self, agrees: Bool) {
-  letter = @letter.take() else return
+  letter = @proposal() else return
+  @letter = none
   if agrees {
     @carry_out(letter.writer, letter.moves)
   } else if planner.best_plan(@game, letter.writer) is some(plan) {
+    // A letter that was saved under older rules can ask for work that's now free.
+    if planner.rehearse(@game, letter.writer, plan.moves)?.river == letter.agreed.river { return }
     @carry_out(letter.writer, plan.moves)
   }
 }

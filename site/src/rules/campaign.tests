@@ -63,3 +63,35 @@ test "sleepy rivals build every other year, and keen ones every year" {
   campaign.end_year()
   expect campaign.entries.size == builds * 2
 }
+
+test "no letter is withdrawn, and none that leaves you your mills costs you" {
+  start = each(Start.middle, Start.meadows)
+  var campaign = Campaign(opening.new_game(u32(each(1..=10)), start), :keen)
+
+  // With a second mill, one can lose while the other gains or is sold.
+  expect campaign.attempt(:build(7, gristmill(7), millers.no_payments)) is none
+  while not campaign.game.is_over() {
+    campaign.end_year()
+    expect (campaign.proposal() is none) == (campaign.letter is none)
+    letter = campaign.proposal() else continue
+    before = copy campaign.game
+    agrees = not letter.moves.any(it => it is :buy_out(site) and before.river[site]?.owner == :you)
+    campaign.answer(agrees)
+    if agrees {
+      expect campaign.game.purse(:you) - before.purse(:you) == letter.payment >= letter.loss
+      expect campaign.game.outlook(:you) >= before.outlook(:you)
+    }
+  }
+}
+
+test "refusing an old letter stops its plan, even if that work is now free" {
+  game = game_with([(0, :you)], cash: 1000)
+  plan = planner.best_plan(game, :crane) else panic("no plan")
+  [:build(site, design, _)] = plan.moves else panic("not a build")
+  expect not game.needs_consent(site, design)
+  letter = Letter { writer: :crane, moves: [:build(site, design, [50, 0, 0, 0, 0])] }
+  var campaign = Campaign { ..Campaign(game, :keen), letter }
+  expect campaign.proposal() is not none
+  campaign.answer(false)
+  expect campaign.game == game and campaign.proposal() is none
+}

@@ -3,7 +3,7 @@ import ./earnings { outputs }
 import ./game { Game, Move }
 import ./millers { Miller }
 import ./planner
-import ./valley { all_sites }
+import ./valley { all_sites, site_count }
 
 pub type Proposal {
   pub readonly writer: Miller,
@@ -15,13 +15,26 @@ pub type Proposal {
   pub readonly payment: Int,
 }
 
-// This is none if one of the moves would be refused.
+// This is none if one of the moves would be refused, or if the offer falls short.
 pub fn Proposal.of(game: Game, writer: Miller, moves: [Move]) -> Proposal? {
+  // A letter that leaves the player all their mills can't be a bad bargain.
+  claim if result is some(letter) and every site in 0..site_count {
+    game.river[site]?.owner != :you or letter.agreed.river[site] == game.river[site]
+  } {
+    letter.payment >= letter.loss + letter.loss / 4
+      and letter.agreed.outlook(:you) >= game.outlook(:you)
+  }
+
   agreed = try planner.rehearse(game, writer, moves)
   sold = all_sites.filter(it => game.river[it]?.owner == :you and agreed.river[it]?.owner != :you)
   made = outputs(game.river)
   given_up = sold.sum(site => made[site]?.earnings_over(game.years_left()) else 0)
   loss = game.loss_to(:you, agreed.river)
   payment = agreed.purse(:you) - game.purse(:you)
+  damages = payment - sold.sum(site => game.buyout_price(site))
+  needs_consent =
+    moves.any(it => it is :build(site, design, _) and game.needs_consent(site, design))
+  is_just_a_buyout = not sold.is_empty() and not needs_consent
+  if not is_just_a_buyout and damages < game.settling_price(:you, loss) { return none }
   Proposal { writer, moves, agreed, loss: loss + given_up, payment }
 }
