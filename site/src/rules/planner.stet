@@ -100,7 +100,9 @@ fn likely_heights(game: Game, site: Site) -> List<DamHeight> {
 // the plan as a whole, so they're paid for all that it takes, if that's more than the build does.
 fn settlement(game: Game, cleared: Game, site: Site, mill: Mill) -> Amounts {
   var losses = cleared.damages(site, mill)
-  if mill.owner != :you and cleared.needs_consent(site, mill.design) {
+  if mill.owner != :you
+      and cleared.river != game.river
+      and cleared.needs_consent(site, mill.design) {
     whole_loss = game.loss_to(:you, with_mill(cleared.river, site, mill))
     losses[Int(Miller.you)] = max(losses[Int(Miller.you)], whole_loss)
   }
