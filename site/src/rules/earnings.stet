@@ -49,14 +49,41 @@ pub fn Output.goods(self, year: Year) -> Int {
 
 // A mill that wouldn't cover its upkeep stays shut for the year.
 pub fn Output.earnings(self, year: Year) -> Int {
+  claim result == exact_earnings(self, year)
+
   works = @mill.design.works
   max(0, @goods(year) * year.price(works.trade) / 100 - works.upkeep)
 }
 
-pub fn Output.earnings_over(self, years: [Year]) -> Int { years.sum(year => @earnings(year)) }
+// A proof can only add up earnings that can't overflow, as these can't.
+spec fn exact_earnings(made: Output, year: Year) -> Int {
+  (months, works) = (year.weather, made.mill.design.works)
+  goods =
+    made.freshet * months.freshet + made.ordinary * months.ordinary + made.drought * months.drought
+  max(0, goods * year.price(works.trade) / 100 - works.upkeep)
+}
+
+// What a site brings a miller in a year.
+spec fn share(at_site: Output?, miller: Miller, year: Year) -> Int {
+  if at_site is some(made) and made.mill.owner == miller { exact_earnings(made, year) } else { 0 }
+}
+
+spec fn share_over(at_site: Output?, miller: Miller, years: [Year]) -> Int {
+  claim result >= 0
+  claim at_site?.mill.owner == miller or result == 0
+
+  years.sum(year => share(at_site, miller, year))
+}
+
+pub fn Output.earnings_over(self, years: [Year]) -> Int {
+  claim result == share_over(self, @mill.owner, years)
+
+  years.sum(year => @earnings(year))
+}
 
 pub fn income(all: Outputs, miller: Miller, year: Year) -> Int {
   claim result >= 0
+  claim result == all_sites.sum(site => share(all[site], miller, year))
 
   all.sum(it => if it is some(made) and made.mill.owner == miller {
     made.earnings(year)
@@ -66,12 +93,33 @@ pub fn income(all: Outputs, miller: Miller, year: Year) -> Int {
 }
 
 pub fn income_over(all: Outputs, miller: Miller, years: [Year]) -> Int {
+  claim result == all_sites.sum(site => share_over(all[site], miller, years))
+
+  proof sum_by_rows_or_columns(
+    all_sites,
+    years,
+    (site, year) => share(all[site], miller, year),
+    site => share_over(all[site], miller, years),
+    year => all_sites.sum(site => share(all[site], miller, year)),
+  )
   years.sum(year => income(all, miller, year))
 }
 
 // What a change to the river takes from the mills that a miller keeps. A mill that gains counts as
 // nothing, and offsets no other.
 pub fn loss_over(before: Outputs, after: Outputs, miller: Miller, years: [Year]) -> Dollars {
+  claim result == all_sites.sum(site => {
+    lost = share_over(before[site], miller, years) - share_over(after[site], miller, years)
+    if after[site]?.mill.owner == miller and lost > 0 { lost } else { 0 }
+  })
+
+  // A miller who keeps all their mills, and is paid this, is no poorer.
+  claim if every site in 0..site_count {
+    before[site]?.mill.owner != miller or after[site]?.mill.owner == miller
+  } {
+    result + income_over(after, miller, years) >= income_over(before, miller, years)
+  }
+
   all_sites.sum(site => match (before[site], after[site]) {
     (some(was), some(now)) if was.mill.owner == miller and now.mill.owner == miller =>
       max(0, was.earnings_over(years) - now.earnings_over(years))

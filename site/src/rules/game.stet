@@ -5,7 +5,7 @@ import ./design { Design, building_cost }
 import ./earnings { income, income_over, loss_over, outputs }
 import ./millers { Amounts, Dollars, Miller, miller_count }
 import ./river { Mill, River, dam_height, with_mill }
-import ./valley { Site, dam_limit, natural_fall, site_count }
+import ./valley { Site, all_sites, dam_limit, natural_fall, site_count }
 
 // A miller sells a lesser mill for this many years of its earnings, on top of what it's worth.
 pub const years_purchase = 6
@@ -55,6 +55,11 @@ pub fn Game.prospects(self, miller: Miller) -> Int {
 
 // The largest fortune at the end wins.
 pub fn Game.fortune(self, miller: Miller) -> Int {
+  claim result
+    == @purse(miller) + all_sites.sum(site => {
+      if @river[site] is some(mill) and mill.owner == miller { mill.design.worth(site) } else { 0 }
+    })
+
   var total: Int = @purse(miller)
   for site, standing in @river {
     if standing is some(mill) and mill.owner == miller { total += mill.design.worth(site) }
@@ -72,17 +77,12 @@ pub fn Game.rank(self, miller: Miller) -> Int {
 pub fn Game.outlook(self, miller: Miller) -> Int { @fortune(miller) + @prospects(miller) }
 
 // What a miller's losing mills would lose by the end, of those that are still theirs on `altered`.
-pub spec fn Game.harm_to(self, miller: Miller, altered: River) -> Int {
-  range_list(0, site_count).sum(site => {
-    is_kept = @river[site]?.owner == miller and altered[site]?.owner == miller
-    before = outputs(@river)[site]?.earnings_over(@years_left()) else 0
-    after = outputs(altered)[site]?.earnings_over(@years_left()) else 0
-    if is_kept and after < before { before - after } else { 0 }
-  })
-}
-
 pub fn Game.loss_to(self, miller: Miller, altered: River) -> Dollars {
-  claim result == @harm_to(miller, altered)
+  claim if every site in 0..site_count {
+    @river[site]?.owner != miller or altered[site]?.owner == miller
+  } {
+    result + income_over(outputs(altered), miller, @years_left()) >= @prospects(miller)
+  }
 
   loss_over(outputs(@river), outputs(altered), miller, @years_left())
 }
@@ -100,8 +100,18 @@ pub fn Game.needs_consent(self, site: Site, design: Design) -> Bool {
 pub fn Game.damages(self, site: Site, mill: Mill) -> Amounts {
   claim every neighbor: Miller {
     is_owed = neighbor != mill.owner and @needs_consent(site, mill.design)
-    harm = @harm_to(neighbor, with_mill(@river, site, mill))
-    result[Int(neighbor)] == (if is_owed { harm } else { 0 })
+    lost = @loss_to(neighbor, with_mill(@river, site, mill))
+    result[Int(neighbor)] == (if is_owed { lost } else { 0 })
+  }
+
+  // That's never less than they'd lose on balance.
+  spec altered = outputs(with_mill(@river, site, mill))
+  claim every neighbor: Miller {
+    if @needs_consent(site, mill.design)
+        and neighbor != mill.owner
+        and @river[site]?.owner != neighbor {
+      result[Int(neighbor)] + income_over(altered, neighbor, @years_left()) >= @prospects(neighbor)
+    }
   }
 
   // Within the natural fall, nobody is owed for anything but the raising of a standing dam.
@@ -162,6 +172,7 @@ pub fn Game.play(edit self, miller: Miller, move: Move) {
   }
 
   claim if fails { identical(self, old self) }
+  claim @almanac == old @almanac and @turn == old @turn
 
   // Whatever the move, if it raises a dam, or leaves a new one taller than its natural fall, then
   // no other miller ends up poorer for it.
@@ -177,7 +188,7 @@ pub fn Game.play(edit self, miller: Miller, move: Move) {
   // A gain can be taken away again for free, so it's no payment for what another mill loses.
   claim if succeeds and move is :build(site, design, _) and old @needs_consent(site, design) {
     every other: Miller {
-      other == miller or @purse(other) >= old @purse(other) + (old self).harm_to(other, @river)
+      other == miller or @purse(other) >= old @purse(other) + (old self).loss_to(other, @river)
     }
   }
 

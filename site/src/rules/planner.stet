@@ -38,6 +38,10 @@ pub fn needs_your_consent(game: Game, moves: [Move]) -> Bool {
 
 // The game as it would be after some moves, or none if one of them would be refused.
 pub fn rehearse(take game: Game, miller: Miller, moves: [Move]) -> Game? {
+  claim if result is some(after) {
+    after.almanac == old game.almanac and after.turn == old game.turn
+  }
+
   for move in moves {
     game.play(miller, move) catch _ { return none }
   }

@@ -15,13 +15,18 @@ pub type Proposal {
   pub readonly payment: Int,
 }
 
+spec fn leaves_your_mills(game: Game, agreed: Game) -> Bool {
+  every site in 0..site_count {
+    game.river[site]?.owner != :you or agreed.river[site] == game.river[site]
+  }
+}
+
 // This is none if one of the moves would be refused, or if the offer falls short.
 pub fn Proposal.of(game: Game, writer: Miller, moves: [Move]) -> Proposal? {
   // A letter that leaves the player all their mills can't be a bad bargain.
-  claim if result is some(letter) and every site in 0..site_count {
-    game.river[site]?.owner != :you or letter.agreed.river[site] == game.river[site]
-  } {
-    letter.payment >= letter.loss + letter.loss / 4
+  claim if result is some(letter) and leaves_your_mills(game, letter.agreed) {
+    letter.loss == game.loss_to(:you, letter.agreed.river)
+      and letter.payment >= letter.loss + letter.loss / 4
       and letter.agreed.outlook(:you) >= game.outlook(:you)
   }
 
@@ -30,6 +35,11 @@ pub fn Proposal.of(game: Game, writer: Miller, moves: [Move]) -> Proposal? {
   made = outputs(game.river)
   given_up = sold.sum(site => made[site]?.earnings_over(game.years_left()) else 0)
   loss = game.loss_to(:you, agreed.river)
+  prove if leaves_your_mills(game, agreed) { agreed.prospects(:you) + loss >= game.prospects(:you) }
+  prove if leaves_your_mills(game, agreed) {
+    agreed.fortune(:you) - agreed.purse(:you) >= game.fortune(:you) - game.purse(:you)
+  }
+
   payment = agreed.purse(:you) - game.purse(:you)
   damages = payment - sold.sum(site => game.buyout_price(site))
   needs_consent =
