@@ -85,7 +85,6 @@ test "in the first game, ponding doesn't let you flood Thayer for nothing" {
   tab.click("End 1830")
   tab.type("Height of the dam", "13")
   choose(tab, "Fulling mill")
-  expect tab.is_visible("Thayer asks")
-  tab.click("Pond the night's water")
-  expect tab.is_visible("Thayer asks")
+  if each(false, true) { tab.click("Pond the night's water") }
+  expect text_of(tab, ".slip dt, .slip dd").contains("Thayer asks | $1,302")
 }

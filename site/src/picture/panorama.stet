@@ -3,6 +3,7 @@ import browser
 import ../daylight
 import ../desk
 import ../rules/valley { all_sites }
+import ../session
 import ./gauge { Gauge }
 import ./handle { DamHandle }
 import ./landscape { Hills }
@@ -10,7 +11,6 @@ import ./layout { dam_x, height, width }
 import ./plates { SiteButton }
 import ./scene { RiverScene }
 import ./sky { Light, Sky, TimeControls }
-import ../session
 
 // On a narrower screen than this, the picture scrolls sideways.
 const least_width = 1120

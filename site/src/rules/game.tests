@@ -1,4 +1,4 @@
-import ./helpers { fair_game, game_with, gristmill }
+import ./helpers { fair_game, flour_mill, game_with, gristmill, ponding }
 import ./millers { no_payments }
 
 const higher = Design { ..gristmill(5), dam: 8 }
@@ -46,6 +46,14 @@ test "raising a low dam needs consent, even within its natural fall" {
   var game = fair_game([(4, :crane, Design { ..gristmill(4), dam: 5 }), (5, :you, gristmill(5))])
   raised = Design { dam: 6, wheel: :breast, works: :merchant_mill, ponds_at_night: true }
   expect game.play(:crane, :build(4, raised, no_payments)) fails Refusal.declined(:you)
+}
+
+test "giving up a tall pond is free, though the mill below was the better for it" {
+  tall = Design { ..flour_mill(5), dam: 7 }
+  var game = fair_game([(5, :you, ponding(tall)), (6, :crane, flour_mill(6))])
+  before = game.prospects(:crane)
+  game.play(:you, each(Move.build(5, tall, no_payments), Move.pull_down(5)))
+  expect game.prospects(:crane) == before - 1700 and game.purse(:crane) == 10_000
 }
 
 test "an empty site can be flooded for nothing" {
