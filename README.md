@@ -17,17 +17,30 @@ These are proved for every arrangement of mills, and for the rivals' moves as we
 
 - **No stretch of fall powers two wheels.** A wheel has the drop from its dam's crest to the highest water backed up from below, and no foot of that is another wheel's. A mill's goods are worked out from that fall and the water through its wheel, and its power is never more than the one times the other. (fall.stet, earnings.stet, design.stet)
 - **All water is stored or passed downstream, in whole units.** That holds at each dam in each two hours. No pond holds more than its mill may store, what leaves one site reaches the next two hours later, and each day the sea gets all that the brooks brought. (pond.stet, river.stet)
-- **A neighbor agrees to a higher dam only when the payment covers the earnings that it would take away.** After any move that raises a dam, or leaves a new one taller than its natural fall, every other miller's cash and remaining earnings add up to no less than before. Those earnings are the ones that the years really pay, if nothing else changes. A lawful, affordable build goes ahead just when each neighbor's price is met, that price is between their loss and half as much again, and a refused move changes no mill and no purse. (game.stet)
+- **A neighbor agrees to a higher dam only when the payment covers the earnings that it would take away.** Work that needs consent pays each neighbor at least what their losing mills lose, whatever their other mills gain. After any move that raises a dam, or leaves a new one taller than its natural fall, every other miller's cash and remaining earnings add up to no less than before. Those earnings are the ones that the years really pay, if nothing else changes. A lawful, affordable build goes ahead just when each neighbor's price is met, that price is between their loss and half as much again, and a refused move changes no mill and no purse. Within the natural fall, nothing is owed except for raising a standing dam. (game.stet, earnings.stet)
+- **A letter that leaves you all your mills can't cost you.** It states the whole plan's loss, offers at least that and a quarter more, and leaves your fortune in 1850 no lower, if nothing else changes. This holds because the offer is checked each time that a letter is shown or answered, and one that falls short is withdrawn. That the rivals never write such a letter is only tested. (proposal.stet)
 
-The rest is only tested: the figures for costs, power, earnings and buyouts, when a pond fills and empties, how the rivals choose their moves, that they wait for your answer before they flood or buy your mill, that a refused offer ends the talks for a year, saving, Undo, and all that the page draws and says.
+The rest is only tested: the figures for costs, power, earnings and buyouts, when a pond fills and empties, which work on a tall dam needs consent if it isn't raised, how the rivals choose their moves, that they write and wait for your answer whenever they must, that agreeing carries out the letter's plan, the figures in a letter that buys your mill, that a refused offer ends the talks for a year, saving, Undo, and all that the page draws and says.
+
+## Consent and damages
+
+- Three kinds of work need consent: raising a standing dam, building a new one taller than its site's natural fall, and any work that leaves such a tall dam ponding. So you can't make it tall first and shut the sluice afterward.
+- A neighbor's loss is all that their mills would lose up to 1850, at the almanac's weather and prices, which everyone can read in advance. It's counted mill by mill, upstream and down, whoever builds. A mill that would gain counts as nothing, and offsets no other.
+- Damages that you pay, or that one rival pays another, are reckoned from the river as it stands just before the building.
+- A rival's plan that needs consent for its dam is put to you whole. Your loss runs from the river as it stands to the river as the whole plan leaves it, over the mills that you'd keep. If you'd lose anything, the rival must write and wait, and offers that and a quarter more, rounded down. If the building alone would take more, once the way is cleared, they offer on that instead. The price of any mill that you'd sell comes on top.
+- The letter gives your loss, with the earnings of any mill that you'd sell, and names each mill that would be pulled down. If you refuse, the rival does their next best thing.
+- A letter that's waiting in a game saved under older rules is withdrawn if it pays anyone too little, and its plan isn't carried out.
+
+These moves are free of damages, and can still cost a neighbor earnings, by changing when the water reaches them:
+
+- Building a new dam of no more than its site's natural fall, with a pond.
+- Switching ponding on behind a dam of no more than the natural fall, or changing the wheel or works of a mill that ponds there.
+- Switching ponding off, at a dam of any height. So a tall dam that's built ponding and then opened can leave a mill below with a loss that was never paid for.
+- Lowering a dam, unless it's left both tall and ponding.
+- Pulling a mill down. You're paid for that only if it's part of a rival's plan whose dam needs consent.
 
 ## Where the brief was silent
 
-- "The earnings it would take away" are all of them up to 1850, at the almanac's weather and prices, which everyone can read in advance. They're counted mill by mill, upstream and down, whoever builds. A mill that would gain counts as nothing, and offsets no other.
-- Three kinds of work need consent: raising a standing dam, building a new one taller than its site's natural fall, and any work that leaves such a tall dam ponding. So you can't raise it first and shut the sluice afterward. A new dam of no more than the natural fall needs none, ponding or not.
-- A rival's plan that needs consent for its dam is put to you whole. Your loss runs from the river as it stands to the river as the whole plan leaves it, over the mills that you'd keep. If you'd lose anything, the rival must write and wait, and offers at least that and a quarter more, rounded down. They offer more if the building alone would take more, once the way is cleared. The price of any mill that you'd sell comes on top. The letter gives your loss with that mill's earnings added, and names each mill that would be pulled down.
-- All other damages, whether you pay them or one rival pays another, are reckoned from the river as it stands when the building is done.
-- A letter that's waiting in a game saved under older rules is withdrawn if it pays anyone less than these rules ask, and its plan isn't carried out.
 - An empty site can be flooded for nothing. No dam is over 24 feet, or higher than the lake.
 - Fall is measured from the crest, however far the pond is drawn down.
 - A rival sells a lesser mill for its worth and six years' earnings, and their best for its worth and all its remaining earnings. So a buyout, unlike a higher dam, can leave the seller poorer in the end. You can always refuse one.

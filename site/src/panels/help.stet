@@ -23,8 +23,8 @@ pub view Help(on.close) {
       </p>
       <p>
         <b>"Rivals must ask you too. "</b>
-        "If their dam needs consent, and their whole plan would cost any mill of yours, they write and offer at least your loss and a quarter more. "
-        "If they'd buy a mill of yours, that one fetches only its price."
+        "For such a dam, they offer at least what their whole plan takes from the mills that you'd keep, and a quarter more. "
+        "The price of any mill that you'd sell comes on top."
       </p>
       <p>
         <b>"Ponds save the night's water. "</b>
