@@ -52,6 +52,8 @@ pub fn run_day(arriving: Stream, thirst: Thirst) -> Day {
     passage.stored <= thirst.storage and passage.used <= thirst.most
   }
 
+  claim every watch in 0..night_watches { result[watch].used == 0 }
+
   lack = arriving[night_watches..].sum(units => shortfall(units, thirst))
   goal = min(thirst.storage, lack)
   var day = List<Passage>(), stored = 0

@@ -68,6 +68,30 @@ pub fn flow(river: River, season: Season) -> List<Day> {
     }
   }
 
+  // A pond holds no more than the square of its mill's fall. Where no mill ponds, nothing is held,
+  // and the water goes on as it came.
+  claim every site in 0..site_count {
+    feet = setting(river, site).fall
+    every passage in result[site] {
+      if river[site] is some(mill) and mill.design.ponds_at_night {
+        passage.stored <= feet * feet
+      } else {
+        passage.stored == 0 and passage.used + passage.spilled == passage.arriving
+      }
+    }
+  }
+
+  // Water is used only by a mill, in working hours, and no faster than its wheel can take it.
+  claim every site in 0..site_count {
+    every watch, passage in result[site] {
+      if river[site] is some(mill) and watch >= pond.night_watches {
+        passage.used <= mill.design.wheel.intake
+      } else {
+        passage.used == 0
+      }
+    }
+  }
+
   var days = List<Day>()
   for site in 0..site_count {
     days.push(pond.run_day(inflow(days.last(), brook(site, season)), thirst(river, site)))

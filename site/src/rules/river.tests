@@ -27,3 +27,11 @@ test "all of a day's water reaches the sea" (mills: [Mill?; site_count], season:
   at_sea = flow(mills.map(mill => mill), season)[9]
   expect at_sea.sum(passage => passage.leaving()) == 12 * 15 * season.swell
 }
+
+test "a pond fills to the square of the fall that's left to its mill" {
+  design = Design { dam: 6, wheel: :breast, works: :merchant_mill, ponds_at_night: true }
+  (dam_below, fullest) = each((6, 36), (7, 25), (12, 0))
+  below = Mill { owner: :crane, design: Design { ..design, dam: dam_below } }
+  river = with_mill(with_mill(empty, 4, Mill { owner: :you, design }), 5, below)
+  expect flow(river, :ordinary)[4].map(passage => Int(passage.stored)).max() == fullest
+}
