@@ -4,7 +4,7 @@ import ./almanac { Almanac, Year, first_year, year_count }
 import ./design { Design, building_cost }
 import ./earnings { income, income_over, loss_over, outputs }
 import ./millers { Amounts, Dollars, Miller, miller_count }
-import ./river { Mill, River, dam_height, with_mill }
+import ./river { Mill, River, setting, with_mill }
 import ./valley { Site, all_sites, dam_limit, natural_fall, site_count }
 
 // A miller sells a lesser mill for this many years of its earnings, on top of what it's worth.
@@ -91,6 +91,12 @@ pub fn Game.loss_to(self, miller: Miller, altered: River) -> Dollars {
 // it isn't being raised. Otherwise a miller could raise it with the sluice open, pay nothing to
 // those below, and then shut the sluice.
 pub fn Game.needs_consent(self, site: Site, design: Design) -> Bool {
+  spec is_tall = design.dam > natural_fall(site)
+  claim result == match @river[site] {
+    some(standing) => design.dam > standing.design.dam or (is_tall and design.ponds_at_night)
+    none => is_tall
+  }
+
   design.dam > (@river[site]?.design.dam else natural_fall(site))
     or (design.ponds_at_night and design.dam > natural_fall(site))
 }
@@ -111,6 +117,14 @@ pub fn Game.damages(self, site: Site, mill: Mill) -> Amounts {
         and neighbor != mill.owner
         and @river[site]?.owner != neighbor {
       result[Int(neighbor)] + income_over(altered, neighbor, @years_left()) >= @prospects(neighbor)
+    }
+  }
+
+  // Behind a tall dam that ponds, every loss is owed, however little else the work changes.
+  claim if mill.design.ponds_at_night and mill.design.dam > natural_fall(site) {
+    every neighbor: Miller {
+      neighbor == mill.owner
+        or result[Int(neighbor)] == @loss_to(neighbor, with_mill(@river, site, mill))
     }
   }
 
@@ -166,6 +180,18 @@ spec fn Game.may_build(self, site: Site, mill: Mill, payments: Amounts) -> Bool 
   }
 }
 
+// The changes to a site that a neighbor has to be paid for. This goes by what became of the river,
+// so that it shares no mistake with `needs_consent`.
+spec fn encroaches(before: River, after: River, mover: Miller, site: Site) -> Bool {
+  mill = after[site] else return false
+  is_raised = mill.design.dam > (before[site]?.design.dam else natural_fall(site))
+  is_a_tall_pond = mill.design.ponds_at_night and mill.design.dam > natural_fall(site)
+  has_lost_fall = setting(after, site).fall < setting(before, site).fall
+  is_raised
+    or (is_a_tall_pond and mill.design != before[site]?.design)
+    or (has_lost_fall and mill.owner != mover)
+}
+
 pub fn Game.play(edit self, miller: Miller, move: Move) {
   claim if move is :build(site, design, payments) and not old @is_over() {
     succeeds == old @may_build(site, Mill { owner: miller, design }, payments)
@@ -174,11 +200,8 @@ pub fn Game.play(edit self, miller: Miller, move: Move) {
   claim if fails { identical(self, old self) }
   claim @almanac == old @almanac and @turn == old @turn
 
-  // Whatever the move, if it raises a dam, or leaves a new one taller than its natural fall, then
-  // no other miller ends up poorer for it.
-  claim if any site in 0..site_count {
-    dam_height(@river[site]) > ((old @river)[site]?.design.dam else natural_fall(site))
-  } {
+  // Whatever the move, if it encroaches then no other miller ends up poorer for it.
+  claim if any site in 0..site_count { encroaches(old @river, @river, miller, site) } {
     every other: Miller {
       other == miller
         or @purse(other) + @prospects(other) >= old @purse(other) + old @prospects(other)
@@ -199,6 +222,17 @@ pub fn Game.play(edit self, miller: Miller, move: Move) {
     :build(site, design, payments) => @build(site, Mill { owner: miller, design }, payments)
     :buy_out(site) => @buy_out(miller, site)
     :pull_down(site) => @pull_down(miller, site)
+  }
+
+  proof river.only_a_higher_dam_takes_fall(old @river, @river)
+  prove if any changed in 0..site_count { encroaches(old @river, @river, miller, changed) } {
+    move is :build(site, design, _) and old @needs_consent(site, design)
+  }
+
+  prove every site in 0..site_count {
+    if move is :build(_, _, _) and (old @river)[site] is some(mill) and mill.owner != miller {
+      @river[site] == mill
+    }
   }
 }
 
@@ -228,6 +262,12 @@ fn Game.build(edit self, site: Site, mill: Mill, payments: Amounts) {
     }
   }
 
+  claim if succeeds and old @needs_consent(site, mill.design) {
+    every other: Miller {
+      other == mill.owner or @purse(other) >= old @purse(other) + (old self).loss_to(other, @river)
+    }
+  }
+
   claim if succeeds {
     @cash.sum() == old @cash.sum() - old @cost_of(site, mill.design)
   }
@@ -246,6 +286,8 @@ fn Game.build(edit self, site: Site, mill: Mill, payments: Amounts) {
 }
 
 fn Game.receive(edit self, amounts: Amounts) {
+  claim @cash.sum() == old @cash.sum() + amounts.sum()
+
   @cash = List.filled_by(miller_count, index => @cash[index] + amounts[index])
 }
 

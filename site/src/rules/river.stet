@@ -4,7 +4,7 @@ import ./design { Design, Setting }
 import ./fall { Dams }
 import ./millers { Miller }
 import ./pond { Day, Stream, Thirst, Units, watch_count }
-import ./valley { DamHeight, Site, places, site_count }
+import ./valley { DamHeight, Site, natural_fall, places, site_count }
 
 // A brook carries `swell` times what it does in a drought.
 pub table Season | title: Str       | swell: Size {
@@ -34,6 +34,19 @@ pub fn setting(river: River, site: Site) -> Setting {
 
   heights = dams(river)
   Setting { fall: fall.stretch(heights, site).feet(), backwater: fall.backwater(heights, site) }
+}
+
+// A wheel whose own dam stays as it is can only lose fall to one that's raised past its natural
+// fall.
+pub proof fn only_a_higher_dam_takes_fall(before: River, after: River) {
+  claim if every site in 0..site_count {
+    dam_height(after[site]) <= max(dam_height(before[site]), natural_fall(site))
+  } {
+    every site in 0..site_count {
+      dam_height(after[site]) != dam_height(before[site])
+        or setting(after, site).fall >= setting(before, site).fall
+    }
+  }
 }
 
 pub fn brook(site: Site, season: Season) -> Units { places[site].brook * season.swell }
