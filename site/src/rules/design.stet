@@ -50,6 +50,7 @@ pub fn Design.worth(self, site: Site) -> Size {
 // lowering a dam is free.
 pub fn building_cost(site: Site, standing: Design?, wanted: Design) -> Size {
   claim if standing == wanted { result == 0 }
+  claim result >= wanted.worth(site) - (standing?.worth(site) else 0)
 
   dam = dam_cost(site, wanted.dam)
   present = standing else return land_price(site) + dam + wanted.wheel.cost + wanted.works.cost

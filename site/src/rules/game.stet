@@ -25,6 +25,12 @@ pub Game is Json
 pub type Move = build(Site, Design, payments: Amounts) | buy_out(Site) | pull_down(Site)
 pub Move is Json
 
+pub spec fn Move.site(self) -> Site {
+  match self {
+    :build(site, _, _) | :buy_out(site) | :pull_down(site) => site
+  }
+}
+
 pub type Refusal =
   | game_over
   | wrong_owner
@@ -53,12 +59,14 @@ pub fn Game.prospects(self, miller: Miller) -> Int {
   income_over(outputs(@river), miller, @years_left())
 }
 
+// What a site adds to a miller's fortune.
+pub spec fn stake(standing: Mill?, site: Site, miller: Miller) -> Int {
+  if standing is some(mill) and mill.owner == miller { mill.design.worth(site) } else { 0 }
+}
+
 // The largest fortune at the end wins.
 pub fn Game.fortune(self, miller: Miller) -> Int {
-  claim result
-    == @purse(miller) + all_sites.sum(site => {
-      if @river[site] is some(mill) and mill.owner == miller { mill.design.worth(site) } else { 0 }
-    })
+  claim result == @purse(miller) + all_sites.sum(site => stake(@river[site], site, miller))
 
   var total: Int = @purse(miller)
   for site, standing in @river {
@@ -167,15 +175,29 @@ pub fn Game.is_best_mill(self, site: Site) -> Bool {
 
 // A miller only parts with their best mill for all that it would ever have earned.
 pub fn Game.buyout_price(self, site: Site) -> Dollars {
+  claim if outputs(@river)[site] is some(made) {
+    years = if @is_best_mill(site) { year_count } else { min(@turn + years_purchase, year_count) }
+    result == made.mill.design.worth(site) + made.earnings_over(@almanac[@turn..years])
+  }
+
+  claim if @river[site] is some(mill) { result >= mill.design.worth(site) }
+
   made = outputs(@river)[site] else return 0
   left = @years_left()
   years = if @is_best_mill(site) { left.size } else { min(left.size, years_purchase) }
   made.mill.design.worth(site) + made.earnings_over(left[..years])
 }
 
+spec fn Game.is_open_to(self, site: Site, mill: Mill, compensation: Int) -> Bool {
+  (@river[site] is none or @river[site]?.owner == mill.owner)
+    and 1 <= mill.design.dam <= valley.lake_level - valley.places[site].bed
+    and (mill.design.wheel != :turbine or @date() >= almanac.turbine_year)
+    and @cost_of(site, mill.design) + compensation <= @purse(mill.owner)
+}
+
 spec fn Game.may_build(self, site: Site, mill: Mill, payments: Amounts) -> Bool {
   losses = @damages(site, mill)
-  @obstacle(site, mill, payments.sum()) is none and every neighbor: Miller {
+  @is_open_to(site, mill, payments.sum()) and every neighbor: Miller {
     payments[Int(neighbor)] >= @settling_price(neighbor, losses[Int(neighbor)])
   }
 }
@@ -192,13 +214,113 @@ spec fn encroaches(before: River, after: River, mover: Miller, site: Site) -> Bo
     or (has_lost_fall and mill.owner != mover)
 }
 
-pub fn Game.play(edit self, miller: Miller, move: Move) {
-  claim if move is :build(site, design, payments) and not old @is_over() {
-    succeeds == old @may_build(site, Mill { owner: miller, design }, payments)
+pub spec fn Game.allows(self, mover: Miller, move: Move) -> Bool {
+  not @is_over() and match move {
+    :build(site, design, payments) => @may_build(site, Mill { owner: mover, design }, payments)
+    :buy_out(site) =>
+      @river[site] is some(mill) and mill.owner != mover and @buyout_price(site) <= @purse(mover)
+    :pull_down(site) => @river[site]?.owner == mover
+  }
+}
+
+// What a move leaves at its site.
+pub spec fn Game.left_by(self, mover: Miller, move: Move) -> Mill? {
+  match move {
+    :build(_, design, _) => Mill { owner: mover, design }
+    :buy_out(site) => Mill { owner: mover, design: (try @river[site]).design }
+    :pull_down(_) => none
+  }
+}
+
+// What a move takes from its maker's purse.
+pub spec fn Game.charge(self, move: Move) -> Int {
+  match move {
+    :build(site, design, payments) => @cost_of(site, design) + payments.sum()
+    :buy_out(site) => @buyout_price(site)
+    :pull_down(_) => 0
+  }
+}
+
+// What a move puts in a miller's purse.
+pub spec fn Game.proceeds(self, move: Move, miller: Miller) -> Int {
+  match move {
+    :build(_, _, payments) => payments[Int(miller)]
+    :buy_out(site) => if @river[site]?.owner == miller { @buyout_price(site) } else { 0 }
+    :pull_down(site) => stake(@river[site], site, miller)
+  }
+}
+
+// A move changes its own site and no other, and every purse by just what's due.
+pub spec fn Game.leads_to(self, after: Game, mover: Miller, move: Move) -> Bool {
+  after.river[move.site()] == @left_by(mover, move)
+    and (every site in 0..site_count { site == move.site() or after.river[site] == @river[site] })
+    and every miller: Miller {
+      paid = if miller == mover { @charge(move) } else { 0 }
+      after.purse(miller) == @purse(miller) + @proceeds(move, miller) - paid
+    }
+}
+
+proof fn fortune_changes_with_one_site(before: Game, after: Game, site: Site, miller: Miller) {
+  require every other in 0..site_count {
+    other == site or after.river[other] == before.river[other]
   }
 
+  claim after.fortune(miller) - before.fortune(miller)
+    == after.purse(miller)
+      - before.purse(miller)
+      + stake(after.river[site], site, miller)
+      - stake(before.river[site], site, miller)
+
+  cases site
+}
+
+proof fn no_move_makes_a_fortune(
+  before: Game,
+  after: Game,
+  mover: Miller,
+  move: Move,
+  miller: Miller,
+) {
+  require before.allows(mover, move), before.leads_to(after, mover, move)
+  require if move is :buy_out(site) { before.buyout_price(site) returns _ }
+  claim if miller == mover {
+    after.fortune(miller) <= before.fortune(miller)
+  } else {
+    after.fortune(miller) >= before.fortune(miller)
+  }
+
+  fortune_changes_with_one_site(before, after, move.site(), miller)
+  prove after.purse(miller) - before.purse(miller)
+    == before.proceeds(move, miller) - (if miller == mover { before.charge(move) } else { 0 })
+  if move is :build(site, design, payments) {
+    prove payments[Int(miller)] <= payments.sum()
+    prove before.cost_of(site, design)
+      >= design.worth(site) - stake(before.river[site], site, mover)
+  }
+
+  if move is :buy_out(site) and before.river[site] is some(mill) {
+    prove before.buyout_price(site) >= mill.design.worth(site)
+  }
+
+  cases move
+}
+
+pub fn Game.play(edit self, miller: Miller, move: Move) {
+  claim succeeds == old @allows(miller, move)
   claim if fails { identical(self, old self) }
-  claim @almanac == old @almanac and @turn == old @turn
+  claim @seed == old @seed and @almanac == old @almanac and @turn == old @turn
+  claim if succeeds { (old self).leads_to(self, miller, move) }
+
+  // Nobody can get rich by building and selling, or take what's another's without paying its worth.
+  claim every owner: Miller {
+    if owner == miller {
+      @fortune(owner) <= old @fortune(owner)
+    } else {
+      @fortune(owner) >= old @fortune(owner)
+    }
+  } by {
+    if succeeds { no_move_makes_a_fortune(old self, self, miller, move, owner) }
+  }
 
   // Whatever the move, if it encroaches then no other miller ends up poorer for it.
   claim if any site in 0..site_count { encroaches(old @river, @river, miller, site) } {
@@ -238,6 +360,9 @@ pub fn Game.play(edit self, miller: Miller, move: Move) {
 
 // Why a mill can't be built, whatever the neighbors say.
 pub fn Game.obstacle(self, site: Site, mill: Mill, compensation: Int) -> Refusal? {
+  claim result is not some(:declined(_))
+  claim (result is none) == @is_open_to(site, mill, compensation)
+
   if @river[site] is some(standing) and standing.owner != mill.owner { return :wrong_owner }
   if not (1 <= mill.design.dam <= dam_limit(site)) { return :above_the_limit }
   if not almanac.is_invented(mill.design.wheel, @date()) { return :not_invented }
@@ -257,8 +382,9 @@ fn Game.build(edit self, site: Site, mill: Mill, payments: Amounts) {
 
   claim succeeds == old @may_build(site, mill, payments)
   claim if succeeds {
-    every other: Miller {
-      other == mill.owner or @purse(other) == old @purse(other) + payments[Int(other)]
+    every payee: Miller {
+      paid = if payee == mill.owner { old @cost_of(site, mill.design) + payments.sum() } else { 0 }
+      @purse(payee) == old @purse(payee) + payments[Int(payee)] - paid
     }
   }
 
