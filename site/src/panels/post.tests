@@ -142,3 +142,14 @@ test "sooner or later, a rival writes" {
 
   expect text_of(tab, "#letter-title").starts_with("A letter from ")
 }
+
+test "a letter can ask for fall that earns you nothing, and you can keep it" {
+  idle = Design { ..gristmill(4), works: :woolen_mill }
+  tab = open_saved(fair_game([(4, :you, idle), (5, :crane, gristmill(5))]))
+  deliver(tab, Letter { writer: :crane, moves: [:build(5, higher, [0, 0, 0, 0, 0])] })
+  expect text_of(tab, "#letter-text")
+    .ends_with("take $0 from your earnings by 1850, and I offer you $0.")
+  (reply, figures) = each(("Agree", "4 ft · $0"), ("Refuse", "6 ft · $0"))
+  tab.click(reply)
+  expect text_of(tab, "#plate-4 .figures") == figures
+}

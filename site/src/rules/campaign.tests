@@ -1,5 +1,5 @@
 import ./design { Design }
-import ./helpers { game_with, gristmill }
+import ./helpers { fair_game, game_with, gristmill }
 import ./opening { Start }
 import ./river { setting }
 import ./valley { all_sites }
@@ -94,4 +94,23 @@ test "refusing an old letter stops its plan, even if that work is now free" {
   expect campaign.proposal() is not none
   campaign.answer(false)
   expect campaign.game == game and campaign.proposal() is none
+}
+
+test "a rival asks before taking fall, even from a mill that wouldn't miss it" {
+  // One has more power than its stones can use, and the other too little to turn its looms.
+  design = each(
+    Design { dam: 24, wheel: :turbine, works: :gristmill },
+    Design { ..gristmill(7), works: :woolen_mill },
+  )
+  var campaign =
+    Campaign(fair_game([(7, :you, design), (8, :crane, gristmill(8))], date: 1840), :keen)
+  var free_requests = 0
+  while not campaign.game.is_over() {
+    campaign.end_year()
+    if campaign.proposal()?.payment == 0 { free_requests += 1 }
+    campaign.answer(false)
+    expect setting(campaign.game.river, 7).fall == design.dam
+  }
+
+  expect free_requests > 0
 }

@@ -2,10 +2,11 @@
 import ./almanac
 import ./design { Design, Wheel, Works }
 import ./earnings
+import ./fall { crest, tailwater }
 import ./game { Game, Move }
 import ./millers { Amounts, Miller }
 import ./pond
-import ./river { Mill, Season, dam_height, flow, setting, with_mill }
+import ./river { Mill, River, Season, dam_height, dams, flow, setting, with_mill }
 import ./valley { DamHeight, Site, all_sites, dam_limit, places, site_count }
 
 // `gain` is what the moves would add to their maker's final fortune.
@@ -30,9 +31,20 @@ pub fn best_plan(game: Game, miller: Miller, may_ask_you: Bool = false) -> Plan?
 
 pub fn needs_your_consent(game: Game, moves: [Move]) -> Bool {
   moves.any(move => match move {
-    :build(_, _, payments) => payments[Int(Miller.you)] > 0
+    :build(site, design, payments) =>
+      payments[Int(Miller.you)] > 0 or takes_your_fall(game.river, site, design.dam)
     :buy_out(site) => game.river[site]?.owner == :you
     :pull_down(_) => false
+  })
+}
+
+// A mill that's idle, or has power to spare, can lose fall without losing a dollar.
+fn takes_your_fall(river: River, site: Site, dam: DamHeight) -> Bool {
+  heights = dams(river)
+  all_sites.any(yours => {
+    yours < site
+      and river[yours]?.owner == :you
+      and tailwater(heights, yours) < min(crest(heights, yours), places[site].bed + dam)
   })
 }
 

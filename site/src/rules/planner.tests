@@ -74,7 +74,11 @@ test "any plan whose dam needs consent offers you its whole loss, and a quarter 
       }
 
       offer = after.purse(:you) - game.purse(:you)
-      expect needs_your_consent(game, moves) == (offer > 0)
+      takes_fall = all_sites.any(
+        it => game.river[it]?.owner == :you
+          and setting(after.river, it).fall < setting(game.river, it).fall
+      )
+      expect needs_your_consent(game, moves) == (offer > 0 or takes_fall)
       if design.dam > mill.design.dam or is_a_tall_pond {
         expect offer >= price + loss + loss / 4
       } else {
