@@ -6,6 +6,7 @@ import ./game { Game, Move, Refusal }
 import ./millers { Amounts, Miller }
 import ./planner
 import ./proposal { Proposal }
+import ./valley { all_sites }
 
 // In any two years, each rival carries out this many plans at most.
 pub table Rivalry | title: Str | plans: Int | character: Str {
@@ -58,14 +59,48 @@ pub fn Campaign.attempt(edit self, move: Move) -> Refusal? {
 }
 
 fn Campaign.play(edit self, miller: Miller, move: Move) {
+  claim succeeds == old @game.allows(miller, move)
+  claim if succeeds { @game == planner.played(old @game, miller, move) }
+
   entry = chronicle.entry(@game, miller, move)
   @game.play(miller, move)
   @entries.push(entry)
 }
 
+fn Campaign.move_rival(edit self, rival: Miller, move: Move) {
+  proved require @game.allows(rival, move)
+
+  @play(rival, move) catch _ { panic("a rehearsed move was refused") }
+}
+
 fn Campaign.carry_out(edit self, rival: Miller, moves: [Move]) {
-  for move in moves {
-    @play(rival, move) catch _ { panic("a rehearsed move was refused") }
+  proved require planner.outcome(@game, rival, moves) is not none
+  claim @game == planner.outcome(old @game, rival, moves)
+  claim @game.turn == old @game.turn
+
+  // No move is refused. What's listed here is the arithmetic of water and money.
+  claim never panics except [
+    pond.Passage.leaving,
+    river.inflow,
+    prelude.Slice.sum,
+    prelude.Int.abs,
+    game.Game.buyout_price,
+    game.Game.obstacle,
+    game.Game.settling_price,
+    game.Game.receive,
+    game.Game.buy_out,
+    game.Game.pull_down,
+    earnings.outputs,
+    earnings.Output.goods,
+    earnings.Output.earnings,
+    design.Design.power,
+  ]
+
+  for done, move in moves {
+    invariant planner.outcome(@game, rival, moves[done..])
+      == planner.outcome(old @game, rival, moves)
+
+    @move_rival(rival, move)
   }
 }
 
@@ -87,7 +122,12 @@ pub fn Campaign.end_year(edit self) {
 }
 
 fn Campaign.take_turn(edit self, rival: Miller, may_write: Bool) {
-  @carry_out(rival, planner.drowned_sites(@game, rival).map(site => Move.pull_down(site)))
+  proved require not @game.is_over()
+
+  for site in all_sites {
+    if planner.is_drowned(@game, rival, site) { @move_rival(rival, :pull_down(site)) }
+  }
+
   is_busy_year = (@game.turn + Int(rival)) % 2 == 0
   for _ in 0..(@rivalry.plans + (if is_busy_year { 1 } else { 0 })) / 2 {
     plan = planner.best_plan(@game, rival, may_ask_you: may_write) else return
@@ -109,6 +149,9 @@ pub fn Campaign.proposal(self) -> Proposal? {
 
 // A writer who is turned down does the next best thing.
 pub fn Campaign.answer(edit self, agrees: Bool) {
+  // Agreeing gives just the game that the letter showed.
+  claim if agrees and old @proposal() is some(shown) { @game == shown.agreed }
+
   letter = @proposal() else return
   @letter = none
   if agrees {

@@ -15,6 +15,9 @@ pub data Plan { moves: List<Move>, gain: Int }
 // The most profitable plan that a miller can afford now. Unless `may_ask_you`, it leaves out those
 // that need the player's consent.
 pub fn best_plan(game: Game, miller: Miller, may_ask_you: Bool = false) -> Plan? {
+  claim if result is some(plan) { outcome(game, miller, plan.moves) is not none }
+  claim if result is some(plan) { may_ask_you or not needs_your_consent(game, plan.moves) }
+
   var candidates = List<List<Move>>()
   for site in 0..site_count {
     owner = game.river[site]?.owner
@@ -48,14 +51,28 @@ fn takes_your_fall(river: River, site: Site, dam: DamHeight) -> Bool {
   })
 }
 
+pub fn played(take game: Game, miller: Miller, move: Move) -> Game? {
+  game.play(miller, move) catch _ { return none }
+  game
+}
+
+// What comes of making some moves one after another. It ties a rehearsal to the real thing.
+pub spec fn outcome(game: Game, miller: Miller, moves: [Move]) -> Game? {
+  first = moves.first() else return game
+  outcome(try played(game, miller, first), miller, moves[1..])
+}
+
 // The game as it would be after some moves, or none if one of them would be refused.
 pub fn rehearse(take game: Game, miller: Miller, moves: [Move]) -> Game? {
+  claim result == outcome(old game, miller, moves)
   claim if result is some(after) {
     after.almanac == old game.almanac and after.turn == old game.turn
   }
 
-  for move in moves {
-    game.play(miller, move) catch _ { return none }
+  for done, move in moves {
+    invariant outcome(game, miller, moves[done..]) == outcome(old game, miller, moves)
+
+    game = try played(game, miller, move)
   }
 
   game
@@ -63,6 +80,10 @@ pub fn rehearse(take game: Game, miller: Miller, moves: [Move]) -> Game? {
 
 // A plan has to gain a fair part of what it costs, or the money is better saved for a larger one.
 fn appraise(game: Game, miller: Miller, moves: [Move]) -> Plan? {
+  claim if result is some(plan) {
+    plan.moves == moves and outcome(game, miller, moves) is not none
+  }
+
   after = try rehearse(game, miller, moves)
   gain = after.outlook(miller) - game.outlook(miller)
   outlay = game.purse(miller) - after.purse(miller)
@@ -154,9 +175,7 @@ fn refits(design: Design, date: Int) -> List<Design> {
   all
 }
 
-// The sites where a miller's mill has been drowned, and is only in the way.
-pub fn drowned_sites(game: Game, miller: Miller) -> List<Site> {
-  all_sites.filter(
-    site => game.river[site]?.owner == miller and setting(game.river, site).fall == 0
-  )
+// Whether a miller has a mill here that's been drowned, and is only in the way.
+pub fn is_drowned(game: Game, miller: Miller, site: Site) -> Bool {
+  game.river[site]?.owner == miller and setting(game.river, site).fall == 0
 }

@@ -23,6 +23,12 @@ spec fn leaves_your_mills(game: Game, agreed: Game) -> Bool {
 
 // This is none if one of the moves would be refused, or if the offer falls short.
 pub fn Proposal.of(game: Game, writer: Miller, moves: [Move]) -> Proposal? {
+  claim if result is some(letter) {
+    letter.writer == writer
+      and letter.moves == moves
+      and letter.agreed == planner.outcome(game, writer, moves)
+  }
+
   // A letter that leaves the player all their mills can't be a bad bargain.
   claim if result is some(letter) and leaves_your_mills(game, letter.agreed) {
     letter.loss == game.loss_to(:you, letter.agreed.river)
