@@ -2,11 +2,13 @@
 // offense.
 import json { Json }
 import ./chronicle { Entry }
+import ./earnings { income, outputs }
 import ./game { Game, Move, Refusal }
 import ./millers { Amounts, Miller }
 import ./planner
 import ./proposal { Proposal }
-import ./valley { all_sites }
+import ./river { River, dam_height, setting }
+import ./valley { all_sites, site_count }
 
 // In any two years, each rival carries out this many plans at most.
 pub table Rivalry | title: Str | plans: Int | character: Str {
@@ -40,6 +42,28 @@ pub fn Campaign.new(take game: Game, rivalry: Rivalry) -> Campaign {
 }
 
 fn fortunes_in(game: Game) -> Amounts { Miller.all.map(miller => game.fortune(miller)) }
+
+// The player has the same mills as before, and each has all the fall that it had.
+spec fn spares_your_mills(before: River, after: River) -> Bool {
+  every site in 0..site_count {
+    if before[site]?.owner == :you or after[site]?.owner == :you {
+      after[site] == before[site] and setting(after, site).fall >= setting(before, site).fall
+    }
+  }
+}
+
+// No dam has risen into the player's fall.
+spec fn keeps_clear(before: River, after: River) -> Bool {
+  every site in 0..site_count {
+    (after[site] == before[site] or (before[site]?.owner != :you and after[site]?.owner != :you))
+      and (dam_height(after[site]) <= dam_height(before[site])
+        or not planner.takes_your_fall(before, site, dam_height(after[site])))
+  }
+}
+
+proof fn keeping_clear_spares_you(before: River, after: River) {
+  claim if keeps_clear(before, after) { spares_your_mills(before, after) }
+}
 
 // Makes a move for the player, or says why not. An offer that's too low offends the neighbor.
 pub fn Campaign.attempt(edit self, move: Move) -> Refusal? {
@@ -78,6 +102,11 @@ fn Campaign.carry_out(edit self, rival: Miller, moves: [Move]) {
   claim @game == planner.outcome(old @game, rival, moves)
   claim @game.turn == old @game.turn
 
+  spec is_unasked = rival != :you and not planner.needs_your_consent(old @game, moves)
+  claim if is_unasked {
+    spares_your_mills(old @game.river, @game.river) and @game.purse(:you) == old @game.purse(:you)
+  }
+
   // No move is refused. What's listed here is the arithmetic of water and money.
   claim never panics except [
     pond.Passage.leaving,
@@ -99,13 +128,26 @@ fn Campaign.carry_out(edit self, rival: Miller, moves: [Move]) {
   for done, move in moves {
     invariant planner.outcome(@game, rival, moves[done..])
       == planner.outcome(old @game, rival, moves)
+    invariant if is_unasked {
+      keeps_clear(old @game.river, @game.river) and @game.purse(:you) == old @game.purse(:you)
+    }
 
     @move_rival(rival, move)
   }
+
+  proof keeping_clear_spares_you(old @game.river, @game.river)
 }
 
 // Everyone is paid, and then the rivals make their moves for the new year.
 pub fn Campaign.end_year(edit self) {
+  // The player gets the year's income, and whatever else a rival wants of them waits in a letter.
+  claim spares_your_mills(old @game.river, @game.river)
+  claim if not old @game.is_over() {
+    @game.turn == old @game.turn + 1
+      and @game.purse(:you)
+        == old @game.purse(:you) + old income(outputs(@game.river), :you, @game.year())
+  }
+
   if @game.is_over() { return }
   @game.end_year()
   @fortunes.push(fortunes_in(@game))
@@ -122,7 +164,9 @@ pub fn Campaign.end_year(edit self) {
 }
 
 fn Campaign.take_turn(edit self, rival: Miller, may_write: Bool) {
-  proved require not @game.is_over()
+  proved require rival != :you and not @game.is_over()
+  claim spares_your_mills(old @game.river, @game.river)
+  claim @game.purse(:you) == old @game.purse(:you) and @game.turn == old @game.turn
 
   for site in all_sites {
     if planner.is_drowned(@game, rival, site) { @move_rival(rival, :pull_down(site)) }
@@ -151,6 +195,12 @@ pub fn Campaign.proposal(self) -> Proposal? {
 pub fn Campaign.answer(edit self, agrees: Bool) {
   // Agreeing gives just the game that the letter showed.
   claim if agrees and old @proposal() is some(shown) { @game == shown.agreed }
+
+  // A letter is answered once, and one that's withdrawn isn't answered at all.
+  claim if old @proposal() is none { identical(self, old self) } else { @letter is none }
+  claim if not agrees {
+    spares_your_mills(old @game.river, @game.river) and @game.purse(:you) == old @game.purse(:you)
+  }
 
   letter = @proposal() else return
   @letter = none

@@ -42,7 +42,7 @@ pub fn needs_your_consent(game: Game, moves: [Move]) -> Bool {
 }
 
 // A mill that's idle, or has power to spare, can lose fall without losing a dollar.
-fn takes_your_fall(river: River, site: Site, dam: DamHeight) -> Bool {
+pub fn takes_your_fall(river: River, site: Site, dam: DamHeight) -> Bool {
   heights = dams(river)
   all_sites.any(yours => {
     yours < site

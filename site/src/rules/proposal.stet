@@ -36,6 +36,7 @@ pub fn Proposal.of(game: Game, writer: Miller, moves: [Move]) -> Proposal? {
       and letter.agreed.outlook(:you) >= game.outlook(:you)
   }
 
+  if writer == :you { return none }
   agreed = try planner.rehearse(game, writer, moves)
   sold = all_sites.filter(it => game.river[it]?.owner == :you and agreed.river[it]?.owner != :you)
   made = outputs(game.river)
