@@ -34,6 +34,10 @@ pub type Campaign {
   // Every miller's fortune as each year began.
   pub readonly fortunes: List<Amounts>,
 }
+  // Only a new year mends an offense.
+  claim every method except [end_year] {
+    every neighbor in old @offended { @offended.has(neighbor) }
+  }
 
 pub Campaign is Json
 
@@ -67,6 +71,29 @@ proof fn keeping_clear_spares_you(before: River, after: River) {
 
 // Makes a move for the player, or says why not. An offer that's too low offends the neighbor.
 pub fn Campaign.attempt(edit self, move: Move) -> Refusal? {
+  spec is_unheard = move is :build(_, _, payments)
+    and any neighbor in old @offended { payments[Int(neighbor)] > 0 }
+  claim (result is none) == (old @game.allows(:you, move) and not is_unheard)
+  claim if result is none {
+    @game == planner.played(old @game, :you, move)
+  } else {
+    identical(@game, old @game)
+  }
+
+  // Whoever turns the player down is offended, and nobody else is.
+  claim every neighbor: Miller {
+    @offended.has(neighbor) == (old @offended.has(neighbor) or result == Refusal.declined(neighbor))
+  }
+
+  // Whatever the player then offers, no work that needs consent can cost that neighbor a dollar.
+  claim if result is none
+      and move is :build(site, design, _)
+      and old @game.needs_consent(site, design) {
+    every neighbor in old @offended {
+      neighbor == :you or (old @game).loss_to(neighbor, @game.river) == 0
+    }
+  }
+
   if move is :build(_, _, payments)
       and @offended.first_where(it => payments[Int(it)] > 0) is some(neighbor) {
     return :declined(neighbor)
@@ -84,6 +111,7 @@ pub fn Campaign.attempt(edit self, move: Move) -> Refusal? {
 
 fn Campaign.play(edit self, miller: Miller, move: Move) {
   claim succeeds == old @game.allows(miller, move)
+  claim if fails { identical(self, old self) }
   claim if succeeds { @game == planner.played(old @game, miller, move) }
 
   entry = chronicle.entry(@game, miller, move)
@@ -144,6 +172,7 @@ pub fn Campaign.end_year(edit self) {
   claim spares_your_mills(old @game.river, @game.river)
   claim if not old @game.is_over() {
     @game.turn == old @game.turn + 1
+      and @offended.is_empty()
       and @game.purse(:you)
         == old @game.purse(:you) + old income(outputs(@game.river), :you, @game.year())
   }

@@ -308,6 +308,12 @@ proof fn no_move_makes_a_fortune(
 pub fn Game.play(edit self, miller: Miller, move: Move) {
   claim succeeds == old @allows(miller, move)
   claim if fails { identical(self, old self) }
+  claim if fails :declined(neighbor) {
+    move is :build(site, design, payments)
+      and payments[Int(neighbor)]
+        < @settling_price(neighbor, @damages(site, Mill { owner: miller, design })[Int(neighbor)])
+  }
+
   claim @seed == old @seed and @almanac == old @almanac and @turn == old @turn
   claim if succeeds { (old self).leads_to(self, miller, move) }
 
