@@ -135,22 +135,13 @@ fn Campaign.carry_out(edit self, rival: Miller, moves: [Move]) {
     spares_your_mills(old @game.river, @game.river) and @game.purse(:you) == old @game.purse(:you)
   }
 
-  // No move is refused. What's listed here is the arithmetic of water and money.
+  // No move is refused. Only a purse or a payment that's too large for 64 bits could panic.
   claim never panics except [
-    pond.Passage.leaving,
-    river.inflow,
     prelude.Slice.sum,
-    prelude.Int.abs,
-    game.Game.buyout_price,
     game.Game.obstacle,
-    game.Game.settling_price,
     game.Game.receive,
     game.Game.buy_out,
     game.Game.pull_down,
-    earnings.outputs,
-    earnings.Output.goods,
-    earnings.Output.earnings,
-    design.Design.power,
   ]
 
   for done, move in moves {

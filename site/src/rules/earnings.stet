@@ -1,14 +1,18 @@
 // Turns water into goods, and goods into dollars.
-import ./almanac { Year }
-import ./design { Setting }
+import ./almanac { Year, year_count }
+import ./design { Setting, Works }
 import ./millers { Dollars, Miller }
-import ./pond { Day }
+import ./pond { Day, watch_count }
 import ./river { Mill, River, Season, flow, setting }
 import ./valley { all_sites, site_count }
 
+// No mill makes more than the largest works do when they run flat out.
+const most_goods = watch_count * Works.cotton_factory.most_power
+pub type Goods = Int where 0 <= it <= most_goods
+
 // What a mill makes in a month of each season. A horsepower that's kept up for one watch a day
 // makes a bushel or a yard a month.
-pub data Output { mill: Mill, freshet: Int, ordinary: Int, drought: Int }
+pub data Output { mill: Mill, freshet: Goods, ordinary: Goods, drought: Goods }
 
 // The output at each site.
 pub type Outputs = List<Output?> where it.size == site_count
@@ -22,7 +26,7 @@ pub fn output(mill: Mill, seat: Setting, day_in: fn(Season) -> Day) -> Output {
   }
 }
 
-fn monthly_goods(mill: Mill, seat: Setting, day: Day) -> Int {
+fn monthly_goods(mill: Mill, seat: Setting, day: Day) -> Goods {
   day.sum(passage => mill.design.power(seat, passage.used))
 }
 
@@ -36,7 +40,15 @@ pub fn outputs(river: River) -> Outputs {
     }
   }
 
+  claim never panics
+
   flows = Season.all.map(season => flow(river, season))
+  prove every days in flows {
+    every day in days {
+      every passage in day { passage.used <= 60 }
+    }
+  }
+
   List.filled_by(site_count, site => {
     river[site].map(mill => output(mill, setting(river, site), season => flows[Int(season)][site]))
   })
@@ -50,6 +62,8 @@ pub fn Output.goods(self, year: Year) -> Int {
 // A mill that wouldn't cover its upkeep stays shut for the year.
 pub fn Output.earnings(self, year: Year) -> Int {
   claim result == exact_earnings(self, year)
+  claim 0 <= result <= 12 * most_goods
+  claim never panics
 
   works = @mill.design.works
   max(0, @goods(year) * year.price(works.trade) / 100 - works.upkeep)
@@ -77,6 +91,7 @@ spec fn share_over(at_site: Output?, miller: Miller, years: [Year]) -> Int {
 
 pub fn Output.earnings_over(self, years: [Year]) -> Int {
   claim result == share_over(self, @mill.owner, years)
+  claim result <= 12 * most_goods * years.size
 
   years.sum(year => @earnings(year))
 }
@@ -119,6 +134,8 @@ pub fn loss_over(before: Outputs, after: Outputs, miller: Miller, years: [Year])
   } {
     result + income_over(after, miller, years) >= income_over(before, miller, years)
   }
+
+  claim if years.size <= year_count { result <= site_count * 12 * most_goods * year_count }
 
   all_sites.sum(site => match (before[site], after[site]) {
     (some(was), some(now)) if was.mill.owner == miller and now.mill.owner == miller =>

@@ -181,6 +181,7 @@ pub fn Game.buyout_price(self, site: Site) -> Dollars {
   }
 
   claim if @river[site] is some(mill) { result >= mill.design.worth(site) }
+  claim never panics
 
   made = outputs(@river)[site] else return 0
   left = @years_left()

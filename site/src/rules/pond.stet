@@ -53,6 +53,9 @@ pub fn run_day(arriving: Stream, thirst: Thirst) -> Day {
   }
 
   claim every watch in 0..night_watches { result[watch].used == 0 }
+  claim every passage in result {
+    passage.used + passage.spilled <= passage.arriving + thirst.storage
+  }
 
   lack = arriving[night_watches..].sum(units => shortfall(units, thirst))
   goal = min(thirst.storage, lack)

@@ -31,6 +31,7 @@ pub fn dams(river: River) -> Dams { river.map(dam_height) }
 // The one place where a wheel gets its fall, so no two wheels can be given the same stretch.
 pub fn setting(river: River, site: Site) -> Setting {
   claim result.fall == fall.stretch(dams(river), site).feet()
+  claim result.fall <= valley.lake_level and result.backwater <= valley.lake_level
 
   heights = dams(river)
   Setting { fall: fall.stretch(heights, site).feet(), backwater: fall.backwater(heights, site) }
@@ -63,6 +64,8 @@ fn inflow(above: Day?, joining: Units) -> Stream {
 }
 
 fn thirst(river: River, site: Site) -> Thirst {
+  claim result.storage <= valley.lake_level * valley.lake_level
+
   mill = river[site] else return Thirst {}
   mill.design.thirst(setting(river, site))
 }
@@ -70,6 +73,7 @@ fn thirst(river: River, site: Site) -> Thirst {
 // A day's water at each site.
 pub fn flow(river: River, season: Season) -> List<Day> {
   claim result.size == site_count
+  claim never panics
 
   // No water is lost or made at a dam, or between one dam and the next.
   claim every day in result { pond.is_balanced(day) }
@@ -107,6 +111,11 @@ pub fn flow(river: River, season: Season) -> List<Day> {
 
   var days = List<Day>()
   for site in 0..site_count {
+    // A site adds no more to a watch than its brook and a full pond.
+    invariant if days.last() is some(above) {
+      every passage in above { passage.used + passage.spilled <= site * 4000 }
+    }
+
     days.push(pond.run_day(inflow(days.last(), brook(site, season)), thirst(river, site)))
   }
 
