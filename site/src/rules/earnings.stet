@@ -82,7 +82,7 @@ spec fn share(at_site: Output?, miller: Miller, year: Year) -> Int {
   if at_site is some(made) and made.mill.owner == miller { exact_earnings(made, year) } else { 0 }
 }
 
-spec fn share_over(at_site: Output?, miller: Miller, years: [Year]) -> Int {
+pub spec fn share_over(at_site: Output?, miller: Miller, years: [Year]) -> Int {
   claim result >= 0
   claim at_site?.mill.owner == miller or result == 0
 
@@ -120,13 +120,15 @@ pub fn income_over(all: Outputs, miller: Miller, years: [Year]) -> Int {
   years.sum(year => income(all, miller, year))
 }
 
+spec fn share_lost(before: Output?, after: Output?, miller: Miller, years: [Year]) -> Int {
+  lost = share_over(before, miller, years) - share_over(after, miller, years)
+  if after?.mill.owner == miller and lost > 0 { lost } else { 0 }
+}
+
 // What a change to the river takes from the mills that a miller keeps. A mill that gains counts as
 // nothing, and offsets no other.
 pub fn loss_over(before: Outputs, after: Outputs, miller: Miller, years: [Year]) -> Dollars {
-  claim result == all_sites.sum(site => {
-    lost = share_over(before[site], miller, years) - share_over(after[site], miller, years)
-    if after[site]?.mill.owner == miller and lost > 0 { lost } else { 0 }
-  })
+  claim result == all_sites.sum(site => share_lost(before[site], after[site], miller, years))
 
   // A miller who keeps all their mills, and is paid this, is no poorer.
   claim if every site in 0..site_count {
@@ -142,4 +144,32 @@ pub fn loss_over(before: Outputs, after: Outputs, miller: Miller, years: [Year])
       max(0, was.earnings_over(years) - now.earnings_over(years))
     else => 0
   })
+}
+
+// All that a site would have brought a miller, if what's left there is no longer theirs.
+pub spec fn given_up(at_site: Output?, left: Mill?, miller: Miller, years: [Year]) -> Int {
+  if left?.owner == miller { 0 } else { share_over(at_site, miller, years) }
+}
+
+// What a miller loses by a change is either a loss at a mill that they keep, or given up with one.
+pub proof fn no_loss_is_missed(
+  before: Outputs,
+  after: Outputs,
+  altered: River,
+  miller: Miller,
+  years: [Year],
+) {
+  require every site in 0..site_count { after[site]?.mill == altered[site] }
+  claim all_sites.sum(site => share_over(before[site], miller, years))
+    <= all_sites.sum(site => share_over(after[site], miller, years))
+      + all_sites.sum(site => share_lost(before[site], after[site], miller, years))
+      + all_sites.sum(site => given_up(before[site], altered[site], miller, years))
+
+  sum_le(
+    all_sites,
+    site => share_over(before[site], miller, years),
+    site => share_over(after[site], miller, years)
+      + share_lost(before[site], after[site], miller, years)
+      + given_up(before[site], altered[site], miller, years),
+  )
 }

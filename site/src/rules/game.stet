@@ -2,7 +2,7 @@
 import json { Json }
 import ./almanac { Almanac, Year, first_year, year_count }
 import ./design { Design, building_cost }
-import ./earnings { income, income_over, loss_over, outputs }
+import ./earnings { Outputs, income, income_over, loss_over, outputs, share_over }
 import ./millers { Amounts, Dollars, Miller, miller_count }
 import ./river { Mill, River, setting, with_mill }
 import ./valley { Site, all_sites, dam_limit, natural_fall, site_count }
@@ -84,6 +84,12 @@ pub fn Game.rank(self, miller: Miller) -> Int {
 // The fortune that a miller will end with, if nothing on the river changes.
 pub fn Game.outlook(self, miller: Miller) -> Int { @fortune(miller) + @prospects(miller) }
 
+// All that's left to earn at the mills that are a miller's now, and aren't on `altered`.
+pub spec fn Game.forgone(self, miller: Miller, altered: River) -> Int {
+  made = outputs(@river)
+  all_sites.sum(site => earnings.given_up(made[site], altered[site], miller, @years_left()))
+}
+
 // What a miller's losing mills would lose by the end, of those that are still theirs on `altered`.
 pub fn Game.loss_to(self, miller: Miller, altered: River) -> Dollars {
   claim if every site in 0..site_count {
@@ -92,7 +98,13 @@ pub fn Game.loss_to(self, miller: Miller, altered: River) -> Dollars {
     result + income_over(outputs(altered), miller, @years_left()) >= @prospects(miller)
   }
 
-  loss_over(outputs(@river), outputs(altered), miller, @years_left())
+  claim result + @forgone(miller, altered) + income_over(outputs(altered), miller, @years_left())
+    >= @prospects(miller)
+
+  (before, after) = (outputs(@river), outputs(altered))
+  prove every site in 0..site_count { after[site]?.mill == altered[site] }
+  proof earnings.no_loss_is_missed(before, after, altered, miller, @years_left())
+  loss_over(before, after, miller, @years_left())
 }
 
 // A new dam may take its site's natural fall for free. Ponding behind a taller dam counts even if
@@ -156,14 +168,31 @@ pub fn asking_price(loss: Dollars) -> Dollars { loss + loss / 2 }
 // The least that a neighbor will accept for a loss this year, which the page keeps secret.
 pub fn Game.settling_price(self, neighbor: Miller, loss: Dollars) -> Dollars {
   claim loss <= result <= asking_price(loss)
+  claim if neighbor == :you { result == loss + loss / 4 }
 
   mood = ((@seed +% u32(@turn * miller_count + Int(neighbor))) *% 2_654_435_761) >> 16
   margin = neighbor.least_margin + mood % (neighbor.most_margin - neighbor.least_margin + 1)
   loss + loss * margin / 100
 }
 
+spec fn Game.earns_most(self, site: Site, made: Outputs) -> Bool {
+  owner = made[site]?.mill.owner else return false
+  every other in made {
+    share_over(other, owner, @years_left()) <= share_over(made[site], owner, @years_left())
+  }
+}
+
+// A mill's price, if `made` is what each site makes.
+pub spec fn Game.price_at(self, site: Site, made: Outputs) -> Int {
+  mill = made[site]?.mill else return 0
+  end = if @earns_most(site, made) { year_count } else { min(@turn + years_purchase, year_count) }
+  mill.design.worth(site) + share_over(made[site], mill.owner, @almanac[@turn..end])
+}
+
 // Whether no other mill of the same owner has more left to earn.
 pub fn Game.is_best_mill(self, site: Site) -> Bool {
+  claim result == @earns_most(site, outputs(@river))
+
   all = outputs(@river)
   this = all[site] else return false
   not all.any(it => {
@@ -175,11 +204,7 @@ pub fn Game.is_best_mill(self, site: Site) -> Bool {
 
 // A miller only parts with their best mill for all that it would ever have earned.
 pub fn Game.buyout_price(self, site: Site) -> Dollars {
-  claim if outputs(@river)[site] is some(made) {
-    years = if @is_best_mill(site) { year_count } else { min(@turn + years_purchase, year_count) }
-    result == made.mill.design.worth(site) + made.earnings_over(@almanac[@turn..years])
-  }
-
+  claim result == @price_at(site, outputs(@river))
   claim if @river[site] is some(mill) { result >= mill.design.worth(site) }
   claim never panics
 

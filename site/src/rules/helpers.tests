@@ -39,7 +39,7 @@ pub fn fair_game(
 }
 
 // In 1836, Thayer ponds at Middle Ford and Heron Bend, and you have one mill.
-pub fn below_thayer(site: Site, design: Design) -> Game {
+pub fn below_thayer(site: Site, design: Design, cash: Dollars = 10_000) -> Game {
   fair_game(
     [
       (4, :thayer, ponding(flour_mill(4))),
@@ -47,6 +47,7 @@ pub fn below_thayer(site: Site, design: Design) -> Game {
       (site, :you, design),
     ],
     date: 1836,
+    cash: cash,
   )
 }
 

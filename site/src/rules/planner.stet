@@ -65,6 +65,16 @@ pub spec fn outcome(game: Game, miller: Miller, moves: [Move]) -> Game? {
 // The game as it would be after some moves, or none if one of them would be refused.
 pub fn rehearse(take game: Game, miller: Miller, moves: [Move]) -> Game? {
   claim result == outcome(old game, miller, moves)
+
+  // Nobody's moves give another miller a mill, or change one that they keep.
+  claim if result is some(after) {
+    every site in 0..site_count {
+      after.river[site] is none
+        or after.river[site]?.owner == miller
+        or after.river[site] == (old game).river[site]
+    }
+  }
+
   claim if result is some(after) {
     after.almanac == old game.almanac and after.turn == old game.turn
   }

@@ -1,9 +1,9 @@
 // A rival's plan as it's put to the player, with the figures that its letter gives.
 import ./earnings { outputs }
-import ./game { Game, Move }
+import ./game { Game, Move, stake }
 import ./millers { Miller }
 import ./planner
-import ./valley { all_sites, site_count }
+import ./valley { Site, all_sites, site_count }
 
 pub type Proposal {
   pub readonly writer: Miller,
@@ -21,12 +21,56 @@ spec fn leaves_your_mills(game: Game, agreed: Game) -> Bool {
   }
 }
 
+spec fn is_sold(game: Game, agreed: Game, site: Site) -> Bool {
+  game.river[site]?.owner == :you and agreed.river[site]?.owner != :you
+}
+
+spec fn price_sold(game: Game, agreed: Game) -> Int {
+  made = outputs(game.river)
+  all_sites.sum(site => if is_sold(game, agreed, site) { game.price_at(site, made) } else { 0 })
+}
+
+spec fn worth_sold(game: Game, agreed: Game) -> Int {
+  all_sites.sum(site => if is_sold(game, agreed, site) {
+    stake(game.river[site], site, :you)
+  } else {
+    0
+  })
+}
+
+// The player gets the price of each mill that they'd sell. On top of that comes what the rest would
+// lose and a quarter more, unless the plan is only a buyout with work that needs no consent.
+pub spec fn offers_enough(game: Game, moves: [Move], agreed: Game) -> Bool {
+  loss = game.loss_to(:you, agreed.river)
+  is_just_a_buyout = (any site in 0..site_count { is_sold(game, agreed, site) })
+    and every move in moves {
+      if move is :build(site, design, _) { not game.needs_consent(site, design) }
+    }
+
+  damages = if is_just_a_buyout { 0 } else { loss + loss / 4 }
+  agreed.purse(:you) - game.purse(:you) >= price_sold(game, agreed) + damages
+}
+
 // This is none if one of the moves would be refused, or if the offer falls short.
 pub fn Proposal.of(game: Game, writer: Miller, moves: [Move]) -> Proposal? {
+  claim (result is not none)
+    == (writer != :you
+      and planner.outcome(game, writer, moves) is some(after)
+      and offers_enough(game, moves, after))
+
   claim if result is some(letter) {
     letter.writer == writer
       and letter.moves == moves
       and letter.agreed == planner.outcome(game, writer, moves)
+      and letter.payment == letter.agreed.purse(:you) - game.purse(:you)
+      and letter.loss
+        == game.loss_to(:you, letter.agreed.river) + game.forgone(:you, letter.agreed.river)
+  }
+
+  // A letter hides no cost. The player gives up no more than its loss, and the mills that are sold.
+  claim if result is some(letter) {
+    letter.agreed.outlook(:you)
+      >= game.outlook(:you) + letter.payment - letter.loss - worth_sold(game, letter.agreed)
   }
 
   // A letter that leaves the player all their mills can't be a bad bargain.
@@ -38,20 +82,65 @@ pub fn Proposal.of(game: Game, writer: Miller, moves: [Move]) -> Proposal? {
 
   if writer == :you { return none }
   agreed = try planner.rehearse(game, writer, moves)
-  sold = all_sites.filter(it => game.river[it]?.owner == :you and agreed.river[it]?.owner != :you)
-  made = outputs(game.river)
-  given_up = sold.sum(site => made[site]?.earnings_over(game.years_left()) else 0)
+  sale = sale_of(game, agreed)
   loss = game.loss_to(:you, agreed.river)
-  prove if leaves_your_mills(game, agreed) { agreed.prospects(:you) + loss >= game.prospects(:you) }
-  prove if leaves_your_mills(game, agreed) {
-    agreed.fortune(:you) - agreed.purse(:you) >= game.fortune(:you) - game.purse(:you)
-  }
-
   payment = agreed.purse(:you) - game.purse(:you)
-  damages = payment - sold.sum(site => game.buyout_price(site))
   needs_consent =
     moves.any(it => it is :build(site, design, _) and game.needs_consent(site, design))
-  is_just_a_buyout = not sold.is_empty() and not needs_consent
-  if not is_just_a_buyout and damages < game.settling_price(:you, loss) { return none }
-  Proposal { writer, moves, agreed, loss: loss + given_up, payment }
+  is_just_a_buyout = sale.mills > 0 and not needs_consent
+  damages = if is_just_a_buyout { 0 } else { game.settling_price(:you, loss) }
+  if payment < sale.price + damages { return none }
+  proof only_what_is_sold_is_lost(game, agreed)
+  Proposal { writer, moves, agreed, loss: loss + sale.earnings, payment }
+}
+
+// The mills that the player would sell, added up.
+data Sale { mills: Int = 0, price: Int = 0, earnings: Int = 0 }
+
+fn sale_of(game: Game, agreed: Game) -> Sale {
+  claim (result.mills > 0) == any site in 0..site_count { is_sold(game, agreed, site) }
+  claim result.price == price_sold(game, agreed)
+  claim result.earnings == game.forgone(:you, agreed.river)
+
+  made = outputs(game.river)
+  prove every site in 0..site_count { made[site]?.mill == game.river[site] }
+  var sale = Sale {}
+  for done, site in all_sites {
+    invariant sale.mills >= 0
+      and (sale.mills > 0) == any it in 0..done { is_sold(game, agreed, it) }
+    invariant sale.price == all_sites[..done].sum(it => if is_sold(game, agreed, it) {
+      game.price_at(it, made)
+    } else {
+      0
+    })
+
+    invariant sale.earnings == all_sites[..done].sum(
+      it => earnings.given_up(made[it], agreed.river[it], :you, game.years_left())
+    )
+
+    if made[site] is some(sold) and sold.mill.owner == :you and agreed.river[site]?.owner != :you {
+      sale.mills += 1
+      sale.price += game.buyout_price(site)
+      sale.earnings += sold.earnings_over(game.years_left())
+    }
+  }
+
+  prove all_sites[..site_count] == all_sites
+  prove sale.earnings
+    == all_sites.sum(it => earnings.given_up(made[it], agreed.river[it], :you, game.years_left()))
+  sale
+}
+
+proof fn only_what_is_sold_is_lost(game: Game, agreed: Game) {
+  require every site in 0..site_count {
+    agreed.river[site]?.owner != :you or agreed.river[site] == game.river[site]
+  }
+
+  claim agreed.fortune(:you) - agreed.purse(:you)
+    == game.fortune(:you) - game.purse(:you) - worth_sold(game, agreed)
+  claim if leaves_your_mills(game, agreed) {
+    price_sold(game, agreed) == 0
+      and worth_sold(game, agreed) == 0
+      and game.forgone(:you, agreed.river) == 0
+  }
 }
