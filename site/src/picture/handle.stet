@@ -8,21 +8,23 @@ import ../rules/valley { DamHeight, dam_limit }
 import ../session
 import ./layout { across, bed_y, dam_x, down, pixels_per_foot }
 
-// Where a drag began.
-data Grip { screen_y: F64, dam: DamHeight }
+// Where a drag began, and which pointer is making it.
+data Grip { pointer: Int, screen_y: F64, dam: DamHeight }
 
 pub view DamHandle() {
   var grip: Grip? = none
 
-  fn drag(screen_y: F64) {
+  fn drag(pointer: Int, screen_y: F64) {
     start = @grip else return
+    if pointer != start.pointer { return }
     picture = page.rect(".panorama") else return
     one_foot = F64(pixels_per_foot) * picture.width / F64(layout.width)
     feet = F64(start.dam) + (start.screen_y - screen_y) / one_foot
     desk.revise(Design { ..desk.draft, dam: feet.round().to_int_clamped(1, dam_limit(desk.site)) })
   }
 
-  fn abandon() {
+  fn abandon(pointer: Int) {
+    if @grip?.pointer != pointer { return }
     if @grip.take() is some(start) { desk.revise(Design { ..desk.draft, dam: start.dam }) }
   }
 
@@ -32,13 +34,13 @@ pub view DamHandle() {
     style.left="{across(dam_x(desk.site) - 18)}%"
     style.top="{down(bed_y(desk.site) - desk.draft.dam * pixels_per_foot)}%"
     on.pointerdown={
-      if event.button == 0 {
-        @grip = Grip { screen_y: event.client_y, dam: desk.draft.dam }
+      if event.button == 0 and (@grip is none or @grip?.pointer == event.id) {
+        @grip = Grip { pointer: event.id, screen_y: event.client_y, dam: desk.draft.dam }
       }
     }
-    on.pointermove={drag(event.client_y)}
-    on.pointerup={@grip = none}
-    on.pointercancel={abandon()}
+    on.pointermove={drag(event.id, event.client_y)}
+    on.pointerup={if @grip?.pointer == event.id { @grip = none }}
+    on.pointercancel={abandon(event.id)}
   >
     <Icon name={icons.chevrons_up_down}/>
     if desk.has_changes {

@@ -1,4 +1,4 @@
-import test_tabs { css }
+import test_tabs { BrowserTab, css }
 import ../helpers { open_game, text_of }
 
 with test_tabs
@@ -15,4 +15,39 @@ test "dragging the crest drafts a higher dam, up to the limit, until it's let go
   tab.pointer_up()
   tab.point_at(picture, 778.0, 213.0)
   expect text_of(tab, "#cash, .handle") == "$10,000 | 24 ft, proposed"
+}
+
+// Drafts a dam of 8 feet, and then drags it to 12 with a finger that stays down.
+fn drag_under_way() -> BrowserTab {
+  tab = open_game([(5, :you)])
+  tab.resize(1440, 1400)
+  tab.type("Height of the dam", "8")
+  tab.finger_down(css(".panorama"), 778.0, 285.0)
+  tab.finger_move(css(".panorama"), 778.0, 265.0)
+  expect tab.value("Height of the dam") == "12"
+  tab
+}
+
+test "a finger that's lifted leaves the draft where it was dragged" {
+  tab = drag_under_way()
+  tab.finger_up()
+  expect text_of(tab, "#cash, .handle") == "$10,000 | 12 ft, proposed"
+}
+
+test "an interrupted drag puts the draft back as it was, and lets go of the dam" {
+  tab = drag_under_way()
+  tab.cancel_touch()
+  expect text_of(tab, "#cash, .handle") == "$10,000 | 8 ft, proposed"
+  tab.point_at(css(".handle"), 13.0, 3.0)
+  expect tab.value("Height of the dam") == "8"
+}
+
+test "a second finger neither moves the dam nor changes what an interruption puts back" {
+  tab = drag_under_way()
+  tab.finger_down(css(".panorama"), 778.0, 265.0, finger: 2)
+  tab.finger_move(css(".panorama"), 778.0, 245.0, finger: 2)
+  if each(false, true) { tab.finger_up(2) }
+  expect tab.value("Height of the dam") == "12"
+  tab.cancel_touch()
+  expect tab.value("Height of the dam") == "8"
 }
