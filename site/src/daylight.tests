@@ -1,4 +1,4 @@
-import test_tabs { css, open_tab, wait }
+import test_tabs { css, open_blank_tab, open_tab, wait }
 
 with test_tabs
 
@@ -18,4 +18,15 @@ test "choosing an hour stops the clock there" {
   tab.click("Start the clock")
   wait(1s)
   expect tab.texts(css(".hours")) == ["midnight to 2 am"]
+}
+
+test "with reduced motion, the clock waits to be started" {
+  tab = open_blank_tab()
+  tab.set_reduced_motion(true)
+  tab.visit("/")
+  wait(10s)
+  expect tab.texts(css(".hours")) == ["8 am to 10 am"]
+  tab.click("Start the clock")
+  wait(3500ms)
+  expect tab.texts(css(".hours")) == ["10 am to noon"]
 }
