@@ -53,7 +53,11 @@ pub fn take_back() {
   if @history.undo(edit earlier) { @saved.set(earlier) }
 }
 
-pub fn answer(agrees: Bool) { @saved.change(campaign => campaign.answer(agrees)) }
+pub fn answer(agrees: Bool) {
+  // Another tab may have played on to a different letter, which this one has yet to show.
+  shown = @proposal
+  @saved.change(campaign => if campaign.proposal() == shown { campaign.answer(agrees) })
+}
 
 pub fn start_over(start: Start, rivalry: Rivalry) {
   @history.clear()

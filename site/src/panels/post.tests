@@ -153,3 +153,35 @@ test "a letter can ask for fall that earns you nothing, and you can keep it" {
   tab.click(reply)
   expect text_of(tab, "#plate-4 .figures") == figures
 }
+
+// Changes the saved game as another tab might have, before this one has heard of it.
+fn change_unheard(tab: BrowserTab, from: Str, to: Str) {
+  saved = tab.stored(:local, "campaign") else panic("nothing is saved")
+  expect saved.contains(from)
+  tab.store(:local, "campaign", saved.replace(from, to), is_heard: false)
+}
+
+test "a letter that's open in two tabs is answered once" {
+  tab = letter_from_crane([:build(5, higher, [1975, 0, 0, 0, 0])])
+  other = open_tab("/")
+  unanswered = tab.stored(:local, "campaign") else panic("nothing is saved")
+  expect other.is_visible("Agree")
+  tab.click("Agree")
+  expect not other.is_visible("Agree") and text_of(other, "#cash") == "$11,975"
+
+  // The same goes for a tab that's still showing the letter.
+  answered = tab.stored(:local, "campaign") else panic("nothing is saved")
+  tab.store(:local, "campaign", unanswered)
+  change_unheard(tab, unanswered, answered)
+  tab.click(each("Agree", "Refuse"))
+  expect text_of(tab, "#cash, #plate-4 .figures") == "$11,975 | 4 ft · $138"
+}
+
+test "a tab that has fallen behind can't agree to a letter that it hasn't shown" {
+  shown = Move.build(5, higher, [1975, 0, 0, 0, 0])
+  tab = letter_from_crane([shown])
+  change_unheard(tab, json.encode(shown), json.encode(Move.buy_out(4)))
+  tab.click("Agree")
+  expect text_of(tab, "#cash, #income") == "$10,000 | $459"
+  expect text_of(tab, "#letter-text").ends_with("I offer you $1,682.")
+}
