@@ -12,14 +12,30 @@ import ./valley { DamHeight, Site, all_sites, dam_limit, places, site_count }
 // `gain` is what the moves would add to their maker's final fortune.
 pub data Plan { moves: List<Move>, gain: Int }
 
+// A plan ends with a build. If that needs consent, it pays the player what the whole plan takes
+// from the mills that they'd keep, and a quarter more.
+pub spec fn covers_your_loss(game: Game, miller: Miller, moves: [Move]) -> Bool {
+  some(:build(site, design, payments)) = moves.last() else return false
+  cleared = outcome(game, miller, moves[..moves.size - 1]) else return false
+  altered = with_mill(cleared.river, site, Mill { owner: miller, design })
+  if miller != :you
+      and game.needs_consent(site, design)
+      and game.loss_to(:you, altered) returns loss {
+    payments[Int(Miller.you)] >= loss + loss / 4
+  }
+}
+
 // The most profitable plan that a miller can afford now. Unless `may_ask_you`, it leaves out those
 // that need the player's consent.
 pub fn best_plan(game: Game, miller: Miller, may_ask_you: Bool = false) -> Plan? {
   claim if result is some(plan) { outcome(game, miller, plan.moves) is not none }
   claim if result is some(plan) { may_ask_you or not needs_your_consent(game, plan.moves) }
+  claim if result is some(plan) { covers_your_loss(game, miller, plan.moves) }
 
   var candidates = List<List<Move>>()
   for site in 0..site_count {
+    invariant every moves in candidates { covers_your_loss(game, miller, moves) }
+
     owner = game.river[site]?.owner
     if owner is none or owner == miller { candidates.append(builds(game, miller, site, [])) }
     if owner == miller { candidates.append(mergers(game, miller, site)) }
@@ -66,6 +82,12 @@ pub spec fn outcome(game: Game, miller: Miller, moves: [Move]) -> Game? {
 pub fn rehearse(take game: Game, miller: Miller, moves: [Move]) -> Game? {
   claim result == outcome(old game, miller, moves)
 
+  claim if result is some(after) {
+    every site in 0..site_count {
+      after.river[site] == (old game).river[site] or any move in moves { move.site() == site }
+    }
+  }
+
   // Nobody's moves give another miller a mill, or change one that they keep.
   claim if result is some(after) {
     every site in 0..site_count {
@@ -103,6 +125,8 @@ fn appraise(game: Game, miller: Miller, moves: [Move]) -> Plan? {
 
 // Plans that clear away the next mill upstream, and take its fall.
 fn mergers(game: Game, miller: Miller, site: Site) -> List<List<Move>> {
+  claim every moves in result { covers_your_loss(game, miller, moves) }
+
   above = game.river[..site].find_last_where(mill => mill is not none) else return []
   var clearing: List<Move> = [:pull_down(above)]
   if game.river[above]?.owner != miller { clearing.insert(0, :buy_out(above)) }
@@ -112,10 +136,17 @@ fn mergers(game: Game, miller: Miller, site: Site) -> List<List<Move>> {
 // For each likely dam, with and without ponding, the moves that clear the way and then the best
 // mill to build.
 fn builds(game: Game, owner: Miller, site: Site, clearing: List<Move>) -> List<List<Move>> {
+  proved require every move in clearing { move.site() != site }
+  claim every moves in result { covers_your_loss(game, owner, moves) }
+
   cleared = rehearse(game, owner, clearing) else return []
   var plans = List<List<Move>>()
   for dam in likely_heights(cleared, site) {
+    invariant every moves in plans { covers_your_loss(game, owner, moves) }
+
     for ponds_at_night in [false, true] {
+      invariant every moves in plans { covers_your_loss(game, owner, moves) }
+
       bare = Mill {
         owner,
         design: Design { dam, wheel: :undershot, works: :gristmill, ponds_at_night },
@@ -124,6 +155,20 @@ fn builds(game: Game, owner: Miller, site: Site, clearing: List<Move>) -> List<L
       budget = cleared.purse(owner) - settlement(game, cleared, site, bare).sum()
       design = best_design(cleared, site, bare, budget) else continue
       payments = settlement(game, cleared, site, Mill { owner, design })
+      spec plan = clearing + [Move.build(site, design, payments)]
+      prove plan[..plan.size - 1] == clearing
+      prove identical(outcome(game, owner, plan[..plan.size - 1]), some(cleared))
+      prove cleared.river[site] == game.river[site]
+      prove if owner != :you
+          and game.needs_consent(site, design)
+          and game.loss_to(:you, with_mill(cleared.river, site, Mill {
+            owner,
+            design,
+          })) returns loss {
+        payments[Int(Miller.you)] >= loss + loss / 4
+      }
+
+      prove covers_your_loss(game, owner, plan)
       plans.push(clearing + [Move.build(site, design, payments)])
     }
   }
@@ -146,6 +191,14 @@ fn likely_heights(game: Game, site: Site) -> List<DamHeight> {
 // What to pay for a mill that's built once `game` has been `cleared` for it. The player answers for
 // the plan as a whole, so they're paid for all that it takes, if that's more than the build does.
 fn settlement(game: Game, cleared: Game, site: Site, mill: Mill) -> Amounts {
+  claim if mill.owner != :you
+      and cleared.needs_consent(site, mill.design)
+      and cleared.almanac == game.almanac
+      and cleared.turn == game.turn
+      and game.loss_to(:you, with_mill(cleared.river, site, mill)) returns loss {
+    result[Int(Miller.you)] >= loss + loss / 4
+  }
+
   var losses = cleared.damages(site, mill)
   if mill.owner != :you
       and cleared.river != game.river

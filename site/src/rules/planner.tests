@@ -1,5 +1,6 @@
 import random
 import ./helpers { below_thayer, fair_game, flour_mill, game_with, gristmill, thayers_giant }
+import ./proposal { Proposal }
 import ./valley { natural_fall }
 
 test "a plan gains just what it says" {
@@ -79,6 +80,7 @@ test "any plan whose dam needs consent offers you its whole loss, and a quarter 
           and setting(after.river, it).fall < setting(game.river, it).fall
       )
       expect needs_your_consent(game, moves) == (offer > 0 or takes_fall)
+      if offer > 0 or takes_fall { expect Proposal.of(game, mill.owner, moves) is not none }
       if design.dam > mill.design.dam or is_a_tall_pond {
         expect offer >= price + loss + loss / 4
       } else {
