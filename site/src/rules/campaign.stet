@@ -189,11 +189,16 @@ fn Campaign.take_turn(edit self, rival: Miller, may_write: Bool) {
   claim @game.purse(:you) == old @game.purse(:you) and @game.turn == old @game.turn
 
   for site in all_sites {
+    invariant keeps_clear(old @game.river, @game.river)
+
     if planner.is_drowned(@game, rival, site) { @move_rival(rival, :pull_down(site)) }
   }
 
+  proof keeping_clear_spares_you(old @game.river, @game.river)
   is_busy_year = (@game.turn + Int(rival)) % 2 == 0
   for _ in 0..(@rivalry.plans + (if is_busy_year { 1 } else { 0 })) / 2 {
+    invariant spares_your_mills(old @game.river, @game.river)
+
     plan = planner.best_plan(@game, rival, may_ask_you: may_write) else return
     if planner.needs_your_consent(@game, plan.moves) {
       @letter = Letter { writer: rival, moves: plan.moves }

@@ -1,6 +1,6 @@
 // Turns water into goods, and goods into dollars.
 import ./almanac { Year, year_count }
-import ./design { Setting, Works }
+import ./design { Setting, Wheel, Works }
 import ./millers { Dollars, Miller }
 import ./pond { Day, watch_count }
 import ./river { Mill, River, Season, flow, setting }
@@ -9,6 +9,9 @@ import ./valley { all_sites, site_count }
 // No mill makes more than the largest works do when they run flat out.
 const most_goods = watch_count * Works.cotton_factory.most_power
 pub type Goods = Int where 0 <= it <= most_goods
+
+// That's for twelve months, and nothing fetches as much as a dollar.
+const most_earnings = 12 * most_goods
 
 // What a mill makes in a month of each season. A horsepower that's kept up for one watch a day
 // makes a bushel or a yard a month.
@@ -43,9 +46,11 @@ pub fn outputs(river: River) -> Outputs {
   claim never panics
 
   flows = Season.all.map(season => flow(river, season))
+
+  // No wheel takes more water than a breast wheel, so its power can't overflow.
   prove every days in flows {
     every day in days {
-      every passage in day { passage.used <= 60 }
+      every passage in day { passage.used <= Wheel.breast.intake }
     }
   }
 
@@ -62,7 +67,7 @@ pub fn Output.goods(self, year: Year) -> Int {
 // A mill that wouldn't cover its upkeep stays shut for the year.
 pub fn Output.earnings(self, year: Year) -> Int {
   claim result == exact_earnings(self, year)
-  claim 0 <= result <= 12 * most_goods
+  claim 0 <= result <= most_earnings
   claim never panics
 
   works = @mill.design.works
@@ -91,7 +96,7 @@ pub spec fn share_over(at_site: Output?, miller: Miller, years: [Year]) -> Int {
 
 pub fn Output.earnings_over(self, years: [Year]) -> Int {
   claim result == share_over(self, @mill.owner, years)
-  claim result <= 12 * most_goods * years.size
+  claim result <= most_earnings * years.size
 
   years.sum(year => @earnings(year))
 }
@@ -137,8 +142,16 @@ pub fn loss_over(before: Outputs, after: Outputs, miller: Miller, years: [Year])
     result + income_over(after, miller, years) >= income_over(before, miller, years)
   }
 
-  claim if years.size <= year_count { result <= site_count * 12 * most_goods * year_count }
+  // Whatever else they lose is given up with a mill.
+  claim result
+      + all_sites.sum(site => given_up(before[site], after[site]?.mill, miller, years))
+      + income_over(after, miller, years)
+    >= income_over(before, miller, years)
 
+  // It's small enough that no price that's put on it can overflow.
+  claim if years.size <= year_count { result <= site_count * most_earnings * year_count }
+
+  proof no_loss_is_missed(before, after, miller, years)
   all_sites.sum(site => match (before[site], after[site]) {
     (some(was), some(now)) if was.mill.owner == miller and now.mill.owner == miller =>
       max(0, was.earnings_over(years) - now.earnings_over(years))
@@ -151,25 +164,9 @@ pub spec fn given_up(at_site: Output?, left: Mill?, miller: Miller, years: [Year
   if left?.owner == miller { 0 } else { share_over(at_site, miller, years) }
 }
 
-// What a miller loses by a change is either a loss at a mill that they keep, or given up with one.
-pub proof fn no_loss_is_missed(
-  before: Outputs,
-  after: Outputs,
-  altered: River,
-  miller: Miller,
-  years: [Year],
-) {
-  require every site in 0..site_count { after[site]?.mill == altered[site] }
+proof fn no_loss_is_missed(before: Outputs, after: Outputs, miller: Miller, years: [Year]) {
   claim all_sites.sum(site => share_over(before[site], miller, years))
     <= all_sites.sum(site => share_over(after[site], miller, years))
       + all_sites.sum(site => share_lost(before[site], after[site], miller, years))
-      + all_sites.sum(site => given_up(before[site], altered[site], miller, years))
-
-  sum_le(
-    all_sites,
-    site => share_over(before[site], miller, years),
-    site => share_over(after[site], miller, years)
-      + share_lost(before[site], after[site], miller, years)
-      + given_up(before[site], altered[site], miller, years),
-  )
+      + all_sites.sum(site => given_up(before[site], after[site]?.mill, miller, years))
 }

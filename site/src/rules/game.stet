@@ -103,7 +103,9 @@ pub fn Game.loss_to(self, miller: Miller, altered: River) -> Dollars {
 
   (before, after) = (outputs(@river), outputs(altered))
   prove every site in 0..site_count { after[site]?.mill == altered[site] }
-  proof earnings.no_loss_is_missed(before, after, altered, miller, @years_left())
+  prove @forgone(miller, altered) == all_sites.sum(
+    site => earnings.given_up(before[site], after[site]?.mill, miller, @years_left())
+  )
   loss_over(before, after, miller, @years_left())
 }
 
@@ -296,8 +298,6 @@ proof fn fortune_changes_with_one_site(before: Game, after: Game, site: Site, mi
       - before.purse(miller)
       + stake(after.river[site], site, miller)
       - stake(before.river[site], site, miller)
-
-  cases site
 }
 
 proof fn no_move_makes_a_fortune(
@@ -327,8 +327,6 @@ proof fn no_move_makes_a_fortune(
   if move is :buy_out(site) and before.river[site] is some(mill) {
     prove before.buyout_price(site) >= mill.design.worth(site)
   }
-
-  cases move
 }
 
 pub fn Game.play(edit self, miller: Miller, move: Move) {
@@ -382,12 +380,6 @@ pub fn Game.play(edit self, miller: Miller, move: Move) {
   prove if any changed in 0..site_count { encroaches(old @river, @river, miller, changed) } {
     move is :build(site, design, _) and old @needs_consent(site, design)
   }
-
-  prove every site in 0..site_count {
-    if move is :build(_, _, _) and (old @river)[site] is some(mill) and mill.owner != miller {
-      @river[site] == mill
-    }
-  }
 }
 
 // Why a mill can't be built, whatever the neighbors say.
@@ -439,12 +431,14 @@ fn Game.build(edit self, site: Site, mill: Mill, payments: Amounts) {
   }
 
   @cash[Int(mill.owner)] -= @cost_of(site, mill.design) + payments.sum()
+  prove every payee: Miller { payee == mill.owner or @purse(payee) == old @purse(payee) }
   @receive(payments)
   @river = with_mill(@river, site, mill)
 }
 
 fn Game.receive(edit self, amounts: Amounts) {
   claim @cash.sum() == old @cash.sum() + amounts.sum()
+  claim every miller: Miller { @purse(miller) == old @purse(miller) + amounts[Int(miller)] }
 
   @cash = List.filled_by(miller_count, index => @cash[index] + amounts[index])
 }

@@ -14,7 +14,7 @@ pub data Plan { moves: List<Move>, gain: Int }
 
 // A plan ends with a build. If that needs consent, it pays the player what the whole plan takes
 // from the mills that they'd keep, and a quarter more.
-pub spec fn covers_your_loss(game: Game, miller: Miller, moves: [Move]) -> Bool {
+spec fn covers_your_loss(game: Game, miller: Miller, moves: [Move]) -> Bool {
   some(:build(site, design, payments)) = moves.last() else return false
   cleared = outcome(game, miller, moves[..moves.size - 1]) else return false
   altered = with_mill(cleared.river, site, Mill { owner: miller, design })
@@ -67,6 +67,7 @@ pub fn takes_your_fall(river: River, site: Site, dam: DamHeight) -> Bool {
   })
 }
 
+// The game as it would be after one move, or none if that would be refused.
 pub fn played(take game: Game, miller: Miller, move: Move) -> Game? {
   game.play(miller, move) catch _ { return none }
   game
@@ -145,8 +146,6 @@ fn builds(game: Game, owner: Miller, site: Site, clearing: List<Move>) -> List<L
     invariant every moves in plans { covers_your_loss(game, owner, moves) }
 
     for ponds_at_night in [false, true] {
-      invariant every moves in plans { covers_your_loss(game, owner, moves) }
-
       bare = Mill {
         owner,
         design: Design { dam, wheel: :undershot, works: :gristmill, ponds_at_night },
@@ -155,20 +154,6 @@ fn builds(game: Game, owner: Miller, site: Site, clearing: List<Move>) -> List<L
       budget = cleared.purse(owner) - settlement(game, cleared, site, bare).sum()
       design = best_design(cleared, site, bare, budget) else continue
       payments = settlement(game, cleared, site, Mill { owner, design })
-      spec plan = clearing + [Move.build(site, design, payments)]
-      prove plan[..plan.size - 1] == clearing
-      prove identical(outcome(game, owner, plan[..plan.size - 1]), some(cleared))
-      prove cleared.river[site] == game.river[site]
-      prove if owner != :you
-          and game.needs_consent(site, design)
-          and game.loss_to(:you, with_mill(cleared.river, site, Mill {
-            owner,
-            design,
-          })) returns loss {
-        payments[Int(Miller.you)] >= loss + loss / 4
-      }
-
-      prove covers_your_loss(game, owner, plan)
       plans.push(clearing + [Move.build(site, design, payments)])
     }
   }

@@ -40,7 +40,7 @@ spec fn worth_sold(game: Game, agreed: Game) -> Int {
 
 // The player gets the price of each mill that they'd sell. On top of that comes what the rest would
 // lose and a quarter more, unless the plan is only a buyout with work that needs no consent.
-pub spec fn offers_enough(game: Game, moves: [Move], agreed: Game) -> Bool {
+spec fn offers_enough(game: Game, moves: [Move], agreed: Game) -> Bool {
   loss = game.loss_to(:you, agreed.river)
   is_just_a_buyout = (any site in 0..site_count { is_sold(game, agreed, site) })
     and every move in moves {
@@ -103,7 +103,6 @@ fn sale_of(game: Game, agreed: Game) -> Sale {
   claim result.earnings == game.forgone(:you, agreed.river)
 
   made = outputs(game.river)
-  prove every site in 0..site_count { made[site]?.mill == game.river[site] }
   var sale = Sale {}
   for done, site in all_sites {
     invariant sale.mills >= 0
@@ -125,7 +124,6 @@ fn sale_of(game: Game, agreed: Game) -> Sale {
     }
   }
 
-  prove all_sites[..site_count] == all_sites
   prove sale.earnings
     == all_sites.sum(it => earnings.given_up(made[it], agreed.river[it], :you, game.years_left()))
   sale
