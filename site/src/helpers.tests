@@ -23,3 +23,16 @@ pub fn text_of(tab: BrowserTab, selector: Str) -> Text { tab.texts(css(selector)
 
 // Picks a wheel or works on the drawing board.
 pub fn choose(tab: BrowserTab, title: Str) { tab.click(css("[data-choice='{title}']")) }
+
+pub fn saved_game(tab: BrowserTab) -> Text {
+  tab.stored(:local, "campaign") else panic("nothing is saved")
+}
+
+// Plays on in another tab. A tab that's frozen, or that Back returns to, hasn't heard of that.
+pub fn play_elsewhere(tab: BrowserTab, is_heard: Bool, steps: fn(BrowserTab)) {
+  other = open_tab("/", browser: "elsewhere")
+  other.store(:local, "campaign", saved_game(tab))
+  steps(other)
+  expect saved_game(other) != saved_game(tab)
+  tab.store(:local, "campaign", saved_game(other), is_heard: is_heard)
+}
