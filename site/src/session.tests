@@ -1,5 +1,5 @@
-import test_tabs
-import ./helpers { open_game, play_elsewhere, text_of }
+import test_tabs { BrowserTab }
+import ./helpers { choose, open_game, play_elsewhere, saved_game, text_of }
 
 with test_tabs
 
@@ -24,4 +24,54 @@ test "a tab that has fallen behind doesn't buy at a price that it hasn't shown" 
 
   // A letter came with the new year, and it's still waiting.
   expect tab.is_visible("Agree")
+}
+
+// Each way to change the game, apart from answering a letter, which panels/post.tests has.
+type Deed = refit | settle | offend | buy_out | pull_down | undo | end_year
+
+// There's one move to undo, and each deed is open to the player.
+fn game_under_way() -> BrowserTab {
+  tab = open_game([(0, :you), (4, :crane), (5, :you), (8, :you)])
+  tab.click("Raven Gorge")
+  tab.click("Buy the site and build")
+  tab
+}
+
+// Takes every step of a deed but the last, and gives the label of the button that's left to press.
+fn prepare(tab: BrowserTab, deed: Deed) -> Text {
+  tab.click(if deed == :buy_out { "Middle Ford" } else { "Heron Bend" })
+  match deed {
+    :refit => {
+      choose(tab, "Breast")
+      "Build it"
+    }
+    :settle | :offend => {
+      tab.type("Height of the dam", "8")
+      tab.click("Make an offer…")
+      if deed == :offend { tab.type("Offer to Crane", "0") }
+      "Offer and build"
+    }
+    :buy_out => "Buy Crane out for $4,720"
+    :pull_down => "Pull it down, and get $390"
+    :undo => "Undo"
+    :end_year => "End 1830"
+  }
+}
+
+// Undo is left out, since a tab that's just been opened has nothing to undo.
+fn any_deed_elsewhere() -> Deed {
+  each(Deed.refit, Deed.settle, Deed.offend, Deed.buy_out, Deed.pull_down, Deed.end_year)
+}
+
+test "a tab changes the game only as it has shown it, whatever was done elsewhere" {
+  tab = game_under_way()
+  button = prepare(tab, Deed.all[each(0..Deed.all.size)])
+  is_behind = each(false, true)
+  if is_behind {
+    play_elsewhere(tab, false, other => other.click(prepare(other, any_deed_elsewhere())))
+  }
+
+  newest = saved_game(tab)
+  tab.click(button)
+  expect (saved_game(tab) == newest) == is_behind
 }
