@@ -32,7 +32,7 @@ The rest is only tested:
 - Saving, Undo and play in two tabs, and that neither a reload nor Undo mends an offense.
 - All that the page draws and says, an interrupted drag, and reduced motion.
 
-One rule is checked at run time: a tab's answer counts only if the saved game still has the letter that it's showing.
+One rule is checked on every press: a move, an answer, Undo or the end of a year counts only if the tab is showing the newest saved game. Otherwise the tab catches up, and says so. The compiler checks that only New game saves without that check.
 
 ## Consent and damages
 

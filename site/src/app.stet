@@ -12,6 +12,9 @@ import ./picture/gazette { Gazette }
 import ./picture/panorama { Panorama }
 import ./session
 
+// No handler goes round the check that its tab is showing the newest game, unless it starts afresh.
+claim never uses Storage.set except [session.save, session.start_over]
+
 type Popup = help | new_game
 
 view Page() {

@@ -1,6 +1,7 @@
 // The game that's being played, which is saved in the browser after every change.
 import storage
 import extra/undo { History }
+import widgets/toasts
 import ./rules/campaign { Campaign, Rivalry }
 import ./rules/earnings
 import ./rules/game { Move, Refusal }
@@ -29,13 +30,36 @@ fn catch_up() {
   @outside_changes += 1
 }
 
-pub fn end_year() {
-  @history.clear()
-  @saved.change(campaign => campaign.end_year())
+// Saves what the player has made of the game that this tab is showing. If another tab has played on
+// unheard, the player hasn't seen what they'd be changing, so this only catches up, and gives
+// false.
+fn save(next: Campaign) -> Bool {
+  shown = copy @current
+  is_newest = @saved.change(newest => {
+    if newest != shown { return false }
+    newest = next
+    true
+  })
+
+  if not is_newest {
+    toasts.show("The game has moved on in another tab, so that wasn't done.", kind: :warning)
+  }
+
+  is_newest
 }
 
+pub fn end_year() {
+  var next = copy @current
+  next.end_year()
+  if save(next) { @history.clear() }
+}
+
+// Gives the reason, if the rules or a neighbor refuse the move.
 pub fn attempt(move: Move) -> Refusal? {
-  (before, refusal) = @saved.change(campaign => (copy campaign, campaign.attempt(move)))
+  before = copy @current
+  var next = copy before
+  refusal = next.attempt(move)
+  if not save(next) { return none }
 
   // An offer stands, or the player could find a neighbor's lowest price at no risk.
   pays_damages = move is :build(_, _, payments) and payments.sum() > 0
@@ -50,13 +74,13 @@ pub fn attempt(move: Move) -> Refusal? {
 
 pub fn take_back() {
   var earlier = copy @current
-  if @history.undo(edit earlier) { @saved.set(earlier) }
+  if @history.undo(edit earlier) { _ = save(earlier) }
 }
 
 pub fn answer(agrees: Bool) {
-  // Another tab may have played on to a different letter, which this one has yet to show.
-  shown = @proposal
-  @saved.change(campaign => if campaign.proposal() == shown { campaign.answer(agrees) })
+  var next = copy @current
+  next.answer(agrees)
+  _ = save(next)
 }
 
 pub fn start_over(start: Start, rivalry: Rivalry) {

@@ -74,4 +74,6 @@ test "a tab changes the game only as it has shown it, whatever was done elsewher
   newest = saved_game(tab)
   tab.click(button)
   expect (saved_game(tab) == newest) == is_behind
+  expect tab.is_visible("The game has moved on in another tab, so that wasn't done.") == is_behind
+  if is_behind { expect tab.is_disabled("Undo") }
 }
