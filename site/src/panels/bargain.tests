@@ -88,3 +88,16 @@ test "in the first game, ponding doesn't let you flood Thayer for nothing" {
   if each(false, true) { tab.click("Pond the night's water") }
   expect text_of(tab, ".slip dt, .slip dd").contains("Thayer asks | $1,302")
 }
+
+test "talks end when another tab changes the game, since the draft goes too" {
+  tab = open_game([(2, :crane), (5, :you)])
+  tab.click("Otter Leap")
+  tab.type("Height of the dam", "9")
+  choose(tab, "Breast")
+  tab.click("Make an offer…")
+  expect tab.is_visible("Offer and build")
+  other = open_tab("/")
+  other.click("Tide End")
+  other.click("Buy the site and build")
+  expect not tab.is_visible("Offer and build")
+}
