@@ -77,3 +77,17 @@ test "a tab changes the game only as it has shown it, whatever was done elsewher
   expect tab.is_visible("The game has moved on in another tab, so that wasn't done.") == is_behind
   if is_behind { expect tab.is_disabled("Undo") }
 }
+
+test "a tab that catches up offers just what a fresh one would, whatever was under way in it" {
+  tab = open_game([(2, :crane), (4, :crane), (5, :you)])
+  site = each("Otter Leap", "Heron Bend")
+  tab.click(site)
+  tab.type("Height of the dam", "9")
+  choose(tab, "Breast")
+  if each(false, true) { tab.click("Make an offer…") }
+  play_elsewhere(tab, true, other => other.click(prepare(other, each(Deed.refit, Deed.offend))))
+  offered = text_of(tab, ".site-panel, dialog")
+  tab.reload()
+  tab.click(site)
+  expect offered == text_of(tab, ".site-panel, dialog")
+}
