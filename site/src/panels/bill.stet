@@ -65,9 +65,7 @@ pub view Bill() {
     }
   </div>
   if @is_bargaining {
-    // Another tab can change what's owed, and then the offers start over.
     <Bargain
-      key={@estimate.asks}
       estimate={@estimate}
       purse={session.game.purse(:you)}
       on.offer={build(value)}

@@ -46,7 +46,8 @@ pub view SitePanel() {
           if not desk.has_changes and @output is some(made) {
             <OwnMill made={made}/>
           } else {
-            <Bill/>
+            // Another tab's move drops the draft, so any talks about it end too.
+            <Bill key={session.outside_changes}/>
           }
         </div>
       } else if @output is some(made) {
