@@ -30,6 +30,12 @@ test "ending a year pays the income that was shown, and is saved" {
   expect text_of(tab, "header dd") == "$717 | $217 | $1,107 1st | 19"
 }
 
+test "a double click ends one year" {
+  tab = open_game([(5, :you)])
+  tab.double_click("End 1830")
+  expect text_of(tab, "#years-left") == "19"
+}
+
 test "the news has only this year's moves" {
   tab = open_game([(0, :you), (5, :crane)], cash: 0)
   tab.click("End 1830")

@@ -26,6 +26,12 @@ test "a lesser mill can be bought, pulled down and flooded" {
   expect text_of(tab, "#cash") == "$8,158"
 }
 
+test "a double click pulls down one mill, and not your next one too" {
+  tab = open_game([(4, :you), (5, :you)])
+  tab.double_click("Pull it down, and get $380")
+  expect text_of(tab, "#cash, #plate-5 .figures") == "$10,380 | 6 ft · $217"
+}
+
 test "a move can be undone, but not once the year has ended" {
   tab = open_game([(5, :you)], cash: 0)
   tab.click("Pull it down, and get $390")
