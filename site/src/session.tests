@@ -58,8 +58,8 @@ fn prepare(tab: BrowserTab, deed: Deed) -> Text {
   }
 }
 
-// Undo is left out, since a tab that's just been opened has nothing to undo.
-fn any_deed_elsewhere() -> Deed {
+// A tab that's just been opened has nothing to undo.
+fn any_deed_but_undo() -> Deed {
   each(Deed.refit, Deed.settle, Deed.offend, Deed.buy_out, Deed.pull_down, Deed.end_year)
 }
 
@@ -68,7 +68,7 @@ test "a tab changes the game only as it has shown it, whatever was done elsewher
   button = prepare(tab, Deed.all[each(0..Deed.all.size)])
   is_behind = each(false, true)
   if is_behind {
-    play_elsewhere(tab, false, other => other.click(prepare(other, any_deed_elsewhere())))
+    play_elsewhere(tab, false, other => other.click(prepare(other, any_deed_but_undo())))
   }
 
   newest = saved_game(tab)
@@ -90,4 +90,16 @@ test "a tab that catches up offers just what a fresh one would, whatever was und
   tab.reload()
   tab.click(site)
   expect offered == text_of(tab, ".site-panel, dialog")
+}
+
+test "a double click does just what one click does" {
+  tab = game_under_way()
+  deed = any_deed_but_undo()
+  before = saved_game(tab)
+  tab.click(prepare(tab, deed))
+  once = saved_game(tab)
+  tab.store(:local, "campaign", before)
+  tab.reload()
+  tab.double_click(prepare(tab, deed))
+  expect once != before and saved_game(tab) == once
 }
