@@ -30,7 +30,7 @@ The rest is only tested:
 - The figures for costs, worth, power and earnings, which the proofs take as they're written, and when a pond fills and empties.
 - Which plan a rival chooses, that their letters reach you, and that they never write one that has to be withdrawn.
 - Saving, Undo and play in two tabs, and that neither a reload nor Undo mends an offense.
-- All that the page draws and says, an interrupted drag, and reduced motion.
+- All that the page draws and says, an interrupted drag, a double click, and reduced motion.
 
 One rule is checked on every press: a move, an answer, Undo or the end of a year counts only if the tab is showing the newest saved game. Otherwise the tab catches up, and says so. The compiler checks that only New game saves without that check.
 
@@ -59,6 +59,7 @@ These moves are free of damages, and can still cost a neighbor earnings, by chan
 - A rival sells a lesser mill for its worth and six years' earnings, and their best for its worth and all its remaining earnings. So a buyout, unlike a higher dam, can leave the seller poorer in the end. You can always refuse one.
 - A mill that wouldn't cover its upkeep earns nothing, so nobody goes into debt.
 - Undo takes back your moves in the current year, but not an offer of damages or anything before it.
+- A double click makes one move, or ends one year.
 
 ## The code
 

@@ -36,6 +36,13 @@ test "a double click ends one year" {
   expect text_of(tab, "#years-left") == "19"
 }
 
+test "the keyboard can end one year after another" {
+  tab = open_game([(5, :you)])
+  tab.press_in("End 1830", "enter")
+  tab.press("enter")
+  expect text_of(tab, "#years-left") == "18"
+}
+
 test "the news has only this year's moves" {
   tab = open_game([(0, :you), (5, :crane)], cash: 0)
   tab.click("End 1830")

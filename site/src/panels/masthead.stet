@@ -27,10 +27,11 @@ pub view Masthead(on.help, on.new_game) {
       <button class="ghost" on.click={on.new_game()}>"New game"</button>
       <button class="ghost" disabled={not session.can_undo} on.click={desk.undo()}>"Undo"</button>
       if not @game.is_over() {
+        // A double click ends one year. The button isn't replaced, so that it keeps the focus.
         <button
           class="primary"
           disabled={session.proposal is not none}
-          on.click={session.end_year()}
+          on.click={if event.click_count < 2 { session.end_year() }}
         >
           "End {@game.date()}"
         </button>

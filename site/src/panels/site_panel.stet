@@ -35,7 +35,8 @@ pub view SitePanel() {
       </button>
       <h2 id="site-name">{places[desk.site].name}</h2>
       <p class="named miller-{desk.standing?.owner.name else "none"}">{@holder}</p>
-      if desk.can_build and desk.standing is some(mill) { <PullDown mill={mill}/> }
+      // Each mill has a button of its own, so that a second press can't pull down the next one.
+      if desk.can_build and desk.standing is some(mill) { <PullDown key={desk.site} mill={mill}/> }
     </header>
     <div class="parts">
       if desk.can_build {
