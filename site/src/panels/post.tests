@@ -75,6 +75,15 @@ test "a letter names another rival's mill that would be pulled down" {
   )
 }
 
+test "a letter about a dam that's already standing says what would change" {
+  tall = Design { ..ponding(flour_mill(4)), dam: 7 }
+  tab = open_saved(fair_game([(4, :crane, tall), (5, :you, gristmill(5))]))
+  larger = Design { ..tall, works: :merchant_mill }
+  deliver(tab, Letter { writer: :crane, moves: [:build(4, larger, [2000, 0, 0, 0, 0])] })
+  expect text_of(tab, "#letter-text")
+    .starts_with("Neighbor, I mean to build a merchant mill at Middle Ford. I reckon")
+}
+
 test "a letter's loss leaves out your mill that would gain" {
   tab = open_saved(fair_game([
     (4, :you, gristmill(4)), (5, :crane, gristmill(5)), (6, :you, flour_mill(6)),

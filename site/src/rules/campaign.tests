@@ -1,8 +1,8 @@
 import ./design { Design }
-import ./helpers { fair_game, game_with, gristmill }
+import ./helpers { fair_game, flour_mill, game_with, gristmill, ponding }
 import ./opening { Start }
 import ./river { setting }
-import ./valley { all_sites }
+import ./valley { Site, all_sites }
 
 const higher = Design { ..gristmill(5), dam: 8, wheel: :overshot }
 
@@ -24,6 +24,22 @@ test "the chronicle says what was done" {
     "At Heron Bend, you raised the dam to 8 ft, put in an overshot wheel and paid Crane $3,000.",
     "At Middle Ford, you bought Crane out for ${price.with_commas()}.",
     "At Middle Ford, you pulled down the mill.",
+  ]
+}
+
+test "the chronicle has words for a rival who only clears away a pond" {
+  woolen = Design { ..flour_mill(6), works: :woolen_mill }
+  mills: List<(Site, Miller, Design)> = [
+    (6, :thayer, woolen),
+    (7, :thayer, ponding(woolen)),
+    (8, :crane, ponding(Design { ..woolen, works: :fulling_mill })),
+  ]
+
+  var campaign = Campaign(fair_game(mills, date: 1849, cash: 2000), :keen)
+  campaign.take_turn(:crane, false)
+  expect campaign.entries[1..].map(entry => entry.text) == [
+    "At Long Meadow, Crane pulled down the mill.",
+    "At Broad Reach, Crane left the mill as it was.",
   ]
 }
 
