@@ -6,7 +6,7 @@ import ../rules/design { Design }
 import ../rules/helpers as rule_helpers {
   below_thayer, fair_game, flour_mill, gristmill, ponding, thayers_giant,
 }
-import ../rules/millers { Dollars }
+import ../rules/millers { Dollars, no_payments }
 import ../rules/valley { Site }
 
 with test_tabs
@@ -82,6 +82,20 @@ test "a letter about a dam that's already standing says what would change" {
   deliver(tab, Letter { writer: :crane, moves: [:build(4, larger, [2000, 0, 0, 0, 0])] })
   expect text_of(tab, "#letter-text")
     .starts_with("Neighbor, I mean to build a merchant mill at Middle Ford. I reckon")
+}
+
+test "a letter asks for a new height, or else for each part that would change" (
+  standing: Design,
+  other: Design,
+) {
+  wanted = Design { ..other, dam: each(other.dam, standing.dam) }
+  text = request(fair_game([(5, :crane, standing)]), :crane, :build(5, wanted, no_payments))
+  expect text.contains("dam of {wanted.dam} ft") == (wanted.dam != standing.dam)
+  if wanted.dam != standing.dam { return }
+  expect text.contains(wanted.wheel.name) == (wanted.wheel != standing.wheel)
+  expect text.contains(wanted.works.title.lower_ascii()) == (wanted.works != standing.works)
+  expect text.contains("pond") == (wanted.ponds_at_night != standing.ponds_at_night)
+  expect text.is_empty() == (wanted == standing)
 }
 
 test "a letter's loss leaves out your mill that would gain" {
