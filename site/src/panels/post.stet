@@ -1,7 +1,8 @@
 // A rival's letter, which asks for the player's consent or for one of their mills.
 import ../desk
 import ../rules/almanac { final_year }
-import ../rules/chronicle { dollars }
+import ../rules/chronicle { dollars, listed, with_article }
+import ../rules/design { Design }
 import ../rules/earnings { income }
 import ../rules/game { Game, Move }
 import ../rules/millers { Miller }
@@ -55,6 +56,24 @@ fn request(game: Game, writer: Miller, move: Move) -> Text {
         "I mean to buy {owner.title}'s mill at {places[site].name}, and pull it down. "
       else => "I mean to pull down my mill at {places[site].name}. "
     }
-    :build(site, design, _) => "I mean to have a dam of {design.dam} ft at {places[site].name}. "
+    :build(site, design, _) => {
+      jobs = aims(game.river[site]?.design, design)
+      if jobs.is_empty() { "" } else { "I mean to {listed(jobs)} at {places[site].name}. " }
+    }
   }
+}
+
+// A letter asks for a dam's new height. If that stays as it is, it names the other work.
+fn aims(standing: Design?, design: Design) -> List<Text> {
+  height = "have a dam of {design.dam} ft"
+  before = standing else return [height]
+  if design.dam != before.dam { return [height] }
+  var jobs = List<Text>()
+  if design.wheel != before.wheel { jobs.push("put in {with_article(design.wheel)}") }
+  if design.works != before.works { jobs.push("build a {design.works.title.lower_ascii()}") }
+  if design.ponds_at_night != before.ponds_at_night {
+    jobs.push(if design.ponds_at_night { "pond the night's water" } else { "stop ponding" })
+  }
+
+  jobs
 }

@@ -2,7 +2,6 @@ import json
 import test_tabs { BrowserTab, open_tab }
 import ../helpers { open_game, open_saved, text_of }
 import ../rules/campaign { Letter }
-import ../rules/design { Design }
 import ../rules/helpers as rule_helpers {
   below_thayer, fair_game, flour_mill, gristmill, ponding, thayers_giant,
 }

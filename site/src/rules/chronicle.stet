@@ -51,7 +51,7 @@ pub fn entry(game: Game, miller: Miller, move: Move) -> Entry {
   }
 }
 
-table with_article(wheel: Wheel) -> Str {
+pub table with_article(wheel: Wheel) -> Str {
   :undershot => "an undershot wheel"
   :breast    => "a breast wheel"
   :overshot  => "an overshot wheel"
@@ -61,6 +61,9 @@ table with_article(wheel: Wheel) -> Str {
 fn work(standing: Design?, design: Design) -> List<Text> {
   building = "built a {design.works.title.lower_ascii()}"
   before = standing else return ["bought the site", building]
+
+  // A rival's plan ends with a build, even if clearing the way was all that it needed.
+  if design == before { return ["left the mill as it was"] }
   var jobs = List<Text>()
   if design.dam > before.dam { jobs.push("raised the dam to {design.dam} ft") }
   if design.dam < before.dam { jobs.push("lowered the dam to {design.dam} ft") }
