@@ -169,7 +169,7 @@ pub fn asking_price(loss: Dollars) -> Dollars { loss + loss / 2 }
 
 // The least that a neighbor will accept for a loss this year, which the page keeps secret.
 pub fn Game.settling_price(self, neighbor: Miller, loss: Dollars) -> Dollars {
-  claim loss <= result <= asking_price(loss)
+  claim loss <= result <= asking_price(loss) <= loss + loss / 2
   claim if neighbor == :you { result == loss + loss / 4 }
 
   mood = ((@seed +% u32(@turn * miller_count + Int(neighbor))) *% 2_654_435_761) >> 16
