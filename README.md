@@ -12,17 +12,25 @@ Pick a site in the valley. Drag its dam up, choose a wheel and works, and decide
 
 It's written in Stet, whose pages are experimental. It has only been tried in Chromium.
 
+## Questions for the owner
+
+Each of these follows the rules below. The figures are from the game that a first visit opens, with nothing else built.
+
+1. **Should damages allow for a pond that can be switched off for free?** Each move is judged alone, so a neighbor can get less than a higher dam ends up taking. In 1834, a 14 ft dam with a flour mill at Heron Bend has Crane ask $2,406 and Lyman $3,889. Drawn ponding, it has both ask nothing, and opening it afterward is free. A pond can also starve a neighbor just while they're being paid: in 1830, a ponding fulling mill at Raven Gorge cuts what Lyman asks for a 20 ft dam at Heron Bend from $2,409 to $768. The alternatives are to charge for opening a tall pond, or for all of a year's moves together.
+2. **Should a free move be able to cut a buyout's price?** In 1832, Pike wants $11,718 for Middle Ford. Switch ponding on at Heron Bend, and it's no longer his best mill, so he takes $4,647. The alternative is to fix each price as the year begins.
+3. **Should a rival have to ask before a free move that costs you?** They don't, and one year's end can take thousands of dollars from your fortune in 1850. A rival whose plan you've refused can also pull down the same mill later, without asking. The alternative is a letter for any move that costs you.
+
 ## The rules that it keeps
 
 These are proved for every arrangement of mills, and for the rivals' moves as well as yours. The proofs are about calls that return, so they say nothing of sums too large for 64 bits. They cover site/src/rules, and stop where the page begins.
 
 - **No stretch of fall powers two wheels.** A wheel has the drop from its dam's crest to the highest water backed up from below, and no foot of that is another wheel's. A mill's goods are worked out from that fall and the water through its wheel, and its power is never more than the one times the other. (fall.stet, earnings.stet, design.stet)
 - **All water is stored or passed downstream, in whole units.** That holds at each dam in each two hours. A pond holds no more than the square of its mill's fall, and an empty site or a mill that doesn't pond holds nothing. Only a mill uses water, in working hours, and no more than its wheel can take. What leaves one site reaches the next two hours later, and each day the sea gets all that the brooks brought. (pond.stet, river.stet)
-- **A neighbor agrees to a higher dam only when the payment covers the earnings that it would take away.** Just the three kinds of work that are listed below need consent, and each pays every neighbor at least what their losing mills lose, whatever their other mills gain. After any move that raises a dam, leaves a new one taller than its natural fall, changes a mill that's left ponding behind such a tall dam, or takes any of a neighbor's fall, every other miller's cash and remaining earnings add up to no less than before. Those earnings are the ones that the years really pay, if nothing else changes. A lawful, affordable build goes ahead just when each neighbor's price is met, and that price is between their loss and half as much again. Within the natural fall, nothing is owed except for raising a standing dam. (game.stet, earnings.stet)
+- **A neighbor agrees to a higher dam only when the payment covers the earnings that it would take away.** Just the three kinds of work that are listed below need consent, and each pays every neighbor at least what their losing mills lose, whatever their other mills gain. After any move that raises a dam, leaves a new one taller than its natural fall, changes a mill that's left ponding behind such a tall dam, or takes any of a neighbor's fall, every other miller's cash and remaining earnings add up to no less than before. Those earnings are the ones that the years really pay, if nothing else changes. A lawful, affordable build goes ahead just when each neighbor's price is met, and that price is between their loss and half as much again. Within the natural fall, nothing is owed except for raising a standing dam. All this is proved of one move at a time, and a free move before or after it can still leave a neighbor poorer. (game.stet, earnings.stet)
 - **A move changes only its own site, and each purse by just what's due.** A builder pays the cost and the damages, and each neighbor gets what they were offered. Another miller's mill can be bought for its price, which is given below, and the seller gets all of that. Pulling down your own mill fetches its worth. No move adds to its maker's fortune or takes from another's, and a refused one changes no mill and no purse. (game.stet)
 - **The rivals leave your mills and their fall alone until you agree.** After a year's end, or a letter that you refuse, you have the same mills, each with at least the fall that it had, and your cash has changed only by the year's income. The free moves that are listed below can still change when the water reaches you. (campaign.stet)
 - **A letter hides no cost, and agreeing gives just the game that it showed.** It states what the mills that you'd keep would lose, plus all the earnings of any that you'd sell. You give up no more than that, and the worth of what you sell. It offers the price of each mill that you'd sell, and on top of that the kept mills' loss and a quarter more, unless it's only a buyout with work that needs no consent. So one that leaves you all your mills leaves your fortune in 1850 no lower, if nothing else changes. The offer is checked each time that a letter is shown or answered. A rival's letter is withdrawn just when it falls short, or one of its moves would be refused. (proposal.stet, campaign.stet)
-- **A rival's plan pays for all that it takes from you.** If its dam needs consent, the plan includes your whole loss and a quarter more. None of its moves is refused when it's carried out, and that can't panic outside the five functions that add up and pay out money, which a large enough purse would overflow. (planner.stet, campaign.stet)
+- **A rival's plan whose dam needs consent pays your whole loss, and a quarter more.** No move of any plan is refused when it's carried out, and that can't panic outside the five functions that add up and pay out money, which a large enough purse would overflow. (planner.stet, campaign.stet)
 - **A neighbor who turns you down hears no more offers that year.** Until it ends, any build that would pay them is refused, and so is any work that needs consent and would cost them a dollar. Nobody else is offended. You can still buy them out. (campaign.stet)
 
 The rest is only tested:
