@@ -103,3 +103,16 @@ test "a double click does just what one click does" {
   tab.double_click(prepare(tab, deed))
   expect once != before and saved_game(tab) == once
 }
+
+test "a tab that can't save isn't taken to be behind, and plays on" {
+  tab = open_game([(5, :you)])
+  if each(false, true) { tab.store(:local, "campaign", "?") }
+  tab.set_storage_full(true)
+  tab.click("End 1830")
+  tab.click("End 1831")
+  expect tab.screen().contains("couldn't be saved")
+  tab.set_storage_full(false)
+  tab.click("End 1832")
+  tab.reload()
+  expect text_of(tab, "#years-left") == "17"
+}
