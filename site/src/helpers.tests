@@ -21,6 +21,9 @@ pub fn open_saved(game: Game) -> BrowserTab {
 
 pub fn text_of(tab: BrowserTab, selector: Str) -> Text { tab.texts(css(selector)).join(" | ") }
 
+// What the bill says that each neighbor asks.
+pub fn asks(tab: BrowserTab) -> Text { text_of(tab, ".slip dt.named, .slip dt.named + dd") }
+
 // Picks a wheel or works on the drawing board.
 pub fn choose(tab: BrowserTab, title: Str) { tab.click(css("[data-choice='{title}']")) }
 

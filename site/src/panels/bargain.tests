@@ -1,6 +1,6 @@
 import test_tabs { BrowserTab, open_tab }
-import ../helpers { choose, open_game, open_saved, text_of }
-import ../rules/helpers as rule_helpers { fair_game, flour_mill, gristmill }
+import ../helpers { asks, choose, open_game, open_saved, text_of }
+import ../rules/helpers as rule_helpers { fair_game, first_game, flour_mill, gristmill }
 import ../rules/millers { Dollars }
 
 with test_tabs
@@ -100,4 +100,35 @@ test "talks end when another tab changes the game, since the draft goes too" {
   other.click("Tide End")
   other.click("Buy the site and build")
   expect not tab.is_visible("Offer and build")
+}
+
+// In 1834 you build a 14 ft dam at Heron Bend, ponding, and then draw it open.
+fn draw_a_tall_pond_open() -> BrowserTab {
+  tab = open_saved(first_game(1834))
+  tab.type("Height of the dam", "14")
+  choose(tab, "Flour mill")
+  tab.click("Pond the night's water")
+  expect asks(tab) == "Thayer asks | $12,420 | Pike asks | $16,644"
+  tab.click("Make an offer…")
+  tab.click("Offer and build")
+  tab.click("Pond the night's water")
+  tab
+}
+
+test "opening a tall dam's sluice needs the consent of those who'd lose by it" {
+  tab = draw_a_tall_pond_open()
+  expect asks(tab) == "Crane asks | $3,858 | Pike asks | $3,901 | Lyman asks | $7,108"
+  tab.click("Make an offer…")
+  expect text_of(tab, ".terms").starts_with("Would lose $2,572 by 1850, and asks $3,858.")
+  tab.type("Offer to Crane", "2571")
+  tab.click("Offer and build")
+  expect tab.is_visible("Josiah Crane turns you down. Nothing was paid or built.")
+}
+
+test "lowering a tall pond as it's opened is free only at the natural fall" {
+  tab = draw_a_tall_pond_open()
+  tab.type("Height of the dam", "13")
+  expect asks(tab) == "Crane asks | $2,736 | Pike asks | $2,646 | Lyman asks | $5,787"
+  tab.type("Height of the dam", "6")
+  expect asks(tab) == "" and tab.is_visible("Build it")
 }

@@ -1,8 +1,10 @@
 import json
 import ./almanac { first_year }
+import ./campaign { Campaign }
 import ./design { Design }
 import ./game { Game }
 import ./millers { Dollars, Miller }
+import ./opening
 import ./river { Mill, River }
 import ./valley { Site, natural_fall, site_count }
 
@@ -36,6 +38,21 @@ pub fn fair_game(
     .replace(json.encode(game.almanac), "[{steady}]")
     .replace(`"turn":0`, `"turn":` + "{date - first_year}")
   json.try_decode<Game>(saved) else panic("the game can't be read back")
+}
+
+// The game that a first visit opens, in a later year. You've made no move, and can afford any.
+pub fn first_game(date: Int) -> Game {
+  var campaign = Campaign(opening.new_game(1, :middle), :keen)
+  while campaign.game.date() < date { campaign.end_year() }
+  game = campaign.game
+  rewritten(game, `"cash":[` + "{game.purse(:you)},", `"cash":[100000,`)
+}
+
+// A game as it would open if its save had been edited.
+pub fn rewritten(game: Game, from: Str, to: Str) -> Game {
+  saved = json.encode(game)
+  expect saved.contains(from)
+  json.try_decode<Game>(saved.replace(from, to)) else panic("the game can't be read back")
 }
 
 // In 1836, Thayer ponds at Middle Ford and Heron Bend, and you have one mill.

@@ -1,5 +1,7 @@
 import random
-import ./helpers { below_thayer, fair_game, flour_mill, game_with, gristmill, thayers_giant }
+import ./helpers {
+  below_thayer, fair_game, first_game, flour_mill, game_with, gristmill, thayers_giant,
+}
 import ./proposal { Proposal }
 import ./valley { natural_fall }
 
@@ -32,6 +34,18 @@ test "a rival's offer covers what pulling down their own pond takes from you" {
   cleared = rehearse(game, :thayer, [:pull_down(4)]) else panic("refused")
   expect settlement(game, cleared, 5, Mill { owner: :thayer, design: thayers_giant })
     == [offer, 0, 0, 0, 0]
+}
+
+test "a rival who would stop a tall pond must write to you, and pay the others" {
+  game = first_game(1839)
+  standing = game.river[1] else panic("no mill")
+  expect standing.owner == :thayer and standing.design.dam == 16 and standing.design.ponds_at_night
+  opened = Design { ..standing.design, ponds_at_night: false }
+  payments = settlement(game, game, 1, Mill { ..standing, design: opened })
+  moves = [Move.build(1, opened, payments)]
+  expect needs_your_consent(game, moves) and payments[Int(Miller.lyman)] >= 820
+  letter = Proposal.of(game, :thayer, moves) else panic("withdrawn")
+  expect (letter.loss, letter.payment) == (73, 91)
 }
 
 // A river with a working mill at most sites, so that each pond matters to those below it.
