@@ -235,7 +235,8 @@ spec fn Game.may_build(self, site: Site, mill: Mill, payments: Amounts) -> Bool 
 spec fn encroaches(before: River, after: River, mover: Miller, site: Site) -> Bool {
   mill = after[site] else return false
   is_raised = mill.design.dam > (before[site]?.design.dam else natural_fall(site))
-  is_a_tall_pond = mill.design.ponds_at_night and mill.design.dam > natural_fall(site)
+  has_or_had_a_pond = mill.design.ponds_at_night or before[site]?.design.ponds_at_night == true
+  is_a_tall_pond = has_or_had_a_pond and mill.design.dam > natural_fall(site)
   has_lost_fall = setting(after, site).fall < setting(before, site).fall
   is_raised
     or (is_a_tall_pond and mill.design != before[site]?.design)
@@ -352,11 +353,18 @@ pub fn Game.play(edit self, miller: Miller, move: Move) {
     if succeeds { no_move_makes_a_fortune(old self, self, miller, move, owner) }
   }
 
-  // Whatever the move, if it encroaches then no other miller ends up poorer for it.
+  // Whatever the move, if it encroaches then no other miller ends up poorer for it, and each is
+  // paid what their losing mills lose.
   claim if any site in 0..site_count { encroaches(old @river, @river, miller, site) } {
     every other: Miller {
       other == miller
         or @purse(other) + @prospects(other) >= old @purse(other) + old @prospects(other)
+    }
+  }
+
+  claim if any site in 0..site_count { encroaches(old @river, @river, miller, site) } {
+    every other: Miller {
+      other == miller or @purse(other) >= old @purse(other) + (old self).loss_to(other, @river)
     }
   }
 
