@@ -16,9 +16,8 @@ It's written in Stet, whose pages are experimental. It has only been tried in Ch
 
 Each of these follows the rules below. The figures are from the game that a first visit opens, with nothing else built.
 
-1. **Should damages allow for a pond that can be switched off for free?** Each move is judged alone, so a neighbor can get less than a higher dam ends up taking. In 1834, a 14 ft dam with a flour mill at Heron Bend has Crane ask $2,406 and Lyman $3,889. Drawn ponding, it has both ask nothing, and opening it afterward is free. A pond can also starve a neighbor just while they're being paid: in 1830, a ponding fulling mill at Raven Gorge cuts what Lyman asks for a 20 ft dam at Heron Bend from $2,409 to $768. The alternatives are to charge for opening a tall pond, or for all of a year's moves together.
-2. **Should a free move be able to cut a buyout's price?** In 1832, Pike wants $11,718 for Middle Ford. Switch ponding on at Heron Bend, and it's no longer his best mill, so he takes $4,647. The alternative is to fix each price as the year begins.
-3. **Should a rival have to ask before a free move that costs you?** They don't, and one year's end can take thousands of dollars from your fortune in 1850. A rival whose plan you've refused can also pull down the same mill later, without asking. The alternative is a letter for any move that costs you.
+1. **Should a free move be able to cut a buyout's price?** In 1832, Pike wants $11,718 for Middle Ford. Switch ponding on at Heron Bend, and it's no longer his best mill, so he takes $4,647. The alternative is to fix each price as the year begins.
+2. **Should a rival have to ask before a free move that costs you?** They don't, and one year's end can take thousands of dollars from your fortune in 1850. A rival whose plan you've refused can also pull down the same mill later, without asking. The alternative is a letter for any move that costs you.
 
 ## The rules that it keeps
 
@@ -26,7 +25,7 @@ These are proved for every arrangement of mills, and for the rivals' moves as we
 
 - **No stretch of fall powers two wheels.** A wheel has the drop from its dam's crest to the highest water backed up from below, and no foot of that is another wheel's. A mill's goods are worked out from that fall and the water through its wheel, and its power is never more than the one times the other. (fall.stet, earnings.stet, design.stet)
 - **All water is stored or passed downstream, in whole units.** That holds at each dam in each two hours. A pond holds no more than the square of its mill's fall, and an empty site or a mill that doesn't pond holds nothing. Only a mill uses water, in working hours, and no more than its wheel can take. What leaves one site reaches the next two hours later, and each day the sea gets all that the brooks brought. (pond.stet, river.stet)
-- **A neighbor agrees to a higher dam only when the payment covers the earnings that it would take away.** Just the three kinds of work that are listed below need consent, and each pays every neighbor at least what their losing mills lose, whatever their other mills gain. After any move that raises a dam, leaves a new one taller than its natural fall, changes a mill that's left ponding behind such a tall dam, or takes any of a neighbor's fall, every other miller's cash and remaining earnings add up to no less than before. Those earnings are the ones that the years really pay, if nothing else changes. A lawful, affordable build goes ahead just when each neighbor's price is met, and that price is between their loss and half as much again. Within the natural fall, nothing is owed except for raising a standing dam. All this is proved of one move at a time, and a free move before or after it can still leave a neighbor poorer. (game.stet, earnings.stet)
+- **A neighbor agrees to a higher dam only when the payment covers the earnings that it would take away.** Just the four kinds of work that are listed below need consent, and each pays every neighbor at least what their losing mills lose, whatever their other mills gain. After any move that raises a dam, leaves a new one taller than its natural fall, starts or stops a pond and leaves its dam tall, changes a mill that's left ponding behind a tall dam, or takes any of a neighbor's fall, every other miller has been paid what their losing mills lose, and their cash and remaining earnings add up to no less than before. Those earnings are the ones that the years really pay, if nothing else changes. A lawful, affordable build goes ahead just when each neighbor's price is met, and that price is between their loss and half as much again. Within the natural fall, nothing is owed except for raising a standing dam. All this is proved of one move at a time, and a free move before or after it can still leave a neighbor poorer. (game.stet, earnings.stet)
 - **A move changes only its own site, and each purse by just what's due.** A builder pays the cost and the damages, and each neighbor gets what they were offered. Another miller's mill can be bought for its price, which is given below, and the seller gets all of that. Pulling down your own mill fetches its worth. No move adds to its maker's fortune or takes from another's, and a refused one changes no mill and no purse. (game.stet)
 - **The rivals leave your mills and their fall alone until you agree.** After a year's end, or a letter that you refuse, you have the same mills, each with at least the fall that it had, and your cash has changed only by the year's income. The free moves that are listed below can still change when the water reaches you. (campaign.stet)
 - **A letter hides no cost, and agreeing gives just the game that it showed.** It states what the mills that you'd keep would lose, plus all the earnings of any that you'd sell. You give up no more than that, and the worth of what you sell. It offers the price of each mill that you'd sell, and on top of that the kept mills' loss and a quarter more, unless it's only a buyout with work that needs no consent. So one that leaves you all your mills leaves your fortune in 1850 no lower, if nothing else changes. The offer is checked each time that a letter is shown or answered. A rival's letter is withdrawn just when it falls short, or one of its moves would be refused. (proposal.stet, campaign.stet)
@@ -44,7 +43,7 @@ One rule is checked on every press: a move, an answer, Undo or the end of a year
 
 ## Consent and damages
 
-- Three kinds of work need consent: raising a standing dam, building a new one taller than its site's natural fall, and any work that leaves such a tall dam ponding. So you can't make it tall first and shut the sluice afterward.
+- Four kinds of work need consent, in any year and whoever builds: raising a standing dam, building a new one taller than its site's natural fall, any work that leaves such a tall dam ponding, and any that stops a pond and leaves its dam tall. So you can't make it tall first and switch the sluice afterward.
 - A neighbor's loss is all that their mills would lose up to 1850, at the almanac's weather and prices, which everyone can read in advance. It's counted mill by mill, upstream and down, whoever builds. A mill that would gain counts as nothing, and offsets no other.
 - Damages that you pay, or that one rival pays another, are reckoned from the river as it stands just before the building.
 - A rival's plan that needs consent for its dam is put to you whole. Your loss runs from the river as it stands to the river as the whole plan leaves it, over the mills that you'd keep. If you'd lose anything, the rival must write and wait, and offers that and a quarter more, rounded down. If the building alone would take more, once the way is cleared, they offer on that instead. The price of any mill that you'd sell comes on top.
@@ -55,9 +54,8 @@ One rule is checked on every press: a move, an answer, Undo or the end of a year
 These moves are free of damages, and can still cost a neighbor earnings, by changing when the water reaches them:
 
 - Building a new dam of no more than its site's natural fall, with a pond.
-- Switching ponding on behind a dam of no more than the natural fall, or changing the wheel or works of a mill that ponds there.
-- Switching ponding off, at a dam of any height. So a tall dam that's built ponding and then opened can leave a mill below with a loss that was never paid for.
-- Lowering a dam, unless it's left both tall and ponding.
+- Switching ponding on or off behind a dam of no more than the natural fall, or changing the wheel or works of a mill that ponds there.
+- Lowering a dam to its natural fall or less, whatever is done with its sluice. A tall dam that's open, and stays open, can be lowered to any height.
 - Pulling a mill down. You're paid for that only if it's part of a rival's plan whose dam needs consent.
 
 ## Where the brief was silent

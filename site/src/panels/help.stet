@@ -31,7 +31,9 @@ pub view Help(on.close) {
         <b>"Ponds save the night's water. "</b>
         "Mills work from six to six, and water takes two hours to reach the next site. "
         "So your pond can leave the mill below dry at dawn. "
-        "You only owe them for it if your dam is taller than its natural fall, or if you're raising a standing dam."
+        "You only owe them for it if your dam is taller than its natural fall, or if you're raising a standing dam. "
+        "Stopping a pond needs consent too, if it leaves the dam that tall. "
+        "Lowering a dam to its natural fall or less is always free."
       </p>
       <p>
         <b>"Grain is steady, and cloth pays more. "</b>

@@ -4,7 +4,7 @@ import ./almanac { Almanac, Year, first_year, year_count }
 import ./design { Design, building_cost }
 import ./earnings { Outputs, income, income_over, loss_over, outputs, share_over }
 import ./millers { Amounts, Dollars, Miller, miller_count }
-import ./river { Mill, River, setting, with_mill }
+import ./river { Mill, River, is_ponding, setting, with_mill }
 import ./valley { Site, all_sites, dam_limit, natural_fall, site_count }
 
 // A miller sells a lesser mill for this many years of its earnings, on top of what it's worth.
@@ -109,18 +109,19 @@ pub fn Game.loss_to(self, miller: Miller, altered: River) -> Dollars {
   loss_over(before, after, miller, @years_left())
 }
 
-// A new dam may take its site's natural fall for free. Ponding behind a taller dam counts even if
-// it isn't being raised. Otherwise a miller could raise it with the sluice open, pay nothing to
-// those below, and then shut the sluice.
+// A new dam may take its site's natural fall for free. Starting, keeping or stopping a pond behind
+// a taller dam counts even if it isn't being raised. Otherwise a miller could build it with the
+// sluice whichever way costs the neighbors less, and then switch it.
 pub fn Game.needs_consent(self, site: Site, design: Design) -> Bool {
   spec is_tall = design.dam > natural_fall(site)
   claim result == match @river[site] {
-    some(standing) => design.dam > standing.design.dam or (is_tall and design.ponds_at_night)
+    some(standing) => design.dam > standing.design.dam
+      or (is_tall and (design.ponds_at_night or standing.design.ponds_at_night))
     none => is_tall
   }
 
   design.dam > (@river[site]?.design.dam else natural_fall(site))
-    or (design.ponds_at_night and design.dam > natural_fall(site))
+    or (design.dam > natural_fall(site) and (design.ponds_at_night or is_ponding(@river[site])))
 }
 
 // The earnings that a higher dam would take from each neighbor, upstream or down, over the rest of
@@ -142,8 +143,8 @@ pub fn Game.damages(self, site: Site, mill: Mill) -> Amounts {
     }
   }
 
-  // Behind a tall dam that ponds, every loss is owed, however little else the work changes.
-  claim if mill.design.ponds_at_night and mill.design.dam > natural_fall(site) {
+  // Behind a tall dam that ponds or did, every loss is owed, however little else the work changes.
+  claim if (is_ponding(mill) or is_ponding(@river[site])) and mill.design.dam > natural_fall(site) {
     every neighbor: Miller {
       neighbor == mill.owner
         or result[Int(neighbor)] == @loss_to(neighbor, with_mill(@river, site, mill))

@@ -48,11 +48,13 @@ test "raising a low dam needs consent, even within its natural fall" {
   expect game.play(:crane, :build(4, raised, no_payments)) fails Refusal.declined(:you)
 }
 
-test "giving up a tall pond is free, though the mill below was the better for it" {
+test "a tall pond that feeds the mill below is free to lower or pull down, but not to open" {
   tall = Design { ..flour_mill(5), dam: 7 }
   var game = fair_game([(5, :you, ponding(tall)), (6, :crane, flour_mill(6))])
   before = game.prospects(:crane)
-  game.play(:you, each(Move.build(5, tall, no_payments), Move.pull_down(5)))
+  expect game.damages(5, Mill { owner: :you, design: tall }) == [0, 1700, 0, 0, 0]
+  expect game.play(:you, :build(5, tall, no_payments)) fails Refusal.declined(:crane)
+  game.play(:you, each(Move.build(5, flour_mill(5), no_payments), Move.pull_down(5)))
   expect game.prospects(:crane) == before - 1700 and game.purse(:crane) == 10_000
 }
 

@@ -77,7 +77,8 @@ test "any plan whose dam needs consent offers you its whole loss, and a quarter 
     if mill.owner == :you { continue }
     for moves in builds(game, mill.owner, site, []) + mergers(game, mill.owner, site) {
       some(:build(_, design, _)) = moves.last() else panic("a plan ends with a build")
-      is_a_tall_pond = design.ponds_at_night and design.dam > natural_fall(site)
+      is_a_tall_pond =
+        (design.ponds_at_night or mill.design.ponds_at_night) and design.dam > natural_fall(site)
       after = rehearse(game, mill.owner, moves) else panic("refused")
       var loss = 0, price = 0
       for yours in all_sites.filter(it => game.river[it]?.owner == :you) {

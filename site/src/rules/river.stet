@@ -26,6 +26,8 @@ pub fn with_mill(take river: River, site: Site, mill: Mill?) -> River {
 
 pub fn dam_height(mill: Mill?) -> DamHeight { mill?.design.dam else 0 }
 
+pub fn is_ponding(mill: Mill?) -> Bool { mill?.design.ponds_at_night else false }
+
 pub fn dams(river: River) -> Dams { river.map(dam_height) }
 
 // The one place where a wheel gets its fall, so no two wheels can be given the same stretch.
