@@ -24,6 +24,12 @@ pub fn text_of(tab: BrowserTab, selector: Str) -> Text { tab.texts(css(selector)
 // What the bill says that each neighbor asks.
 pub fn asks(tab: BrowserTab) -> Text { text_of(tab, ".slip dt.named, .slip dt.named + dd") }
 
+// Starts or stops the pond at the site that's selected, where that costs nothing.
+pub fn switch_sluice(tab: BrowserTab) {
+  tab.click("Pond the night's water")
+  tab.click("Build it")
+}
+
 // Picks a wheel or works on the drawing board.
 pub fn choose(tab: BrowserTab, title: Str) { tab.click(css("[data-choice='{title}']")) }
 

@@ -1,5 +1,6 @@
 import test_tabs { BrowserTab, css, open_tab }
-import ../helpers { choose, open_game, text_of }
+import ../helpers { asks, choose, open_game, open_saved, switch_sluice, text_of }
+import ../rules/helpers as rule_helpers { first_game }
 
 with test_tabs
 
@@ -88,4 +89,28 @@ test "in the first game, nobody is paid for a pond of the natural height at Rave
   tab.click("Pond the night's water")
   tab.click("Buy the site and build")
   expect text_of(tab, "#cash") == "${1500 - 220 - 192 - 100 - 600}"
+}
+
+test "a new pond that's built for free doesn't cut what any neighbor asks" {
+  (wheel, to_thayer) = each(("Undershot", "$5,899"), ("Breast", "$6,366"))
+  tab = open_saved(first_game(1830))
+  tab.click("Raven Gorge")
+  choose(tab, wheel)
+  choose(tab, "Fulling mill")
+  tab.click("Pond the night's water")
+  tab.click("Buy the site and build")
+  tab.click("Heron Bend")
+  tab.type("Height of the dam", "20")
+  expect asks(tab) == "Thayer asks | {to_thayer} | Lyman asks | $2,409"
+}
+
+test "ponding and then raising a dam costs what both would at once, and settles its sluice" {
+  tab = open_saved(first_game(1830))
+  if each(false, true) { tab.click("Pond the night's water") } else { switch_sluice(tab) }
+  tab.type("Height of the dam", "7")
+  expect asks(tab) == "Crane asks | $67 | Lyman asks | $355"
+  tab.click("Make an offer…")
+  tab.click("Offer and build")
+  tab.type("Height of the dam", "8")
+  expect asks(tab) == "Crane asks | $147 | Pike asks | $237 | Lyman asks | $63"
 }

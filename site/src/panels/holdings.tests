@@ -1,5 +1,6 @@
-import test_tabs { open_tab }
-import ../helpers { open_game, text_of }
+import test_tabs { BrowserTab, open_tab }
+import ../helpers { open_game, open_saved, switch_sluice, text_of }
+import ../rules/helpers as rule_helpers { first_game }
 
 with test_tabs
 
@@ -62,4 +63,36 @@ test "two tabs play the same game, and neither can undo the other's move" {
   expect not other.is_visible("Buy the site and build")
   other.click("Pull it down, and get $380")
   expect text_of(tab, "#cash") == "$9,620" and tab.is_disabled("Undo")
+}
+
+fn terms_for(tab: BrowserTab, site: Str) -> Text {
+  tab.click(site)
+  text_of(tab, ".slip button.primary")
+}
+
+fn pond_heron_bend_in_1832() -> BrowserTab {
+  tab = open_saved(first_game(1832))
+  switch_sluice(tab)
+  tab
+}
+
+test "a pond that's started for free doesn't cut a mill's price, even after a reload" {
+  tab = pond_heron_bend_in_1832()
+  if each(false, true) { tab.reload() }
+  expect terms_for(tab, "Middle Ford") == "Buy Pike out for $11,718"
+  tab.click("Buy Pike out for $11,718")
+  expect text_of(tab, "#cash") == "$88,282"
+}
+
+test "a pond can raise a mill's price, until it's undone" {
+  tab = pond_heron_bend_in_1832()
+  expect terms_for(tab, "Two Waters") == "Buy Pike out for $11,931"
+  tab.click("Undo")
+  expect terms_for(tab, "Two Waters") == "Buy Pike out for $4,199"
+}
+
+test "a pond that was started last year can cut a mill's price" {
+  tab = pond_heron_bend_in_1832()
+  tab.click("End 1832")
+  expect terms_for(tab, "Alder Fork") == "Buy Lyman out for $4,184"
 }
