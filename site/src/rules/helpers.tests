@@ -1,12 +1,13 @@
 import json
+import random
 import ./almanac { first_year }
 import ./campaign { Campaign }
-import ./design { Design }
+import ./design { Design, Wheel, Works }
 import ./game { Game }
 import ./millers { Dollars, Miller }
 import ./opening
 import ./river { Mill, River }
-import ./valley { Site, natural_fall, site_count }
+import ./valley { Site, all_sites, dam_limit, natural_fall, site_count }
 
 pub fn gristmill(site: Site) -> Design {
   Design { dam: natural_fall(site), wheel: :undershot, works: :gristmill }
@@ -38,6 +39,28 @@ pub fn fair_game(
     .replace(json.encode(game.almanac), "[{steady}]")
     .replace(`"turn":0`, `"turn":` + "{date - first_year}")
   json.try_decode<Game>(saved) else panic("the game can't be read back")
+}
+
+// A mill of about its site's natural fall, which is likely to work, and to pond.
+pub fn likely_design(site: Site, edit rng: random.Rng) -> Design {
+  Design {
+    dam: min(dam_limit(site), natural_fall(site) - 1 + rng.below(3)),
+    wheel: Wheel.all[rng.below(2)],
+    works: Works.all[rng.below(4)],
+    ponds_at_night: rng.below(3) > 0,
+  }
+}
+
+// A river with a working mill at most sites, so that each pond matters to those below it.
+pub fn crowded_game(seed: u32, cash: Dollars = 100_000) -> Game {
+  var rng = random.new(seed), mills = List<(Site, Miller, Design)>()
+  for site in all_sites {
+    if rng.below(4) == 0 { continue }
+    design = likely_design(site, edit rng)
+    mills.push((site, Miller.all[rng.below(3)], design))
+  }
+
+  fair_game(mills, date: 1830 + rng.below(20), cash: cash)
 }
 
 // The game that a first visit opens, in a later year. You've made no move, and can afford any.

@@ -1,6 +1,5 @@
-import random
 import ./helpers {
-  below_thayer, fair_game, first_game, flour_mill, game_with, gristmill, thayers_giant,
+  below_thayer, crowded_game, first_game, flour_mill, game_with, gristmill, thayers_giant,
 }
 import ./proposal { Proposal }
 import ./valley { natural_fall }
@@ -46,24 +45,6 @@ test "a rival who would stop a tall pond must write to you, and pay the others" 
   expect needs_your_consent(game, moves) and payments[Int(Miller.lyman)] >= 820
   letter = Proposal.of(game, :thayer, moves) else panic("withdrawn")
   expect (letter.loss, letter.payment) == (73, 91)
-}
-
-// A river with a working mill at most sites, so that each pond matters to those below it.
-fn crowded_game(seed: u32) -> Game {
-  var rng = random.new(seed), mills = List<(Site, Miller, Design)>()
-  for site in all_sites {
-    if rng.below(4) == 0 { continue }
-    design = Design {
-      dam: min(dam_limit(site), natural_fall(site) - 1 + rng.below(3)),
-      wheel: Wheel.all[rng.below(2)],
-      works: Works.all[rng.below(4)],
-      ponds_at_night: rng.below(3) > 0,
-    }
-
-    mills.push((site, Miller.all[rng.below(3)], design))
-  }
-
-  fair_game(mills, date: 1830 + rng.below(20), cash: 100_000)
 }
 
 fn earnings_at(game: Game, site: Site) -> Int {
