@@ -16,8 +16,7 @@ It's written in Stet, whose pages are experimental. It has only been tried in Ch
 
 Each of these follows the rules below. The figures are from the game that a first visit opens, with nothing else built.
 
-1. **Should a free move be able to cut a buyout's price?** In 1832, Pike wants $11,718 for Middle Ford. Switch ponding on at Heron Bend, and it's no longer his best mill, so he takes $4,647. The alternative is to fix each price as the year begins.
-2. **Should a rival have to ask before a free move that costs you?** They don't, and one year's end can take thousands of dollars from your fortune in 1850. A rival whose plan you've refused can also pull down the same mill later, without asking. The alternative is a letter for any move that costs you.
+1. **Should a rival have to ask before a free move that costs you?** They don't, and one year's end can take thousands of dollars from your fortune in 1850. A rival whose plan you've refused can also pull down the same mill later, without asking. The alternative is a letter for any move that costs you.
 
 ## The rules that it keeps
 
@@ -45,7 +44,7 @@ One rule is checked on every press: a move, an answer, Undo or the end of a year
 
 - Four kinds of work need consent, in any year and whoever builds: raising a standing dam, building a new one taller than its site's natural fall, any work that leaves such a tall dam ponding, and any that stops a pond and leaves its dam tall. So you can't make it tall first and switch the sluice afterward.
 - A neighbor's loss is all that their mills would lose up to 1850, at the almanac's weather and prices, which everyone can read in advance. It's counted mill by mill, upstream and down, whoever builds. A mill that would gain counts as nothing, and offsets no other.
-- Damages that you pay, or that one rival pays another, are reckoned from the river as it stands just before the building.
+- Damages that one rival pays another are reckoned from the river as it stands just before the building. So are those that you pay, unless putting back your free switches makes them larger.
 - A rival's plan that needs consent for its dam is put to you whole. Your loss runs from the river as it stands to the river as the whole plan leaves it, over the mills that you'd keep. If you'd lose anything, the rival must write and wait, and offers that and a quarter more, rounded down. If the building alone would take more, once the way is cleared, they offer on that instead. The price of any mill that you'd sell comes on top.
 - A rival must also write before taking any fall from a mill of yours, even one that's idle or has power to spare. That letter may offer nothing. Between rivals, and from you to them, fall that earns nothing is free.
 - The letter gives your loss, with the earnings of any mill that you'd sell, and names each mill that would be pulled down. It gives the dam's new height, or if that stays the same, the other work. If you refuse, the rival does their next best thing.
@@ -57,6 +56,16 @@ These moves are free of damages, and can still cost a neighbor earnings, by chan
 - Switching ponding on or off behind a dam of no more than the natural fall, or changing the wheel or works of a mill that ponds there.
 - Lowering a dam to its natural fall or less, whatever is done with its sluice. A tall dam that's open, and stays open, can be lowered to any height.
 - Pulling a mill down. You're paid for that only if it's part of a rival's plan whose dam needs consent.
+
+## Sluices that you switch for free
+
+Each price that you'd pay for a mill, and each neighbor's loss from your work, is reckoned twice: on the river as it stands, and with every sluice that you've switched for free this year put back. The larger figure counts, neighbor by neighbor. In both, the mill that you're drawing ends up as drawn.
+
+- Building a new mill ponding, for free, counts as switching it from open. A sluice that you've switched back has nothing to put back.
+- Work that needs consent settles its own site's sluice, which is then no longer put back. A mill that you've pulled down stays down.
+- A reload keeps all this, and Undo takes it back with the move. A game that was saved before this rule opens with nothing to put back.
+- It doesn't touch what rivals pay, and it lasts only until the year ends. Starving a neighbor one year and buying them out the next is fair play.
+- Only sluices are put back. Other free work, such as a new wheel or a lower dam at a mill that ponds, still counts at once.
 
 ## Where the brief was silent
 

@@ -31,7 +31,7 @@ pub view PullDown(mill: Mill) {
 pub view RivalMill(made: Output) {
   live game = session.game
   live owner = made.mill.owner
-  live price = @game.buyout_price(desk.site)
+  live price = @game.price_to(:you, desk.site)
   live worth = made.mill.design.worth(desk.site)
   live lacking = @price - @game.purse(:you)
 

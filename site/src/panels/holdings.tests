@@ -1,5 +1,5 @@
 import test_tabs { BrowserTab, open_tab }
-import ../helpers { open_game, open_saved, switch_sluice, text_of }
+import ../helpers { open_game, open_saved, saved_game, switch_sluice, text_of }
 import ../rules/helpers as rule_helpers { first_game }
 
 with test_tabs
@@ -82,6 +82,7 @@ test "a pond that's started for free doesn't cut a mill's price, even after a re
   expect terms_for(tab, "Middle Ford") == "Buy Pike out for $11,718"
   tab.click("Buy Pike out for $11,718")
   expect text_of(tab, "#cash") == "$88,282"
+  expect saved_game(tab).contains("At Middle Ford, you bought Pike out for $11,718.")
 }
 
 test "a pond can raise a mill's price, until it's undone" {
@@ -95,4 +96,16 @@ test "a pond that was started last year can cut a mill's price" {
   tab = pond_heron_bend_in_1832()
   tab.click("End 1832")
   expect terms_for(tab, "Alder Fork") == "Buy Lyman out for $4,184"
+  tab.click("Heron Bend")
+  switch_sluice(tab)
+  expect terms_for(tab, "Alder Fork") == "Buy Lyman out for $10,769"
+}
+
+test "a game that was saved before switches were recorded has nothing to put back" {
+  tab = pond_heron_bend_in_1832()
+  record = `,"switched":[false,false,false,false,false,true,false,false,false,false]`
+  expect saved_game(tab).contains(record)
+  tab.store(:local, "campaign", saved_game(tab).replace(record, ""))
+  tab.reload()
+  expect terms_for(tab, "Middle Ford") == "Buy Pike out for $4,647"
 }

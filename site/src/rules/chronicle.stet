@@ -38,7 +38,7 @@ pub fn entry(game: Game, miller: Miller, move: Move) -> Entry {
       (site, listed(work(game.river[site]?.design, design) + paid(payments)))
     :buy_out(site) => (
       site,
-      "bought {game.river[site]?.owner.mid_sentence() else "nobody"} out for {dollars(game.buyout_price(site))}",
+      "bought {game.river[site]?.owner.mid_sentence() else "nobody"} out for {dollars(game.price_to(miller, site))}",
     )
     :pull_down(site) => (site, "pulled down the mill")
   }

@@ -4,7 +4,7 @@ import ./almanac { Almanac, Year, first_year, year_count }
 import ./design { Design, building_cost }
 import ./earnings { Outputs, income, income_over, loss_over, outputs, share_over }
 import ./millers { Amounts, Dollars, Miller, miller_count }
-import ./river { Mill, River, is_ponding, setting, with_mill }
+import ./river { Mill, River, is_ponding, setting, with_mill, with_sluice }
 import ./valley { Site, all_sites, dam_limit, natural_fall, site_count }
 
 // A miller sells a lesser mill for this many years of its earnings, on top of what it's worth.
@@ -12,13 +12,25 @@ pub const years_purchase = 6
 
 pub type Turn = Int where 0 <= it <= year_count
 
+type Switches = List<Bool> where it.size == site_count
+
+const no_switches: Switches = List.filled(site_count, false)
+
 pub type Game {
   pub readonly seed: u32,
   pub readonly almanac: Almanac,
   pub readonly turn: Turn = 0,
   pub readonly river: River,
   pub readonly cash: Amounts,
+  // Whether the player has switched each site's sluice for free this year, and not switched it
+  // back.
+  switched: Switches = no_switches,
 }
+  claim every site in 0..site_count {
+    if @switched[site] {
+      @river[site] is some(mill) and mill.owner == :you and mill.design.dam <= natural_fall(site)
+    }
+  }
 
 pub Game is Json
 
@@ -109,6 +121,21 @@ pub fn Game.loss_to(self, miller: Miller, altered: River) -> Dollars {
   loss_over(before, after, miller, @years_left())
 }
 
+pub fn Game.switched_sites(self) -> List<Site> { all_sites.filter(site => @switched[site]) }
+
+// Whether a site would be ponding, but for the player's free switches this year.
+fn Game.would_pond(self, site: Site) -> Bool { is_ponding(@river[site]) != @switched[site] }
+
+// The game with every sluice that the player has switched for free this year put back. They pay the
+// larger of what's due here and there, so that they can't starve a neighbor just while paying them.
+pub fn Game.unswitched(self) -> Game {
+  river: River = List.filled_by(site_count, site => {
+    @river[site].map(mill => with_sluice(mill, @would_pond(site)))
+  })
+
+  Game { ..self, river, switched: no_switches }
+}
+
 // A new dam may take its site's natural fall for free. Starting, keeping or stopping a pond behind
 // a taller dam counts even if it isn't being raised. Otherwise a miller could build it with the
 // sluice whichever way costs the neighbors less, and then switch it.
@@ -124,13 +151,33 @@ pub fn Game.needs_consent(self, site: Site, design: Design) -> Bool {
     or (design.dam > natural_fall(site) and (design.ponds_at_night or is_ponding(@river[site])))
 }
 
-// The earnings that a higher dam would take from each neighbor, upstream or down, over the rest of
-// the game. Work that needs no consent has no damages.
+// The earnings that a mill would take from each neighbor, upstream or down, over the rest of the
+// game, on the river as it stands.
+pub fn Game.losses(self, site: Site, mill: Mill) -> Amounts {
+  claim every neighbor: Miller {
+    lost = @loss_to(neighbor, with_mill(@river, site, mill))
+    result[Int(neighbor)] == (if neighbor == mill.owner { 0 } else { lost })
+  }
+
+  before = outputs(@river)
+  after = outputs(with_mill(@river, site, mill))
+  Miller.all.map(neighbor => {
+    if neighbor == mill.owner { 0 } else { loss_over(before, after, neighbor, @years_left()) }
+  })
+}
+
+// A neighbor's loss from a mill, which is reckoned twice if the player builds it.
+spec fn Game.reckoned_loss(self, neighbor: Miller, site: Site, mill: Mill) -> Int {
+  as_it_stands = @loss_to(neighbor, with_mill(@river, site, mill))
+  if mill.owner != :you { return as_it_stands }
+  max(as_it_stands, @unswitched().loss_to(neighbor, with_mill(@unswitched().river, site, mill)))
+}
+
+// The loss that each neighbor has to be paid for. Work that needs no consent has no damages.
 pub fn Game.damages(self, site: Site, mill: Mill) -> Amounts {
   claim every neighbor: Miller {
     is_owed = neighbor != mill.owner and @needs_consent(site, mill.design)
-    lost = @loss_to(neighbor, with_mill(@river, site, mill))
-    result[Int(neighbor)] == (if is_owed { lost } else { 0 })
+    result[Int(neighbor)] == (if is_owed { @reckoned_loss(neighbor, site, mill) } else { 0 })
   }
 
   // That's never less than they'd lose on balance.
@@ -146,8 +193,7 @@ pub fn Game.damages(self, site: Site, mill: Mill) -> Amounts {
   // Behind a tall dam that ponds or did, every loss is owed, however little else the work changes.
   claim if (is_ponding(mill) or is_ponding(@river[site])) and mill.design.dam > natural_fall(site) {
     every neighbor: Miller {
-      neighbor == mill.owner
-        or result[Int(neighbor)] == @loss_to(neighbor, with_mill(@river, site, mill))
+      neighbor == mill.owner or result[Int(neighbor)] == @reckoned_loss(neighbor, site, mill)
     }
   }
 
@@ -158,11 +204,10 @@ pub fn Game.damages(self, site: Site, mill: Mill) -> Amounts {
   }
 
   if not @needs_consent(site, mill.design) { return millers.no_payments }
-  before = outputs(@river)
-  after = outputs(with_mill(@river, site, mill))
-  Miller.all.map(neighbor => {
-    if neighbor == mill.owner { 0 } else { loss_over(before, after, neighbor, @years_left()) }
-  })
+  as_it_stands = @losses(site, mill)
+  if mill.owner != :you { return as_it_stands }
+  put_back = @unswitched().losses(site, mill)
+  Miller.all.map(neighbor => max(as_it_stands[Int(neighbor)], put_back[Int(neighbor)]))
 }
 
 // What a neighbor asks for a loss. They always accept this, and may settle for less.
@@ -205,7 +250,8 @@ pub fn Game.is_best_mill(self, site: Site) -> Bool {
   })
 }
 
-// A miller only parts with their best mill for all that it would ever have earned.
+// A mill's price on the river as it stands. A miller only parts with their best mill for all that
+// it would ever have earned.
 pub fn Game.buyout_price(self, site: Site) -> Dollars {
   claim result == @price_at(site, outputs(@river))
   claim if @river[site] is some(mill) { result >= mill.design.worth(site) }
@@ -215,6 +261,12 @@ pub fn Game.buyout_price(self, site: Site) -> Dollars {
   left = @years_left()
   years = if @is_best_mill(site) { left.size } else { min(left.size, years_purchase) }
   made.mill.design.worth(site) + made.earnings_over(left[..years])
+}
+
+// What a buyer pays for a mill, which is reckoned twice for the player.
+pub fn Game.price_to(self, buyer: Miller, site: Site) -> Dollars {
+  as_it_stands = @buyout_price(site)
+  if buyer == :you { max(as_it_stands, @unswitched().buyout_price(site)) } else { as_it_stands }
 }
 
 spec fn Game.is_open_to(self, site: Site, mill: Mill, compensation: Int) -> Bool {
@@ -248,7 +300,7 @@ pub spec fn Game.allows(self, mover: Miller, move: Move) -> Bool {
   not @is_over() and match move {
     :build(site, design, payments) => @may_build(site, Mill { owner: mover, design }, payments)
     :buy_out(site) =>
-      @river[site] is some(mill) and mill.owner != mover and @buyout_price(site) <= @purse(mover)
+      @river[site] is some(mill) and mill.owner != mover and @price_to(mover, site) <= @purse(mover)
     :pull_down(site) => @river[site]?.owner == mover
   }
 }
@@ -263,19 +315,19 @@ pub spec fn Game.left_by(self, mover: Miller, move: Move) -> Mill? {
 }
 
 // What a move takes from its maker's purse.
-pub spec fn Game.charge(self, move: Move) -> Int {
+pub spec fn Game.charge(self, mover: Miller, move: Move) -> Int {
   match move {
     :build(site, design, payments) => @cost_of(site, design) + payments.sum()
-    :buy_out(site) => @buyout_price(site)
+    :buy_out(site) => @price_to(mover, site)
     :pull_down(_) => 0
   }
 }
 
 // What a move puts in a miller's purse.
-pub spec fn Game.proceeds(self, move: Move, miller: Miller) -> Int {
+pub spec fn Game.proceeds(self, mover: Miller, move: Move, miller: Miller) -> Int {
   match move {
     :build(_, _, payments) => payments[Int(miller)]
-    :buy_out(site) => if @river[site]?.owner == miller { @buyout_price(site) } else { 0 }
+    :buy_out(site) => if @river[site]?.owner == miller { @price_to(mover, site) } else { 0 }
     :pull_down(site) => stake(@river[site], site, miller)
   }
 }
@@ -285,8 +337,8 @@ pub spec fn Game.leads_to(self, after: Game, mover: Miller, move: Move) -> Bool 
   after.river[move.site()] == @left_by(mover, move)
     and (every site in 0..site_count { site == move.site() or after.river[site] == @river[site] })
     and every miller: Miller {
-      paid = if miller == mover { @charge(move) } else { 0 }
-      after.purse(miller) == @purse(miller) + @proceeds(move, miller) - paid
+      paid = if miller == mover { @charge(mover, move) } else { 0 }
+      after.purse(miller) == @purse(miller) + @proceeds(mover, move, miller) - paid
     }
 }
 
@@ -310,7 +362,7 @@ proof fn no_move_makes_a_fortune(
   miller: Miller,
 ) {
   require before.allows(mover, move), before.leads_to(after, mover, move)
-  require if move is :buy_out(site) { before.buyout_price(site) returns _ }
+  require if move is :buy_out(site) { before.price_to(mover, site) returns _ }
   claim if miller == mover {
     after.fortune(miller) <= before.fortune(miller)
   } else {
@@ -319,7 +371,8 @@ proof fn no_move_makes_a_fortune(
 
   fortune_changes_with_one_site(before, after, move.site(), miller)
   prove after.purse(miller) - before.purse(miller)
-    == before.proceeds(move, miller) - (if miller == mover { before.charge(move) } else { 0 })
+    == before.proceeds(mover, move, miller)
+      - (if miller == mover { before.charge(mover, move) } else { 0 })
   if move is :build(site, design, payments) {
     prove payments[Int(miller)] <= payments.sum()
     prove before.cost_of(site, design)
@@ -327,7 +380,7 @@ proof fn no_move_makes_a_fortune(
   }
 
   if move is :buy_out(site) and before.river[site] is some(mill) {
-    prove before.buyout_price(site) >= mill.design.worth(site)
+    prove before.price_to(mover, site) >= mill.design.worth(site)
   }
 }
 
@@ -410,7 +463,8 @@ pub fn Game.cost_of(self, site: Site, design: Design) -> Dollars {
 fn Game.build(edit self, site: Site, mill: Mill, payments: Amounts) {
   claim if fails { identical(self, old self) }
   claim if succeeds {
-    identical(self, Game { ..old self, river: with_mill(old @river, site, mill), cash: @cash })
+    river = with_mill(old @river, site, mill)
+    identical(self, Game { ..old self, river, cash: @cash, switched: @switched })
   }
 
   claim succeeds == old @may_build(site, mill, payments)
@@ -442,6 +496,11 @@ fn Game.build(edit self, site: Site, mill: Mill, payments: Amounts) {
   @cash[Int(mill.owner)] -= @cost_of(site, mill.design) + payments.sum()
   prove every payee: Miller { payee == mill.owner or @purse(payee) == old @purse(payee) }
   @receive(payments)
+
+  // A new mill counts as having been open, and work that needs consent settles its sluice.
+  @switched[site] = mill.owner == :you
+    and not @needs_consent(site, mill.design)
+    and mill.design.ponds_at_night != @would_pond(site)
   @river = with_mill(@river, site, mill)
 }
 
@@ -457,11 +516,12 @@ fn Game.buy_out(edit self, buyer: Miller, site: Site) {
 
   mill = @river[site] else fail Refusal.wrong_owner
   if mill.owner == buyer { fail Refusal.wrong_owner }
-  price = @buyout_price(site)
+  price = @price_to(buyer, site)
   if price > @purse(buyer) { fail Refusal.too_poor }
   @cash[Int(buyer)] -= price
   @cash[Int(mill.owner)] += price
   @river[site] = Mill { ..mill, owner: buyer }
+  @switched[site] = false
 }
 
 fn Game.pull_down(edit self, owner: Miller, site: Site) {
@@ -469,6 +529,7 @@ fn Game.pull_down(edit self, owner: Miller, site: Site) {
   if mill.owner != owner { fail Refusal.wrong_owner }
   @cash[Int(owner)] += mill.design.worth(site)
   @river[site] = none
+  @switched[site] = false
 }
 
 pub fn Game.end_year(edit self) {
@@ -483,4 +544,5 @@ pub fn Game.end_year(edit self) {
   made = outputs(@river)
   @receive(Miller.all.map(miller => income(made, miller, @year())))
   @turn += 1
+  @switched = no_switches
 }

@@ -28,6 +28,10 @@ pub fn dam_height(mill: Mill?) -> DamHeight { mill?.design.dam else 0 }
 
 pub fn is_ponding(mill: Mill?) -> Bool { mill?.design.ponds_at_night else false }
 
+pub fn with_sluice(mill: Mill, ponds_at_night: Bool) -> Mill {
+  Mill { ..mill, design: Design { ..mill.design, ponds_at_night } }
+}
+
 pub fn dams(river: River) -> Dams { river.map(dam_height) }
 
 // The one place where a wheel gets its fall, so no two wheels can be given the same stretch.
