@@ -63,6 +63,7 @@ Each price that you'd pay for a mill, and each neighbor's loss from your work, i
 
 - Building a new mill ponding, for free, counts as switching it from open. A sluice that you've switched back has nothing to put back.
 - Work that needs consent settles its own site's sluice, which is then no longer put back. A mill that you've pulled down stays down.
+- When the second figure is the larger, the page says so, and names every site that's put back.
 - A reload keeps all this, and Undo takes it back with the move. A game that was saved before this rule opens with nothing to put back.
 - It doesn't touch what rivals pay, and it lasts only until the year ends. Starving a neighbor one year and buying them out the next is fair play.
 - Only sluices are put back. Other free work, such as a new wheel or a lower dam at a mill that ponds, still counts at once.

@@ -4,6 +4,7 @@ import ../rules/almanac { final_year }
 import ../rules/chronicle { dollars }
 import ../rules/estimate { Estimate }
 import ../rules/millers { Amounts, Dollars, Miller }
+import ./bill { PutBack }
 
 pub view Bargain(estimate: Estimate, purse: Int, on.offer: Amounts, on.close) {
   var offers = estimate.asks
@@ -22,6 +23,7 @@ pub view Bargain(estimate: Estimate, purse: Int, on.offer: Amounts, on.close) {
           rival={rival}
           loss={estimate.losses[Int(rival)]}
           ask={estimate.asks[Int(rival)]}
+          is_put_back={estimate.owed_more.has(rival)}
           offer={edit @offers[Int(rival)]}
         />
       }
@@ -38,10 +40,11 @@ pub view Bargain(estimate: Estimate, purse: Int, on.offer: Amounts, on.close) {
   </dialog.Dialog>
 }
 
-view Offer(rival: Miller, loss: Dollars, ask: Dollars, edit offer: Dollars) {
+view Offer(rival: Miller, loss: Dollars, ask: Dollars, is_put_back: Bool, edit offer: Dollars) {
   <div class="offer miller-{rival.name}">
     <p><b class="named">{rival.full_name}</b>" {rival.temper}."</p>
     <p class="terms">"Would lose {dollars(loss)} by {final_year}, and asks {dollars(ask)}."</p>
+    if is_put_back { <PutBack figure="This"/> }
     <div class="amount">
       <input
         type="range"

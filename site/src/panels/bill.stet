@@ -2,9 +2,10 @@
 import widgets/toasts
 import ../desk
 import ../rules/almanac { final_year }
-import ../rules/chronicle { dollars, signed_dollars }
+import ../rules/chronicle { dollars, listed, signed_dollars }
 import ../rules/estimate { Estimate }
 import ../rules/millers { Amounts, no_payments }
+import ../rules/valley { places }
 import ../session
 import ./bargain { Bargain }
 
@@ -39,6 +40,9 @@ pub view Bill() {
     <IncomeChange to={@estimate.income}/>
     <Outcome gain={@estimate.benefit - @estimate.asks.sum()}/>
   </dl>
+  if not @estimate.owed_more.is_empty() {
+    <PutBack figure="The loss to {listed(@estimate.owed_more.map(rival => Text(rival.title)))}"/>
+  }
   if @offended is some(rival) {
     <p class="loss" role="status">"{rival.title} won't hear another offer this year."</p>
   } else if @lacking > 0 {
@@ -72,6 +76,19 @@ pub view Bill() {
       on.close={@is_bargaining = false}
     />
   }
+}
+
+// Says why a figure is more than the river as it stands would make it.
+pub view PutBack(figure: Str) {
+  live names = session.game.switched_sites().map(site => places[site].name)
+
+  <p class="put-back muted">
+    if @names.size == 1 {
+      "{figure} counts {listed(@names)}'s sluice as it was, before you switched it this year."
+    } else {
+      "{figure} counts the sluices at {listed(@names)} as they were, before you switched them this year."
+    }
+  </p>
 }
 
 pub view IncomeChange(to: Int) {

@@ -91,8 +91,7 @@ test "in the first game, nobody is paid for a pond of the natural height at Rave
   expect text_of(tab, "#cash") == "${1500 - 220 - 192 - 100 - 600}"
 }
 
-test "a new pond that's built for free doesn't cut what any neighbor asks" {
-  (wheel, to_thayer) = each(("Undershot", "$5,899"), ("Breast", "$6,366"))
+fn pond_raven_gorge(wheel: Str) -> BrowserTab {
   tab = open_saved(first_game(1830))
   tab.click("Raven Gorge")
   choose(tab, wheel)
@@ -100,8 +99,40 @@ test "a new pond that's built for free doesn't cut what any neighbor asks" {
   tab.click("Pond the night's water")
   tab.click("Buy the site and build")
   tab.click("Heron Bend")
+  tab
+}
+
+test "a new pond that's built for free doesn't cut what any neighbor asks" {
+  (wheel, to_thayer) = each(("Undershot", "$5,899"), ("Breast", "$6,366"))
+  tab = pond_raven_gorge(wheel)
   tab.type("Height of the dam", "20")
   expect asks(tab) == "Thayer asks | {to_thayer} | Lyman asks | $2,409"
+}
+
+test "the bill and the talks say whose loss counts a sluice as it was" {
+  (wheel, rivals, count) = each(("Undershot", "Thayer and Lyman", 2), ("Breast", "Lyman", 1))
+  tab = pond_raven_gorge(wheel)
+  tab.type("Height of the dam", "20")
+  note = "counts Raven Gorge's sluice as it was, before you switched it this year."
+  expect text_of(tab, ".put-back") == "The loss to {rivals} {note}"
+  tab.click("Make an offer…")
+  expect text_of(tab, ".offer.miller-lyman .put-back") == "This {note}"
+  expect tab.count(css(".offer .put-back")) == count
+}
+
+test "the bill names each sluice that's put back, and none that has been switched back" {
+  tab = pond_raven_gorge("Undershot")
+  switch_sluice(tab)
+  tab.type("Height of the dam", "20")
+  expect text_of(tab, ".put-back")
+    .contains("the sluices at Raven Gorge and Heron Bend as they were")
+  tab.click("Raven Gorge")
+  switch_sluice(tab)
+  tab.click("Heron Bend")
+  switch_sluice(tab)
+  tab.type("Height of the dam", "20")
+  expect asks(tab) == "Thayer asks | $5,899 | Lyman asks | $2,409"
+    and text_of(tab, ".put-back") == ""
 }
 
 test "ponding and then raising a dam costs what both would at once, and settles its sluice" {

@@ -36,6 +36,12 @@ pub view Help(on.close) {
         "Lowering a dam to its natural fall or less is always free."
       </p>
       <p>
+        <b>"A free switch saves you nothing this year. "</b>
+        "A mill's price and each neighbor's loss are reckoned twice: on the river as it stands, and with every sluice that you've switched for free this year put back. "
+        "The larger figure counts, and a new pond counts as switched from open. "
+        "Next year, the river is taken as it stands."
+      </p>
+      <p>
         <b>"Grain is steady, and cloth pays more. "</b>
         "But looms stand still without enough power, and the almanac warns of a panic."
       </p>

@@ -7,7 +7,7 @@ import ../rules/game { years_purchase }
 import ../rules/river { Mill, setting }
 import ../rules/survey { verdict }
 import ../session
-import ./bill { Outcome }
+import ./bill { Outcome, PutBack }
 
 pub view OwnMill(made: Output) {
   live design = made.mill.design
@@ -32,6 +32,8 @@ pub view RivalMill(made: Output) {
   live game = session.game
   live owner = made.mill.owner
   live price = @game.price_to(:you, desk.site)
+  live is_put_back = @price > @game.buyout_price(desk.site)
+  live reckoned = if @is_put_back { @game.unswitched() } else { @game }
   live worth = made.mill.design.worth(desk.site)
   live lacking = @price - @game.purse(:you)
 
@@ -39,7 +41,7 @@ pub view RivalMill(made: Output) {
   <div class="slip">
     <h3>"{@owner.title}'s terms"</h3>
     <p id="terms">
-      if @game.is_best_mill(desk.site) {
+      if @reckoned.is_best_mill(desk.site) {
         "“It's the best mill I have. You'll pay what it's worth, and all it would ever have earned me.”"
       } else {
         "“I could spare it, for what it's worth and up to {years_purchase} years of its earnings.”"
@@ -55,6 +57,7 @@ pub view RivalMill(made: Output) {
       <div><dt>"Earnings given up"</dt><dd>{dollars(@price - @worth)}</dd></div>
       <Outcome gain={made.earnings_over(@game.years_left()) + @worth - @price}/>
     </dl>
+    if @is_put_back { <PutBack figure="This"/> }
     if @lacking > 0 { <p class="loss">"You need {dollars(@lacking)} more."</p> }
     <button class="primary" disabled={@lacking > 0} on.click={_ = desk.make(:buy_out(desk.site))}>
       "Buy {@owner.title} out for {dollars(@price)}"

@@ -80,6 +80,9 @@ test "a pond that's started for free doesn't cut a mill's price, even after a re
   tab = pond_heron_bend_in_1832()
   if each(false, true) { tab.reload() }
   expect terms_for(tab, "Middle Ford") == "Buy Pike out for $11,718"
+  expect text_of(tab, "#terms").contains("the best mill I have")
+  expect text_of(tab, ".put-back")
+    == "This counts Heron Bend's sluice as it was, before you switched it this year."
   tab.click("Buy Pike out for $11,718")
   expect text_of(tab, "#cash") == "$88,282"
   expect saved_game(tab).contains("At Middle Ford, you bought Pike out for $11,718.")
@@ -88,8 +91,11 @@ test "a pond that's started for free doesn't cut a mill's price, even after a re
 test "a pond can raise a mill's price, until it's undone" {
   tab = pond_heron_bend_in_1832()
   expect terms_for(tab, "Two Waters") == "Buy Pike out for $11,931"
+  expect text_of(tab, "#terms").contains("the best mill I have") and text_of(tab, ".put-back") == ""
   tab.click("Undo")
   expect terms_for(tab, "Two Waters") == "Buy Pike out for $4,199"
+  expect terms_for(tab, "Middle Ford") == "Buy Pike out for $11,718"
+    and text_of(tab, ".put-back") == ""
 }
 
 test "a pond that was started last year can cut a mill's price" {
