@@ -3,7 +3,7 @@ import test_tabs { BrowserTab, open_tab }
 import ../helpers { open_game, open_saved, text_of }
 import ../rules/campaign { Letter }
 import ../rules/helpers as rule_helpers {
-  below_thayer, fair_game, flour_mill, gristmill, ponding, thayers_giant,
+  below_thayer, fair_game, first_game, flour_mill, gristmill, ponding, thayers_giant,
 }
 import ../rules/millers { Dollars, no_payments }
 import ../rules/valley { Site }
@@ -174,6 +174,35 @@ test "a letter can ask for fall that earns you nothing, and you can keep it" {
   (reply, figures) = each(("Agree", "4 ft · $0"), ("Refuse", "6 ft · $0"))
   tab.click(reply)
   expect text_of(tab, "#plate-4 .figures") == figures
+}
+
+fn is_warned(tab: BrowserTab) -> Bool {
+  tab.screen().contains("Fall that you give up is hard to get back.")
+}
+
+test "a letter says how much fall it would take from an idle mill, and you're warned" {
+  var game = first_game(1831)
+  game.play(:you, :build(5, Design { ..gristmill(5), works: :cotton_factory }, no_payments))
+  tab = open_saved(game)
+  raised = Design { ..gristmill(6), dam: 7 }
+  deliver(tab, Letter { writer: :pike, moves: [:build(6, raised, no_payments)] })
+  expect text_of(tab, "#letter-text")
+    == "Neighbor, I mean to have a dam of 7 ft at Two Waters. "
+      + "Your mill at Heron Bend would lose 2 of its 6 ft of fall. "
+      + "I reckon it would take $0 from your earnings by 1850, and I offer you $0."
+  expect is_warned(tab)
+}
+
+test "a letter that only stops a pond names no lost fall, and has no warning" {
+  game = first_game(1839)
+  standing = game.river[1] else panic("no mill")
+  opened = Design { ..standing.design, ponds_at_night: false }
+  tab = open_saved(game)
+  deliver(tab, Letter { writer: :thayer, moves: [:build(1, opened, [91, 0, 0, 0, 861])] })
+  expect text_of(tab, "#letter-text")
+    == "Neighbor, I mean to stop ponding at Raven Gorge. "
+      + "I reckon it would take $73 from your earnings by 1850, and I offer you $91."
+  expect not is_warned(tab)
 }
 
 // Changes the saved game as another tab might have, before this one has heard of it.
