@@ -1,11 +1,12 @@
 import json
 import test_tabs { BrowserTab, open_tab }
-import ../helpers { open_game, open_saved, text_of }
-import ../rules/campaign { Letter }
+import ../helpers { open_game, open_saved, saved_game, text_of }
+import ../rules/campaign { Campaign, Letter }
 import ../rules/helpers as rule_helpers {
   below_thayer, fair_game, first_game, flour_mill, gristmill, ponding, thayers_giant,
 }
 import ../rules/millers { Dollars, no_payments }
+import ../rules/river { setting }
 import ../rules/valley { Site }
 
 with test_tabs
@@ -203,6 +204,42 @@ test "a letter that only stops a pond names no lost fall, and has no warning" {
     == "Neighbor, I mean to stop ponding at Raven Gorge. "
       + "I reckon it would take $73 from your earnings by 1850, and I offer you $91."
   expect not is_warned(tab)
+}
+
+test "a letter tells of just the fall that agreeing would take, and warns of just that or a sale" {
+  // Your taller dam at Middle Ford already takes some of Otter Leap's fall.
+  middle = Design { ..gristmill(4), dam: each(4, 8) }
+  mills: List<(Site, Miller, Design)> = [
+    (3, :you, gristmill(3)),
+    (4, :you, middle),
+    (5, :crane, gristmill(5)),
+    (8, :you, gristmill(8)),
+  ]
+  game = fair_game(mills, cash: 100_000)
+  is_sold = each(false, true)
+  clearing: List<Move> = if is_sold { [:buy_out(4), :pull_down(4)] } else { [] }
+  wanted = Design { ..ponding(gristmill(5)), dam: each(6, 7, 13, 24) }
+  tab = open_saved(game)
+  deliver(tab, Letter {
+    writer: :crane,
+    moves: clearing + [Move.build(5, wanted, [30_000, 0, 0, 0, 0])],
+  })
+
+  (text, has_warning) = (text_of(tab, "#letter-text"), is_warned(tab))
+  tab.click("Agree")
+  after = json.decode<Campaign>(saved_game(tab)).game.river
+  var losers = 0
+  for (site, _, _) in mills {
+    if after[site]?.owner != :you { continue }
+    had = setting(game.river, site).fall
+    lost = had - setting(after, site).fall
+    if lost <= 0 { continue }
+    expect text.contains("{places[site].name} would lose {lost} of its {had} ft of fall")
+    losers += 1
+  }
+
+  expect text.split_text("would lose").list().size - 1 == losers
+  expect has_warning == (losers > 0 or is_sold)
 }
 
 // Changes the saved game as another tab might have, before this one has heard of it.
