@@ -48,6 +48,7 @@ One rule is checked on every press: a move, an answer, Undo or the end of a year
 - A rival's plan that needs consent for its dam is put to you whole. Your loss runs from the river as it stands to the river as the whole plan leaves it, over the mills that you'd keep. If you'd lose anything, the rival must write and wait, and offers that and a quarter more, rounded down. If the building alone would take more, once the way is cleared, they offer on that instead. The price of any mill that you'd sell comes on top.
 - A rival must also write before taking any fall from a mill of yours, even one that's idle or has power to spare. That letter may offer nothing. Between rivals, and from you to them, fall that earns nothing is free.
 - The letter gives your loss, with the earnings of any mill that you'd sell, and names each mill that would be pulled down. It gives the dam's new height, or if that stays the same, the other work. If you refuse, the rival does their next best thing.
+- It also names each mill that you'd keep and that would lose fall, with the feet that it has and would lose. You're warned about giving up fall only if you'd lose fall or a mill.
 - A letter that's waiting in a game saved under older rules is withdrawn if it pays anyone too little, and its plan isn't carried out.
 
 These moves are free of damages, and can still cost a neighbor earnings, by changing when the water reaches them:

@@ -25,7 +25,7 @@ pub view Help(on.close) {
         <b>"Rivals must ask you too. "</b>
         "For such a dam, they offer at least what their whole plan takes from the mills that you'd keep, and a quarter more. "
         "The price of any mill that you'd sell comes on top. "
-        "They ask before taking any of your fall, even if it earns you nothing."
+        "They ask before taking any of your fall, even if it earns you nothing, and the letter says how many feet."
       </p>
       <p>
         <b>"Ponds save the night's water. "</b>

@@ -20,6 +20,9 @@ pub view LetterPanel(letter: Proposal) {
       <p id="letter-text">
         "Neighbor, "
         for index, move in letter.moves key index { {request(session.game, letter.writer, move)} }
+        for mill in letter.lost_fall key mill.site {
+          "Your mill at {places[mill.site].name} would lose {mill.loses} of its {mill.has} ft of fall. "
+        }
         "I reckon it would take {dollars(letter.loss)} from your earnings by {final_year}, and I offer you "
         <b>{dollars(letter.payment)}</b>
         "."
@@ -36,7 +39,10 @@ pub view LetterPanel(letter: Proposal) {
         <Outcome gain={letter.agreed.outlook(:you) - session.game.outlook(:you)}/>
       </dl>
       <p class="muted">
-        "The valley shows what's proposed. Fall that you give up is hard to get back."
+        "The valley shows what's proposed. "
+        if letter.takes_a_mill or not letter.lost_fall.is_empty() {
+          "Fall that you give up is hard to get back."
+        }
       </p>
       <div class="row">
         <button class="primary" on.click={desk.answer(true)}>"Agree"</button>

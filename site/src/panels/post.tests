@@ -36,6 +36,7 @@ test "a neighbor's dam goes up only if you agree, and you get what the letter of
   tab = letter_from_crane([:build(5, higher, [1975, 0, 0, 0, 0])])
   expect text_of(tab, "#letter-text")
     == "Neighbor, I mean to have a dam of 8 ft at Heron Bend. "
+      + "Your mill at Middle Ford would lose 2 of its 6 ft of fall. "
       + "I reckon it would take $1,580 from your earnings by 1850, and I offer you $1,975."
   expect text_of(tab, ".slip dd") == "$1,975 | $459 → $380 | +$395"
   expect tab.is_disabled("End 1830")

@@ -3,7 +3,11 @@ import ./earnings { outputs }
 import ./game { Game, Move, stake }
 import ./millers { Miller }
 import ./planner
+import ./river { setting }
 import ./valley { Site, all_sites, site_count }
+
+// A mill that the player would keep, with the feet of fall that it has and that it would lose.
+pub data LostFall { site: Site, has: Int, loses: Int }
 
 pub type Proposal {
   pub readonly writer: Miller,
@@ -13,6 +17,8 @@ pub type Proposal {
   // What the mills that they'd keep would lose, and all the earnings of any that they'd sell.
   pub readonly loss: Int,
   pub readonly payment: Int,
+  pub readonly lost_fall: List<LostFall>,
+  pub readonly takes_a_mill: Bool,
 }
 
 spec fn leaves_your_mills(game: Game, agreed: Game) -> Bool {
@@ -67,6 +73,11 @@ pub fn Proposal.of(game: Game, writer: Miller, moves: [Move]) -> Proposal? {
         == game.loss_to(:you, letter.agreed.river) + game.forgone(:you, letter.agreed.river)
   }
 
+  claim if result is some(letter) {
+    letter.lost_fall == fall_lost(game, letter.agreed)
+      and letter.takes_a_mill == any site in 0..site_count { is_sold(game, letter.agreed, site) }
+  }
+
   // A letter hides no cost. The player gives up no more than its loss, and the mills that are sold.
   claim if result is some(letter) {
     letter.agreed.outlook(:you)
@@ -91,7 +102,43 @@ pub fn Proposal.of(game: Game, writer: Miller, moves: [Move]) -> Proposal? {
   damages = if is_just_a_buyout { 0 } else { game.settling_price(:you, loss) }
   if payment < sale.price + damages { return none }
   proof only_what_is_sold_is_lost(game, agreed)
-  Proposal { writer, moves, agreed, loss: loss + sale.earnings, payment }
+  Proposal {
+    writer,
+    moves,
+    agreed,
+    loss: loss + sale.earnings,
+    payment,
+    lost_fall: fall_lost(game, agreed),
+    takes_a_mill: sale.mills > 0,
+  }
+}
+
+fn fall_lost(game: Game, agreed: Game) -> List<LostFall> {
+  claim every it in result {
+    game.river[it.site]?.owner == :you
+      and agreed.river[it.site]?.owner == :you
+      and it.has == setting(game.river, it.site).fall
+      and it.has - it.loses == setting(agreed.river, it.site).fall
+      and it.loses > 0
+  }
+
+  // Every other mill that the player would keep has all the fall that it had.
+  claim every site in 0..site_count {
+    game.river[site]?.owner != :you
+      or agreed.river[site]?.owner != :you
+      or setting(agreed.river, site).fall >= setting(game.river, site).fall
+      or any it in result { it.site == site }
+  }
+
+  var lost = List<LostFall>()
+  for site in 0..site_count {
+    if game.river[site]?.owner != :you or agreed.river[site]?.owner != :you { continue }
+    has: Int = setting(game.river, site).fall
+    loses = has - setting(agreed.river, site).fall
+    if loses > 0 { lost.push(LostFall { site, has, loses }) }
+  }
+
+  lost
 }
 
 // The mills that the player would sell, added up.
