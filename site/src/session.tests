@@ -1,4 +1,4 @@
-import test_tabs { BrowserTab }
+import test_tabs { BrowserTab, open_tab }
 import ./helpers { choose, open_game, play_elsewhere, saved_game, text_of }
 
 with test_tabs
@@ -115,4 +115,23 @@ test "a tab that can't save isn't taken to be behind, and plays on" {
   tab.click("End 1832")
   tab.reload()
   expect text_of(tab, "#years-left") == "17"
+}
+
+fn says_unreadable(tab: BrowserTab) -> Bool {
+  tab.is_visible("Your saved game couldn't be read. Playing on will replace it.")
+}
+
+test "the page says that a save can't be read, until you play on" {
+  tab = open_tab("/")
+  expect not says_unreadable(tab)
+  tab.store(:local, "campaign", `{"game": 1`)
+  for _ in 0..2 {
+    tab.reload()
+    expect says_unreadable(tab) and tab.is_visible("End 1830")
+  }
+
+  tab.click("End 1830")
+  expect not says_unreadable(tab)
+  tab.reload()
+  expect not says_unreadable(tab) and tab.is_visible("End 1831")
 }
