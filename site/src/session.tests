@@ -135,3 +135,30 @@ test "the page says that a save can't be read, until you play on" {
   tab.reload()
   expect not says_unreadable(tab) and tab.is_visible("End 1831")
 }
+
+test "any save that can't be read is told of, and kept, until a move or a new game in any tab" {
+  tab = open_game([(5, :you)], cash: 77)
+  whole = saved_game(tab)
+  expect not says_unreadable(tab)
+  damaged = each(
+    "",
+    "null",
+    whole.first_bytes(whole.size - 1),
+    whole.replace("[77,", "[-1,"),
+    whole.replace(`"switched":[false`, `"switched":[true`),
+  )
+  tab.store(:local, "campaign", damaged)
+  expect says_unreadable(tab)
+  other = open_tab("/")
+
+  // Looking about and drawing change nothing.
+  choose(other, "Breast")
+  other.click("New game")
+  other.click("Cancel")
+  expect says_unreadable(other) and saved_game(other) == damaged
+  for button in each<List<Text>>(["Build it"], ["End 1830"], ["New game", "Begin"]) {
+    other.click(button)
+  }
+
+  expect not says_unreadable(other) and not says_unreadable(tab)
+}
