@@ -76,6 +76,7 @@ Each price that you'd pay for a mill, and each neighbor's loss from your work, i
 - A rival sells a lesser mill for its worth and six years' earnings, and their best for its worth and all its remaining earnings. So a buyout, unlike a higher dam, can leave the seller poorer in the end. You can always refuse one.
 - A mill that wouldn't cover its upkeep earns nothing, so nobody goes into debt.
 - Undo takes back your moves in the current year, but not an offer of damages or anything before it.
+- If your saved game can't be read, the page opens the first game and says so, until you play on or start a new one. Either replaces the save.
 - A double click makes one move, or ends one year.
 
 ## The code

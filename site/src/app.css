@@ -1,5 +1,6 @@
 .page { max-width: 1680px; margin: auto }
 main { position: relative; container-type: inline-size }
+.alert { margin: 0.6rem 1.2rem }
 
 .reports {
   display: grid;

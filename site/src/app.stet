@@ -22,6 +22,11 @@ view Page() {
 
   <div class="page light">
     <Masthead on.help={@popup = :help} on.new_game={@popup = :new_game}/>
+    if session.is_unreadable {
+      <p class="alert warning" role="alert">
+        "Your saved game couldn't be read. Playing on will replace it."
+      </p>
+    }
     <main>
       <Panorama/>
       <Gazette/>

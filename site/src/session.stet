@@ -25,6 +25,9 @@ pub live outputs = earnings.outputs(@game.river)
 pub live income = earnings.income(@outputs, :you, @game.year())
 pub live can_undo = @history.can_undo()
 
+// A save that has failed leaves the old text in place, but the player has played on.
+pub live is_unreadable = @saved.is_unreadable and not @saved.has_failed
+
 fn catch_up() {
   @history.clear()
   @outside_changes += 1

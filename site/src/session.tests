@@ -110,7 +110,7 @@ test "a tab that can't save isn't taken to be behind, and plays on" {
   tab.set_storage_full(true)
   tab.click("End 1830")
   tab.click("End 1831")
-  expect tab.screen().contains("couldn't be saved")
+  expect tab.screen().contains("couldn't be saved") and not says_unreadable(tab)
   tab.set_storage_full(false)
   tab.click("End 1832")
   tab.reload()
