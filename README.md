@@ -25,9 +25,10 @@ These are proved for every arrangement of mills, and for the rivals' moves as we
 - **No stretch of fall powers two wheels.** A wheel has the drop from its dam's crest to the highest water backed up from below, and no foot of that is another wheel's. A mill's goods are worked out from that fall and the water through its wheel, and its power is never more than the one times the other. (fall.stet, earnings.stet, design.stet)
 - **All water is stored or passed downstream, in whole units.** That holds at each dam in each two hours. A pond holds no more than the square of its mill's fall, and an empty site or a mill that doesn't pond holds nothing. Only a mill uses water, in working hours, and no more than its wheel can take. What leaves one site reaches the next two hours later, and each day the sea gets all that the brooks brought. (pond.stet, river.stet)
 - **A neighbor agrees to a higher dam only when the payment covers the earnings that it would take away.** Just the four kinds of work that are listed below need consent, and each pays every neighbor at least what their losing mills lose, whatever their other mills gain. After any move that raises a dam, leaves a new one taller than its natural fall, starts or stops a pond and leaves its dam tall, changes a mill that's left ponding behind a tall dam, or takes any of a neighbor's fall, every other miller has been paid what their losing mills lose, and their cash and remaining earnings add up to no less than before. Those earnings are the ones that the years really pay, if nothing else changes. A lawful, affordable build goes ahead just when each neighbor's price is met, and that price is between their loss and half as much again. Within the natural fall, nothing is owed except for raising a standing dam. All this is proved of one move at a time, and a free move before or after it can still leave a neighbor poorer. (game.stet, earnings.stet)
+- **Switching your sluices for free never makes a mill, or a neighbor's consent, cheaper that year than it would have been.** The price of a mill to you, and each neighbor's loss, is the larger of the two figures that are given below. So neither they nor the least that a neighbor will take is lower than with all of that year's free switches left out. Your free work never changes what a sluice is put back to, any other move settles just its own site's, and a year's end settles them all. What rivals pay is reckoned only on the river as it stands. (game.stet)
 - **A move changes only its own site, and each purse by just what's due.** A builder pays the cost and the damages, and each neighbor gets what they were offered. Another miller's mill can be bought for its price, which is given below, and the seller gets all of that. Pulling down your own mill fetches its worth. No move adds to its maker's fortune or takes from another's, and a refused one changes no mill and no purse. (game.stet)
 - **The rivals leave your mills and their fall alone until you agree.** After a year's end, or a letter that you refuse, you have the same mills, each with at least the fall that it had, and your cash has changed only by the year's income. The free moves that are listed below can still change when the water reaches you. (campaign.stet)
-- **A letter hides no cost, and agreeing gives just the game that it showed.** It states what the mills that you'd keep would lose, plus all the earnings of any that you'd sell. You give up no more than that, and the worth of what you sell. It offers the price of each mill that you'd sell, and on top of that the kept mills' loss and a quarter more, unless it's only a buyout with work that needs no consent. So one that leaves you all your mills leaves your fortune in 1850 no lower, if nothing else changes. The offer is checked each time that a letter is shown or answered. A rival's letter is withdrawn just when it falls short, or one of its moves would be refused. (proposal.stet, campaign.stet)
+- **A letter hides no cost, and agreeing gives just the game that it showed.** It states what the mills that you'd keep would lose, plus all the earnings of any that you'd sell. You give up no more than that, and the worth of what you sell. It lists just the kept mills that would lose fall, with the right feet for each. It offers the price of each mill that you'd sell, and on top of that the kept mills' loss and a quarter more, unless it's only a buyout with work that needs no consent. So one that leaves you all your mills leaves your fortune in 1850 no lower, if nothing else changes. The offer is checked each time that a letter is shown or answered. A rival's letter is withdrawn just when it falls short, or one of its moves would be refused. (proposal.stet, campaign.stet)
 - **A rival's plan whose dam needs consent pays your whole loss, and a quarter more.** No move of any plan is refused when it's carried out, and that can't panic outside the five functions that add up and pay out money, which a large enough purse would overflow. (planner.stet, campaign.stet)
 - **A neighbor who turns you down hears no more offers that year.** Until it ends, any build that would pay them is refused, and so is any work that needs consent and would cost them a dollar. Nobody else is offended. You can still buy them out. (campaign.stet)
 
@@ -35,8 +36,9 @@ The rest is only tested:
 
 - The figures for costs, worth, power and earnings, which the proofs take as they're written, and when a pond fills and empties.
 - Which plan a rival chooses, that their letters reach you, and that they never write one that has to be withdrawn.
-- Saving, Undo and play in two tabs, and that neither a reload nor Undo mends an offense.
-- All that the page draws and says, an interrupted drag, a double click, and reduced motion.
+- Saving, Undo and play in two tabs, that neither a reload nor Undo mends an offense, and that a reload keeps your free switches and Undo takes them back.
+- All that the page draws and says, including its notes on sluices, lost fall and an unreadable save.
+- An interrupted drag, a double click, and reduced motion.
 
 One rule is checked on every press: a move, an answer, Undo or the end of a year counts only if the tab is showing the newest saved game. Otherwise the tab catches up, and says so. The compiler checks that only New game saves without that check.
 

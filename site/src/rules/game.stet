@@ -129,6 +129,15 @@ fn Game.would_pond(self, site: Site) -> Bool { is_ponding(@river[site]) != @swit
 // The game with every sluice that the player has switched for free this year put back. They pay the
 // larger of what's due here and there, so that they can't starve a neighbor just while paying them.
 pub fn Game.unswitched(self) -> Game {
+  claim result.seed == @seed and result.almanac == @almanac and result.turn == @turn
+  claim result.cash == @cash and result.switched == no_switches
+  claim every site in 0..site_count {
+    match @river[site] {
+      some(mill) => result.river[site] == with_sluice(mill, @would_pond(site))
+      none => result.river[site] is none
+    }
+  }
+
   river: River = List.filled_by(site_count, site => {
     @river[site].map(mill => with_sluice(mill, @would_pond(site)))
   })
@@ -265,6 +274,10 @@ pub fn Game.buyout_price(self, site: Site) -> Dollars {
 
 // What a buyer pays for a mill, which is reckoned twice for the player.
 pub fn Game.price_to(self, buyer: Miller, site: Site) -> Dollars {
+  spec now = @price_at(site, outputs(@river))
+  spec put_back = @unswitched().price_at(site, outputs(@unswitched().river))
+  claim result == (if buyer == :you { max(now, put_back) } else { now })
+
   as_it_stands = @buyout_price(site)
   if buyer == :you { max(as_it_stands, @unswitched().buyout_price(site)) } else { as_it_stands }
 }
@@ -431,6 +444,18 @@ pub fn Game.play(edit self, miller: Miller, move: Move) {
 
   claim every other: Miller { other == miller or @purse(other) >= old @purse(other) }
 
+  // The player's free work can't change what a sluice is put back to. Any other move settles its
+  // own site's sluice, and no other.
+  spec is_free_work =
+    miller == :you and move is :build(site, design, _) and not old @needs_consent(site, design)
+  claim if succeeds {
+    every site in 0..site_count {
+      is_settled = site == move.site() and not is_free_work
+      @would_pond(site)
+        == (if is_settled { is_ponding(@river[site]) } else { old @would_pond(site) })
+    }
+  }
+
   if @is_over() { fail Refusal.game_over }
   match move {
     :build(site, design, payments) => @build(site, Mill { owner: miller, design }, payments)
@@ -442,6 +467,20 @@ pub fn Game.play(edit self, miller: Miller, move: Move) {
   prove if any changed in 0..site_count { encroaches(old @river, @river, miller, changed) } {
     move is :build(site, design, _) and old @needs_consent(site, design)
   }
+}
+
+// Whatever the player has switched for free this year, no mill and no neighbor's consent costs them
+// less than it would have.
+pub proof fn no_free_switch_saves_money(game: Game, site: Site, design: Design, neighbor: Miller) {
+  spec plain = game.unswitched()
+  spec loss = game.damages(site, Mill { owner: :you, design })[Int(neighbor)]
+  spec plain_loss = plain.damages(site, Mill { owner: :you, design })[Int(neighbor)]
+  claim game.price_to(:you, site) >= plain.price_to(:you, site)
+  claim loss >= plain_loss
+  claim game.settling_price(neighbor, loss) >= plain.settling_price(neighbor, plain_loss)
+
+  prove plain.needs_consent(site, design) == game.needs_consent(site, design)
+  prove plain.unswitched() == plain
 }
 
 // Why a mill can't be built, whatever the neighbors say.
@@ -539,6 +578,7 @@ pub fn Game.end_year(edit self) {
   }
 
   claim @river == old @river and @turn == min(old @turn + 1, year_count)
+  claim old @is_over() or @unswitched() == self
 
   if @is_over() { return }
   made = outputs(@river)
