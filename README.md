@@ -12,19 +12,13 @@ Pick a site in the valley. Drag its dam up, choose a wheel and works, and decide
 
 It's written in Stet, whose pages are experimental. It has only been tried in Chromium.
 
-## Questions for the owner
-
-Each of these follows the rules below. The figures are from the game that a first visit opens, with nothing else built.
-
-1. **Should a rival have to ask before a free move that costs you?** They don't, and one year's end can take thousands of dollars from your fortune in 1850. A rival whose plan you've refused can also pull down the same mill later, without asking. The alternative is a letter for any move that costs you.
-
 ## The rules that it keeps
 
 These are proved for every arrangement of mills, and for the rivals' moves as well as yours. The proofs are about calls that return, so they say nothing of sums too large for 64 bits. They cover site/src/rules, and stop where the page begins.
 
 - **No stretch of fall powers two wheels.** A wheel has the drop from its dam's crest to the highest water backed up from below, and no foot of that is another wheel's. A mill's goods are worked out from that fall and the water through its wheel, and its power is never more than the one times the other. (fall.stet, earnings.stet, design.stet)
 - **All water is stored or passed downstream, in whole units.** That holds at each dam in each two hours. A pond holds no more than the square of its mill's fall, and an empty site or a mill that doesn't pond holds nothing. Only a mill uses water, in working hours, and no more than its wheel can take. What leaves one site reaches the next two hours later, and each day the sea gets all that the brooks brought. (pond.stet, river.stet)
-- **A neighbor agrees to a higher dam only when the payment covers the earnings that it would take away.** Just the four kinds of work that are listed below need consent, and each pays every neighbor at least what their losing mills lose, whatever their other mills gain. After any move that raises a dam, leaves a new one taller than its natural fall, starts or stops a pond and leaves its dam tall, changes a mill that's left ponding behind a tall dam, or takes any of a neighbor's fall, every other miller has been paid what their losing mills lose, and their cash and remaining earnings add up to no less than before. Those earnings are the ones that the years really pay, if nothing else changes. A lawful, affordable build goes ahead just when each neighbor's price is met, and that price is between their loss and half as much again. Within the natural fall, nothing is owed except for raising a standing dam. All this is proved of one move at a time, and a free move before or after it can still leave a neighbor poorer. (game.stet, earnings.stet)
+- **A neighbor agrees to a higher dam only when the payment covers the earnings that it would take away.** Just the four kinds of work that are listed below need consent, and each pays every neighbor at least what their losing mills lose, whatever their other mills gain. After any move that raises a dam, leaves a new one taller than its natural fall, starts or stops a pond and leaves its dam tall, changes a mill that's left ponding behind a tall dam, or takes any of a neighbor's fall, every other miller has been paid what their losing mills lose, and their cash and remaining earnings add up to no less than before. Those earnings are the ones that the years really pay, if nothing else changes. A lawful, affordable build goes ahead just when each neighbor's price is met, and that price is between their loss and half as much again. For your work, that's the larger of their two losses. Within the natural fall, nothing is owed except for raising a standing dam. All this is proved of one move at a time, and a free move before or after it can still leave a neighbor poorer. (game.stet, earnings.stet)
 - **Switching your sluices for free never makes a mill, or a neighbor's consent, cheaper that year than it would have been.** The price of a mill to you, and each neighbor's loss, is the larger of the two figures that are given below. So neither they nor the least that a neighbor will take is lower than with all of that year's free switches left out. Your free work never changes what a sluice is put back to, any other move settles just its own site's, and a year's end settles them all. What rivals pay is reckoned only on the river as it stands. (game.stet)
 - **A move changes only its own site, and each purse by just what's due.** A builder pays the cost and the damages, and each neighbor gets what they were offered. Another miller's mill can be bought for its price, which is given below, and the seller gets all of that. Pulling down your own mill fetches its worth. No move adds to its maker's fortune or takes from another's, and a refused one changes no mill and no purse. (game.stet)
 - **The rivals leave your mills and their fall alone until you agree.** After a year's end, or a letter that you refuse, you have the same mills, each with at least the fall that it had, and your cash has changed only by the year's income. The free moves that are listed below can still change when the water reaches you. (campaign.stet)
@@ -53,12 +47,12 @@ One rule is checked on every press: a move, an answer, Undo or the end of a year
 - It also names each mill that you'd keep and that would lose fall, with the feet that it has and would lose. You're warned about giving up fall only if you'd lose fall or a mill.
 - A letter that's waiting in a game saved under older rules is withdrawn if it pays anyone too little, and its plan isn't carried out.
 
-These moves are free of damages, and can still cost a neighbor earnings, by changing when the water reaches them:
+These moves are free of damages, and need no letter. They can still cost a neighbor earnings, by changing when the water reaches them:
 
 - Building a new dam of no more than its site's natural fall, with a pond.
 - Switching ponding on or off behind a dam of no more than the natural fall, or changing the wheel or works of a mill that ponds there.
 - Lowering a dam to its natural fall or less, whatever is done with its sluice. A tall dam that's open, and stays open, can be lowered to any height.
-- Pulling a mill down. You're paid for that only if it's part of a rival's plan whose dam needs consent.
+- Pulling a mill down. You're paid for that only if it's part of a rival's plan whose dam needs consent. A rival may pull down their own mill unasked, even one from a plan that you refused.
 
 ## Sluices that you switch for free
 
