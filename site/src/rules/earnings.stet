@@ -13,6 +13,9 @@ pub type Goods = Int where 0 <= it <= most_goods
 // That's for twelve months, and nothing fetches as much as a dollar.
 const most_earnings = 12 * most_goods
 
+// That's every mill's earnings, in every year.
+pub const most_loss = site_count * most_earnings * year_count
+
 // What a mill makes in a month of each season. A horsepower that's kept up for one watch a day
 // makes a bushel or a yard a month.
 pub data Output { mill: Mill, freshet: Goods, ordinary: Goods, drought: Goods }
@@ -149,7 +152,7 @@ pub fn loss_over(before: Outputs, after: Outputs, miller: Miller, years: [Year])
     >= income_over(before, miller, years)
 
   // It's small enough that no price that's put on it can overflow.
-  claim if years.size <= year_count { result <= site_count * most_earnings * year_count }
+  claim if years.size <= year_count { result <= most_loss }
 
   proof no_loss_is_missed(before, after, miller, years)
   all_sites.sum(site => match (before[site], after[site]) {

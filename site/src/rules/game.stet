@@ -168,6 +168,8 @@ pub fn Game.losses(self, site: Site, mill: Mill) -> Amounts {
     result[Int(neighbor)] == (if neighbor == mill.owner { 0 } else { lost })
   }
 
+  claim every loss in result { loss <= earnings.most_loss }
+
   before = outputs(@river)
   after = outputs(with_mill(@river, site, mill))
   Miller.all.map(neighbor => {
@@ -211,6 +213,9 @@ pub fn Game.damages(self, site: Site, mill: Mill) -> Amounts {
   claim if mill.design.dam <= natural_fall(site) and not is_raised {
     every loss in result { loss == 0 }
   }
+
+  // No price that's put on a loss can overflow.
+  claim every loss in result { loss <= earnings.most_loss }
 
   if not @needs_consent(site, mill.design) { return millers.no_payments }
   as_it_stands = @losses(site, mill)
