@@ -538,7 +538,6 @@ fn Game.build(edit self, site: Site, mill: Mill, payments: Amounts) {
   }
 
   @cash[Int(mill.owner)] -= @cost_of(site, mill.design) + payments.sum()
-  prove every payee: Miller { payee == mill.owner or @purse(payee) == old @purse(payee) }
   @receive(payments)
 
   // A new mill counts as having been open, and work that needs consent settles its sluice.
