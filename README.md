@@ -63,7 +63,7 @@ Each price that you'd pay for a mill, and each neighbor's loss from your work, i
 - When the second figure is the larger, the page says so, and names every site that's put back.
 - A reload keeps all this, and Undo takes it back with the move. A game that was saved before this rule opens with nothing to put back.
 - It doesn't touch what rivals pay, and it lasts only until the year ends. Starving a neighbor one year and buying them out the next is fair play.
-- Only sluices are put back. Other free work, such as a new wheel or a lower dam at a mill that ponds, still counts at once.
+- Only free switches are put back, so other work can still cut a price at once. A free change to the dam or wheel of a mill that ponds can, and so can work that needs consent but hurts nobody. In 1832 of the first game, lowering Heron Bend a foot and raising it again ponding costs $55, and Pike then takes $4,647 for Middle Ford in place of $11,718.
 
 ## Where the brief was silent
 

@@ -32,13 +32,13 @@ pub view Help(on.close) {
         "Mills work from six to six, and water takes two hours to reach the next site. "
         "So your pond can leave the mill below dry at dawn. "
         "You only owe them for it if your dam is taller than its natural fall, or if you're raising a standing dam. "
-        "Stopping a pond needs consent too, if it leaves the dam that tall. "
-        "Lowering a dam to its natural fall or less is always free."
+        "Stopping a pond needs consent too, whoever does it, if it leaves the dam taller than its natural fall. "
+        "Lowering a dam to that or less is always free."
       </p>
       <p>
         <b>"A free switch saves you nothing this year. "</b>
         "A mill's price and each neighbor's loss are reckoned twice: on the river as it stands, and with every sluice that you've switched for free this year put back. "
-        "The larger figure counts, and a new pond counts as switched from open. "
+        "The larger figure counts, and a new mill that ponds for free counts as switched from open. "
         "Next year, the river is taken as it stands."
       </p>
       <p>
