@@ -36,6 +36,20 @@ The rest is only tested:
 
 One rule is checked on every press: a move, an answer, Undo or the end of a year counts only if the tab is showing the newest saved game. Otherwise the tab catches up, and says so. The compiler checks that only New game saves without that check.
 
+## Plans
+
+A plan is a mill drawn at one site, and the mills above it that you've marked to be cleared. Three rules must always hold. It's carried out whole or not at all. It leaves the river and every purse just as its steps would, made one at a time. If you pay what's asked, you get just what the bill and the picture showed.
+
+- You can mark any mill that the drawn dam backs water onto, yours or a rival's. None is marked at first, and an unmarked one is owed damages. A mark counts only while the dam reaches its mill. Beside it is what changing it would do to your fortune in 1850.
+- A plan at a rival's mill starts from its present design, and buys that mill too. You can still buy it by itself, which keeps the plan.
+- First it buys each rival's mill that it needs, beginning with the one that has least left to earn on the river as it stands, or on a tie the one upstream. Then it pulls down the marked mills, from upstream. Then it builds, unless the design is unchanged. Each step is priced on the river that the ones before it leave.
+- The bill is shown whether or not you can pay. You need the cash for all the purchases before anything is pulled down, and for the whole plan with each neighbor paid their bare loss.
+- If you can't pay what's asked, the bill gives the first year in which you could, and the gain then, or says that there's none. That's at that year's prices and asks, with your income saved and nothing else changing.
+- A neighbor who refuses your offer is offended, and nothing is bought, pulled down or built.
+- One Undo takes back all of a plan's steps, unless you offered damages. Drawing isn't a move, so it leaves Undo as it was, and Undo leaves your plans as they are. It doesn't bring back one that you carried out, or a mark that lapsed.
+- Each site keeps its plan until you carry it out or discard it, and it's always priced on the river as it is now. Drawing your own mill back as it stands, with no marks, discards it too. A new game drops them all, and an old save has none.
+- A mark follows its mill if that's sold or rebuilt. It lapses once the site is empty, even if a rival builds there again before your next turn.
+
 ## Consent and damages
 
 - Four kinds of work need consent, in any year and whoever builds: raising a standing dam, building a new one taller than its site's natural fall, any work that leaves such a tall dam ponding, and any that stops a pond and leaves its dam tall. So you can't make it tall first and switch the sluice afterward.
