@@ -8,6 +8,7 @@ import ./millers { Amounts, Miller }
 import ./planner
 import ./proposal { Proposal }
 import ./river { River, dam_height, setting }
+import ./site_plan { SitePlan }
 import ./valley { all_sites, site_count }
 
 // In any two years, each rival carries out this many plans at most.
@@ -106,6 +107,20 @@ pub fn Campaign.attempt(edit self, move: Move) -> Refusal? {
 
   // The river has changed, so a letter's figures would no longer hold.
   @letter = none
+  none
+}
+
+// Makes all of a plan's moves for the player, or else none of them, and says why not.
+pub fn Campaign.attempt_plan(edit self, plan: SitePlan, payments: Amounts) -> Refusal? {
+  var trial = copy self
+  for move in plan.steps(@game, payments) {
+    if trial.attempt(move) is some(refusal) {
+      @offended = trial.offended
+      return refusal
+    }
+  }
+
+  self = trial
   none
 }
 

@@ -1,5 +1,8 @@
 import ./design { Design }
-import ./helpers { fair_game, flour_mill, game_with, gristmill, ponding }
+import ./helpers {
+  crowded_game, fair_game, first_game, flour_mill, game_with, giant, gristmill, likely_plan,
+  ponding,
+}
 import ./opening { Start }
 import ./river { setting }
 import ./valley { Site, all_sites }
@@ -129,4 +132,45 @@ test "a rival asks before taking fall, even from a mill that wouldn't miss it" {
   }
 
   expect free_requests > 0
+}
+
+test "a plan's steps are all made, and the chronicle tells of each" {
+  var campaign = Campaign(first_game(1834, cash: 30_000), :keen)
+  plan = SitePlan { site: 5, design: giant(18), marks: [4, 3] }
+  expect campaign.attempt_plan(plan, millers.no_payments) is none
+  expect [Miller.you, :thayer, :pike].map(it => campaign.game.purse(it)) == [8336, 5882, 13_579]
+  expect campaign.entries.map(entry => entry.text) == [
+    "At Otter Leap, you bought Thayer out for $3,580.",
+    "At Middle Ford, you bought Pike out for $11,976.",
+    "At Otter Leap, you pulled down the mill.",
+    "At Middle Ford, you pulled down the mill.",
+    "At Heron Bend, you raised the dam to 18 ft, put in a breast wheel, built a cotton factory and began ponding at night.",
+  ]
+}
+
+test "a neighbor who refuses a plan is offended, and nothing else changes" {
+  before = Campaign(first_game(1832, cash: 30_000), :keen)
+  var campaign = copy before
+  plan = SitePlan { site: 6, design: giant(17), marks: [4, 5] }
+  expect campaign.attempt_plan(plan, [0, 325, 0, 0, 601]) == Refusal.declined(:crane)
+  expect campaign == Campaign { ..before, offended: [:crane] }
+  expect campaign.attempt_plan(plan, [0, 489, 0, 0, 601]) == Refusal.declined(:crane)
+  expect campaign == Campaign { ..before, offended: [:crane] }
+}
+
+test "a plan does just what its steps do one at a time, or else nothing" (seed: u32, other: u32) {
+  before = Campaign(crowded_game(seed, cash: each(3000, 100_000)), :keen)
+  plan = likely_plan(before.game, other)
+  payments: Amounts = each([0, 0, 0, 0, 0], [0, 30_000, 30_000, 0, 0])
+  var planned = copy before, by_hand = copy before, refusal: Refusal? = none
+  for move in plan.steps(before.game, payments) {
+    if refusal is none { refusal = by_hand.attempt(move) }
+  }
+
+  expect planned.attempt_plan(plan, payments) == refusal
+  if refusal is none {
+    expect planned == by_hand and planned.game.river == plan.leaves(before.game.river)
+  } else {
+    expect planned == Campaign { ..before, offended: by_hand.offended }
+  }
 }

@@ -7,6 +7,7 @@ import ./game { Game }
 import ./millers { Dollars, Miller }
 import ./opening
 import ./river { Mill, River }
+import ./site_plan { SitePlan }
 import ./valley { Site, all_sites, dam_limit, natural_fall, site_count }
 
 pub fn gristmill(site: Site) -> Design {
@@ -63,12 +64,12 @@ pub fn crowded_game(seed: u32, cash: Dollars = 100_000) -> Game {
   fair_game(mills, date: 1830 + rng.below(20), cash: cash)
 }
 
-// The game that a first visit opens, in a later year. You've made no move, and can afford any.
-pub fn first_game(date: Int) -> Game {
+// The game that a first visit opens, in a later year. You've made no move.
+pub fn first_game(date: Int, cash: Dollars = 100_000) -> Game {
   var campaign = Campaign(opening.new_game(1, :middle), :keen)
   while campaign.game.date() < date { campaign.end_year() }
   game = campaign.game
-  rewritten(game, `"cash":[` + "{game.purse(:you)},", `"cash":[100000,`)
+  rewritten(game, `"cash":[` + "{game.purse(:you)},", `"cash":[` + "{cash},")
 }
 
 // A game as it would open if its save had been edited.
@@ -97,4 +98,23 @@ pub const thayers_giant = Design {
   wheel: :breast,
   works: :merchant_mill,
   ponds_at_night: true,
+}
+
+pub fn giant(dam: Int, wheel: Wheel = :breast, works: Works = :cotton_factory) -> Design {
+  Design { dam, wheel, works, ponds_at_night: true }
+}
+
+// A plan for any site of a game, with marks that its dam may not reach. One in four keeps the
+// design that's standing.
+pub fn likely_plan(game: Game, seed: u32) -> SitePlan {
+  var rng = random.new(seed)
+  site = rng.below(site_count)
+  drawn = Design { ..likely_design(site, edit rng), dam: 1 + rng.below(dam_limit(site)) }
+  design = if rng.below(4) == 0 { game.river[site]?.design else drawn } else { drawn }
+  var marks = List<Site>()
+  for marked in all_sites {
+    if rng.below(4) > 0 { marks.push(marked) }
+  }
+
+  SitePlan { site, design, marks }
 }

@@ -1,0 +1,56 @@
+// The player's plan for a site: a mill that's drawn there, and the mills above it to be cleared.
+import ./design { Design }
+import ./earnings { outputs }
+import ./game { Game, Move }
+import ./millers { Amounts }
+import ./river { Mill, River }
+import ./valley { Site, all_sites, places, site_count }
+
+// A mark that the dam doesn't reach is kept, and counts again if the dam is drawn higher.
+pub data SitePlan { site: Site, design: Design, marks: List<Site> = [] }
+
+// Whether there's a mill at a site, and the drawn dam backs water onto it.
+pub fn SitePlan.reaches(self, river: River, above: Site) -> Bool {
+  above < @site and river[above] is not none and places[above].bed < places[@site].bed + @design.dam
+}
+
+pub fn SitePlan.clears(self, river: River, above: Site) -> Bool {
+  @marks.has(above) and @reaches(river, above)
+}
+
+// The river as the whole plan leaves it.
+pub fn SitePlan.leaves(self, river: River) -> River {
+  List.filled_by(site_count, site => if site == @site {
+    Mill { owner: :you, design: @design }
+  } else if @clears(river, site) {
+    none
+  } else {
+    river[site]
+  })
+}
+
+// The rivals' mills that it needs, beginning with the one that has least left to earn.
+fn SitePlan.purchases(self, game: Game) -> List<Site> {
+  made = outputs(game.river)
+  needed = all_sites.filter(site => {
+    (site == @site or @clears(game.river, site))
+      and game.river[site] is some(mill)
+      and mill.owner != :you
+  })
+
+  needed.sorted_by(site => (made[site]?.earnings_over(game.years_left()) else 0, site))
+}
+
+// The steps that come before the building.
+pub fn SitePlan.clearing(self, game: Game) -> List<Move> {
+  cleared = all_sites.filter(site => @clears(game.river, site))
+  @purchases(game).map(site => Move.buy_out(site)) + cleared.map(site => Move.pull_down(site))
+}
+
+pub fn SitePlan.builds(self, river: River) -> Bool { river[@site]?.design != @design }
+
+pub fn SitePlan.steps(self, game: Game, payments: Amounts) -> List<Move> {
+  var steps = @clearing(game)
+  if @builds(game.river) { steps.push(:build(@site, @design, payments)) }
+  steps
+}
