@@ -9,7 +9,7 @@ import ./bill { PutBack }
 pub view Bargain(estimate: Estimate, purse: Int, on.offer: Amounts, on.close) {
   var offers = estimate.asks
 
-  live total = estimate.cost + @offers.sum()
+  live total = estimate.cost() + @offers.sum()
 
   <dialog.Dialog aria-label="Settle with your neighbors" on.close={on.close()}>
     <div class="stack">

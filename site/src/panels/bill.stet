@@ -5,6 +5,7 @@ import ../rules/almanac { final_year }
 import ../rules/chronicle { dollars, listed, signed_dollars }
 import ../rules/estimate { Estimate }
 import ../rules/millers { Amounts, no_payments }
+import ../rules/site_plan { SitePlan }
 import ../rules/valley { places }
 import ../session
 import ./bargain { Bargain }
@@ -12,10 +13,10 @@ import ./bargain { Bargain }
 pub view Bill() {
   var is_bargaining = false
 
-  live estimate = Estimate(session.game, desk.site, desk.draft)
+  live estimate = Estimate(session.game, SitePlan { site: desk.site, design: desk.draft })
   live owed = @estimate.owed()
   live offended = @owed.first_where(rival => session.current.offended.has(rival))
-  live lacking = @estimate.cost + @estimate.losses.sum() - session.game.purse(:you)
+  live lacking = @estimate.cash_needed(@estimate.losses) - session.game.purse(:you)
 
   fn build(payments: Amounts) {
     @is_bargaining = false
@@ -29,7 +30,7 @@ pub view Bill() {
       <dt>
         if desk.standing is none { "Land and building" } else { "Building, less trade-ins" }
       </dt>
-      <dd>{dollars(@estimate.cost)}</dd>
+      <dd>{dollars(@estimate.cost())}</dd>
     </div>
     for rival in @owed {
       <div>
@@ -38,7 +39,7 @@ pub view Bill() {
       </div>
     }
     <IncomeChange to={@estimate.income}/>
-    <Outcome gain={@estimate.benefit - @estimate.asks.sum()}/>
+    <Outcome gain={@estimate.gain}/>
   </dl>
   if not @estimate.owed_more.is_empty() {
     <PutBack figure="The loss to {listed(@estimate.owed_more.map(rival => Text(rival.title)))}"/>

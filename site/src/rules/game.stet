@@ -145,6 +145,14 @@ pub fn Game.unswitched(self) -> Game {
   Game { ..self, river, switched: no_switches }
 }
 
+// The game as it would be if a move had settled what stands at a site, and no money had changed
+// hands. It lets a plan be priced before the player can pay for it.
+pub fn Game.supposing(take self, site: Site, standing: Mill?) -> Game {
+  @river[site] = standing
+  @switched[site] = false
+  self
+}
+
 // A new dam may take its site's natural fall for free. Starting, keeping or stopping a pond behind
 // a taller dam counts even if it isn't being raised. Otherwise a miller could build it with the
 // sluice whichever way costs the neighbors less, and then switch it.
