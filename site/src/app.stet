@@ -13,7 +13,7 @@ import ./picture/panorama { Panorama }
 import ./session
 
 // No handler goes round the check that its tab is showing the newest game, unless it starts afresh.
-claim never uses Storage.set except [session.save, session.start_over]
+claim never uses Storage.set except [session.save, session.change_plans, session.start_over]
 
 type Popup = help | new_game
 

@@ -70,11 +70,11 @@ test "a save that can't be read gives a new game" {
   expect text_of(tab, "#cash") == "$1,500"
 }
 
-test "a draft is dropped when another tab changes the game" {
+test "a plan is kept when another tab changes the game" {
   tab = open_game([(5, :you)])
   tab.type("Height of the dam", "9")
   open_tab("/").click("End 1830")
-  expect tab.value("Height of the dam") == "6"
+  expect tab.value("Height of the dam") == "9"
 }
 
 test "clicking about at random breaks nothing" {

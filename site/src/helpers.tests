@@ -45,3 +45,6 @@ pub fn play_elsewhere(tab: BrowserTab, is_heard: Bool, steps: fn(BrowserTab)) {
   expect saved_game(other) != saved_game(tab)
   tab.store(:local, "campaign", saved_game(other), is_heard: is_heard)
 }
+
+// The sites that the valley shows a plan for.
+pub fn planned_sites(tab: BrowserTab) -> Text { text_of(tab, ".plate:has(.has-plan) b") }

@@ -1,15 +1,20 @@
-// The game that's being played, which is saved in the browser after every change.
+// The game that's being played and the player's plans for it, which are saved in the browser after
+// every change.
 import storage
 import extra/undo { History }
 import widgets/toasts
 import ./rules/campaign { Campaign, Rivalry }
 import ./rules/earnings
 import ./rules/game { Move, Refusal }
+import ./rules/millers { Amounts }
 import ./rules/opening { Start }
+import ./rules/kept_plans { KeptPlans }
+import ./rules/site_plan { SitePlan }
+import ./rules/valley { Site }
 
 var history = History<Campaign>.new()
 
-// How many times another tab has changed the game.
+// How many times another tab has changed the game, or a plan.
 pub var outside_changes = 0
 
 live saved = storage.slot(
@@ -18,8 +23,11 @@ live saved = storage.slot(
   on.outside_change: catch_up(),
 )
 
+live saved_plans = storage.slot("plans", KeptPlans(), on.outside_change: count_outside_change())
+
 pub live current = @saved.value
 pub live game = @current.game
+pub live plans = @saved_plans.value.for_game(@game)
 pub live proposal = @current.proposal()
 pub live outputs = earnings.outputs(@game.river)
 pub live income = earnings.income(@outputs, :you, @game.year())
@@ -30,7 +38,13 @@ pub live is_unreadable = @saved.is_unreadable and not @saved.has_failed
 
 fn catch_up() {
   @history.clear()
-  @outside_changes += 1
+  count_outside_change()
+}
+
+fn count_outside_change() { @outside_changes += 1 }
+
+fn say_it_has_moved_on() {
+  toasts.show("The game has moved on in another tab, so that wasn't done.", kind: :warning)
 }
 
 // Saves what the player has made of the game that this tab is showing. If another tab has played on
@@ -44,12 +58,24 @@ fn save(next: Campaign) -> Bool {
     true
   })
 
-  if not is_newest {
-    toasts.show("The game has moved on in another tab, so that wasn't done.", kind: :warning)
-  }
-
+  if is_newest { @saved_plans.change(it => it.follow(shown, next)) } else { say_it_has_moved_on() }
   is_newest
 }
+
+// Like `save`, this only catches up if another tab has played on unheard.
+fn change_plans(make_change: pure fn(edit KeptPlans)) {
+  shown = copy @game
+  @saved.read_again()
+  if @game != shown { return say_it_has_moved_on() }
+  @saved_plans.change(newest => {
+    newest = newest.for_game(shown)
+    make_change(edit newest)
+  })
+}
+
+pub fn keep_plan(plan: SitePlan) { change_plans(it => it.keep(plan)) }
+
+pub fn discard_plan(site: Site) { change_plans(it => it.discard(site)) }
 
 pub fn end_year() {
   var next = copy @current
@@ -57,16 +83,26 @@ pub fn end_year() {
   if save(next) { @history.clear() }
 }
 
-// Gives the reason, if the rules or a neighbor refuse the move.
-pub fn attempt(move: Move) -> Refusal? {
+pub fn buy_out(site: Site) { attempt(:buy_out(site)) }
+
+pub fn pull_down(site: Site) { attempt(:pull_down(site)) }
+
+fn attempt(move: Move) {
   before = copy @current
   var next = copy before
-  refusal = next.attempt(move)
+  if next.attempt(move) is none and save(next) { @history.record(before) }
+}
+
+// Gives the reason, if the rules or a neighbor refuse the plan.
+pub fn carry_out(plan: SitePlan, payments: Amounts) -> Refusal? {
+  before = copy @current
+  var next = copy before
+  refusal = next.attempt_plan(plan, payments)
   if not save(next) { return none }
+  if refusal is none { discard_plan(plan.site) }
 
   // An offer stands, or the player could find a neighbor's lowest price at no risk.
-  pays_damages = move is :build(_, _, payments) and payments.sum() > 0
-  if pays_damages or refusal is some(:declined(_)) {
+  if payments.sum() > 0 or refusal is some(:declined(_)) {
     @history.clear()
   } else if refusal is none {
     @history.record(before)
@@ -89,4 +125,5 @@ pub fn answer(agrees: Bool) {
 pub fn start_over(start: Start, rivalry: Rivalry) {
   @history.clear()
   @saved.set(Campaign(opening.new_game(u32(Random.below(1_000_000_000)), start), rivalry))
+  @saved_plans.set(KeptPlans())
 }

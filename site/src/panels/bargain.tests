@@ -29,6 +29,7 @@ test "an offer under the loss is refused, and a reload doesn't mend the offense"
   tab.click("Offer and build")
   expect tab.is_visible("Josiah Crane turns you down. Nothing was paid or built.")
   tab.reload()
+  tab.click("Discard")
   expect text_of(tab, "#cash") == "$10,000" and text_of(tab, "#plate-4 .figures") == "6 ft · $217"
   tab.type("Height of the dam", "7")
   expect tab.is_visible("Crane won't hear another offer this year.")
@@ -89,7 +90,7 @@ test "in the first game, ponding doesn't let you flood Thayer for nothing" {
   expect text_of(tab, ".slip dt, .slip dd").contains("Thayer asks | $1,302")
 }
 
-test "talks end when another tab changes the game, since the draft goes too" {
+test "talks end when another tab changes the game, since their figures may not hold" {
   tab = open_game([(2, :crane), (5, :you)])
   tab.click("Otter Leap")
   tab.type("Height of the dam", "9")

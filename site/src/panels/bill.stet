@@ -5,7 +5,6 @@ import ../rules/almanac { final_year }
 import ../rules/chronicle { dollars, listed, signed_dollars }
 import ../rules/estimate { Estimate }
 import ../rules/millers { Amounts, no_payments }
-import ../rules/site_plan { SitePlan }
 import ../rules/valley { places }
 import ../session
 import ./bargain { Bargain }
@@ -13,14 +12,14 @@ import ./bargain { Bargain }
 pub view Bill() {
   var is_bargaining = false
 
-  live estimate = Estimate(session.game, SitePlan { site: desk.site, design: desk.draft })
+  live estimate = Estimate(session.game, desk.plan)
   live owed = @estimate.owed()
   live offended = @owed.first_where(rival => session.current.offended.has(rival))
   live lacking = @estimate.cash_needed(@estimate.losses) - session.game.purse(:you)
 
   fn build(payments: Amounts) {
     @is_bargaining = false
-    if desk.make(:build(desk.site, desk.draft, payments)) is some(:declined(rival)) {
+    if session.carry_out(desk.plan, payments) is some(:declined(rival)) {
       toasts.show("{rival.full_name} turns you down. Nothing was paid or built.", kind: :warning)
     }
   }
@@ -65,7 +64,7 @@ pub view Bill() {
         "Make an offer…"
       </button>
     }
-    if desk.standing is not none {
+    if desk.kept is not none {
       <button class="ghost" on.click={desk.discard()}>"Discard"</button>
     }
   </div>

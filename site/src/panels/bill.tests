@@ -126,6 +126,7 @@ test "the bill names each sluice that's put back, and none that has been switche
   tab.type("Height of the dam", "20")
   expect text_of(tab, ".put-back")
     .contains("the sluices at Raven Gorge and Heron Bend as they were")
+  tab.click("Discard")
   tab.click("Raven Gorge")
   switch_sluice(tab)
   tab.click("Heron Bend")

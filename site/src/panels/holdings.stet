@@ -19,11 +19,17 @@ pub view OwnMill(made: Output) {
     </p>
   </div>
   <p class="muted">"Try any change, and watch the valley. Nothing is spent until you build."</p>
+  if desk.kept is not none {
+    <div class="row">
+      <p>"Your plan here has nothing to do."</p>
+      <button class="ghost" on.click={desk.discard()}>"Discard"</button>
+    </div>
+  }
 }
 
 // This is kept away from where Build and Buy were, so that a double click on those can't hit it.
 pub view PullDown(mill: Mill) {
-  <button class="small end" on.click={_ = desk.make(:pull_down(desk.site))}>
+  <button class="small end" on.click={desk.pull_down()}>
     "Pull it down, and get {dollars(mill.design.worth(desk.site))}"
   </button>
 }
@@ -59,7 +65,7 @@ pub view RivalMill(made: Output) {
     </dl>
     if @is_put_back { <PutBack figure="This"/> }
     if @lacking > 0 { <p class="loss">"You need {dollars(@lacking)} more."</p> }
-    <button class="primary" disabled={@lacking > 0} on.click={_ = desk.make(:buy_out(desk.site))}>
+    <button class="primary" disabled={@lacking > 0} on.click={session.buy_out(desk.site)}>
       "Buy {@owner.title} out for {dollars(@price)}"
     </button>
   </div>

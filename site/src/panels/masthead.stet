@@ -1,5 +1,4 @@
 // The bar along the top, with the player's money and the button that ends the year.
-import ../desk
 import ../rules/almanac { final_year }
 import ../rules/chronicle { dollars, ordinal }
 import ../session
@@ -25,7 +24,7 @@ pub view Masthead(on.help, on.new_game) {
     <div class="buttons">
       <button class="ghost" on.click={on.help()}>"How to play"</button>
       <button class="ghost" on.click={on.new_game()}>"New game"</button>
-      <button class="ghost" disabled={not session.can_undo} on.click={desk.undo()}>"Undo"</button>
+      <button class="ghost" disabled={not session.can_undo} on.click={session.take_back()}>"Undo"</button>
       if not @game.is_over() {
         // A double click ends one year. The button isn't replaced, so that it keeps the focus.
         <button

@@ -10,7 +10,7 @@ pub view NewRiver(on.close) {
 
   fn begin() {
     session.start_over(@start, @rivalry)
-    desk.clear()
+    desk.go_home()
     on.close()
   }
 

@@ -47,7 +47,7 @@ pub view SitePanel() {
           if not desk.has_changes and @output is some(made) {
             <OwnMill made={made}/>
           } else {
-            // Another tab's move drops the draft, so any talks about it end too.
+            // Another tab's move or drawing can change the bill, so any talks about it end.
             <Bill key={session.outside_changes}/>
           }
         </div>

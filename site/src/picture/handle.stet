@@ -8,8 +8,8 @@ import ../rules/valley { DamHeight, dam_limit }
 import ../session
 import ./layout { across, bed_y, dam_x, down, pixels_per_foot }
 
-// Where a drag began, and which pointer is making it.
-data Grip { pointer: Int, screen_y: F64, dam: DamHeight }
+// Where a drag began, which pointer is making it, and whether the site had a plan before.
+data Grip { pointer: Int, screen_y: F64, dam: DamHeight, had_plan: Bool }
 
 pub view DamHandle() {
   var grip: Grip? = none
@@ -20,12 +20,18 @@ pub view DamHandle() {
     picture = page.rect(".panorama") else return
     one_foot = F64(pixels_per_foot) * picture.width / F64(layout.width)
     feet = F64(start.dam) + (start.screen_y - screen_y) / one_foot
-    desk.revise(Design { ..desk.draft, dam: feet.round().to_int_clamped(1, dam_limit(desk.site)) })
+    dam = feet.round().to_int_clamped(1, dam_limit(desk.site))
+    if dam != desk.draft.dam { desk.revise(Design { ..desk.draft, dam }) }
   }
 
   fn abandon(pointer: Int) {
     if @grip?.pointer != pointer { return }
-    if @grip.take() is some(start) { desk.revise(Design { ..desk.draft, dam: start.dam }) }
+    start = @grip.take() else return
+    if start.had_plan {
+      desk.revise(Design { ..desk.draft, dam: start.dam })
+    } else {
+      desk.discard()
+    }
   }
 
   <div
@@ -35,7 +41,8 @@ pub view DamHandle() {
     style.top="{down(bed_y(desk.site) - desk.draft.dam * pixels_per_foot)}%"
     on.pointerdown={
       if event.button == 0 and (@grip is none or @grip?.pointer == event.id) {
-        @grip = Grip { pointer: event.id, screen_y: event.client_y, dam: desk.draft.dam }
+        had_plan = desk.kept is not none
+        @grip = Grip { pointer: event.id, screen_y: event.client_y, dam: desk.draft.dam, had_plan }
       }
     }
     on.pointermove={drag(event.id, event.client_y)}

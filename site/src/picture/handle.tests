@@ -1,5 +1,5 @@
 import test_tabs { BrowserTab, css }
-import ../helpers { open_game, text_of }
+import ../helpers { open_game, planned_sites, text_of }
 
 with test_tabs
 
@@ -50,4 +50,15 @@ test "a second finger neither moves the dam nor changes what an interruption put
   expect tab.value("Height of the dam") == "12"
   tab.cancel_touch()
   expect tab.value("Height of the dam") == "8"
+}
+
+test "an interrupted drag leaves no plan where there was none" {
+  tab = open_game([(0, :you)])
+  tab.resize(1440, 1400)
+  tab.click("Heron Bend")
+  tab.finger_down(css(".panorama"), 778.0, 295.0)
+  tab.finger_move(css(".panorama"), 778.0, 265.0)
+  expect planned_sites(tab) == "Heron Bend"
+  tab.cancel_touch()
+  expect planned_sites(tab) == "" and tab.value("Height of the dam") == "6"
 }

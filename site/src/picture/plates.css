@@ -38,3 +38,15 @@ b { grid-column: 1 / -1; font-family: var(--font-heading); font-size: 1.2em }
   font-weight: 700;
 }
 .change.worse { background: #ffdcd2; color: var(--loss) }
+
+.has-plan {
+  position: absolute;
+  inset: auto auto calc(100% - 0.25em) -0.3em;
+  padding: 0 0.5em;
+  border: 1px solid var(--ink);
+  border-radius: 0.3em;
+  background: #ffd766;
+  color: var(--ink);
+  font-weight: 700;
+  line-height: 1.25;
+}

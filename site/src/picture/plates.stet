@@ -32,6 +32,9 @@ pub view SiteButton(site: Site) {
           if @seat.backwater > 0 { "Under water" } else { "For sale" }
         </span>
       }
+      if session.plans.at(site) is not none and not session.game.is_over() {
+        <span class="has-plan">"Plan"</span>
+      }
       if @change != 0 {
         <span class="change" class.worse={@change < 0}>"{signed_dollars(@change)} a year"</span>
       }

@@ -1,4 +1,5 @@
 // The player's plan for a site: a mill that's drawn there, and the mills above it to be cleared.
+import json { Json }
 import ./design { Design }
 import ./earnings { outputs }
 import ./game { Game, Move }
@@ -8,6 +9,7 @@ import ./valley { Site, all_sites, places, site_count }
 
 // A mark that the dam doesn't reach is kept, and counts again if the dam is drawn higher.
 pub data SitePlan { site: Site, design: Design, marks: List<Site> = [] }
+pub SitePlan is Json
 
 // Whether there's a mill at a site, and the drawn dam backs water onto it.
 pub fn SitePlan.reaches(self, river: River, above: Site) -> Bool {

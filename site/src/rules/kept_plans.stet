@@ -1,0 +1,39 @@
+// The plans that the player is keeping, one to a site. They're saved apart from the game, since
+// drawing isn't a move.
+import json { Json }
+import ./campaign { Campaign }
+import ./game { Game }
+import ./site_plan { SitePlan }
+import ./valley { Site }
+
+pub type KeptPlans {
+  // The game that they're kept for, and how far it had got.
+  seed: u32 = 0,
+  turn: Int = 0,
+  kept: List<SitePlan> = [],
+}
+
+pub KeptPlans is Json
+
+pub fn KeptPlans.new() -> KeptPlans { KeptPlans {} }
+
+// A game has none of another's plans, such as those that are left from a save that can't be read.
+pub fn KeptPlans.for_game(self, game: Game) -> KeptPlans {
+  is_its_own = @seed == game.seed and @turn <= game.turn
+  KeptPlans { seed: game.seed, turn: game.turn, kept: if is_its_own { @kept } else { [] } }
+}
+
+pub fn KeptPlans.at(self, site: Site) -> SitePlan? { @kept.first_where(plan => plan.site == site) }
+
+pub fn KeptPlans.discard(edit self, site: Site) { @kept.retain(plan => plan.site != site) }
+
+pub fn KeptPlans.keep(edit self, plan: SitePlan) {
+  @discard(plan.site)
+  @kept.push(plan)
+}
+
+// Carries the plans over a change to the game.
+pub fn KeptPlans.follow(edit self, before: Campaign, after: Campaign) {
+  self = @for_game(before.game)
+  @turn = after.game.turn
+}
