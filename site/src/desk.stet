@@ -2,6 +2,7 @@
 import ./daylight
 import ./rules/design { Design }
 import ./rules/earnings
+import ./rules/estimate { Estimate }
 import ./rules/opening { little_mill }
 import ./rules/river { Mill, River, flow }
 import ./rules/site_plan { SitePlan }
@@ -23,6 +24,7 @@ pub live plan = @kept
 
 pub live draft = @plan.design
 pub live has_changes = @can_build and @plan.leaves(session.game.river) != session.game.river
+pub live bill = Estimate(session.game, @plan)
 
 // The river as it would be if a letter's plan were carried out, or else the player's.
 pub live proposed: River? = if session.proposal is some(proposal) {
@@ -44,6 +46,8 @@ pub fn with_draft(design: Design) -> River {
 pub fn select(chosen: Site) { @chosen_site = chosen }
 
 pub fn revise(design: Design) { draw(SitePlan { ..@plan, design }) }
+
+pub fn mark(above: Site, is_marked: Bool) { draw(@plan.with_mark(above, is_marked)) }
 
 fn draw(drawn: SitePlan) {
   @chosen_site = @site

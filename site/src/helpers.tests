@@ -1,6 +1,7 @@
 import json
 import test_tabs { BrowserTab, css, open_tab }
 import ./rules/campaign { Campaign }
+import ./rules/design { Design }
 import ./rules/game { Game }
 import ./rules/helpers { fair_game, gristmill }
 import ./rules/millers { Dollars, Miller }
@@ -24,6 +25,25 @@ pub fn text_of(tab: BrowserTab, selector: Str) -> Text { tab.texts(css(selector)
 // What the bill says that each neighbor asks.
 pub fn asks(tab: BrowserTab) -> Text { text_of(tab, ".slip dt.named, .slip dt.named + dd") }
 
+// The rows of the bill, each with its figure.
+pub fn bill(tab: BrowserTab) -> List<Text> {
+  figures = tab.texts(css(".slip dd"))
+  titles = tab.texts(css(".slip dt")).map(it => it.replace("if nothing else changes", ""))
+  List.filled_by(figures.size, row => "{titles[row].trim()}: {figures[row]}")
+}
+
+// Draws a mill at the site that's selected, and marks the mills to be cleared.
+pub fn draw(tab: BrowserTab, design: Design, marks: [Str] = []) {
+  tab.type("Height of the dam", "{design.dam}")
+  choose(tab, design.wheel.title)
+  choose(tab, design.works.title)
+  if tab.is_checked("Pond the night's water") != design.ponds_at_night {
+    tab.click("Pond the night's water")
+  }
+
+  for name in marks { tab.click("Clear {name}") }
+}
+
 // Starts or stops the pond at the site that's selected, where that costs nothing.
 pub fn switch_sluice(tab: BrowserTab) {
   tab.click("Pond the night's water")
@@ -35,6 +55,10 @@ pub fn choose(tab: BrowserTab, title: Str) { tab.click(css("[data-choice='{title
 
 pub fn saved_game(tab: BrowserTab) -> Text {
   tab.stored(:local, "campaign") else panic("nothing is saved")
+}
+
+pub fn game_in(tab: BrowserTab) -> Game {
+  json.try_decode<Campaign>(saved_game(tab))?.game else panic("the save can't be read")
 }
 
 // Plays on in another tab. A tab that's frozen, or that Back returns to, hasn't heard of that.

@@ -4,12 +4,14 @@ import ../rules/almanac { final_year }
 import ../rules/chronicle { dollars }
 import ../rules/estimate { Estimate }
 import ../rules/millers { Amounts, Dollars, Miller }
+import ../rules/valley { Site }
 import ./bill { PutBack }
 
 pub view Bargain(estimate: Estimate, purse: Int, on.offer: Amounts, on.close) {
   var offers = estimate.asks
 
   live total = estimate.cost() + @offers.sum()
+  live rest = if estimate.lines.is_empty() { "building" } else { "rest of the plan" }
 
   <dialog.Dialog aria-label="Settle with your neighbors" on.close={on.close()}>
     <div class="stack">
@@ -23,12 +25,12 @@ pub view Bargain(estimate: Estimate, purse: Int, on.offer: Amounts, on.close) {
           rival={rival}
           loss={estimate.losses[Int(rival)]}
           ask={estimate.asks[Int(rival)]}
-          is_put_back={estimate.owed_more.has(rival)}
+          put_back={if estimate.owed_more.has(rival) { estimate.put_back } else { [] }}
           offer={edit @offers[Int(rival)]}
         />
       }
       <p id="total" class.loss={@total > purse}>
-        "With the building, that comes to {dollars(@total)}. You have {dollars(purse)}."
+        "With the {@rest}, that comes to {dollars(@total)}. You have {dollars(purse)}."
       </p>
       <div class="row">
         <button class="primary" disabled={@total > purse} on.click={on.offer(@offers)}>
@@ -40,11 +42,11 @@ pub view Bargain(estimate: Estimate, purse: Int, on.offer: Amounts, on.close) {
   </dialog.Dialog>
 }
 
-view Offer(rival: Miller, loss: Dollars, ask: Dollars, is_put_back: Bool, edit offer: Dollars) {
+view Offer(rival: Miller, loss: Dollars, ask: Dollars, put_back: List<Site>, edit offer: Dollars) {
   <div class="offer miller-{rival.name}">
     <p><b class="named">{rival.full_name}</b>" {rival.temper}."</p>
     <p class="terms">"Would lose {dollars(loss)} by {final_year}, and asks {dollars(ask)}."</p>
-    if is_put_back { <PutBack figure="This"/> }
+    if not put_back.is_empty() { <PutBack figure="This" sites={put_back}/> }
     <div class="amount">
       <input
         type="range"

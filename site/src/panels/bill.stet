@@ -1,21 +1,22 @@
-// What the draft would cost and earn, and the button that builds it.
+// What the plan would cost and earn, and the button that carries it out.
 import widgets/toasts
 import ../desk
 import ../rules/almanac { final_year }
 import ../rules/chronicle { dollars, listed, signed_dollars }
-import ../rules/estimate { Estimate }
+import ../rules/estimate { Line }
 import ../rules/millers { Amounts, no_payments }
-import ../rules/valley { places }
+import ../rules/valley { Site, places }
 import ../session
 import ./bargain { Bargain }
 
 pub view Bill() {
   var is_bargaining = false
 
-  live estimate = Estimate(session.game, desk.plan)
+  live estimate = desk.bill
   live owed = @estimate.owed()
   live offended = @owed.first_where(rival => session.current.offended.has(rival))
   live lacking = @estimate.cash_needed(@estimate.losses) - session.game.purse(:you)
+  live repriced = @estimate.lines.filter(line => line.is_put_back).map(line => name_of(line))
 
   fn build(payments: Amounts) {
     @is_bargaining = false
@@ -25,35 +26,61 @@ pub view Bill() {
   }
 
   <dl class="figures-list">
-    <div>
-      <dt>
-        if desk.standing is none { "Land and building" } else { "Building, less trade-ins" }
-      </dt>
-      <dd>{dollars(@estimate.cost())}</dd>
-    </div>
+    for index, line in @estimate.lines key index {
+      <div>
+        <dt>
+          if line.step is :buy_out(_) { "Buy {name_of(line)}" } else { "Pull down {name_of(line)}" }
+        </dt>
+        <dd>{dollars(line.price)}</dd>
+      </div>
+    }
+    if @estimate.building is some(cost) {
+      <div>
+        <dt>
+          if desk.standing is none { "Land and building" } else { "Building, less trade-ins" }
+        </dt>
+        <dd>{dollars(cost)}</dd>
+      </div>
+    }
     for rival in @owed {
       <div>
         <dt class="named miller-{rival.name}">"{rival.title} asks"</dt>
         <dd>{dollars(@estimate.asks[Int(rival)])}</dd>
       </div>
     }
+    <div><dt><b>"Total"</b></dt><dd id="bill-total">{dollars(@estimate.total())}</dd></div>
     <IncomeChange to={@estimate.income}/>
     <Outcome gain={@estimate.gain}/>
   </dl>
+  if not @repriced.is_empty() {
+    <PutBack figure="The price of {listed(@repriced)}" sites={session.game.switched_sites()}/>
+  }
   if not @estimate.owed_more.is_empty() {
-    <PutBack figure="The loss to {listed(@estimate.owed_more.map(rival => Text(rival.title)))}"/>
+    <PutBack
+      figure="The loss to {listed(@estimate.owed_more.map(rival => Text(rival.title)))}"
+      sites={@estimate.put_back}
+    />
   }
   if @offended is some(rival) {
     <p class="loss" role="status">"{rival.title} won't hear another offer this year."</p>
   } else if @lacking > 0 {
     <p class="loss" role="status">
       "You need {if @owed.is_empty() { "" } else { "at least " }}{dollars(@lacking)} more."
+      if @estimate.purchases() > @estimate.cost() + @estimate.losses.sum() {
+        " Purchases are paid for first."
+      }
     </p>
   }
   <div class="row">
     if @owed.is_empty() {
       <button class="primary" disabled={@lacking > 0} on.click={build(no_payments)}>
-        if desk.standing is none { "Buy the site and build" } else { "Build it" }
+        if not @estimate.lines.is_empty() {
+          "Carry out the plan"
+        } else if desk.standing is none {
+          "Buy the site and build"
+        } else {
+          "Build it"
+        }
       </button>
     } else {
       <button
@@ -78,9 +105,11 @@ pub view Bill() {
   }
 }
 
+fn name_of(line: Line) -> Text { places[line.step.site()].name }
+
 // Says why a figure is more than the river as it stands would make it.
-pub view PutBack(figure: Str) {
-  live names = session.game.switched_sites().map(site => places[site].name)
+pub view PutBack(figure: Str, sites: List<Site>) {
+  live names = sites.map(site => places[site].name)
 
   <p class="put-back muted">
     if @names.size == 1 {

@@ -11,7 +11,7 @@ test "a better wheel and works cost and earn what the bill says" {
 
   // 97, 64 and 32 hp make 4,626 bushels. Over 20 years that's $3,500 more, and the mill is worth
   // $500 more.
-  expect text_of(tab, ".slip dd") == "$1,150 | $217 → $392 | +$2,850"
+  expect text_of(tab, ".slip dd") == "$1,150 | $1,150 | $217 → $392 | +$2,850"
   expect text_of(tab, ".wheels .earns") == "earns $196 | earns $392 | earns $0 | from 1840"
   expect text_of(tab, ".change") == "+$175 a year" and text_of(tab, "#cash") == "$10,000"
   tab.click("Build it")

@@ -6,7 +6,13 @@ p, small { color: var(--faded); font-size: 0.76rem; line-height: 1.35 }
 .height { display: flex; align-items: center; gap: 0.6rem }
 .height input { flex: 1; min-width: 0 }
 .height b { width: 3.1rem; font: 700 1.4rem var(--font-heading); text-align: right; white-space: nowrap }
-#dam-note { min-height: 4.1em }
+#dam-note { min-height: 2.7em }
+
+.marks p { display: flex; justify-content: space-between; gap: 0.5rem }
+.marks p b { color: var(--ink) }
+.mark { display: flex; align-items: center; gap: 0.35rem; min-height: 24px; font-size: 0.86rem; white-space: nowrap }
+.mark input { margin: 0 }
+.mark small { margin-left: auto }
 
 .wheels { flex: 1 1 18rem; grid-template-columns: 1fr 1fr }
 .works { flex: 1.5 1 27rem; grid-template-columns: repeat(3, 1fr) }

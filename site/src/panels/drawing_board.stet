@@ -1,12 +1,13 @@
 // The choices that make up a mill: its dam, its wheel and its works.
 import ../desk
 import ../picture/wheels { WheelDrawing }
-import ../rules/almanac { is_invented, turbine_year }
-import ../rules/chronicle { dollars }
+import ../rules/almanac { final_year, is_invented, turbine_year }
+import ../rules/chronicle { dollars, signed_dollars }
 import ../rules/design { Design, Wheel, Works, pond_capacity }
 import ../rules/earnings { outputs }
+import ../rules/estimate { Estimate }
 import ../rules/river { setting }
-import ../rules/valley { dam_limit, natural_fall, places }
+import ../rules/valley { Site, all_sites, dam_limit, natural_fall, places }
 import ../session
 
 pub view DamChoice() {
@@ -44,6 +45,7 @@ pub view DamChoice() {
         </span>
       }
     </p>
+    <Marks/>
     <label>
       <input
         type="checkbox"
@@ -57,6 +59,39 @@ pub view DamChoice() {
       "It saves up to {pond_capacity(@seat.fall)} units for working hours. Mills below may go short."
     </p>
   </fieldset>
+}
+
+// The mills that the drawn dam backs water onto, any of which the plan can clear.
+view Marks() {
+  live reached = all_sites.filter(site => desk.plan.reaches(session.game.river, site))
+
+  if not @reached.is_empty() {
+    <div class="marks" role="group" aria-labelledby="marks-title">
+      <p><b id="marks-title">"Mills to clear"</b><span>"Your fortune in {final_year}"</span></p>
+      for site in @reached { <Mark site={site}/> }
+    </div>
+  }
+}
+
+view Mark(site: Site) {
+  live is_marked = desk.plan.marks.has(site)
+  live change =
+    Estimate(session.game, desk.plan.with_mark(site, not @is_marked)).gain - desk.bill.gain
+
+  <label class="mark miller-{session.game.river[site]?.owner.name else "none"}">
+    <input
+      type="checkbox"
+      aria-label="Clear {places[site].name}"
+      aria-describedby="mark-{site}"
+      checked={@is_marked}
+      on.change={desk.mark(site, checked)}
+    />
+    <span class="named">{places[site].name}</span>
+    <small id="mark-{site}">
+      <b class.gain={@change > 0} class.loss={@change < 0}>{signed_dollars(@change)}</b>
+      if @is_marked { " if left" } else { " if cleared" }
+    </small>
+  </label>
 }
 
 table advice(wheel: Wheel) -> Str {

@@ -63,7 +63,7 @@ pub view RivalMill(made: Output) {
       <div><dt>"Earnings given up"</dt><dd>{dollars(@price - @worth)}</dd></div>
       <Outcome gain={made.earnings_over(@game.years_left()) + @worth - @price}/>
     </dl>
-    if @is_put_back { <PutBack figure="This"/> }
+    if @is_put_back { <PutBack figure="This" sites={@game.switched_sites()}/> }
     if @lacking > 0 { <p class="loss">"You need {dollars(@lacking)} more."</p> }
     <button class="primary" disabled={@lacking > 0} on.click={session.buy_out(desk.site)}>
       "Buy {@owner.title} out for {dollars(@price)}"

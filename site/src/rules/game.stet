@@ -37,7 +37,7 @@ pub Game is Json
 pub type Move = build(Site, Design, payments: Amounts) | buy_out(Site) | pull_down(Site)
 pub Move is Json
 
-pub spec fn Move.site(self) -> Site {
+pub fn Move.site(self) -> Site {
   match self {
     :build(site, _, _) | :buy_out(site) | :pull_down(site) => site
   }

@@ -20,6 +20,11 @@ pub fn SitePlan.clears(self, river: River, above: Site) -> Bool {
   @marks.has(above) and @reaches(river, above)
 }
 
+pub fn SitePlan.with_mark(self, above: Site, is_marked: Bool) -> SitePlan {
+  marks = all_sites.filter(site => if site == above { is_marked } else { @marks.has(site) })
+  SitePlan { ..self, marks }
+}
+
 // The river as the whole plan leaves it.
 pub fn SitePlan.leaves(self, river: River) -> River {
   List.filled_by(site_count, site => if site == @site {
