@@ -133,3 +133,19 @@ test "a tab that can't save still draws, and keeps the years that it has played"
   expect tab.is_visible("End 1831") and height(tab) == "11"
   expect tab.screen().split_text("couldn't be saved").list().size == 2
 }
+
+test "a mark lapses once its site is empty, whether it's pulled down or undone" {
+  tab = open_game([(5, :you)])
+  tab.click("Middle Ford")
+  tab.click("Buy the site and build")
+  tab.click("Heron Bend")
+  tab.type("Height of the dam", "9")
+  tab.click("Clear Middle Ford")
+  expect tab.is_checked("Clear Middle Ford")
+  tab.click("Middle Ford")
+  tab.click(each("Pull it down, and get $380", "Undo"))
+  tab.click("Middle Ford")
+  tab.click("Buy the site and build")
+  tab.click("Heron Bend")
+  expect height(tab) == "9" and not tab.is_checked("Clear Middle Ford")
+}

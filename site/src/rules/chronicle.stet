@@ -5,7 +5,7 @@ import ./game { Game, Move }
 import ./millers { Amounts, Miller }
 import ./valley { Site, places }
 
-pub data Entry { date: Int, miller: Miller, site: Site, text: Text }
+pub data Entry { date: Int, miller: Miller, site: Site, text: Text, empties_site: Bool = false }
 pub Entry is Json
 
 pub fn dollars(amount: Int) -> Text {
@@ -48,6 +48,7 @@ pub fn entry(game: Game, miller: Miller, move: Move) -> Entry {
     miller,
     site,
     text: "At {places[site].name}, {miller.mid_sentence()} {deed}.",
+    empties_site: move is :pull_down(_),
   }
 }
 
