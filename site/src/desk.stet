@@ -35,6 +35,11 @@ pub live proposed: River? = if session.proposal is some(proposal) {
   none
 }
 
+// The mills that the player's plan would clear away, while the picture shows that plan.
+pub live doomed = all_sites.filter(above => {
+  session.proposal is none and @has_changes and @plan.clears(session.game.river, above)
+})
+
 pub live shown = @proposed else session.game.river
 pub live outputs = earnings.outputs(@shown)
 pub live days = flow(@shown, daylight.season)

@@ -4,3 +4,6 @@
 .trim { fill: #f7f0de }
 .windows { fill: #4a4a52; stroke: #3d3024; stroke-width: 0.7; transition: fill 0.6s }
 .running .windows { fill: #ffe08a }
+
+.doomed .building { fill-opacity: 0.3; stroke-dasharray: 3 2 }
+.cross { stroke: var(--loss); stroke-width: 5; stroke-linecap: round; filter: drop-shadow(0 0 1.5px #fff) }

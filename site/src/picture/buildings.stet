@@ -69,3 +69,15 @@ view Belfry(half: Int) {
   <path class="roof" d="M {-half - 4} 1 l 10 -12 H {half - 6} l 10 12 Z M -8 -22 l 8 -10 l 8 10 Z"/>
   <path d="M -2 -13 v -4 a 2 2 0 0 1 4 0 v 4 Z"/>
 }
+
+// The outline of a mill that a plan would clear away, crossed out.
+pub view Ghost(site: Site, mill: Mill) {
+  <g class="doomed" data-site={site}>
+    <Building site={site} mill={mill} is_running={false}/>
+    <path
+      class="cross"
+      transform="translate({dam_x(site) + 12} {bed_y(site) - mill.design.dam * pixels_per_foot - 16})"
+      d="M -15 -15 l 30 30 m 0 -30 l -30 30"
+    />
+  </g>
+}

@@ -4,6 +4,7 @@ import ../daylight
 import ../desk
 import ../rules/valley { all_sites }
 import ../session
+import ./buildings { Ghost }
 import ./gauge { Gauge }
 import ./handle { DamHandle }
 import ./landscape { Hills }
@@ -35,6 +36,10 @@ pub view Panorama() {
         <Hills/>
         <RiverScene river={desk.shown} days={desk.days} watch={daylight.watch}/>
         <Light/>
+        for site in desk.doomed {
+          mill = session.game.river[site] else continue
+          <Ghost site={site} mill={mill}/>
+        }
         <Gauge river={desk.shown} selected={desk.site}/>
       </svg>
       for site in all_sites { <SiteButton site={site}/> }

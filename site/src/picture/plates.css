@@ -28,6 +28,7 @@ b { grid-column: 1 / -1; font-family: var(--font-heading); font-size: 1.2em }
 .owner { padding: 0 0.25em; border-top-right-radius: 0.3em; background: var(--miller); color: #fff }
 .figures { letter-spacing: -0.03em }
 .vacant { grid-column: 1 / -1 }
+.doomed { background: var(--loss); color: #fff; font-weight: 700 }
 
 .change {
   position: absolute;

@@ -27,6 +27,8 @@ pub view SiteButton(site: Site) {
       if @mill is some(mill) {
         <span class="owner">{mill.owner.title}</span>
         <span class="figures">"{@seat.fall} ft · {dollars(@earned)}"</span>
+      } else if desk.doomed.has(site) {
+        <span class="figures vacant doomed">"Would be cleared"</span>
       } else {
         <span class="figures vacant">
           if @seat.backwater > 0 { "Under water" } else { "For sale" }

@@ -20,3 +20,16 @@ test "a tall dam drowns the mill above" {
   tab.type("Height of the dam", "12")
   expect tab.texts(css(".bubble")) == ["Drowned!"] and tab.attribute(css(".pond"), "y") == "265"
 }
+
+test "a marked mill is crossed out, and the river is drawn without it" {
+  tab = open_game([(3, :pike), (4, :crane), (5, :you)])
+  tab.type("Height of the dam", "13")
+  tab.click("Clear Middle Ford")
+  expect tab.attribute(css("g.doomed"), "data-site") == "4"
+  expect tab.texts(css("#plate-4 span")) == ["Would be cleared", "−$217 a year"]
+  expect tab.count(css(".machinery")) == 2 and tab.count(css(".gauge [data-site]")) == 2
+
+  // Another site shows the river as it stands.
+  tab.click("Otter Leap")
+  expect tab.count(css(".doomed")) == 0 and tab.count(css(".machinery")) == 3
+}
