@@ -11,10 +11,15 @@ import ./session
 
 var chosen_site: Site? = none
 
+// A rival's mill whose terms the player has turned to, though they have a plan for it.
+var terms_site: Site? = none
+
 live home = all_sites.first_where(it => session.game.river[it]?.owner == :you)
 pub live site: Site = @chosen_site else @home else 0
 pub live standing = session.game.river[@site]
-pub live can_build = not session.game.is_over() and (@standing is none or @standing?.owner == :you)
+pub live is_a_rivals = @standing is some(mill) and mill.owner != :you
+pub live is_drawing =
+  not session.game.is_over() and (not @is_a_rivals or (@kept is not none and @terms_site != @site))
 
 // What's on the drawing board. Until the player draws something, that's the mill as it stands.
 pub live kept = session.plans.at(@site)
@@ -23,7 +28,7 @@ pub live plan = @kept
   else SitePlan { site: @site, design: @standing?.design else little_mill(@site) }
 
 pub live draft = @plan.design
-pub live has_changes = @can_build and @plan.leaves(session.game.river) != session.game.river
+pub live has_changes = @is_drawing and @plan.leaves(session.game.river) != session.game.river
 pub live bill = Estimate(session.game, @plan)
 
 // The river as it would be if a letter's plan were carried out, or else the player's.
@@ -48,7 +53,16 @@ pub fn with_draft(design: Design) -> River {
   SitePlan { ..@plan, design }.leaves(session.game.river)
 }
 
-pub fn select(chosen: Site) { @chosen_site = chosen }
+pub fn select(chosen: Site) {
+  if chosen != @site { @terms_site = none }
+  @chosen_site = chosen
+}
+
+// Turns from the terms for a rival's mill to the plan for it, or back.
+pub fn turn_over() {
+  @terms_site = if @is_drawing { @site } else { none }
+  if @kept is none { draw(@plan) }
+}
 
 pub fn revise(design: Design) { draw(SitePlan { ..@plan, design }) }
 

@@ -34,6 +34,19 @@ pub view PullDown(mill: Mill) {
   </button>
 }
 
+// It's one button whichever way it turns, so that it keeps the focus.
+pub view TurnOver() {
+  <button class="small turn-over" on.click={if event.click_count < 2 { desk.turn_over() }}>
+    if desk.is_drawing {
+      "Buy it by itself…"
+    } else if desk.kept is none {
+      "Draw a plan here"
+    } else {
+      "Back to your plan"
+    }
+  </button>
+}
+
 pub view RivalMill(made: Output) {
   live game = session.game
   live owner = made.mill.owner

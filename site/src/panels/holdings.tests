@@ -1,6 +1,8 @@
 import test_tabs { BrowserTab, open_tab }
-import ../helpers { open_game, open_saved, saved_game, switch_sluice, text_of }
-import ../rules/helpers as rule_helpers { first_game }
+import ../helpers {
+  bill, draw, game_in, open_game, open_saved, planned_sites, saved_game, switch_sluice, text_of,
+}
+import ../rules/helpers as rule_helpers { first_game, giant }
 
 with test_tabs
 
@@ -114,4 +116,85 @@ test "a game that was saved before switches were recorded has nothing to put bac
   tab.store(:local, "campaign", saved_game(tab).replace(record, ""))
   tab.reload()
   expect terms_for(tab, "Middle Ford") == "Buy Pike out for $4,647"
+}
+
+test "a plan at a rival's mill starts from its design, and buys it" {
+  tab = open_game([(4, :crane), (5, :you)])
+  tab.click("Middle Ford")
+  tab.double_click("Draw a plan here")
+  expect text_of(tab, "[aria-pressed=true].choice b, #plate-4 .owner")
+    == "You | Undershot | Gristmill"
+  expect bill(tab) == [
+    "Buy Middle Ford: $4,720",
+    "Total: $4,720",
+    "Your income: $217 → $434",
+    "Your fortune in 1850: $0",
+  ]
+
+  tab.click("Discard")
+  expect tab.is_visible("Buy Crane out for $4,720") and planned_sites(tab) == ""
+}
+
+fn two_waters_giant() -> BrowserTab {
+  tab = open_saved(first_game(1832, cash: 30_000))
+  tab.click("Two Waters")
+  tab.click("Draw a plan here")
+  draw(tab, giant(17), marks: ["Middle Ford", "Heron Bend"])
+  tab
+}
+
+test "a plan buys the lesser mill first, and can't be undone once damages are paid" {
+  tab = two_waters_giant()
+  expect bill(tab)[..8] == [
+    "Buy Two Waters: $4,199",
+    "Buy Middle Ford: $11,718",
+    "Pull down Middle Ford: −$730",
+    "Pull down Heron Bend: −$390",
+    "Building, less trade-ins: $7,548",
+    "Crane asks: $489",
+    "Lyman asks: $601",
+    "Total: $23,435",
+  ]
+
+  expect bill(tab).last() == "Your fortune in 1850: +$42,527"
+  tab.click("Make an offer…")
+  tab.click("Offer and build")
+  expect text_of(tab, "#cash, #site-name") == "$6,565 | Two Waters" and tab.is_disabled("Undo")
+}
+
+test "a plan that's refused changes nothing and is kept, and its mill can be bought by itself" {
+  tab = two_waters_giant()
+  before = game_in(tab)
+  tab.click("Make an offer…")
+  tab.type("Offer to Crane", "325")
+  tab.click("Offer and build")
+  expect tab.is_visible("Josiah Crane turns you down. Nothing was paid or built.")
+  expect game_in(tab) == before and text_of(tab, "#bill-total") == "$23,435"
+  expect tab.is_visible("Crane won't hear another offer this year.")
+  expect tab.is_disabled("Make an offer…")
+  tab.click("Buy it by itself…")
+  expect text_of(tab, "#plate-5 .owner, #plate-6 .owner") == "You | Pike"
+  tab.click("Back to your plan")
+  tab.click("Buy it by itself…")
+  tab.click("Buy Pike out for $4,199")
+  expect bill(tab)[0] == "Buy Middle Ford: $11,718" and text_of(tab, "#bill-total") == "$19,236"
+}
+
+test "a kept plan is priced on the river as it is now" {
+  tab = open_saved(first_game(1838, cash: 30_000))
+  tab.click("Alder Fork")
+  tab.click("Draw a plan here")
+  draw(tab, giant(23, :overshot), marks: ["High Force", "Raven Gorge"])
+  expect text_of(tab, "#bill-total") == "$29,187"
+  tab.click("Heron Bend")
+  tab.reload()
+  tab.click("End 1838")
+  expect text_of(tab, ".gazette li").contains("At High Force, Thayer pulled down the mill.")
+  expect planned_sites(tab) == "Alder Fork"
+  tab.click("Alder Fork")
+  expect bill(tab)[..2] == ["Buy Alder Fork: $8,508", "Buy Raven Gorge: $20,698"]
+  expect text_of(tab, ".mark .named, #bill-total") == "Raven Gorge | $35,088"
+  tab.click("New game")
+  tab.click("Begin")
+  expect planned_sites(tab) == ""
 }

@@ -5,7 +5,7 @@ import ../rules/valley { natural_fall, places, site_count }
 import ../session
 import ./bill { Bill }
 import ./drawing_board { DamChoice, WheelChoice, WorksChoice }
-import ./holdings { OwnMill, Particulars, PullDown, RivalMill }
+import ./holdings { OwnMill, Particulars, PullDown, RivalMill, TurnOver }
 
 pub view SitePanel() {
   live output = session.outputs[desk.site]
@@ -36,10 +36,12 @@ pub view SitePanel() {
       <h2 id="site-name">{places[desk.site].name}</h2>
       <p class="named miller-{desk.standing?.owner.name else "none"}">{@holder}</p>
       // Each mill has a button of its own, so that a second press can't pull down the next one.
-      if desk.can_build and desk.standing is some(mill) { <PullDown key={desk.site} mill={mill}/> }
+      if desk.standing is some(mill) and not session.game.is_over() {
+        if desk.is_a_rivals { <TurnOver/> } else { <PullDown key={desk.site} mill={mill}/> }
+      }
     </header>
     <div class="parts">
-      if desk.can_build {
+      if desk.is_drawing {
         <DamChoice/>
         <WheelChoice/>
         <WorksChoice/>

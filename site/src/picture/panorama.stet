@@ -43,7 +43,7 @@ pub view Panorama() {
         <Gauge river={desk.shown} selected={desk.site}/>
       </svg>
       for site in all_sites { <SiteButton site={site}/> }
-      if desk.can_build and session.proposal is none { <DamHandle key={desk.site}/> }
+      if desk.is_drawing and session.proposal is none { <DamHandle key={desk.site}/> }
     </div>
     <div class="pinned"><TimeControls/></div>
   </section>
