@@ -3,7 +3,7 @@ import widgets/toasts
 import ../desk
 import ../rules/almanac { final_year }
 import ../rules/chronicle { dollars, listed, signed_dollars }
-import ../rules/estimate { Line }
+import ../rules/estimate { Line, first_chance }
 import ../rules/millers { Amounts, no_payments }
 import ../rules/valley { Site, places }
 import ../session
@@ -71,6 +71,7 @@ pub view Bill() {
       }
     </p>
   }
+  if @estimate.cash_needed(@estimate.asks) > session.game.purse(:you) { <FirstChance/> }
   <div class="row">
     if @owed.is_empty() {
       <button class="primary" disabled={@lacking > 0} on.click={build(no_payments)}>
@@ -103,6 +104,22 @@ pub view Bill() {
       on.close={@is_bargaining = false}
     />
   }
+}
+
+view FirstChance() {
+  live chance = first_chance(session.game, desk.plan)
+
+  <p id="first-chance">
+    if @chance is some(chance) {
+      "Saving up, you could first pay in "
+      <b>"{chance.date}"</b>
+      ", and your fortune would change by "
+      <b class.gain={chance.gain > 0} class.loss={chance.gain < 0}>{signed_dollars(chance.gain)}</b>
+      "."
+    } else {
+      "Saving up, there's no year in which you could pay."
+    }
+  </p>
 }
 
 fn name_of(line: Line) -> Text { places[line.step.site()].name }
