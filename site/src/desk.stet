@@ -18,6 +18,7 @@ live home = all_sites.first_where(it => session.game.river[it]?.owner == :you)
 pub live site: Site = @chosen_site else @home else 0
 pub live standing = session.game.river[@site]
 pub live is_a_rivals = @standing is some(mill) and mill.owner != :you
+
 pub live is_drawing =
   not session.game.is_over() and (not @is_a_rivals or (@kept is not none and @terms_site != @site))
 

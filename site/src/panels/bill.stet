@@ -25,7 +25,7 @@ pub view Bill() {
     }
   }
 
-  <dl class="figures-list">
+  <dl class="figures-list steps">
     for index, line in @estimate.lines key index {
       <div>
         <dt>
@@ -48,9 +48,6 @@ pub view Bill() {
         <dd>{dollars(@estimate.asks[Int(rival)])}</dd>
       </div>
     }
-    <div><dt><b>"Total"</b></dt><dd id="bill-total">{dollars(@estimate.total())}</dd></div>
-    <IncomeChange to={@estimate.income}/>
-    <Outcome gain={@estimate.gain}/>
   </dl>
   if not @repriced.is_empty() {
     <PutBack figure="The price of {listed(@repriced)}" sites={session.game.switched_sites()}/>
@@ -61,40 +58,47 @@ pub view Bill() {
       sites={@estimate.put_back}
     />
   }
-  if @offended is some(rival) {
-    <p class="loss" role="status">"{rival.title} won't hear another offer this year."</p>
-  } else if @lacking > 0 {
-    <p class="loss" role="status">
-      "You need {if @owed.is_empty() { "" } else { "at least " }}{dollars(@lacking)} more."
-      if @estimate.purchases() > @estimate.cost() + @estimate.losses.sum() {
-        " Purchases are paid for first."
-      }
-    </p>
-  }
-  if @estimate.cash_needed(@estimate.asks) > session.game.purse(:you) { <FirstChance/> }
-  <div class="row">
-    if @owed.is_empty() {
-      <button class="primary" disabled={@lacking > 0} on.click={build(no_payments)}>
-        if not @estimate.lines.is_empty() {
-          "Carry out the plan"
-        } else if desk.standing is none {
-          "Buy the site and build"
-        } else {
-          "Build it"
+  <div class="bottom-line">
+    <dl class="figures-list">
+      <div><dt><b>"Total"</b></dt><dd id="bill-total">{dollars(@estimate.total())}</dd></div>
+      <IncomeChange to={@estimate.income}/>
+      <Outcome gain={@estimate.gain}/>
+    </dl>
+    if @offended is some(rival) {
+      <p class="loss" role="status">"{rival.title} won't hear another offer this year."</p>
+    } else if @lacking > 0 {
+      <p class="loss" role="status">
+        "You need {if @owed.is_empty() { "" } else { "at least " }}{dollars(@lacking)} more."
+        if @estimate.purchases() > @estimate.cost() + @estimate.losses.sum() {
+          " Purchases are paid for first."
         }
-      </button>
-    } else {
-      <button
-        class="primary"
-        disabled={@lacking > 0 or @offended is not none}
-        on.click={@is_bargaining = true}
-      >
-        "Make an offer…"
-      </button>
+      </p>
     }
-    if desk.kept is not none {
-      <button class="ghost" on.click={desk.discard()}>"Discard"</button>
-    }
+    if @estimate.cash_needed(@estimate.asks) > session.game.purse(:you) { <FirstChance/> }
+    <div class="row">
+      if @owed.is_empty() {
+        <button class="primary" disabled={@lacking > 0} on.click={build(no_payments)}>
+          if not @estimate.lines.is_empty() {
+            "Carry out the plan"
+          } else if desk.standing is none {
+            "Buy the site and build"
+          } else {
+            "Build it"
+          }
+        </button>
+      } else {
+        <button
+          class="primary"
+          disabled={@lacking > 0 or @offended is not none}
+          on.click={@is_bargaining = true}
+        >
+          "Make an offer…"
+        </button>
+      }
+      if desk.kept is not none {
+        <button class="ghost" on.click={desk.discard()}>"Discard"</button>
+      }
+    </div>
   </div>
   if @is_bargaining {
     <Bargain
@@ -111,13 +115,13 @@ view FirstChance() {
 
   <p id="first-chance">
     if @chance is some(chance) {
-      "Saving up, you could first pay in "
+      "Saving up, you could first pay what's asked in "
       <b>"{chance.date}"</b>
-      ", and your fortune would change by "
+      ". Your fortune would change by "
       <b class.gain={chance.gain > 0} class.loss={chance.gain < 0}>{signed_dollars(chance.gain)}</b>
       "."
     } else {
-      "Saving up, there's no year in which you could pay."
+      "Saving up, there's no year in which you could pay what's asked."
     }
   </p>
 }

@@ -149,20 +149,21 @@ test "ponding and then raising a dam costs what both would at once, and settles 
 
 test "a plan that's too dear is priced in full, with the first year in which you could pay" {
   (cash, lacking, chance) = each(
-    (10_000, "$4,086", "1839, and your fortune would change by +$9,108."),
-    (2526, "$11,560", "1847, and your fortune would change by +$2,436."),
+    (10_000, "$4,086", "1839. Your fortune would change by +$9,108."),
+    (2526, "$11,560", "1847. Your fortune would change by +$2,436."),
   )
   tab = open_saved(first_game(1834, cash: cash))
   draw(tab, giant(12, :overshot, :woolen_mill), marks: ["Middle Ford"])
   expect bill(tab).has("Total: $14,086") and bill(tab).has("Your fortune in 1850: +$13,662")
   expect tab.is_visible("You need {lacking} more.") and tab.is_disabled("Carry out the plan")
-  expect text_of(tab, "#first-chance") == "Saving up, you could first pay in {chance}"
+  expect text_of(tab, "#first-chance") == "Saving up, you could first pay what's asked in {chance}"
 }
 
 test "the bill says when there's no year in which you could pay" {
   tab = open_saved(first_game(1834, cash: 2526))
   draw(tab, giant(18), marks: ["Otter Leap", "Middle Ford"])
-  expect text_of(tab, "#first-chance") == "Saving up, there's no year in which you could pay."
+  expect text_of(tab, "#first-chance")
+    == "Saving up, there's no year in which you could pay what's asked."
 }
 
 test "the year is given just if you can't pay what's asked, though you could still make an offer" {
@@ -170,6 +171,6 @@ test "the year is given just if you can't pay what's asked, though you could sti
   cash = each(2509, 2510)
   tab = open_game([(4, :crane), (5, :you)], cash: cash)
   tab.type("Height of the dam", "8")
-  expect text_of(tab, "#first-chance").contains("first pay in 1831") == (cash == 2509)
+  expect text_of(tab, "#first-chance").contains("first pay what's asked in 1831") == (cash == 2509)
   expect tab.count(css("#first-chance")) == 2510 - cash and not tab.is_disabled("Make an offer…")
 }

@@ -24,7 +24,9 @@ pub view Masthead(on.help, on.new_game) {
     <div class="buttons">
       <button class="ghost" on.click={on.help()}>"How to play"</button>
       <button class="ghost" on.click={on.new_game()}>"New game"</button>
-      <button class="ghost" disabled={not session.can_undo} on.click={session.take_back()}>"Undo"</button>
+      <button class="ghost" disabled={not session.can_undo} on.click={session.take_back()}>
+        "Undo"
+      </button>
       if not @game.is_over() {
         // A double click ends one year. The button isn't replaced, so that it keeps the focus.
         <button

@@ -4,3 +4,18 @@ h2 { margin-inline: 0.5rem }
 .slip > :global(div > h3) { margin-bottom: 0.3rem }
 header > :global(.turn-over) { margin-left: 0.6rem }
 .parts { display: flex; flex-wrap: wrap; align-items: start; gap: 1rem 1.2rem }
+
+.bill { gap: 0; justify-content: start; padding-block: 0.3rem 0; font-size: 0.82rem }
+
+/* Where the board fits on one row, the bill takes the height of the heading too. */
+@media (min-width: 1340px) {
+  .drawing {
+    display: grid;
+    grid-template: auto 1fr / 15rem 2fr 3fr minmax(19rem, 1.9fr);
+    align-items: start;
+    column-gap: 1rem;
+  }
+  .drawing header { grid-column: 1 / 4 }
+  .drawing .parts { display: contents }
+  .drawing .slip { grid-area: 1 / 4 / 3 }
+}

@@ -15,7 +15,12 @@ pub view SitePanel() {
     some(rival) => "{rival.full_name}'s mill"
   }
 
-  <section class="site-panel" aria-labelledby="site-name" tabindex="-1">
+  <section
+    class="site-panel"
+    class.drawing={desk.is_drawing}
+    aria-labelledby="site-name"
+    tabindex="-1"
+  >
     <header>
       <button
         class="icon small"
@@ -45,7 +50,7 @@ pub view SitePanel() {
         <DamChoice/>
         <WheelChoice/>
         <WorksChoice/>
-        <div class="slip">
+        <div class="slip" class.bill={desk.has_changes}>
           if not desk.has_changes and @output is some(made) {
             <OwnMill made={made}/>
           } else {
