@@ -112,8 +112,28 @@ pub fn Campaign.attempt(edit self, move: Move) -> Refusal? {
 
 // Makes all of a plan's moves for the player, or else none of them, and says why not.
 pub fn Campaign.attempt_plan(edit self, plan: SitePlan, payments: Amounts) -> Refusal? {
+  spec stepped = planner.outcome(old @game, :you, plan.steps(old @game, payments))
+  spec is_unheard = plan.builds(old @game.river)
+    and any neighbor in old @offended { payments[Int(neighbor)] > 0 }
+  claim (result is none) == (stepped is not none and not is_unheard)
+  claim if result is none {
+    @game == stepped
+  } else {
+    identical(self, Campaign { ..old self, offended: @offended })
+  }
+
+  // Whoever turns the player down is offended, and nobody else is.
+  claim every neighbor: Miller {
+    @offended.has(neighbor) == (old @offended.has(neighbor) or result == Refusal.declined(neighbor))
+  }
+
+  steps = plan.steps(@game, payments)
   var trial = copy self
-  for move in plan.steps(@game, payments) {
+  for done, move in steps {
+    invariant planner.outcome(trial.game, :you, steps[done..]) == stepped
+    invariant every neighbor: Miller { trial.offended.has(neighbor) == @offended.has(neighbor) }
+    invariant if done == steps.size { not is_unheard }
+
     if trial.attempt(move) is some(refusal) {
       @offended = trial.offended
       return refusal

@@ -1,10 +1,13 @@
 // What a plan would mean for the player, worked out before they commit to it.
 import ./earnings { income, outputs }
-import ./game { Game, Move, asking_price }
+import ./game {
+  Game, Move, asking_price, like_games_have_like_prices, river_and_sluices_make_games_alike,
+}
 import ./millers { Amounts, Dollars, Miller, no_payments }
-import ./river { Mill }
+import ./planner { outcome }
+import ./river { Mill, with_mill }
 import ./site_plan { SitePlan }
-import ./valley { Site }
+import ./valley { Site, site_count }
 
 // A step that comes before the building. A mill that's pulled down has a negative price.
 pub data Line {
@@ -32,6 +35,16 @@ pub data Estimate {
 
 // The line for one step, and the game with the river as that step leaves it.
 fn price_step(game: Game, step: Move) -> (Line, Game) {
+  proved require step is not :build(_, _, _)
+  claim result.0.step == step
+  claim result.0.price == match step {
+    :buy_out(site) => game.price_to(:you, site)
+    else => -(game.river[step.site()]?.design.worth(step.site()) else 0)
+  }
+
+  claim if step is :buy_out(_) { result.0.price >= 0 } else { result.0.price <= 0 }
+  claim result.1 == game.supposing(step.site(), game.left_by(:you, step))
+
   match step {
     :buy_out(site) => {
       price = game.price_to(:you, site)
@@ -49,14 +62,133 @@ fn price_step(game: Game, step: Move) -> (Line, Game) {
   }
 }
 
-pub fn Estimate.new(game: Game, plan: SitePlan) -> Estimate {
+proof fn a_line_comes_true(real: Game, after: Game, supposed: Game, step: Move) {
+  require real.is_like(supposed), step is not :build(_, _, _), outcome(real, :you, [step]) == after
+
+  spec priced = price_step(supposed, step)
+  claim after.is_like(priced.1) and after.purse(:you) == real.purse(:you) - priced.0.price
+
+  if supposed.river[step.site()] is some(mill) {
+    like_games_have_like_prices(real, supposed, step.site(), mill)
+  }
+
+  prove real.left_by(:you, step) == supposed.left_by(:you, step)
+  prove real.leads_to(after, :you, step)
+  river_and_sluices_make_games_alike(after, priced.1)
+}
+
+// The lines for the steps that clear the way, and the game with the river as they leave it.
+fn price_clearing(game: Game, plan: SitePlan) -> (List<Line>, Game) {
+  spec made = outcome(game, :you, plan.clearing(game))
+  claim result.0.map(line => line.step) == plan.clearing(game)
+  claim result.1.cash == game.cash
+    and result.1.almanac == game.almanac
+    and result.1.turn == game.turn
+  claim every site in 0..site_count {
+    result.1.river[site]
+      == left_at(game.river[site], plan.buys(game.river, site), plan.clears(game.river, site))
+  }
+
+  claim if made is some(real) {
+    real.is_like(result.1)
+      and real.purse(:you) == game.purse(:you) - result.0.sum(line => line.price)
+  }
+
+  claim if made is not none { result.0.sum(line => max(0, line.price)) <= game.purse(:you) }
+
+  steps = plan.clearing(game)
   var cleared = copy game, lines = List<Line>()
-  for step in plan.clearing(game) {
+  for done, step in steps {
+    invariant lines.map(line => line.step) == steps[..done]
+    invariant cleared.cash == game.cash
+      and cleared.almanac == game.almanac
+      and cleared.turn == game.turn
+    invariant every site in 0..site_count {
+      cleared.river[site] == left_at(
+        game.river[site],
+        steps[..done].has(:buy_out(site)),
+        steps[..done].has(:pull_down(site)),
+      )
+    }
+
+    invariant if outcome(game, :you, steps[..done]) is some(real) {
+      real.is_like(cleared) and real.purse(:you) == game.purse(:you) - lines.sum(line => line.price)
+    }
+
+    invariant if done < steps.size and steps[done] is :buy_out(_) {
+      lines.sum(line => line.price) == lines.sum(line => max(0, line.price))
+    }
+
+    invariant if outcome(game, :you, steps[..done]) is not none {
+      lines.sum(line => max(0, line.price)) <= game.purse(:you)
+    }
+
+    prove steps[..done + 1] == steps[..done] + [step]
+    proof planner.one_more_move(game, :you, steps[..done], step)
     (line, next) = price_step(cleared, step)
+    proof if outcome(game, :you, steps[..done]) is some(real)
+        and outcome(real, :you, [step]) is some(after) {
+      a_line_comes_true(real, after, cleared, step)
+    }
+
     lines.push(line)
     cleared = next
   }
 
+  (lines, cleared)
+}
+
+spec fn left_at(standing: Mill?, is_bought: Bool, is_pulled_down: Bool) -> Mill? {
+  mill = try standing
+  if is_pulled_down { return none }
+  Mill { owner: if is_bought { :you } else { mill.owner }, design: mill.design }
+}
+
+proof fn the_building_comes_true(game: Game, plan: SitePlan, asks: Amounts, after: Game) {
+  require outcome(game, :you, plan.steps(game, asks)) == after, asks[Int(Miller.you)] == 0
+  claim outcome(game, :you, plan.clearing(game)) is some(real)
+    and if plan.builds(game.river) {
+      after.river == with_mill(real.river, plan.site, Mill { owner: :you, design: plan.design })
+        and after.almanac == real.almanac
+        and after.turn == real.turn
+        and after.purse(:you)
+          == real.purse(:you) - real.cost_of(plan.site, plan.design) - asks.sum()
+    } else {
+      after == real
+    }
+
+  spec build = Move.build(plan.site, plan.design, asks)
+  if plan.builds(game.river) {
+    prove plan.steps(game, asks) == plan.clearing(game) + [build]
+    planner.one_more_move(game, :you, plan.clearing(game), build)
+    if outcome(game, :you, plan.clearing(game)) is some(real) {
+      prove outcome(real, :you, [build]) == after
+      prove real.leads_to(after, :you, build)
+    }
+  }
+}
+
+proof fn only_cash_parts_outlooks(game: Game, other: Game) {
+  require game.river == other.river, game.almanac == other.almanac, game.turn == other.turn
+  claim game.outlook(:you) - game.purse(:you) == other.outlook(:you) - other.purse(:you)
+}
+
+pub fn Estimate.new(game: Game, plan: SitePlan) -> Estimate {
+  // If the player pays what's asked, they get just what the bill and the picture showed.
+  spec done = outcome(game, :you, plan.steps(game, result.asks))
+  claim if done is some(after) { after.river == plan.leaves(game.river) }
+  claim if done is some(after) { after.purse(:you) == game.purse(:you) - result.total() }
+  claim if done is some(after) and after.outlook(:you) returns outlook {
+    outlook == game.outlook(:you) + result.gain
+  }
+
+  claim if done is some(after) {
+    income(outputs(after.river), :you, game.year()) == result.income
+  }
+
+  claim if done is not none { result.cash_needed(result.asks) <= game.purse(:you) }
+
+  (lines, cleared) = price_clearing(game, plan)
   (site, mill) = (plan.site, Mill { owner: :you, design: plan.design })
   builds = plan.builds(game.river)
   building: Dollars? = if builds { cleared.cost_of(site, plan.design) } else { none }
@@ -65,6 +197,22 @@ pub fn Estimate.new(game: Game, plan: SitePlan) -> Estimate {
   asks: Amounts = losses.map(asking_price)
   total = lines.sum(line => line.price) + (building else 0) + asks.sum()
   finished = cleared.supposing(site, mill)
+  gain = finished.outlook(:you) - game.outlook(:you) - total
+  prove finished.river == plan.leaves(game.river)
+  prove builds or finished.river == cleared.river
+  prove asks[Int(Miller.you)] == 0
+  proof if plan.steps(game, asks) returns steps and outcome(game, :you, steps) is some(after) {
+    the_building_comes_true(game, plan, asks, after)
+    prove after.river == finished.river
+    prove after.almanac == game.almanac and after.turn == game.turn
+    prove after.purse(:you) == game.purse(:you) - total
+    prove total <= game.purse(:you) and lines.sum(line => max(0, line.price)) <= game.purse(:you)
+    if after.outlook(:you) returns outlook {
+      only_cash_parts_outlooks(after, finished)
+      prove outlook == game.outlook(:you) + gain
+    }
+  }
+
   Estimate {
     lines,
     building,
@@ -73,7 +221,7 @@ pub fn Estimate.new(game: Game, plan: SitePlan) -> Estimate {
     put_back: cleared.switched_sites(),
     losses,
     income: income(outputs(finished.river), :you, game.year()),
-    gain: finished.outlook(:you) - game.outlook(:you) - total,
+    gain,
   }
 }
 

@@ -148,9 +148,35 @@ pub fn Game.unswitched(self) -> Game {
 // The game as it would be if a move had settled what stands at a site, and no money had changed
 // hands. It lets a plan be priced before the player can pay for it.
 pub fn Game.supposing(take self, site: Site, standing: Mill?) -> Game {
+  claim result.seed == old @seed and result.almanac == old @almanac and result.turn == old @turn
+  claim result.cash == old @cash and result.river == with_mill(old @river, site, standing)
+  claim every other in 0..site_count {
+    result.would_pond(other)
+      == (if other == site { is_ponding(standing) } else { (old self).would_pond(other) })
+  }
+
   @river[site] = standing
   @switched[site] = false
   self
+}
+
+// Whether two games differ in nothing but their purses.
+pub spec fn Game.is_like(self, other: Game) -> Bool { Game { ..self, cash: other.cash } == other }
+
+pub proof fn river_and_sluices_make_games_alike(game: Game, other: Game) {
+  require game.seed == other.seed, game.almanac == other.almanac, game.turn == other.turn
+  require every site in 0..site_count {
+    game.river[site] == other.river[site] and game.would_pond(site) == other.would_pond(site)
+  }
+
+  claim game.is_like(other)
+}
+
+// No price depends on anyone's cash.
+pub proof fn like_games_have_like_prices(game: Game, other: Game, site: Site, mill: Mill) {
+  require game.is_like(other)
+  claim game.price_to(:you, site) == other.price_to(:you, site)
+  claim game.damages(site, mill) == other.damages(site, mill)
 }
 
 // A new dam may take its site's natural fall for free. Starting, keeping or stopping a pond behind

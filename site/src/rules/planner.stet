@@ -79,6 +79,17 @@ pub spec fn outcome(game: Game, miller: Miller, moves: [Move]) -> Game? {
   outcome(try played(game, miller, first), miller, moves[1..])
 }
 
+pub proof fn one_more_move(game: Game, miller: Miller, moves: [Move], last: Move) {
+  claim outcome(game, miller, moves + [last]) == match outcome(game, miller, moves) {
+    some(before) => outcome(before, miller, [last])
+    none => none
+  }
+
+  if moves.first() is some(first) and played(game, miller, first) is some(next) {
+    one_more_move(next, miller, moves[1..], last)
+  }
+}
+
 // The game as it would be after some moves, or none if one of them would be refused.
 pub fn rehearse(take game: Game, miller: Miller, moves: [Move]) -> Game? {
   claim result == outcome(old game, miller, moves)

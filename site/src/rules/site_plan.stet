@@ -2,9 +2,10 @@
 import json { Json }
 import ./design { Design }
 import ./earnings { outputs }
+import ./fall
 import ./game { Game, Move }
 import ./millers { Amounts }
-import ./river { Mill, River }
+import ./river { Mill, River, dams }
 import ./valley { Site, all_sites, places, site_count }
 
 // A mark that the dam doesn't reach is kept, and counts again if the dam is drawn higher.
@@ -27,6 +28,13 @@ pub fn SitePlan.with_mark(self, above: Site, is_marked: Bool) -> SitePlan {
 
 // The river as the whole plan leaves it.
 pub fn SitePlan.leaves(self, river: River) -> River {
+  // The only mills that go are marked ones that the dam would back water onto.
+  claim every site in 0..site_count {
+    site == @site
+      or result[site] == river[site]
+      or (result[site] is none and @marks.has(site) and fall.backwater(dams(result), site) > 0)
+  }
+
   List.filled_by(site_count, site => if site == @site {
     Mill { owner: :you, design: @design }
   } else if @clears(river, site) {
@@ -36,20 +44,48 @@ pub fn SitePlan.leaves(self, river: River) -> River {
   })
 }
 
+pub fn SitePlan.buys(self, river: River, site: Site) -> Bool {
+  (site == @site or @clears(river, site)) and river[site] is some(mill) and mill.owner != :you
+}
+
+spec fn left_to_earn(game: Game, site: Site) -> Int {
+  made = outputs(game.river)[site] else return 0
+  earnings.share_over(made, made.mill.owner, game.years_left())
+}
+
 // The rivals' mills that it needs, beginning with the one that has least left to earn.
 fn SitePlan.purchases(self, game: Game) -> List<Site> {
-  made = outputs(game.river)
-  needed = all_sites.filter(site => {
-    (site == @site or @clears(game.river, site))
-      and game.river[site] is some(mill)
-      and mill.owner != :you
-  })
+  claim every site in 0..site_count { result.has(site) == @buys(game.river, site) }
+  claim every later in 0..result.size {
+    every earlier in 0..later { result[earlier] != result[later] }
+  }
 
+  claim every next in 1..result.size {
+    (first, second) = (left_to_earn(game, result[next - 1]), left_to_earn(game, result[next]))
+    first < second or (first == second and result[next - 1] < result[next])
+  }
+
+  made = outputs(game.river)
+  needed = all_sites.filter(site => @buys(game.river, site))
   needed.sorted_by(site => (made[site]?.earnings_over(game.years_left()) else 0, site))
 }
 
 // The steps that come before the building.
 pub fn SitePlan.clearing(self, game: Game) -> List<Move> {
+  claim every step in result { step is not :build(_, _, _) }
+  claim every site in 0..site_count {
+    result.has(:buy_out(site)) == @buys(game.river, site)
+      and result.has(:pull_down(site)) == @clears(game.river, site)
+  }
+
+  // No step is repeated, and nothing is bought once the pulling down has begun.
+  claim every later in 0..result.size {
+    every earlier in 0..later {
+      result[earlier] != result[later]
+        and (result[later] is :pull_down(_) or result[earlier] is :buy_out(_))
+    }
+  }
+
   cleared = all_sites.filter(site => @clears(game.river, site))
   @purchases(game).map(site => Move.buy_out(site)) + cleared.map(site => Move.pull_down(site))
 }
