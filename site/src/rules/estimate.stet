@@ -1,4 +1,5 @@
 // What a plan would mean for the player, worked out before they commit to it.
+import ./almanac
 import ./earnings { income, outputs }
 import ./game {
   Game, Move, asking_price, like_games_have_like_prices, river_and_sluices_make_games_alike,
@@ -77,6 +78,11 @@ proof fn a_line_comes_true(real: Game, after: Game, supposed: Game, step: Move) 
   river_and_sluices_make_games_alike(after, priced.1)
 }
 
+// The rules allow one of the player's moves, if those before it are made.
+spec fn is_allowed_in_turn(game: Game, steps: [Move], index: Int) -> Bool {
+  if outcome(game, :you, steps[..index]) is some(real) { real.allows(:you, steps[index]) }
+}
+
 // The lines for the steps that clear the way, and the game with the river as they leave it.
 fn price_clearing(game: Game, plan: SitePlan) -> (List<Line>, Game) {
   spec made = outcome(game, :you, plan.clearing(game))
@@ -95,6 +101,11 @@ fn price_clearing(game: Game, plan: SitePlan) -> (List<Line>, Game) {
   }
 
   claim if made is not none { result.0.sum(line => max(0, line.price)) <= game.purse(:you) }
+  claim if not game.is_over() and result.0.sum(line => max(0, line.price)) <= game.purse(:you) {
+    every index in 0..plan.clearing(game).size {
+      is_allowed_in_turn(game, plan.clearing(game), index)
+    }
+  }
 
   steps = plan.clearing(game)
   var cleared = copy game, lines = List<Line>()
@@ -123,6 +134,17 @@ fn price_clearing(game: Game, plan: SitePlan) -> (List<Line>, Game) {
       lines.sum(line => max(0, line.price)) <= game.purse(:you)
     }
 
+    invariant if not game.is_over() and lines.sum(line => max(0, line.price)) <= game.purse(:you) {
+      every index in 0..done { is_allowed_in_turn(game, steps, index) }
+    }
+
+    prove cleared.river[step.site()] is some(mill)
+      and (mill.owner == :you) == (step is :pull_down(_))
+    proof if outcome(game, :you, steps[..done]) is some(real)
+        and cleared.river[step.site()] is some(mill) {
+      like_games_have_like_prices(real, cleared, step.site(), mill)
+    }
+
     prove steps[..done + 1] == steps[..done] + [step]
     proof planner.one_more_move(game, :you, steps[..done], step)
     (line, next) = price_step(cleared, step)
@@ -132,6 +154,10 @@ fn price_clearing(game: Game, plan: SitePlan) -> (List<Line>, Game) {
     }
 
     lines.push(line)
+    prove if not game.is_over() and lines.sum(it => max(0, it.price)) <= game.purse(:you) {
+      is_allowed_in_turn(game, steps, done)
+    }
+
     cleared = next
   }
 
@@ -173,6 +199,25 @@ proof fn only_cash_parts_outlooks(game: Game, other: Game) {
   claim game.outlook(:you) - game.purse(:you) == other.outlook(:you) - other.purse(:you)
 }
 
+spec fn is_lawful(game: Game, plan: SitePlan) -> Bool {
+  not game.is_over()
+    and 1 <= plan.design.dam <= valley.dam_limit(plan.site)
+    and almanac.is_invented(plan.design.wheel, game.date())
+}
+
+proof fn the_asks_are_enough(real: Game, cleared: Game, plan: SitePlan, asks: Amounts) {
+  spec mill = Mill { owner: :you, design: plan.design }
+
+  require real.is_like(cleared), is_lawful(cleared, plan)
+  require cleared.river[plan.site] is none or cleared.river[plan.site]?.owner == :you
+  require asks == cleared.damages(plan.site, mill).map(asking_price)
+  require cleared.cost_of(plan.site, plan.design) + asks.sum() <= real.purse(:you)
+
+  claim real.allows(:you, :build(plan.site, plan.design, asks))
+
+  like_games_have_like_prices(real, cleared, plan.site, mill)
+}
+
 pub fn Estimate.new(game: Game, plan: SitePlan) -> Estimate {
   // If the player pays what's asked, they get just what the bill and the picture showed.
   spec done = outcome(game, :you, plan.steps(game, result.asks))
@@ -186,7 +231,20 @@ pub fn Estimate.new(game: Game, plan: SitePlan) -> Estimate {
     income(outputs(after.river), :you, game.year()) == result.income
   }
 
+  // It takes the cash that the bill says, and with that, no step of a lawful plan is refused.
   claim if done is not none { result.cash_needed(result.asks) <= game.purse(:you) }
+  claim if not game.is_over() and result.purchases() <= game.purse(:you) {
+    every index in 0..plan.clearing(game).size {
+      is_allowed_in_turn(game, plan.clearing(game), index)
+    }
+  }
+
+  claim if is_lawful(game, plan)
+      and plan.builds(game.river)
+      and result.total() <= game.purse(:you)
+      and outcome(game, :you, plan.clearing(game)) is some(real) {
+    real.allows(:you, :build(plan.site, plan.design, result.asks))
+  }
 
   (lines, cleared) = price_clearing(game, plan)
   (site, mill) = (plan.site, Mill { owner: :you, design: plan.design })
@@ -211,6 +269,13 @@ pub fn Estimate.new(game: Game, plan: SitePlan) -> Estimate {
       only_cash_parts_outlooks(after, finished)
       prove outlook == game.outlook(:you) + gain
     }
+  }
+
+  proof if builds
+      and is_lawful(game, plan)
+      and total <= game.purse(:you)
+      and outcome(game, :you, plan.clearing(game)) is some(real) {
+    the_asks_are_enough(real, cleared, plan, asks)
   }
 
   Estimate {
