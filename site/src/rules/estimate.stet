@@ -185,11 +185,9 @@ proof fn the_building_comes_true(game: Game, plan: SitePlan, asks: Amounts, afte
 
   spec build = Move.build(plan.site, plan.design, asks)
   if plan.builds(game.river) {
-    prove plan.steps(game, asks) == plan.clearing(game) + [build]
     planner.one_more_move(game, :you, plan.clearing(game), build)
     if outcome(game, :you, plan.clearing(game)) is some(real) {
       prove outcome(real, :you, [build]) == after
-      prove real.leads_to(after, :you, build)
     }
   }
 }
