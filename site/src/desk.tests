@@ -2,7 +2,7 @@ import test_tabs { BrowserTab, css, open_tab }
 import ./helpers {
   choose, open_game, open_saved, planned_sites, play_elsewhere, saved_game, text_of,
 }
-import ./rules/helpers as rule_helpers { game_with, rewritten }
+import ./rules/helpers as rule_helpers { fair_game, game_with, rewritten }
 
 with test_tabs
 
@@ -148,4 +148,12 @@ test "a mark lapses once its site is empty, whether it's pulled down or undone" 
   tab.click("Buy the site and build")
   tab.click("Heron Bend")
   expect height(tab) == "9" and not tab.is_checked("Clear Middle Ford")
+}
+
+test "the valley shows no plan once the game is over" {
+  tab = open_saved(fair_game([], date: 1849, cash: 0))
+  choose(tab, "Breast")
+  expect planned_sites(tab) == "High Force"
+  tab.click("End 1849")
+  expect planned_sites(tab) == "" and tab.count(css(".building")) == 0
 }

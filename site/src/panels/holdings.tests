@@ -198,3 +198,13 @@ test "a kept plan is priced on the river as it is now" {
   tab.click("Begin")
   expect planned_sites(tab) == ""
 }
+
+test "a double click on Discard doesn't buy the mill whose terms take the plan's place" {
+  tab = open_game([(4, :crane), (5, :you)])
+  tab.resize(1366, 800)
+  tab.click("Middle Ford")
+  tab.click("Draw a plan here")
+  tab.type("Height of the dam", "5")
+  tab.double_click("Discard")
+  expect text_of(tab, "#cash") == "$10,000" and tab.is_visible("Buy Crane out for $4,720")
+}

@@ -1,6 +1,6 @@
 import json
 import test_tabs { BrowserTab, open_tab }
-import ../helpers { open_game, open_saved, saved_game, text_of }
+import ../helpers { open_game, open_saved, planned_sites, saved_game, text_of }
 import ../rules/campaign { Campaign, Letter }
 import ../rules/helpers as rule_helpers {
   below_thayer, fair_game, first_game, flour_mill, gristmill, ponding, thayers_giant,
@@ -273,4 +273,18 @@ test "a tab that has fallen behind can't agree to a letter that it hasn't shown"
   tab.click("Agree")
   expect text_of(tab, "#cash, #income") == "$10,000 | $459"
   expect text_of(tab, "#letter-text").ends_with("I offer you $1,682.")
+}
+
+test "the valley shows a letter in place of your plan, which is kept if you sell its mill" {
+  tab = open_game([(3, :pike), (4, :you), (5, :crane), (8, :you)])
+  tab.type("Height of the dam", "7")
+  tab.click("Clear Otter Leap")
+  expect text_of(tab, "#plate-3 .figures") == "Would be cleared"
+  moves: List<Move> = [:buy_out(4), :pull_down(4), :build(5, higher, no_payments)]
+  deliver(tab, Letter { writer: :crane, moves })
+  expect text_of(tab, "#plate-3 .owner, .doomed") == "Pike"
+  tab.click("Agree")
+  expect planned_sites(tab) == "Middle Ford"
+  tab.click("Middle Ford")
+  expect tab.is_checked("Clear Otter Leap") and tab.is_visible("Land and building")
 }

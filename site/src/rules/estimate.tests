@@ -136,3 +136,16 @@ test "no free switch makes a plan's purchases cheaper, though it can change thei
   plan = likely_plan(game, other)
   expect Estimate(game, plan).purchases() >= Estimate(game.unswitched(), plan).purchases()
 }
+
+test "each line of a bill is what its step takes from your purse" (seed: u32, other: u32) {
+  var game = game_under_way(seed, 1_000_000)
+  plan = likely_plan(game, other)
+  estimate = Estimate(game, plan)
+  for line in estimate.lines {
+    before = game.purse(:you)
+    game.play(:you, line.step)
+    expect game.purse(:you) == before - line.price
+  }
+
+  expect (estimate.building else 0) == game.cost_of(plan.site, plan.design)
+}
