@@ -2,7 +2,7 @@
 
 A game of dams, ponds and waterwheels, drawn in HTML and SVG. A river drops sixty feet from a lake to the sea, and five millers want it. You start in 1830 with one gristmill, and the largest fortune in 1850 wins.
 
-Pick a site in the valley. Drag its dam up, choose a wheel and works, and decide whether to pond the night's water. The picture shows what that would do to every mill before you spend anything. Then build, haggle with the neighbors that you'd hurt, or buy them out, and end the year. The game is saved in your browser.
+Pick a site in the valley. Drag its dam up, choose a wheel and works, and decide whether to pond the night's water. Mark any mills above that you'd clear away. The picture and the bill show what the whole plan would do before you spend anything. Then carry it out, haggling with the neighbors that you'd hurt, or save up for it, and end the year. The game and your plans are saved in your browser.
 
     stet run --watch    # serves the page, and needs Node 22.15 or later
     stet test           # runs the tests, a few of which need Chromium
@@ -25,16 +25,20 @@ These are proved for every arrangement of mills, and for the rivals' moves as we
 - **A letter hides no cost, and agreeing gives just the game that it showed.** It states what the mills that you'd keep would lose, plus all the earnings of any that you'd sell. You give up no more than that, and the worth of what you sell. It lists just the kept mills that would lose fall, with the right feet for each. It offers the price of each mill that you'd sell, and on top of that the kept mills' loss and a quarter more, unless it's only a buyout with work that needs no consent. So one that leaves you all your mills leaves your fortune in 1850 no lower, if nothing else changes. The offer is checked each time that a letter is shown or answered. A rival's letter is withdrawn just when it falls short, or one of its moves would be refused. (proposal.stet, campaign.stet)
 - **A rival's plan whose dam needs consent pays your whole loss, and a quarter more.** No move of any plan is refused when it's carried out, and that can't panic outside the five functions that add up and pay out money, which a large enough purse would overflow. (planner.stet, campaign.stet)
 - **A neighbor who turns you down hears no more offers that year.** Until it ends, any build that would pay them is refused, and so is any work that needs consent and would cost them a dollar. Nobody else is offended. You can still buy them out. (campaign.stet)
+- **Your plan is carried out whole or not at all.** If it's refused, nothing changes but that a neighbor who turned you down is offended. Otherwise the river and every purse are just as its steps would leave them, made one at a time. It's refused just when one of those steps would be, or it would pay someone who's already offended. Its purchases and its pulling down are in the order that's given below, and it clears only marked mills that its dam backs water onto. (campaign.stet, site_plan.stet)
+- **If you pay what's asked, you get what the bill and the picture showed.** The river is the one that the picture is drawn from, your cash changes by the total, and your income and your fortune in 1850 are the bill's, if nothing else changes. It can't be done with less cash than the bill reckons on. With that much, and a dam and wheel that are allowed, no step is refused unless it would pay someone who's offended. (estimate.stet)
 
 The rest is only tested:
 
 - The figures for costs, worth, power and earnings, which the proofs take as they're written, and when a pond fills and empties.
 - Which plan a rival chooses, that their letters reach you, and that they never write one that has to be withdrawn.
+- A bill's separate lines, the figure beside each mark, what you lack, and the first year in which you could pay. That every mill that a dam backs water onto can be marked, that an unchanged design isn't built, and that the chronicle tells of each step.
+- That plans are kept, discarded and dropped as they should be, and that marks lapse.
 - Saving, Undo and play in two tabs, that neither a reload nor Undo mends an offense, and that a reload keeps your free switches and Undo takes them back.
 - All that the page draws and says, including its notes on sluices, lost fall and an unreadable save.
-- An interrupted drag, a double click, and reduced motion.
+- An interrupted drag, a double click, reduced motion, and that a plan works by keyboard, on a phone and at 1366 by 800.
 
-One rule is checked on every press: a move, an answer, Undo or the end of a year counts only if the tab is showing the newest saved game. Otherwise the tab catches up, and says so. The compiler checks that only New game saves without that check.
+One rule is checked on every press: a move, a drawing, an answer, Undo or the end of a year counts only if the tab is showing the newest saved game. Otherwise the tab catches up, and says so. The compiler checks that only New game saves without that check.
 
 ## Plans
 
@@ -44,10 +48,11 @@ A plan is a mill drawn at one site, and the mills above it that you've marked to
 - A plan at a rival's mill starts from its present design, and buys that mill too. You can still buy it by itself, which keeps the plan.
 - First it buys each rival's mill that it needs, beginning with the one that has least left to earn on the river as it stands, or on a tie the one upstream. Then it pulls down the marked mills, from upstream. Then it builds, unless the design is unchanged. Each step is priced on the river that the ones before it leave.
 - The bill is shown whether or not you can pay. You need the cash for all the purchases before anything is pulled down, and for the whole plan with each neighbor paid their bare loss.
+- If the bill doesn't fit the window, its total, last figures and button stay in view, and scrolling down shows the rest.
 - If you can't pay what's asked, the bill gives the first year in which you could, and the gain then, or says that there's none. That's at that year's prices and asks, with your income saved and nothing else changing.
 - A neighbor who refuses your offer is offended, and nothing is bought, pulled down or built.
 - One Undo takes back all of a plan's steps, unless you offered damages. Drawing isn't a move, so it leaves Undo as it was, and Undo leaves your plans as they are. It doesn't bring back one that you carried out, or a mark that lapsed.
-- Each site keeps its plan until you carry it out or discard it, and it's always priced on the river as it is now. Drawing your own mill back as it stands, with no marks, discards it too. A new game drops them all, and an old save has none.
+- Each site keeps its plan until you carry it out or discard it, and it's always priced on the river as it is now. Drawing your own mill back as it stands, with no marks, discards it too. A new game drops them all, and an old save has none. Plans are saved apart from the game, so if they can't be read, it opens without them.
 - A mark follows its mill if that's sold or rebuilt. It lapses once the site is empty, even if a rival builds there again before your next turn.
 
 ## Consent and damages
@@ -74,7 +79,7 @@ Each price that you'd pay for a mill, and each neighbor's loss from your work, i
 
 - Building a new mill ponding, for free, counts as switching it from open. A sluice that you've switched back has nothing to put back.
 - Work that needs consent settles its own site's sluice, which is then no longer put back. A mill that you've pulled down stays down.
-- When the second figure is the larger, the page says so, and names every site that's put back.
+- When the second figure is the larger, the page says so, and names every site that's put back. If your plan pulls a mill down, its sluice is put back for the plan's purchases, but not for the damages.
 - A reload keeps all this, and Undo takes it back with the move. A game that was saved before this rule opens with nothing to put back.
 - It doesn't touch what rivals pay, and it lasts only until the year ends. Starving a neighbor one year and buying them out the next is fair play.
 - Only free switches are put back, so other work can still cut a price at once. A free change to the dam or wheel of a mill that ponds can, and so can work that needs consent but hurts nobody. In 1832 of the first game, lowering Heron Bend a foot and raising it again ponding costs $55, and Pike then takes $4,647 for Middle Ford in place of $11,718.
@@ -91,7 +96,7 @@ Each price that you'd pay for a mill, and each neighbor's loss from your work, i
 
 ## The code
 
-In site/src, rules/ has the game and its claims, with no page in it. session.stet, desk.stet and daylight.stet hold the state. picture/ draws the valley, and panels/ has the rest of the page.
+In site/src, rules/ has the game and its claims, with no page in it. There, site_plan.stet has your plans, and planner.stet the rivals'. session.stet, desk.stet and daylight.stet hold the state. picture/ draws the valley, and panels/ has the rest of the page.
 
 It uses Stet's look, icons, dialog, toasts, tabs, data_table and undo. It leaves out these parts:
 

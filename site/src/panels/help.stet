@@ -47,7 +47,16 @@ pub view Help(on.close) {
       </p>
       <p>
         <b>"Giants need room. "</b>
-        "Buy the mill above yours, pull it down, and take its fall with one tall dam."
+        "Draw a tall dam, at your own site or a rival's mill, and mark the mills above it that you'd clear away. "
+        "The plan buys the mills that it needs, starting with the one that has least left to earn, then pulls down those that you've marked, and builds. "
+        "One press does it all, or none of it if a neighbor refuses. "
+        "One Undo takes it all back, unless you offered damages."
+      </p>
+      <p>
+        <b>"A plan can wait. "</b>
+        "Each site keeps its plan until you carry it out or discard it, priced on the river as it is now. "
+        "You need the cash for all its purchases before anything is pulled down. "
+        "If you can't pay what's asked, the bill gives the first year in which you could."
       </p>
       <button class="primary" on.click={on.close()}>"Back to the river"</button>
     </div>
