@@ -86,6 +86,15 @@ pub fn SitePlan.clearing(self, game: Game) -> List<Move> {
     }
   }
 
+  claim every next in 1..result.size {
+    match (result[next - 1], result[next]) {
+      (:buy_out(first), :buy_out(second)) => left_to_earn(game, first) < left_to_earn(game, second)
+        or (left_to_earn(game, first) == left_to_earn(game, second) and first < second)
+      (:pull_down(first), :pull_down(second)) => first < second
+      else => true
+    }
+  }
+
   cleared = all_sites.filter(site => @clears(game.river, site))
   @purchases(game).map(site => Move.buy_out(site)) + cleared.map(site => Move.pull_down(site))
 }
