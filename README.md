@@ -55,6 +55,17 @@ A plan is a mill drawn at one site, and the mills above it that you've marked to
 - Each site keeps its plan until you carry it out or discard it, and it's always priced on the river as it is now. Drawing your own mill back as it stands, with no marks, discards it too. A new game drops them all, and an old save has none. Plans are saved apart from the game, so if they can't be read, it opens without them.
 - A mark follows its mill if that's sold or rebuilt. It lapses once the site is empty, even if a rival builds there again before your next turn.
 
+## Friends
+
+Two rules must always hold. Friendship never raises a price, and never takes off more than a fifth. It changes only what you pay that friend, and never what a rival pays.
+
+- Agreeing to a rival's letter makes them your friend at once. You can have several, and a second letter adds nothing. They stay your friend until you refuse a letter of theirs. Nothing else ends it, so an offended friend is still one, and a letter that's withdrawn changes nothing.
+- Each letter says what your answer would do to the friendship. Its offer and its figures are the same either way.
+- A friend takes a fifth off the price of each of their mills, off what they ask in damages, and off the least that they'd settle for. The fifth is of the figure that you'd otherwise face, with any free switches put back, and is rounded down to a whole dollar.
+- Two older rules can make it less than a fifth. A friend never settles for less than their loss, since a neighbor agrees to a dam only when the payment covers it. And a friend never sells a mill for less than its worth, or you could buy it, pull it down and pocket the difference.
+- A mill's terms, the bill, the marks, the first year in which you could pay, and the offers all use a friend's price. The terms say how much has been taken off the price, and the offers how much off what's asked. The least that they'd settle for stays secret.
+- The standings show your friends. A reload and Undo keep them. A new game has none, and nor does an old save.
+
 ## Consent and damages
 
 - Four kinds of work need consent, in any year and whoever builds: raising a standing dam, building a new one taller than its site's natural fall, any work that leaves such a tall dam ponding, and any that stops a pond and leaves its dam tall. So you can't make it tall first and switch the sluice afterward.
