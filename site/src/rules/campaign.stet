@@ -251,7 +251,8 @@ pub fn Campaign.proposal(self) -> Proposal? {
   Proposal.of(@game, letter.writer, letter.moves)
 }
 
-// A writer who is turned down does the next best thing.
+// A writer who is agreed with is the player's friend. One who is turned down isn't, and does the
+// next best thing.
 pub fn Campaign.answer(edit self, agrees: Bool) {
   // Agreeing gives just the game that the letter showed.
   claim if agrees and old @proposal() is some(shown) { @game == shown.agreed }
@@ -268,7 +269,10 @@ pub fn Campaign.answer(edit self, agrees: Bool) {
     @carry_out(letter.writer, letter.moves)
   } else if planner.best_plan(@game, letter.writer) is some(plan) {
     // A letter that was saved under older rules can ask for work that's now free.
-    if planner.rehearse(@game, letter.writer, plan.moves)?.river == letter.agreed.river { return }
-    @carry_out(letter.writer, plan.moves)
+    is_what_was_refused =
+      planner.rehearse(@game, letter.writer, plan.moves)?.river == letter.agreed.river
+    if not is_what_was_refused { @carry_out(letter.writer, plan.moves) }
   }
+
+  @game = @game.with_friend(letter.writer, agrees)
 }

@@ -109,7 +109,7 @@ test "refusing an old letter stops its plan, even if that work is now free" {
   [:build(site, design, _)] = plan.moves else panic("not a build")
   expect not game.needs_consent(site, design)
   letter = Letter { writer: :crane, moves: [:build(site, design, [50, 0, 0, 0, 0])] }
-  var campaign = Campaign { ..Campaign(game, :keen), letter }
+  var campaign = Campaign { ..Campaign(game.with_friend(:crane, each(false, true)), :keen), letter }
   expect campaign.proposal() is not none
   campaign.answer(false)
   expect campaign.game == game and campaign.proposal() is none
@@ -173,4 +173,47 @@ test "a plan does just what its steps do one at a time, or else nothing" (seed: 
   } else {
     expect planned == Campaign { ..before, offended: by_hand.offended }
   }
+}
+
+test "your friends are just the rivals whose last letter you agreed to" {
+  (seed, rivalry) = each<(u32, Rivalry)>((1, :keen), (7, :ruthless))
+  var campaign = Campaign(opening.new_game(seed, :middle), rivalry)
+  var last_answers = Map<Miller, Bool>(), letters = 0
+  while not campaign.game.is_over() {
+    campaign.end_year()
+    agrees = letters % 2 == 1
+    if campaign.proposal() is some(letter) {
+      last_answers[letter.writer] = agrees
+      letters += 1
+    }
+
+    campaign.answer(agrees)
+    expect campaign.game.friends == Miller.all.filter(it => last_answers.get(it) == true)
+  }
+
+  expect letters >= 3
+}
+
+test "you can have several friends, a second letter adds nothing, and one refusal ends it" {
+  var campaign = Campaign(game_with([(0, :crane), (5, :you), (8, :pike)]), :keen)
+  for (writer, site, agrees, friends) in friendships {
+    campaign.letter = Letter { writer, moves: [:build(site, gristmill(site), [1, 0, 0, 0, 0])] }
+    campaign.answer(agrees)
+    expect campaign.game.friends == friends
+  }
+}
+
+const friendships: List<(Miller, Site, Bool, List<Miller>)> = [
+  (:pike, 8, true, [:pike]),
+  (:crane, 0, true, [:crane, :pike]),
+  (:pike, 8, true, [:crane, :pike]),
+  (:pike, 8, false, [:crane]),
+]
+
+test "a letter that's withdrawn neither makes a friend nor loses one" {
+  game = game_with([(4, :you), (5, :crane)]).with_friend(:crane, each(false, true))
+  letter = Letter { writer: :crane, moves: [:build(5, higher, [1, 0, 0, 0, 0])] }
+  var campaign = Campaign { ..Campaign(game, :keen), letter }
+  campaign.answer(each(false, true))
+  expect campaign.game == game
 }

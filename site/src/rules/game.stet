@@ -25,7 +25,10 @@ pub type Game {
   // Whether the player has switched each site's sluice for free this year, and not switched it
   // back.
   switched: Switches = no_switches,
+  // The rivals whose last letter the player agreed to.
+  pub readonly friends: List<Miller> = [],
 }
+  claim not @friends.has(:you)
   claim every site in 0..site_count {
     if @switched[site] {
       @river[site] is some(mill) and mill.owner == :you and mill.design.dam <= natural_fall(site)
@@ -65,6 +68,15 @@ pub fn Game.year(self) -> Year { @almanac[min(@turn, year_count - 1)] }
 pub fn Game.years_left(self) -> [Year] { @almanac[@turn..] }
 
 pub fn Game.purse(self, miller: Miller) -> Dollars { @cash[Int(miller)] }
+
+pub fn Game.is_friend(self, miller: Miller) -> Bool { @friends.has(miller) }
+
+pub fn Game.with_friend(self, rival: Miller, is_friend: Bool) -> Game {
+  require rival != :you
+
+  friends = Miller.all.filter(miller => if miller == rival { is_friend } else { @is_friend(miller) })
+  Game { ..self, friends }
+}
 
 // What a miller will earn from now to the end of the game, if nothing on the river changes.
 pub fn Game.prospects(self, miller: Miller) -> Int {

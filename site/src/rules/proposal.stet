@@ -12,7 +12,7 @@ pub data LostFall { site: Site, has: Int, loses: Int }
 pub type Proposal {
   pub readonly writer: Miller,
   pub readonly moves: List<Move>,
-  // The game as it would be if the player said yes.
+  // The game as it would be if the player said yes, which makes the writer their friend.
   pub readonly agreed: Game,
   // What the mills that they'd keep would lose, and all the earnings of any that they'd sell.
   pub readonly loss: Int,
@@ -67,7 +67,7 @@ pub fn Proposal.of(game: Game, writer: Miller, moves: [Move]) -> Proposal? {
   claim if result is some(letter) {
     letter.writer == writer
       and letter.moves == moves
-      and letter.agreed == planner.outcome(game, writer, moves)
+      and letter.agreed == planner.outcome(game, writer, moves)?.with_friend(writer, true)
       and letter.payment == letter.agreed.purse(:you) - game.purse(:you)
       and letter.loss
         == game.loss_to(:you, letter.agreed.river) + game.forgone(:you, letter.agreed.river)
@@ -92,7 +92,7 @@ pub fn Proposal.of(game: Game, writer: Miller, moves: [Move]) -> Proposal? {
   }
 
   if writer == :you { return none }
-  agreed = try planner.rehearse(game, writer, moves)
+  agreed = (try planner.rehearse(game, writer, moves)).with_friend(writer, true)
   sale = sale_of(game, agreed)
   loss = game.loss_to(:you, agreed.river)
   payment = agreed.purse(:you) - game.purse(:you)
