@@ -3,7 +3,7 @@ import test_tabs { BrowserTab, css, open_tab }
 import ./rules/campaign { Campaign }
 import ./rules/design { Design }
 import ./rules/game { Game }
-import ./rules/helpers { fair_game, gristmill }
+import ./rules/helpers { fair_game, first_campaign, gristmill }
 import ./rules/millers { Dollars, Miller }
 import ./rules/valley { Site }
 
@@ -13,11 +13,22 @@ pub fn open_game(owners: [(Site, Miller)], cash: Dollars = 10_000) -> BrowserTab
   open_saved(fair_game(owners.map(((site, owner)) => (site, owner, gristmill(site))), cash: cash))
 }
 
-pub fn open_saved(game: Game) -> BrowserTab {
+pub fn open_saved(game: Game) -> BrowserTab { open_campaign(Campaign(game, :keen)) }
+
+fn open_campaign(campaign: Campaign) -> BrowserTab {
   tab = open_tab("/")
-  tab.store(:local, "campaign", json.encode(Campaign(game, :keen)))
+  tab.store(:local, "campaign", json.encode(campaign))
   tab.reload()
   tab
+}
+
+// Opens the first game in a year that has a letter. You've refused those before it.
+pub fn open_letter_of(date: Int) -> BrowserTab { open_campaign(first_campaign(date)) }
+
+pub fn rewrite_save(tab: BrowserTab, from: Str, to: Str) {
+  expect saved_game(tab).contains(from)
+  tab.store(:local, "campaign", saved_game(tab).replace(from, to))
+  tab.reload()
 }
 
 pub fn text_of(tab: BrowserTab, selector: Str) -> Text { tab.texts(css(selector)).join(" | ") }
@@ -72,3 +83,6 @@ pub fn play_elsewhere(tab: BrowserTab, is_heard: Bool, steps: fn(BrowserTab)) {
 
 // The sites that the valley shows a plan for.
 pub fn planned_sites(tab: BrowserTab) -> Text { text_of(tab, ".plate:has(.has-plan) b") }
+
+// The millers whom the standings show as your friends.
+pub fn friends(tab: BrowserTab) -> Text { text_of(tab, "tbody tr:has(.badge) b") }

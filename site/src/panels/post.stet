@@ -44,6 +44,13 @@ pub view LetterPanel(letter: Proposal) {
           "Fall that you give up is hard to get back."
         }
       </p>
+      <p id="friendship">
+        if session.game.is_friend(letter.writer) {
+          "{letter.writer.title} is your friend. Agreeing would keep it so, and refusing would end that."
+        } else {
+          "Agreeing would make {letter.writer.title} your friend, who takes up to a fifth off what you pay them."
+        }
+      </p>
       <div class="row">
         <button class="primary" on.click={desk.answer(true)}>"Agree"</button>
         <button on.click={desk.answer(false)}>"Refuse"</button>

@@ -1,6 +1,8 @@
 import json
 import test_tabs { BrowserTab, open_tab }
-import ../helpers { open_game, open_saved, planned_sites, saved_game, text_of }
+import ../helpers {
+  friends, open_game, open_letter_of, open_saved, planned_sites, rewrite_save, saved_game, text_of,
+}
 import ../rules/campaign { Campaign, Letter }
 import ../rules/helpers as rule_helpers {
   below_thayer, fair_game, first_game, flour_mill, gristmill, ponding, thayers_giant,
@@ -287,4 +289,43 @@ test "the valley shows a letter in place of your plan, which is kept if you sell
   expect planned_sites(tab) == "Middle Ford"
   tab.click("Middle Ford")
   expect tab.is_checked("Clear Otter Leap") and tab.is_visible("Land and building")
+}
+
+test "a letter says that agreeing would make a friend, and then the standings show one" {
+  tab = open_letter_of(1844)
+  expect text_of(tab, "#letter-text").ends_with("I offer you $31.") and friends(tab) == ""
+  expect text_of(tab, "#friendship").starts_with("Agreeing would make Thayer your friend")
+  tab.click("Agree")
+  expect friends(tab) == "Thayer" and text_of(tab, "tbody .badge") == "Friend"
+}
+
+test "a friend is kept through a reload, a year and a refusal of another, but not a new game" {
+  tab = open_letter_of(1844)
+  tab.click("Agree")
+  tab.reload()
+  tab.click("End 1844")
+  expect text_of(tab, "#friendship").starts_with("Agreeing would make Pike your friend")
+  tab.click("Refuse")
+  expect friends(tab) == "Thayer"
+  tab.click("New game")
+  tab.click("Begin")
+  expect friends(tab) == ""
+}
+
+test "a friend's letter has the same figures, and says that refusing would end the friendship" {
+  tab = open_letter_of(1848)
+  figures = text_of(tab, "#letter-text, .slip dd")
+  rewrite_save(tab, `"friends":[]`, `"friends":["thayer"]`)
+  expect text_of(tab, "#letter-text, .slip dd") == figures and friends(tab) == "Thayer"
+  expect text_of(tab, "#friendship")
+    == "Thayer is your friend. Agreeing would keep it so, and refusing would end that."
+  tab.click("Refuse")
+  expect friends(tab) == ""
+}
+
+test "a save from before there were friends has none" {
+  tab = open_letter_of(1844)
+  tab.click("Agree")
+  rewrite_save(tab, `,"friends":["thayer"]`, "")
+  expect friends(tab) == "" and text_of(tab, "#cash") == "$4,862"
 }

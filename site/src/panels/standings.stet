@@ -9,7 +9,7 @@ import ../rules/river { setting }
 import ../rules/valley { all_sites }
 import ../session
 
-pub data Standing { miller: Text, title: Text, fall: Int, income: Int, fortune: Int }
+pub data Standing { miller: Text, title: Text, is_friend: Bool, fall: Int, income: Int, fortune: Int }
 pub Standing is Fields
 
 fn standing_of(miller: Miller) -> Standing {
@@ -18,6 +18,7 @@ fn standing_of(miller: Miller) -> Standing {
   Standing {
     miller: miller.name,
     title: miller.title,
+    is_friend: game.is_friend(miller),
     fall: sites.sum(site => setting(game.river, site).fall),
     income: income(session.outputs, miller, game.year()),
     fortune: game.fortune(miller),
@@ -43,9 +44,10 @@ pub view Standings() {
     <data_table.Table table={@table} label="The millers" cards={false}>
       view cell(row, field) {
         match field {
-          "title" => <b class="named miller-{Miller.from_name(row.miller)?.name else "none"}">
-            {row.title}
-          </b>
+          "title" => {
+            <b class="named miller-{Miller.from_name(row.miller)?.name else "none"}">{row.title}</b>
+            if row.is_friend { " " <span class="badge success">"Friend"</span> }
+          }
           "fall" => "{row.fall} ft"
           "income" => "{dollars(row.income)}"
           else => "{dollars(row.fortune)}"

@@ -72,6 +72,17 @@ pub fn first_game(date: Int, cash: Dollars = 100_000) -> Game {
   rewritten(game, `"cash":[` + "{game.purse(:you)},", `"cash":[` + "{cash},")
 }
 
+// The game that a first visit opens, as a later year begins. You've refused every letter before it.
+pub fn first_campaign(date: Int) -> Campaign {
+  var campaign = Campaign(opening.new_game(1, :middle), :keen)
+  while campaign.game.date() < date {
+    campaign.answer(false)
+    campaign.end_year()
+  }
+
+  campaign
+}
+
 // A game as it would open if its save had been edited.
 pub fn rewritten(game: Game, from: Str, to: Str) -> Game {
   saved = json.encode(game)
