@@ -25,6 +25,20 @@ fn open_campaign(campaign: Campaign) -> BrowserTab {
 // Opens the first game in a year that has a letter. You've refused those before it.
 pub fn open_letter_of(date: Int) -> BrowserTab { open_campaign(first_campaign(date)) }
 
+// Agrees to the first game's letter of a year, and then gives you this much cash.
+pub fn agree_in(date: Int, cash: Dollars = 30_000) -> BrowserTab {
+  tab = open_letter_of(date)
+  tab.click("Agree")
+  rewrite_save(tab, `"cash":[` + "{game_in(tab).purse(:you)},", `"cash":[` + "{cash},")
+  tab
+}
+
+// The button that would buy a rival's mill by itself.
+pub fn terms_for(tab: BrowserTab, site: Str) -> Text {
+  tab.click(site)
+  text_of(tab, ".slip button.primary")
+}
+
 pub fn rewrite_save(tab: BrowserTab, from: Str, to: Str) {
   expect saved_game(tab).contains(from)
   tab.store(:local, "campaign", saved_game(tab).replace(from, to))

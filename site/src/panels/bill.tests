@@ -1,5 +1,8 @@
 import test_tabs { BrowserTab, css, open_tab }
-import ../helpers { asks, bill, choose, draw, open_game, open_saved, switch_sluice, text_of }
+import ../helpers {
+  agree_in, asks, bill, choose, draw, friends, game_in, open_game, open_saved, switch_sluice,
+  text_of,
+}
 import ../rules/helpers as rule_helpers { first_game, giant }
 
 with test_tabs
@@ -173,4 +176,23 @@ test "the year is given just if you can't pay what's asked, though you could sti
   tab.type("Height of the dam", "8")
   expect text_of(tab, "#first-chance").contains("first pay what's asked in 1831") == (cash == 2509)
   expect tab.count(css("#first-chance")) == 2510 - cash and not tab.is_disabled("Make an offer…")
+}
+
+test "a plan buys a friend's mill at a friend's price, and Undo keeps the friend" {
+  tab = agree_in(1844)
+  draw(tab, giant(24, :turbine), marks: ["Otter Leap", "Middle Ford"])
+  expect bill(tab)[..2] == ["Buy Middle Ford: $4,944", "Buy Otter Leap: $11,010"]
+  expect bill(tab).has("Total: $24,856") and bill(tab).has("Your fortune in 1850: +$16,003")
+  tab.click("Carry out the plan")
+  expect text_of(tab, "#cash") == "$5,144" and game_in(tab).purse(:thayer) == 16_437
+  tab.click("Undo")
+  expect text_of(tab, "#cash") == "$30,000" and friends(tab) == "Thayer"
+}
+
+test "what you lack, and the first year in which you could pay, are at a friend's price" {
+  tab = agree_in(1844, cash: 4862)
+  tab.click("Raven Gorge")
+  tab.click("Draw a plan here")
+  expect tab.is_visible("You need $5,641 more.")
+  expect text_of(tab, "#first-chance").ends_with("in 1848. Your fortune would change by +$1,241.")
 }

@@ -51,7 +51,9 @@ pub view RivalMill(made: Output) {
   live game = session.game
   live owner = made.mill.owner
   live price = @game.price_to(:you, desk.site)
-  live is_put_back = @price > @game.buyout_price(desk.site)
+  live full_price = @game.full_price_to(:you, desk.site)
+  live taken_off = @full_price - @price
+  live is_put_back = @full_price > @game.buyout_price(desk.site)
   live reckoned = if @is_put_back { @game.unswitched() } else { @game }
   live worth = made.mill.design.worth(desk.site)
   live lacking = @price - @game.purse(:you)
@@ -66,6 +68,12 @@ pub view RivalMill(made: Output) {
         "“I could spare it, for what it's worth and up to {years_purchase} years of its earnings.”"
       }
     </p>
+    if @game.is_friend(@owner) {
+      <p id="favor">
+        "As your friend, {@owner.title} has taken off {dollars(@taken_off)}."
+        if @price == @worth { " Even a friend won't sell a mill for less than it's worth." }
+      </p>
+    }
     <p class="muted">
       "Once it's yours, you can run it, or pull it down and let a dam below take its fall."
     </p>
@@ -73,7 +81,10 @@ pub view RivalMill(made: Output) {
   <div class="slip">
     <dl class="figures-list" id="price">
       <div><dt>"Land and buildings"</dt><dd>{dollars(@worth)}</dd></div>
-      <div><dt>"Earnings given up"</dt><dd>{dollars(@price - @worth)}</dd></div>
+      <div><dt>"Earnings given up"</dt><dd>{dollars(@full_price - @worth)}</dd></div>
+      if @taken_off > 0 {
+        <div><dt>"Off for a friend"</dt><dd>{dollars(-@taken_off)}</dd></div>
+      }
       <Outcome gain={made.earnings_over(@game.years_left()) + @worth - @price}/>
     </dl>
     if @is_put_back { <PutBack figure="This" sites={@game.switched_sites()}/> }

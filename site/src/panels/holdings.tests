@@ -1,8 +1,10 @@
 import test_tabs { BrowserTab, open_tab }
 import ../helpers {
-  bill, draw, game_in, open_game, open_saved, planned_sites, saved_game, switch_sluice, text_of,
+  agree_in, bill, draw, game_in, open_game, open_saved, planned_sites, saved_game, switch_sluice,
+  terms_for, text_of,
 }
-import ../rules/helpers as rule_helpers { first_game, giant }
+import ../rules/design { Design }
+import ../rules/helpers as rule_helpers { fair_game, first_game, giant, gristmill }
 
 with test_tabs
 
@@ -65,11 +67,6 @@ test "two tabs play the same game, and neither can undo the other's move" {
   expect not other.is_visible("Buy the site and build")
   other.click("Pull it down, and get $380")
   expect text_of(tab, "#cash") == "$9,620" and tab.is_disabled("Undo")
-}
-
-fn terms_for(tab: BrowserTab, site: Str) -> Text {
-  tab.click(site)
-  text_of(tab, ".slip button.primary")
 }
 
 fn pond_heron_bend_in_1832() -> BrowserTab {
@@ -207,4 +204,36 @@ test "a double click on Discard doesn't buy the mill whose terms take the plan's
   tab.type("Height of the dam", "5")
   tab.double_click("Discard")
   expect text_of(tab, "#cash") == "$10,000" and tab.is_visible("Buy Crane out for $4,720")
+}
+
+test "a friend takes a fifth off their mill, and nobody else does" {
+  tab = agree_in(1844)
+  expect terms_for(tab, "Middle Ford") == "Buy Pike out for $4,944" and text_of(tab, "#favor") == ""
+  expect terms_for(tab, "Raven Gorge") == "Buy Thayer out for $10,503"
+  expect text_of(tab, "#favor") == "As your friend, Thayer has taken off $2,625."
+  tab.click("Buy Thayer out for $10,503")
+  expect text_of(tab, "#cash") == "$19,497" and game_in(tab).purse(:thayer) == 15_930
+  expect saved_game(tab).contains("At Raven Gorge, you bought Thayer out for $10,503.")
+}
+
+test "a friend's terms add up, and never come to less than the mill is worth" {
+  // The mill is worth $380. It earns $217 a year as a gristmill, and nothing with looms.
+  idle = Design { ..gristmill(4), works: :woolen_mill }
+  worth = dollars(idle.worth(4))
+  (design, figures, favor) = each(
+    (gristmill(4), "$380 | $4,340 | −$944 | +$944", "$944."),
+    (idle, "{worth} | $0 | $0", "$0. Even a friend won't sell a mill for less than it's worth."),
+  )
+  tab = open_saved(fair_game([(4, :crane, design)]).with_friend(:crane, true))
+  tab.click("Middle Ford")
+  expect text_of(tab, "#price dd") == figures
+  expect text_of(tab, "#favor") == "As your friend, Crane has taken off {favor}"
+}
+
+test "a friend's fifth comes off the price with your free switch put back, and both are told of" {
+  tab = open_saved(first_game(1832).with_friend(:pike, true))
+  switch_sluice(tab)
+  expect terms_for(tab, "Middle Ford") == "Buy Pike out for $9,375"
+  expect text_of(tab, "#favor") == "As your friend, Pike has taken off $2,343."
+  expect text_of(tab, ".put-back").starts_with("This counts Heron Bend's sluice as it was")
 }

@@ -1,7 +1,8 @@
 import json
 import test_tabs { BrowserTab, open_tab }
 import ../helpers {
-  friends, open_game, open_letter_of, open_saved, planned_sites, rewrite_save, saved_game, text_of,
+  friends, open_game, open_letter_of, open_saved, planned_sites, rewrite_save, saved_game,
+  terms_for, text_of,
 }
 import ../rules/campaign { Campaign, Letter }
 import ../rules/helpers as rule_helpers {
@@ -306,7 +307,7 @@ test "a friend is kept through a reload, a year and a refusal of another, but no
   tab.click("End 1844")
   expect text_of(tab, "#friendship").starts_with("Agreeing would make Pike your friend")
   tab.click("Refuse")
-  expect friends(tab) == "Thayer"
+  expect friends(tab) == "Thayer" and terms_for(tab, "Raven Gorge") == "Buy Thayer out for $9,413"
   tab.click("New game")
   tab.click("Begin")
   expect friends(tab) == ""
@@ -320,7 +321,7 @@ test "a friend's letter has the same figures, and says that refusing would end t
   expect text_of(tab, "#friendship")
     == "Thayer is your friend. Agreeing would keep it so, and refusing would end that."
   tab.click("Refuse")
-  expect friends(tab) == ""
+  expect friends(tab) == "" and terms_for(tab, "Raven Gorge") == "Buy Thayer out for $6,209"
 }
 
 test "a save from before there were friends has none" {
@@ -328,4 +329,5 @@ test "a save from before there were friends has none" {
   tab.click("Agree")
   rewrite_save(tab, `,"friends":["thayer"]`, "")
   expect friends(tab) == "" and text_of(tab, "#cash") == "$4,862"
+  expect terms_for(tab, "Raven Gorge") == "Buy Thayer out for $13,128"
 }

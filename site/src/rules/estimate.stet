@@ -14,7 +14,7 @@ import ./valley { Site, site_count }
 pub data Line {
   step: Move,
   price: Int,
-  // Whether the price is larger with the player's free switches put back.
+  // Whether the full price is larger with the player's free switches put back.
   is_put_back: Bool = false,
 }
 
@@ -49,11 +49,9 @@ fn price_step(game: Game, step: Move) -> (Line, Game) {
   match step {
     :buy_out(site) => {
       price = game.price_to(:you, site)
+      is_put_back = game.full_price_to(:you, site) > game.buyout_price(site)
       bought = game.river[site].map(mill => Mill { ..mill, owner: :you })
-      (
-        Line { step, price, is_put_back: price > game.buyout_price(site) },
-        game.supposing(site, bought),
-      )
+      (Line { step, price, is_put_back }, game.supposing(site, bought))
     }
     :pull_down(site) => {
       worth: Int = game.river[site]?.design.worth(site) else 0

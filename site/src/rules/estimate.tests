@@ -58,6 +58,13 @@ test "a free switch is put back for a plan, unless the plan pulls its mill down 
   expect cleared.lines.any(line => line.is_put_back) and cleared.put_back.is_empty()
 }
 
+test "a friend's fifth comes off a line after its free switch is put back" {
+  var game = first_game(1832).with_friend(:pike, true)
+  game.play(:you, :build(5, ponding(gristmill(5)), no_payments))
+  expect Estimate(game, heron_woolen).lines[0]
+    == Line { step: :buy_out(4), price: 9375, is_put_back: true }
+}
+
 test "the first year in which a plan could be paid for has that year's prices" {
   expect first_chance(first_game(1834, cash: 10_000), heron_woolen)
     == Prospect { date: 1839, gain: 9108 }

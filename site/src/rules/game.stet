@@ -71,11 +71,25 @@ pub fn Game.purse(self, miller: Miller) -> Dollars { @cash[Int(miller)] }
 
 pub fn Game.is_friend(self, miller: Miller) -> Bool { @friends.has(miller) }
 
-pub fn Game.with_friend(self, rival: Miller, is_friend: Bool) -> Game {
+pub fn Game.with_friend(take self, rival: Miller, is_friend: Bool) -> Game {
   require rival != :you
 
-  friends = Miller.all.filter(miller => if miller == rival { is_friend } else { @is_friend(miller) })
-  Game { ..self, friends }
+  @friends = Miller.all.filter(it => if it == rival { is_friend } else { @is_friend(it) })
+  self
+}
+
+// What a payer has to give in place of `figure`. The player's friend takes a fifth off it, but
+// won't go below `least`.
+fn Game.after_favor(
+  self,
+  payer: Miller,
+  payee: Miller,
+  figure: Dollars,
+  least: Dollars,
+) -> Dollars {
+  proved require least <= figure
+
+  if payer == :you and @is_friend(payee) { max(least, figure - figure / 5) } else { figure }
 }
 
 // What a miller will earn from now to the end of the game, if nothing on the river changes.
@@ -323,14 +337,21 @@ pub fn Game.buyout_price(self, site: Site) -> Dollars {
   made.mill.design.worth(site) + made.earnings_over(left[..years])
 }
 
-// What a buyer pays for a mill, which is reckoned twice for the player.
-pub fn Game.price_to(self, buyer: Miller, site: Site) -> Dollars {
+// A mill's price before a friend takes anything off. It's reckoned twice for the player.
+pub fn Game.full_price_to(self, buyer: Miller, site: Site) -> Dollars {
   spec now = @price_at(site, outputs(@river))
   spec put_back = @unswitched().price_at(site, outputs(@unswitched().river))
   claim result == (if buyer == :you { max(now, put_back) } else { now })
 
   as_it_stands = @buyout_price(site)
   if buyer == :you { max(as_it_stands, @unswitched().buyout_price(site)) } else { as_it_stands }
+}
+
+// What a buyer pays for a mill. Even a friend wants its worth, which pulling it down would fetch.
+pub fn Game.price_to(self, buyer: Miller, site: Site) -> Dollars {
+  full = @full_price_to(buyer, site)
+  mill = @river[site] else return full
+  @after_favor(buyer, mill.owner, full, mill.design.worth(site))
 }
 
 spec fn Game.is_open_to(self, site: Site, mill: Mill, compensation: Int) -> Bool {
