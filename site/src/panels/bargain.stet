@@ -3,6 +3,7 @@ import widgets/dialog
 import ../rules/almanac { final_year }
 import ../rules/chronicle { dollars }
 import ../rules/estimate { Estimate }
+import ../rules/game { full_ask }
 import ../rules/millers { Amounts, Dollars, Miller }
 import ../rules/valley { Site }
 import ./bill { PutBack }
@@ -43,9 +44,14 @@ pub view Bargain(estimate: Estimate, purse: Int, on.offer: Amounts, on.close) {
 }
 
 view Offer(rival: Miller, loss: Dollars, ask: Dollars, put_back: List<Site>, edit offer: Dollars) {
+  live taken_off = full_ask(loss) - ask
+
   <div class="offer miller-{rival.name}">
     <p><b class="named">{rival.full_name}</b>" {rival.temper}."</p>
     <p class="terms">"Would lose {dollars(loss)} by {final_year}, and asks {dollars(ask)}."</p>
+    if @taken_off > 0 {
+      <p class="favor">"As your friend, {rival.title} has taken off {dollars(@taken_off)}."</p>
+    }
     if not put_back.is_empty() { <PutBack figure="This" sites={put_back}/> }
     <div class="amount">
       <input

@@ -1,5 +1,5 @@
 import test_tabs { BrowserTab, open_tab }
-import ../helpers { asks, choose, open_game, open_saved, text_of }
+import ../helpers { agree_in, asks, bill, choose, friends, open_game, open_saved, text_of }
 import ../rules/helpers as rule_helpers { fair_game, first_game, flour_mill, gristmill }
 import ../rules/millers { Dollars }
 
@@ -132,4 +132,28 @@ test "lowering a tall pond as it's opened is free only at the natural fall" {
   expect asks(tab) == "Crane asks | $2,736 | Pike asks | $2,646 | Lyman asks | $5,787"
   tab.type("Height of the dam", "6")
   expect asks(tab) == "" and tab.is_visible("Build it")
+}
+
+test "a friend asks and takes a fifth less, and one who is offended is still a friend" {
+  tab = agree_in(1845)
+  tab.type("Height of the dam", "7")
+  expect asks(tab) == "Pike asks | $1,115" and bill(tab).has("Total: $1,180")
+  tab.click("Make an offer…")
+  expect text_of(tab, ".terms, .favor")
+    == "Would lose $929 by 1850, and asks $1,115. | As your friend, Pike has taken off $278."
+  (offer, cash) = each((1018, "$28,917"), (1017, "$30,000"))
+  tab.type("Offer to Pike", "{offer}")
+  tab.click("Offer and build")
+  expect text_of(tab, "#cash") == cash and friends(tab) == "Pike"
+  expect tab.is_visible("Pike won't hear another offer this year.") == (offer == 1017)
+}
+
+test "of two neighbors who are owed, only the friend takes anything off" {
+  tab = open_saved(first_game(1834).with_friend(:thayer, true))
+  tab.type("Height of the dam", "14")
+  choose(tab, "Flour mill")
+  tab.click("Pond the night's water")
+  expect asks(tab) == "Thayer asks | $9,936 | Pike asks | $16,644"
+  tab.click("Make an offer…")
+  expect text_of(tab, ".favor") == "As your friend, Thayer has taken off $2,484."
 }

@@ -104,3 +104,12 @@ test "a plan that only clears your own mill builds nothing, and pays you" {
   expect text_of(tab, "#cash, .chronicle li")
     == "$380 | 1830 At Middle Ford, you pulled down the mill."
 }
+
+test "the figure beside each mark is at a friend's prices" {
+  tab = open_saved(first_game(1834).with_friend(:pike, true))
+  draw(tab, giant(18))
+
+  // Pike takes $3,328 off his ask. He'd take $3,061 off it with Otter Leap cleared, or $2,395 off
+  // Middle Ford. So the $10,879 and $5,548 of a stranger fall by $267 and $933.
+  expect text_of(tab, ".mark small") == "+$10,612 if cleared | +$4,615 if cleared"
+}

@@ -217,3 +217,16 @@ test "a letter that's withdrawn neither makes a friend nor loses one" {
   campaign.answer(each(false, true))
   expect campaign.game == game
 }
+
+test "the rivals make the same moves, and write the same letters, whoever your friends are" {
+  var plain = Campaign(opening.new_game(each(1, 7), :middle), :ruthless), friendly = copy plain
+  while not plain.game.is_over() {
+    for rival in millers.rivals() { friendly.game = friendly.game.with_friend(rival, true) }
+    plain.end_year()
+    friendly.end_year()
+    expect friendly.letter == plain.letter
+    plain.answer(false)
+    friendly.answer(false)
+    expect friendly.entries == plain.entries and friendly.game.cash == plain.game.cash
+  }
+}

@@ -1,9 +1,7 @@
 // What a plan would mean for the player, worked out before they commit to it.
 import ./almanac
 import ./earnings { income, outputs }
-import ./game {
-  Game, Move, asking_price, like_games_have_like_prices, river_and_sluices_make_games_alike,
-}
+import ./game { Game, Move, like_games_have_like_prices, river_and_sluices_make_games_alike }
 import ./millers { Amounts, Dollars, Miller, no_payments }
 import ./planner { outcome }
 import ./river { Mill, with_mill }
@@ -206,7 +204,7 @@ proof fn the_asks_are_enough(real: Game, cleared: Game, plan: SitePlan, asks: Am
 
   require real.is_like(cleared), is_lawful(cleared, plan)
   require cleared.river[plan.site] is none or cleared.river[plan.site]?.owner == :you
-  require asks == cleared.damages(plan.site, mill).map(asking_price)
+  require asks == cleared.asks(cleared.damages(plan.site, mill))
   require cleared.cost_of(plan.site, plan.design) + asks.sum() <= real.purse(:you)
 
   claim real.allows(:you, :build(plan.site, plan.design, asks))
@@ -248,7 +246,7 @@ pub fn Estimate.new(game: Game, plan: SitePlan) -> Estimate {
   building: Dollars? = if builds { cleared.cost_of(site, plan.design) } else { none }
   losses = if builds { cleared.damages(site, mill) } else { no_payments }
   as_it_stands = cleared.losses(site, mill)
-  asks: Amounts = losses.map(asking_price)
+  asks = cleared.asks(losses)
   total = lines.sum(line => line.price) + (building else 0) + asks.sum()
   finished = cleared.supposing(site, mill)
   gain = finished.outlook(:you) - game.outlook(:you) - total

@@ -95,10 +95,15 @@ fn by_hand(take game: Game, plan: SitePlan) -> Game? {
 
   if game.river[plan.site]?.design == plan.design { return game }
   losses = game.damages(plan.site, Mill { owner: :you, design: plan.design })
-  rehearse(game, :you, [:build(plan.site, plan.design, losses.map(loss => loss + loss / 2))])
+  asks: Amounts = Miller.all.map(neighbor => {
+    ask = losses[Int(neighbor)] + losses[Int(neighbor)] / 2
+    if game.friends.has(neighbor) { ask - ask / 5 } else { ask }
+  })
+
+  rehearse(game, :you, [:build(plan.site, plan.design, asks)])
 }
 
-// A crowded river, on which you've switched some of your sluices this year.
+// A crowded river, on which you've switched some of your sluices this year, and may have friends.
 fn game_under_way(seed: u32, cash: Dollars) -> Game {
   var game = crowded_game(seed, cash: cash), rng = random.new(seed)
   for site in all_sites {
@@ -109,6 +114,7 @@ fn game_under_way(seed: u32, cash: Dollars) -> Game {
     }
   }
 
+  for rival in millers.rivals() { game = game.with_friend(rival, rng.below(2) == 0) }
   game
 }
 
@@ -155,4 +161,19 @@ test "each line of a bill is what its step takes from your purse" (seed: u32, ot
   }
 
   expect (estimate.building else 0) == game.cost_of(plan.site, plan.design)
+}
+
+test "friends never raise a plan's bill, or take more than a fifth off what they're paid" (
+  seed: u32,
+  other: u32,
+) {
+  game = game_under_way(seed, 0)
+  var friendless = copy game
+  for rival in game.friends { friendless = friendless.with_friend(rival, false) }
+  plan = likely_plan(game, other)
+  (bill, full) = (Estimate(game, plan), Estimate(friendless, plan))
+  expect bill.lines.map(line => line.step) == full.lines.map(line => line.step)
+  expect bill.losses == full.losses and bill.building == full.building
+  expect 0 <= full.total() - bill.total() <= (full.purchases() + full.asks.sum()) / 5
+  expect bill.gain - full.gain == full.total() - bill.total()
 }

@@ -284,17 +284,28 @@ pub fn Game.damages(self, site: Site, mill: Mill) -> Amounts {
   Miller.all.map(neighbor => max(as_it_stands[Int(neighbor)], put_back[Int(neighbor)]))
 }
 
-// What a neighbor asks for a loss. They always accept this, and may settle for less.
-pub fn asking_price(loss: Dollars) -> Dollars { loss + loss / 2 }
+// What a neighbor asks for a loss, before a friend takes anything off.
+pub fn full_ask(loss: Dollars) -> Dollars { loss + loss / 2 }
 
-// The least that a neighbor will accept for a loss this year, which the page keeps secret.
-pub fn Game.settling_price(self, neighbor: Miller, loss: Dollars) -> Dollars {
-  claim loss <= result <= asking_price(loss) <= loss + loss / 2
+// What a neighbor asks of a builder for a loss. They always accept this, and may settle for less.
+pub fn Game.asking_price(self, builder: Miller, neighbor: Miller, loss: Dollars) -> Dollars {
+  @after_favor(builder, neighbor, full_ask(loss), loss)
+}
+
+// The least that a neighbor will accept for a loss this year, which the page keeps secret. Even a
+// friend wants the whole loss.
+pub fn Game.settling_price(self, builder: Miller, neighbor: Miller, loss: Dollars) -> Dollars {
+  claim loss <= result <= @asking_price(builder, neighbor, loss) <= loss + loss / 2
   claim if neighbor == :you { result == loss + loss / 4 }
 
   mood = ((@seed +% u32(@turn * miller_count + Int(neighbor))) *% 2_654_435_761) >> 16
   margin = neighbor.least_margin + mood % (neighbor.most_margin - neighbor.least_margin + 1)
-  loss + loss * margin / 100
+  @after_favor(builder, neighbor, loss + loss * margin / 100, loss)
+}
+
+// What each neighbor asks of the player for their loss.
+pub fn Game.asks(self, losses: Amounts) -> Amounts {
+  Miller.all.map(neighbor => @asking_price(:you, neighbor, losses[Int(neighbor)]))
 }
 
 spec fn Game.earns_most(self, site: Site, made: Outputs) -> Bool {
@@ -364,7 +375,7 @@ spec fn Game.is_open_to(self, site: Site, mill: Mill, compensation: Int) -> Bool
 spec fn Game.may_build(self, site: Site, mill: Mill, payments: Amounts) -> Bool {
   losses = @damages(site, mill)
   @is_open_to(site, mill, payments.sum()) and every neighbor: Miller {
-    payments[Int(neighbor)] >= @settling_price(neighbor, losses[Int(neighbor)])
+    payments[Int(neighbor)] >= @settling_price(mill.owner, neighbor, losses[Int(neighbor)])
   }
 }
 
@@ -474,8 +485,11 @@ pub fn Game.play(edit self, miller: Miller, move: Move) {
   claim if fails { identical(self, old self) }
   claim if fails :declined(neighbor) {
     move is :build(site, design, payments)
-      and payments[Int(neighbor)]
-        < @settling_price(neighbor, @damages(site, Mill { owner: miller, design })[Int(neighbor)])
+      and payments[Int(neighbor)] < @settling_price(
+        miller,
+        neighbor,
+        @damages(site, Mill { owner: miller, design })[Int(neighbor)],
+      )
   }
 
   claim @seed == old @seed and @almanac == old @almanac and @turn == old @turn
@@ -549,7 +563,8 @@ pub proof fn no_free_switch_saves_money(game: Game, site: Site, design: Design, 
   spec plain_loss = plain.damages(site, Mill { owner: :you, design })[Int(neighbor)]
   claim game.price_to(:you, site) >= plain.price_to(:you, site)
   claim loss >= plain_loss
-  claim game.settling_price(neighbor, loss) >= plain.settling_price(neighbor, plain_loss)
+  claim game.settling_price(:you, neighbor, loss)
+    >= plain.settling_price(:you, neighbor, plain_loss)
 
   prove plain.needs_consent(site, design) == game.needs_consent(site, design)
   prove plain.unswitched() == plain
@@ -599,7 +614,7 @@ fn Game.build(edit self, site: Site, mill: Mill, payments: Amounts) {
   if @obstacle(site, mill, payments.sum()) is some(refusal) { fail refusal }
   losses = @damages(site, mill)
   for neighbor in Miller.all {
-    if payments[Int(neighbor)] < @settling_price(neighbor, losses[Int(neighbor)]) {
+    if payments[Int(neighbor)] < @settling_price(mill.owner, neighbor, losses[Int(neighbor)]) {
       fail Refusal.declined(neighbor)
     }
   }

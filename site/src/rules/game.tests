@@ -16,7 +16,7 @@ fn final_purse(take game: Game, miller: Miller) -> Int {
 test "a neighbor refuses a dollar too little, and is then paid in full" {
   var game = neighbors()
   loss = game.damages(5, Mill { owner: :you, design: higher })[1]
-  price = game.settling_price(:crane, loss)
+  price = game.settling_price(:you, :crane, loss)
   expect price > loss > 1000
   expect game.play(:you, :build(5, higher, [0, price - 1, 0, 0, 0])) fails Refusal.declined(:crane)
   expect game.play(:you, :build(5, higher, [0, 0, price, 0, 0])) fails Refusal.declined(:crane)
@@ -134,7 +134,7 @@ fn move_on_both(edit game: Game, edit unswitched: River, edit rng: random.Rng) {
 
     ponded = unswitched[site]?.design.ponds_at_night else false
     ponds_at_night = if game.needs_consent(site, design) { design.ponds_at_night } else { ponded }
-    asks = game.damages(site, Mill { owner: :you, design }).map(asking_price)
+    asks = game.asks(game.damages(site, Mill { owner: :you, design }))
     game.play(:you, :build(site, design, asks))
     unswitched[site] = Mill { owner: :you, design: Design { ..design, ponds_at_night } }
   }
@@ -180,4 +180,13 @@ test "buying a friend's mill and pulling it down never makes money" {
   game.play(:you, :buy_out(4))
   game.play(:you, :pull_down(4))
   expect (game.purse(:you), game.purse(:crane)) == (10_000, 11_480)
+}
+
+test "a friend who would settle for little still won't take less than their loss" {
+  // Lyman never holds out for more than 15%, so a fifth off would always leave her short.
+  var game = game_with([(4, :lyman), (5, :you)]).with_friend(:lyman, true)
+  loss = game.damages(5, Mill { owner: :you, design: higher })[Int(Miller.lyman)]
+  expect game.play(:you, :build(5, higher, [0, 0, 0, 0, loss - 1])) fails Refusal.declined(:lyman)
+  game.play(:you, :build(5, higher, [0, 0, 0, 0, loss]))
+  expect final_purse(game, :lyman) == final_purse(game_with([(4, :lyman), (5, :you)]), :lyman)
 }

@@ -203,7 +203,7 @@ fn settlement(game: Game, cleared: Game, site: Site, mill: Mill) -> Amounts {
     losses[Int(Miller.you)] = max(losses[Int(Miller.you)], whole_loss)
   }
 
-  Miller.all.map(neighbor => game.settling_price(neighbor, losses[Int(neighbor)]))
+  Miller.all.map(neighbor => game.settling_price(mill.owner, neighbor, losses[Int(neighbor)]))
 }
 
 // The most profitable machinery to put behind `mill`'s dam.

@@ -99,7 +99,7 @@ pub fn Proposal.of(game: Game, writer: Miller, moves: [Move]) -> Proposal? {
   needs_consent =
     moves.any(it => it is :build(site, design, _) and game.needs_consent(site, design))
   is_just_a_buyout = sale.mills > 0 and not needs_consent
-  damages = if is_just_a_buyout { 0 } else { game.settling_price(:you, loss) }
+  damages = if is_just_a_buyout { 0 } else { game.settling_price(writer, :you, loss) }
   if payment < sale.price + damages { return none }
   proof only_what_is_sold_is_lost(game, agreed)
   Proposal {
