@@ -9,7 +9,15 @@ import ../rules/river { setting }
 import ../rules/valley { all_sites }
 import ../session
 
-pub data Standing { miller: Text, title: Text, is_friend: Bool, fall: Int, income: Int, fortune: Int }
+pub data Standing {
+  miller: Text,
+  title: Text,
+  is_friend: Bool,
+  fall: Int,
+  income: Int,
+  fortune: Int,
+}
+
 pub Standing is Fields
 
 fn standing_of(miller: Miller) -> Standing {

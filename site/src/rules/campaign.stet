@@ -39,6 +39,8 @@ pub type Campaign {
   claim every method except [end_year] {
     every neighbor in old @offended { @offended.has(neighbor) }
   }
+  // Only an answer makes a friend, or loses one.
+  claim every method except [answer] { @game.friends == old @game.friends }
 
 pub Campaign is Json
 
@@ -256,6 +258,14 @@ pub fn Campaign.proposal(self) -> Proposal? {
 pub fn Campaign.answer(edit self, agrees: Bool) {
   // Agreeing gives just the game that the letter showed.
   claim if agrees and old @proposal() is some(shown) { @game == shown.agreed }
+
+  // The writer is a friend just if the player agrees, and every other friendship stays as it was.
+  claim if old @proposal() is some(shown) {
+    every miller: Miller {
+      @game.is_friend(miller)
+        == (if miller == shown.writer { agrees } else { old @game.is_friend(miller) })
+    }
+  }
 
   // A letter is answered once, and one that's withdrawn isn't answered at all.
   claim if old @proposal() is none { identical(self, old self) } else { @letter is none }

@@ -73,6 +73,10 @@ pub fn Game.is_friend(self, miller: Miller) -> Bool { @friends.has(miller) }
 
 pub fn Game.with_friend(take self, rival: Miller, is_friend: Bool) -> Game {
   require rival != :you
+  claim identical(result, Game { ..old self, friends: result.friends })
+  claim every miller: Miller {
+    result.is_friend(miller) == (if miller == rival { is_friend } else { old @is_friend(miller) })
+  }
 
   @friends = Miller.all.filter(it => if it == rival { is_friend } else { @is_friend(it) })
   self
@@ -156,7 +160,7 @@ fn Game.would_pond(self, site: Site) -> Bool { is_ponding(@river[site]) != @swit
 // larger of what's due here and there, so that they can't starve a neighbor just while paying them.
 pub fn Game.unswitched(self) -> Game {
   claim result.seed == @seed and result.almanac == @almanac and result.turn == @turn
-  claim result.cash == @cash and result.switched == no_switches
+  claim result.cash == @cash and result.switched == no_switches and result.friends == @friends
   claim every site in 0..site_count {
     match @river[site] {
       some(mill) => result.river[site] == with_sluice(mill, @would_pond(site))
@@ -176,6 +180,7 @@ pub fn Game.unswitched(self) -> Game {
 pub fn Game.supposing(take self, site: Site, standing: Mill?) -> Game {
   claim result.seed == old @seed and result.almanac == old @almanac and result.turn == old @turn
   claim result.cash == old @cash and result.river == with_mill(old @river, site, standing)
+  claim result.friends == old @friends
   claim every other in 0..site_count {
     result.would_pond(other)
       == (if other == site { is_ponding(standing) } else { (old self).would_pond(other) })
@@ -191,6 +196,7 @@ pub spec fn Game.is_like(self, other: Game) -> Bool { Game { ..self, cash: other
 
 pub proof fn river_and_sluices_make_games_alike(game: Game, other: Game) {
   require game.seed == other.seed, game.almanac == other.almanac, game.turn == other.turn
+  require game.friends == other.friends
   require every site in 0..site_count {
     game.river[site] == other.river[site] and game.would_pond(site) == other.would_pond(site)
   }
@@ -353,6 +359,7 @@ pub fn Game.full_price_to(self, buyer: Miller, site: Site) -> Dollars {
   spec now = @price_at(site, outputs(@river))
   spec put_back = @unswitched().price_at(site, outputs(@unswitched().river))
   claim result == (if buyer == :you { max(now, put_back) } else { now })
+  claim if @river[site] is some(mill) { result >= mill.design.worth(site) }
 
   as_it_stands = @buyout_price(site)
   if buyer == :you { max(as_it_stands, @unswitched().buyout_price(site)) } else { as_it_stands }
@@ -360,6 +367,15 @@ pub fn Game.full_price_to(self, buyer: Miller, site: Site) -> Dollars {
 
 // What a buyer pays for a mill. Even a friend wants its worth, which pulling it down would fetch.
 pub fn Game.price_to(self, buyer: Miller, site: Site) -> Dollars {
+  spec figure = @full_price_to(buyer, site)
+  claim if buyer == :you and @river[site] is some(mill) and @is_friend(mill.owner) {
+    result == max(mill.design.worth(site), figure - figure / 5)
+  } else {
+    result == figure
+  }
+
+  claim if @river[site] is some(mill) { result >= mill.design.worth(site) }
+
   full = @full_price_to(buyer, site)
   mill = @river[site] else return full
   @after_favor(buyer, mill.owner, full, mill.design.worth(site))
@@ -493,6 +509,7 @@ pub fn Game.play(edit self, miller: Miller, move: Move) {
   }
 
   claim @seed == old @seed and @almanac == old @almanac and @turn == old @turn
+  claim @friends == old @friends
   claim if succeeds { (old self).leads_to(self, miller, move) }
 
   // Nobody can get rich by building and selling, or take what's another's without paying its worth.
@@ -568,6 +585,85 @@ pub proof fn no_free_switch_saves_money(game: Game, site: Site, design: Design, 
 
   prove plain.needs_consent(site, design) == game.needs_consent(site, design)
   prove plain.unswitched() == plain
+}
+
+// What a rival's friendship does to each of their three figures.
+pub proof fn a_friend_takes_off_a_fifth(game: Game, rival: Miller, site: Site, loss: Dollars) {
+  require rival != :you
+
+  spec friendly = game.with_friend(rival, true)
+  spec plain = game.with_friend(rival, false)
+  spec price = plain.price_to(:you, site)
+  spec ask = plain.asking_price(:you, rival, loss)
+  spec least = plain.settling_price(:you, rival, loss)
+  claim ask == loss + loss / 2
+  claim if game.river[site] is some(mill) and mill.owner == rival {
+    friendly.price_to(:you, site) == max(mill.design.worth(site), price - price / 5)
+  }
+
+  claim friendly.asking_price(:you, rival, loss) == ask - ask / 5
+  claim friendly.settling_price(:you, rival, loss) == max(loss, least - least / 5)
+}
+
+// A figure is no higher for a friendship, and no more than a fifth lower. It's the same unless the
+// player is paying that friend.
+spec fn is_a_fair_favor(is_to_friend: Bool, friendly: Int, plain: Int) -> Bool {
+  if is_to_friend { friendly <= plain and 5 * friendly >= 4 * plain } else { friendly == plain }
+}
+
+pub proof fn friendship_only_eases_what_you_pay_that_friend(
+  game: Game,
+  rival: Miller,
+  payer: Miller,
+  payee: Miller,
+  site: Site,
+  design: Design,
+  loss: Dollars,
+) {
+  require rival != :you
+
+  spec friendly = game.with_friend(rival, true)
+  spec plain = game.with_friend(rival, false)
+  claim is_a_fair_favor(
+    payer == :you and game.river[site]?.owner == rival,
+    friendly.price_to(payer, site),
+    plain.price_to(payer, site),
+  )
+
+  claim is_a_fair_favor(
+    payer == :you and payee == rival,
+    friendly.asking_price(payer, payee, loss),
+    plain.asking_price(payer, payee, loss),
+  )
+
+  claim is_a_fair_favor(
+    payer == :you and payee == rival,
+    friendly.settling_price(payer, payee, loss),
+    plain.settling_price(payer, payee, loss),
+  )
+
+  claim friendly.cost_of(site, design) == plain.cost_of(site, design)
+  claim friendly.damages(site, Mill { owner: payer, design })
+    == plain.damages(site, Mill { owner: payer, design })
+}
+
+// Whoever the player's friends are, a rival may make the same moves, and they move the same money.
+pub proof fn no_rival_is_favored(
+  game: Game,
+  other: Game,
+  mover: Miller,
+  move: Move,
+  miller: Miller,
+) {
+  require mover != :you, Game { ..game, friends: other.friends } == other
+  claim game.allows(mover, move) == other.allows(mover, move)
+  claim game.charge(mover, move) == other.charge(mover, move)
+  claim game.proceeds(mover, move, miller) == other.proceeds(mover, move, miller)
+
+  if move is :build(site, design, _) {
+    spec mill = Mill { owner: mover, design }
+    prove game.damages(site, mill) == other.damages(site, mill)
+  }
 }
 
 // Why a mill can't be built, whatever the neighbors say.
@@ -664,6 +760,7 @@ pub fn Game.end_year(edit self) {
   }
 
   claim @river == old @river and @turn == min(old @turn + 1, year_count)
+  claim @friends == old @friends
   claim old @is_over() or @unswitched() == self
 
   if @is_over() { return }
