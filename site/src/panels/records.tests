@@ -1,5 +1,6 @@
 import test_tabs { css }
-import ../helpers { open_game, text_of }
+import ../helpers { friends, open_game, open_saved, text_of }
+import ../rules/helpers as rule_helpers { first_game }
 
 with test_tabs
 
@@ -42,4 +43,12 @@ test "a dry year is forecast, and earns less" {
   tab.store(:local, "campaign", saved.replace("fair", "dry"))
   expect text_of(tab, "#this-year").contains("dry year, with 1 month of freshet and 6 of drought")
   expect text_of(tab, "#income") == "$179"
+}
+
+test "on a phone, a friend's badge leaves room for the fortunes" {
+  tab = open_saved(first_game(1844).with_friend(:thayer, true))
+  tab.resize(390, 800)
+  expect friends(tab) == "Thayer"
+  expect tab.bounding_box(css("table:has(.badge)")).width
+    <= tab.bounding_box(css(".card-panel:has(.badge) h2")).width
 }

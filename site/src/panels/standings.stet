@@ -52,10 +52,10 @@ pub view Standings() {
     <data_table.Table table={@table} label="The millers" cards={false}>
       view cell(row, field) {
         match field {
-          "title" => {
+          "title" => <div class="who">
             <b class="named miller-{Miller.from_name(row.miller)?.name else "none"}">{row.title}</b>
-            if row.is_friend { " " <span class="badge success">"Friend"</span> }
-          }
+            if row.is_friend { <span class="badge success">"Friend"</span> }
+          </div>
           "fall" => "{row.fall} ft"
           "income" => "{dollars(row.income)}"
           else => "{dollars(row.fortune)}"
