@@ -46,8 +46,9 @@ fn price_step(game: Game, step: Move) -> (Line, Game) {
 
   match step {
     :buy_out(site) => {
-      price = game.price_to(:you, site)
-      is_put_back = game.full_price_to(:you, site) > game.buyout_price(site)
+      full = game.full_price_to(:you, site)
+      price = game.favored_price(:you, site, full)
+      is_put_back = full > game.buyout_price(site)
       bought = game.river[site].map(mill => Mill { ..mill, owner: :you })
       (Line { step, price, is_put_back }, game.supposing(site, bought))
     }

@@ -365,7 +365,15 @@ pub fn Game.full_price_to(self, buyer: Miller, site: Site) -> Dollars {
   if buyer == :you { max(as_it_stands, @unswitched().buyout_price(site)) } else { as_it_stands }
 }
 
-// What a buyer pays for a mill. Even a friend wants its worth, which pulling it down would fetch.
+// What's left of a mill's full price. Even a friend wants its worth, which pulling it down fetches.
+pub fn Game.favored_price(self, buyer: Miller, site: Site, full: Dollars) -> Dollars {
+  proved require if @river[site] is some(mill) { full >= mill.design.worth(site) }
+
+  mill = @river[site] else return full
+  @after_favor(buyer, mill.owner, full, mill.design.worth(site))
+}
+
+// What a buyer pays for a mill.
 pub fn Game.price_to(self, buyer: Miller, site: Site) -> Dollars {
   spec figure = @full_price_to(buyer, site)
   claim if buyer == :you and @river[site] is some(mill) and @is_friend(mill.owner) {
@@ -376,9 +384,7 @@ pub fn Game.price_to(self, buyer: Miller, site: Site) -> Dollars {
 
   claim if @river[site] is some(mill) { result >= mill.design.worth(site) }
 
-  full = @full_price_to(buyer, site)
-  mill = @river[site] else return full
-  @after_favor(buyer, mill.owner, full, mill.design.worth(site))
+  @favored_price(buyer, site, @full_price_to(buyer, site))
 }
 
 spec fn Game.is_open_to(self, site: Site, mill: Mill, compensation: Int) -> Bool {
