@@ -2,7 +2,7 @@
 
 A game of dams, ponds and waterwheels, drawn in HTML and SVG. A river drops sixty feet from a lake to the sea, and five millers want it. You start in 1830 with one gristmill, and the largest fortune in 1850 wins.
 
-Pick a site in the valley. Drag its dam up, choose a wheel and works, and decide whether to pond the night's water. Mark any mills above that you'd clear away. The picture and the bill show what the whole plan would do before you spend anything. Then carry it out, haggling with the neighbors that you'd hurt, or save up for it, and end the year. The game and your plans are saved in your browser.
+Pick a site in the valley. Drag its dam up, choose a wheel and works, and decide whether to pond the night's water. Mark any mills above that you'd clear away. The picture and the bill show what the whole plan would do before you spend anything. Then carry it out, haggling with the neighbors that you'd hurt, or save up for it, and end the year. Agree to a rival's letter, and they'll charge you less as a friend. The game and your plans are saved in your browser.
 
     stet run --watch    # serves the page, and needs Node 22.15 or later
     stet test           # runs the tests, a few of which need Chromium
@@ -19,7 +19,7 @@ These are proved for every arrangement of mills, and for the rivals' moves as we
 - **No stretch of fall powers two wheels.** A wheel has the drop from its dam's crest to the highest water backed up from below, and no foot of that is another wheel's. A mill's goods are worked out from that fall and the water through its wheel, and its power is never more than the one times the other. (fall.stet, earnings.stet, design.stet)
 - **All water is stored or passed downstream, in whole units.** That holds at each dam in each two hours. A pond holds no more than the square of its mill's fall, and an empty site or a mill that doesn't pond holds nothing. Only a mill uses water, in working hours, and no more than its wheel can take. What leaves one site reaches the next two hours later, and each day the sea gets all that the brooks brought. (pond.stet, river.stet)
 - **A neighbor agrees to a higher dam only when the payment covers the earnings that it would take away.** Just the four kinds of work that are listed below need consent, and each pays every neighbor at least what their losing mills lose, whatever their other mills gain. After any move that raises a dam, leaves a new one taller than its natural fall, starts or stops a pond and leaves its dam tall, changes a mill that's left ponding behind a tall dam, or takes any of a neighbor's fall, every other miller has been paid what their losing mills lose, and their cash and remaining earnings add up to no less than before. Those earnings are the ones that the years really pay, if nothing else changes. A lawful, affordable build goes ahead just when each neighbor's price is met, and that price is between their loss and half as much again. For your work, that's the larger of their two losses. Within the natural fall, nothing is owed except for raising a standing dam. All this is proved of one move at a time, and a free move before or after it can still leave a neighbor poorer. (game.stet, earnings.stet)
-- **Switching your sluices for free never makes a mill, or a neighbor's consent, cheaper that year than it would have been.** The price of a mill to you, and each neighbor's loss, is the larger of the two figures that are given below. So neither they nor the least that a neighbor will take is lower than with all of that year's free switches left out. Your free work never changes what a sluice is put back to, any other move settles just its own site's, and a year's end settles them all. What rivals pay is reckoned only on the river as it stands. (game.stet)
+- **Switching your sluices for free never makes a mill, or a neighbor's consent, cheaper that year than it would have been.** The price of a mill to you, before a friend takes anything off, and each neighbor's loss, is the larger of the two figures that are given below. So neither they nor the least that a neighbor will take is lower than with all of that year's free switches left out. Your free work never changes what a sluice is put back to, any other move settles just its own site's, and a year's end settles them all. What rivals pay is reckoned only on the river as it stands. (game.stet)
 - **A move changes only its own site, and each purse by just what's due.** A builder pays the cost and the damages, and each neighbor gets what they were offered. Another miller's mill can be bought for its price, which is given below, and the seller gets all of that. Pulling down your own mill fetches its worth. No move adds to its maker's fortune or takes from another's, and a refused one changes no mill and no purse. (game.stet)
 - **The rivals leave your mills and their fall alone until you agree.** After a year's end, or a letter that you refuse, you have the same mills, each with at least the fall that it had, and your cash has changed only by the year's income. The free moves that are listed below can still change when the water reaches you. (campaign.stet)
 - **A letter hides no cost, and agreeing gives just the game that it showed.** It states what the mills that you'd keep would lose, plus all the earnings of any that you'd sell. You give up no more than that, and the worth of what you sell. It lists just the kept mills that would lose fall, with the right feet for each. It offers the price of each mill that you'd sell, and on top of that the kept mills' loss and a quarter more, unless it's only a buyout with work that needs no consent. So one that leaves you all your mills leaves your fortune in 1850 no lower, if nothing else changes. The offer is checked each time that a letter is shown or answered. A rival's letter is withdrawn just when it falls short, or one of its moves would be refused. (proposal.stet, campaign.stet)
@@ -27,15 +27,18 @@ These are proved for every arrangement of mills, and for the rivals' moves as we
 - **A neighbor who turns you down hears no more offers that year.** Until it ends, any build that would pay them is refused, and so is any work that needs consent and would cost them a dollar. Nobody else is offended. You can still buy them out. (campaign.stet)
 - **Your plan is carried out whole or not at all.** If it's refused, nothing changes but that a neighbor who turned you down is offended. Otherwise the river and every purse are just as its steps would leave them, made one at a time. It's refused just when one of those steps would be, or it would pay someone who's already offended. Its purchases and its pulling down are in the order that's given below, and it clears only marked mills that its dam backs water onto. (campaign.stet, site_plan.stet)
 - **If you pay what's asked, you get what the bill and the picture showed.** The river is the one that the picture is drawn from, your cash changes by the total, and your income and your fortune in 1850 are the bill's, if nothing else changes. It can't be done with less cash than the bill reckons on. With that much, and a dam and wheel that are allowed, no step is refused unless it would pay someone who's offended. (estimate.stet)
+- **Friendship never raises a price, and never takes off more than a fifth.** A friend's mill, their ask and the least that they'd settle for are each a fifth less than a stranger's, with the fifth rounded down, except that a mill stops at its worth and a settlement at their loss. (game.stet)
+- **It changes only what you pay that friend, and never what a rival pays.** Every other price, ask and settlement is the same, and so is every loss and building cost. Whoever your friends are, a rival is allowed the same moves, and each pays the same sums to the same millers. (game.stet)
+- **Only your answer to a letter makes a friend, or loses one.** Agreeing leaves its writer a friend, refusing leaves them not one, and neither changes any other friendship. No move, plan, refused offer or year's end changes any. (campaign.stet)
 
 The rest is only tested:
 
 - The figures for costs, worth, power and earnings, which the proofs take as they're written, and when a pond fills and empties.
-- Which plan a rival chooses, that their letters reach you, and that they never write one that has to be withdrawn.
-- A bill's separate lines, the figure beside each mark, what you lack, and the first year in which you could pay. That every mill that a dam backs water onto can be marked, that an unchanged design isn't built, and that the chronicle tells of each step.
+- Which plan a rival chooses, that your friendships change neither that nor a letter's figures, that their letters reach you, and that they never write one that has to be withdrawn.
+- A bill's separate lines, that its asks are a friend's, the figure beside each mark, what you lack, and the first year in which you could pay. That every mill that a dam backs water onto can be marked, that an unchanged design isn't built, and that the chronicle tells of each step.
 - That plans are kept, discarded and dropped as they should be, and that marks lapse.
-- Saving, Undo and play in two tabs, that neither a reload nor Undo mends an offense, and that a reload keeps your free switches and Undo takes them back.
-- All that the page draws and says, including its notes on sluices, lost fall and an unreadable save.
+- Saving, Undo and play in two tabs, that neither a reload nor Undo mends an offense or loses a friend, that a new game and an old save have no friends, and that a reload keeps your free switches and Undo takes them back.
+- All that the page draws and says, including its notes on sluices, lost fall, friends and an unreadable save.
 - An interrupted drag, a double click, reduced motion, and that a plan works by keyboard, on a phone and at 1366 by 800.
 
 One rule is checked on every press: a move, a drawing, an answer, Undo or the end of a year counts only if the tab is showing the newest saved game. Otherwise the tab catches up, and says so. The compiler checks that only New game saves without that check.
@@ -99,7 +102,7 @@ Each price that you'd pay for a mill, and each neighbor's loss from your work, i
 
 - An empty site can be flooded for nothing. No dam is over 24 feet, or higher than the lake.
 - Fall is measured from the crest, however far the pond is drawn down.
-- A rival sells a lesser mill for its worth and six years' earnings, and their best for its worth and all its remaining earnings. So a buyout, unlike a higher dam, can leave the seller poorer in the end. You can always refuse one.
+- A rival sells a lesser mill for its worth and six years' earnings, and their best for its worth and all its remaining earnings, less what a friend takes off. So a buyout, unlike a higher dam, can leave the seller poorer in the end. You can always refuse one.
 - A mill that wouldn't cover its upkeep earns nothing, so nobody goes into debt.
 - Undo takes back your moves in the current year, but not an offer of damages or anything before it.
 - If your saved game can't be read, the page opens the first game and says so, until you play on or start a new one. Either replaces the save.

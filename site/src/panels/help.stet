@@ -28,6 +28,13 @@ pub view Help(on.close) {
         "They ask before taking any of your fall, even if it earns you nothing, and the letter says how many feet."
       </p>
       <p>
+        <b>"One good turn deserves another. "</b>
+        "Agree to a rival's letter, and they're your friend until you refuse one of theirs. "
+        "A friend takes a fifth off the price of their mills, off what they ask in damages, and off the least that they'd settle for. "
+        "But they never sell a mill for less than its land and buildings are worth, or settle for less than their loss. "
+        "The standings show who your friends are."
+      </p>
+      <p>
         <b>"Ponds save the night's water. "</b>
         "Mills work from six to six, and water takes two hours to reach the next site. "
         "So your pond can leave the mill below dry at dawn. "
