@@ -29,7 +29,7 @@ These are proved for every arrangement of mills, and for the rivals' moves as we
 - **If you pay what's asked, you get what the bill and the picture showed.** The river is the one that the picture is drawn from, your cash changes by the total, and your income and your fortune in 1850 are the bill's, if nothing else changes. It can't be done with less cash than the bill reckons on. With that much, and a dam and wheel that are allowed, no step is refused unless it would pay someone who's offended. (estimate.stet)
 - **Friendship never raises a price, and never takes off more than a fifth.** A friend's mill, their ask and the least that they'd settle for are each a fifth less than a stranger's, with the fifth rounded down, except that a mill stops at its worth and a settlement at their loss. (game.stet)
 - **It changes only what you pay that friend, and never what a rival pays.** Every other price, ask and settlement is the same, and so is every loss and building cost. Whoever your friends are, a rival is allowed the same moves, and each pays the same sums to the same millers. (game.stet)
-- **Only your answer to a letter makes a friend, or loses one.** Agreeing leaves its writer a friend, refusing leaves them not one, and neither changes any other friendship. No move, plan, refused offer or year's end changes any. (campaign.stet)
+- **Only your answer to a letter makes a friend, or loses one.** Afterward its writer is your friend just if you agreed, and every other friendship is as it was. No move, plan, refused offer or year's end changes any. (campaign.stet)
 
 The rest is only tested:
 
