@@ -14,34 +14,56 @@ It's written in Stet, whose pages are experimental. It has only been tried in Ch
 
 ## The rules that it keeps
 
-These are proved for every arrangement of mills, and for the rivals' moves as well as yours. The proofs are about calls that return, so they say nothing of sums too large for 64 bits. They cover site/src/rules, and stop where the page begins.
+These are proved for every arrangement of mills, and for the rivals' moves as well as yours. The proofs cover the rules in site/src/rules, and not the page or saving. They don't rule out a crash, as from a sum too large for 64 bits.
 
-- **No stretch of fall powers two wheels.** A wheel has the drop from its dam's crest to the highest water backed up from below, and no foot of that is another wheel's. A mill's goods are worked out from that fall and the water through its wheel, and its power is never more than the one times the other. (fall.stet, earnings.stet, design.stet)
-- **All water is stored or passed downstream, in whole units.** That holds at each dam in each two hours. A pond holds no more than the square of its mill's fall, and an empty site or a mill that doesn't pond holds nothing. Only a mill uses water, in working hours, and no more than its wheel can take. What leaves one site reaches the next two hours later, and each day the sea gets all that the brooks brought. (pond.stet, river.stet)
-- **A neighbor agrees to a higher dam only when the payment covers the earnings that it would take away.** Just the four kinds of work that are listed below need consent, and each pays every neighbor at least what their losing mills lose, whatever their other mills gain. After any move that raises a dam, leaves a new one taller than its natural fall, starts or stops a pond and leaves its dam tall, changes a mill that's left ponding behind a tall dam, or takes any of a neighbor's fall, every other miller has been paid what their losing mills lose, and their cash and remaining earnings add up to no less than before. Those earnings are the ones that the years really pay, if nothing else changes. A lawful, affordable build goes ahead just when each neighbor's price is met, and that price is between their loss and half as much again. For your work, that's the larger of their two losses. Within the natural fall, nothing is owed except for raising a standing dam. All this is proved of one move at a time, and a free move before or after it can still leave a neighbor poorer. (game.stet, earnings.stet)
-- **Switching your sluices for free never makes a mill, or a neighbor's consent, cheaper that year than it would have been.** The price of a mill to you, before a friend takes anything off, and each neighbor's loss, is the larger of the two figures that are given below. So neither they nor the least that a neighbor will take is lower than with all of that year's free switches left out. Your free work never changes what a sluice is put back to, any other move settles just its own site's, and a year's end settles them all. What rivals pay is reckoned only on the river as it stands. (game.stet)
-- **A move changes only its own site, and each purse by just what's due.** A builder pays the cost and the damages, and each neighbor gets what they were offered. Another miller's mill can be bought for its price, which is given below, and the seller gets all of that. Pulling down your own mill fetches its worth. No move adds to its maker's fortune or takes from another's, and a refused one changes no mill and no purse. (game.stet)
-- **The rivals leave your mills and their fall alone until you agree.** After a year's end, or a letter that you refuse, you have the same mills, each with at least the fall that it had, and your cash has changed only by the year's income. The free moves that are listed below can still change when the water reaches you. (campaign.stet)
-- **A letter hides no cost, and agreeing gives just the game that it showed.** It states what the mills that you'd keep would lose, plus all the earnings of any that you'd sell. You give up no more than that, and the worth of what you sell. It lists just the kept mills that would lose fall, with the right feet for each. It offers the price of each mill that you'd sell, and on top of that the kept mills' loss and a quarter more, unless it's only a buyout with work that needs no consent. So one that leaves you all your mills leaves your fortune in 1850 no lower, if nothing else changes. The offer is checked each time that a letter is shown or answered. A rival's letter is withdrawn just when it falls short, or one of its moves would be refused. (proposal.stet, campaign.stet)
-- **A rival's plan whose dam needs consent pays your whole loss, and a quarter more.** No move of any plan is refused when it's carried out, and that can't panic outside the five functions that add up and pay out money, which a large enough purse would overflow. (planner.stet, campaign.stet)
-- **A neighbor who turns you down hears no more offers that year.** Until it ends, any build that would pay them is refused, and so is any work that needs consent and would cost them a dollar. Nobody else is offended. You can still buy them out. (campaign.stet)
-- **Your plan is carried out whole or not at all.** If it's refused, nothing changes but that a neighbor who turned you down is offended. Otherwise the river and every purse are just as its steps would leave them, made one at a time. It's refused just when one of those steps would be, or it would pay someone who's already offended. Its purchases and its pulling down are in the order that's given below, and it clears only marked mills that its dam backs water onto. (campaign.stet, site_plan.stet)
-- **If you pay what's asked, you get what the bill and the picture showed.** The river is the one that the picture is drawn from, your cash changes by the total, and your income and your fortune in 1850 are the bill's, if nothing else changes. It can't be done with less cash than the bill reckons on. With that much, and a dam and wheel that are allowed, no step is refused unless it would pay someone who's offended. (estimate.stet)
-- **Friendship never raises a price, and never takes off more than a fifth.** A friend's mill, their ask and the least that they'd settle for are each a fifth less than a stranger's, with the fifth rounded down, except that a mill stops at its worth and a settlement at their loss. (game.stet)
-- **It changes only what you pay that friend, and never what a rival pays.** Every other price, ask and settlement is the same, and so is every loss and building cost. Whoever your friends are, a rival is allowed the same moves, and each pays the same sums to the same millers. (game.stet)
-- **Only your answer to a letter makes a friend, or loses one.** Afterward its writer is your friend just if you agreed, and every other friendship is as it was. No move, plan, refused offer or year's end changes any. (campaign.stet)
+A move is one build, one purchase or one pulling down. A miller's *loss* is what their mills would lose by 1850, with nothing set against it for a mill that gains. A mill's *worth* is half of what it would cost to build. A site's *natural fall* is the tallest dam that backs no water onto the site above.
 
-The rest is only tested:
+**The river**
+
+- **No stretch of fall powers two wheels.** A wheel has the drop from its dam's crest to the highest water backed up from below, and no foot of that is another wheel's. Its power is never more than that fall times the water through it. (fall.stet, earnings.stet, design.stet)
+- **All water is stored or passed downstream, in whole units.** That holds at each dam in each two hours. What leaves one site reaches the next two hours later, and each day the sea gets all that the brooks brought. Only a mill that ponds holds any back, up to the square of its fall. Only a mill uses any, in working hours, and no more than its wheel can take. (pond.stet, river.stet)
+
+**Money and consent**
+
+- **A neighbor agrees to a higher dam only when the payment covers the earnings that it would take away.** The same goes for the other work that [needs consent](#consent-and-damages), and for any move that takes a neighbor's fall. The earnings are the ones that the years really pay, if nothing else changes. (game.stet, earnings.stet)
+- **A build that's allowed, and that you can afford, goes ahead just when each neighbor's price is met.** That price is between their loss and half as much again. Work that needs no consent owes nothing. (game.stet)
+- **A neighbor who turns you down hears no more offers that year.** Until it ends, you can't pay them damages, or do work that needs consent and would cost them a dollar. Nobody else is offended, and you can still buy them out. (campaign.stet)
+- **Switching a sluice for free never lowers a mill's price that year, or what a neighbor will settle for.** You pay at least what you would on the same river with [those sluices put back](#sluices-that-you-switch-for-free). A sluice stops being put back when the year ends, or after work on that mill that needs consent. What rivals pay is reckoned on the river as it stands. (game.stet)
+- **A move changes only its own site, and each purse by just what's due.** A builder pays the cost and the damages, and each neighbor gets what they were offered. A seller gets a mill's whole price, and pulling down your own mill fetches its worth. A refused move changes no mill and no purse. (game.stet)
+- **No move adds to its maker's present fortune, or takes from another's.** That's cash and the worth of mills. Future earnings aren't in it, so a buyout can still leave the seller poorer in 1850. (game.stet)
+
+These protect a neighbor one move at a time. A [free move](#consent-and-damages) before or after a dam is raised can still leave them poorer, and can cut the damages or a mill's price. That includes pulling down the mills in your own plan, which the damages on its bill don't cover. REVIEWS.md has examples.
+
+**Rivals and their letters**
+
+- **The rivals leave your mills and their fall alone until you agree.** After a year's end, or a letter that you refuse, you have the same mills, each with at least the fall that it had. Your cash has changed only by the year's income. Their free moves can still cut your earnings, by changing when the water reaches you. (campaign.stet)
+- **A rival's plan whose dam needs consent pays the loss of the mills that you'd keep, and a quarter more.** That's their loss from the whole plan. Once a rival begins a plan, none of its moves is refused. (planner.stet, campaign.stet)
+- **A letter hides no cost, and agreeing gives just the game that it showed.** It states the loss of the mills that you'd keep, plus all the earnings of any that you'd sell. You give up no more than that, and the worth of what you sell. It lists just the kept mills that would lose fall, with the right feet for each. (proposal.stet, campaign.stet)
+- **A letter that leaves you all your mills leaves your fortune in 1850 no lower,** if nothing else changes. It offers at least their loss and a quarter more. One that buys a mill can be a bad bargain. It offers the mill's price, which can be less than the mill would earn you, and has to add the kept mills' loss and a quarter only if its work needs consent. This is checked whenever a letter is shown or answered. A letter is withdrawn just when it offers too little, or one of its moves would be refused. (proposal.stet)
+
+**Your plans**
+
+- **Your plan is carried out whole or not at all.** It leaves the river and every purse just as its steps would, made one at a time [in their order](#plans). It clears only marked mills that its dam backs water onto. It's refused just when a step would be, or it would pay someone who's offended. Then nothing changes, except that a neighbor who turned you down is offended. (campaign.stet, site_plan.stet)
+- **If you pay what's asked, you get what the bill and the picture showed.** The river is the one that you drew, and your cash changes by the total. Your income and your fortune in 1850 are the bill's, if nothing else changes. You need the cash for the total, or for the purchases if that's more. With that much, and a dam and wheel that are allowed, only an offended neighbor can stop the plan. (estimate.stet)
+
+**Friends**
+
+- **Friendship never raises a price, and never takes off more than a fifth.** A friend takes a fifth, rounded down, off a mill's price, off what they ask, and off the least that they'd settle for. But a price stops at the mill's worth, and a settlement at their loss. That the bill uses a friend's ask is only tested. (game.stet)
+- **It changes only what you pay that friend, and never what a rival pays.** Every other price, ask, settlement, loss and building cost is the same. A rival is allowed the same moves, and each move pays the same sums to the same millers. (game.stet)
+- **Only your answer to a letter makes a friend, or loses one.** Its writer is your friend if you agreed, and isn't if you refused. No other friendship changes. (campaign.stet)
+
+**Only tested**
 
 - The figures for costs, worth, power and earnings, which the proofs take as they're written, and when a pond fills and empties.
-- Which plan a rival chooses, that your friendships change neither that nor a letter's figures, that their letters reach you, and that they never write one that has to be withdrawn.
-- A bill's separate lines, that its asks are a friend's, the figure beside each mark, what you lack, and the first year in which you could pay. That every mill that a dam backs water onto can be marked, that an unchanged design isn't built, and that the chronicle tells of each step.
+- Which plan a rival chooses, and that your friendships change neither that nor a letter's figures. That their letters reach you, and that they never write one that has to be withdrawn.
+- A bill's separate lines, the figure beside each mark, what you lack, and the first year in which you could pay. That a free switch doesn't make a plan's purchases cheaper by changing their order.
+- That every mill that a dam backs water onto can be marked and cleared, that an unchanged design isn't built, and that the chronicle tells of each step.
 - That plans are kept, discarded and dropped as they should be, and that marks lapse.
-- Saving, Undo and play in two tabs, that neither a reload nor Undo mends an offense or loses a friend, that a new game and an old save have no friends, and that a reload keeps your free switches and Undo takes them back.
+- Saving, Undo and play in two tabs. That neither a reload nor Undo mends an offense or loses a friend, and that a new game and an old save have no friends. That a reload keeps your free switches, and Undo takes them back.
 - All that the page draws and says, including its notes on sluices, lost fall, friends and an unreadable save.
 - An interrupted drag, a double click, reduced motion, and that a plan works by keyboard, on a phone and at 1366 by 800.
 
-One rule is checked on every press: a move, a drawing, an answer, Undo or the end of a year counts only if the tab is showing the newest saved game. Otherwise the tab catches up, and says so. The compiler checks that only New game saves without that check.
+One rule is checked on every press: a move, a drawing, an answer, Undo or the end of a year counts only if the tab is showing the newest saved game. Otherwise the tab catches up, and says so. The check itself is only tested, but the compiler makes sure that nothing except New game can save without going through it.
 
 ## Plans
 
