@@ -25,6 +25,13 @@ fn open_campaign(campaign: Campaign) -> BrowserTab {
 // Opens the first game in a year that has a letter. You've refused those before it.
 pub fn open_letter_of(date: Int) -> BrowserTab { open_campaign(first_campaign(date)) }
 
+// Opens the first game in a later year. You've made no move, and refused every letter so far.
+pub fn open_first_game(date: Int) -> BrowserTab {
+  var campaign = first_campaign(date)
+  campaign.answer(false)
+  open_campaign(campaign)
+}
+
 // Agrees to the first game's letter of a year, and then gives you this much cash.
 pub fn agree_in(date: Int, cash: Dollars = 30_000) -> BrowserTab {
   tab = open_letter_of(date)
