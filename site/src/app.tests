@@ -1,6 +1,7 @@
 import test_tabs { css, open_blank_tab, open_tab }
 
-import ./helpers { open_game, text_of }
+import ./helpers { open_game, open_saved, saved_game, text_of }
+import ./rules/helpers as rule_helpers { fair_game, gristmill }
 
 with test_tabs
 
@@ -41,6 +42,32 @@ test "the keyboard can end one year after another" {
   tab.press_in("End 1830", "enter")
   tab.press("enter")
   expect text_of(tab, "#years-left") == "18"
+}
+
+test "a key that opens a dialog changes nothing if it's pressed again, whichever button it's on" {
+  set_time_limit(120s)
+  key = each("enter", "space")
+  (date, opener) = each((1838, "Make an offer…"), (1850, "Play again"))
+  tab = open_saved(fair_game([(4, :crane, gristmill(4)), (5, :you, gristmill(5))], date: date))
+  if date < 1850 { tab.type("Height of the dam", "8") }
+  (game, plans) = (saved_game(tab), tab.stored(:local, "plans"))
+  var found = List<Text>()
+  for label in tab.texts(css("button:enabled:not([aria-label], [aria-pressed], [role=tab])")) {
+    tab.press_in(label, key)
+    if tab.count(css("dialog")) > 0 {
+      found.push(label)
+      for _ in 0..3 {
+        tab.press(key)
+        expect saved_game(tab) == game and tab.stored(:local, "plans") == plans
+      }
+    }
+
+    tab.store(:local, "campaign", game)
+    tab.store(:local, "plans", plans)
+    tab.reload()
+  }
+
+  expect found == ["How to play", "New game", opener]
 }
 
 test "the news has only this year's moves" {
