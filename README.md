@@ -61,7 +61,7 @@ These protect a neighbor one move at a time. A [free move](#consent-and-damages)
 - That plans are kept, discarded and dropped as they should be, and that marks lapse.
 - Saving, Undo and play in two tabs. That neither a reload nor Undo mends an offense or loses a friend, and that a new game and an old save have no friends. That a reload keeps your free switches, and Undo takes them back.
 - All that the page draws and says, including its notes on sluices, lost fall, friends and an unreadable save.
-- An interrupted drag, a double click, reduced motion, and that a plan works by keyboard, on a phone and at 1366 by 800.
+- An interrupted drag, a double click, a key that's pressed again in the dialog that it opened, reduced motion, and that a plan works by keyboard, on a phone and at 1366 by 800.
 
 One rule is checked on every press: a move, a drawing, an answer, Undo or the end of a year counts only if the tab is showing the newest saved game. Otherwise the tab catches up, and says so. The check itself is only tested, but the compiler makes sure that nothing except New game can save without going through it.
 
@@ -128,6 +128,7 @@ Each price that you'd pay for a mill, and each neighbor's loss from your work, i
 - A mill that wouldn't cover its upkeep earns nothing, so nobody goes into debt.
 - Undo takes back your moves in the current year, but not an offer of damages or anything before it.
 - If your saved game can't be read, the page opens the first game and says so, until you play on or start a new one. Either replaces the save.
+- The dialog for a new game opens with the focus on Cancel.
 - A double click makes one move, or ends one year.
 
 ## The code

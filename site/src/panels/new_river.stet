@@ -14,12 +14,10 @@ pub view NewRiver(on.close) {
     on.close()
   }
 
-  <dialog.Dialog aria-label="New game" on.close={on.close()}>
+  <dialog.Dialog aria-label="New game" aria-describedby="new-game-warning" on.close={on.close()}>
     <form on.submit={begin()}>
       <h2>"Begin again in 1830"</h2>
-      <p>
-        "The weather, the prices and your neighbors are drawn afresh. This replaces your saved game."
-      </p>
+      <p>"The weather, the prices and your neighbors are drawn afresh."</p>
       <fieldset>
         <legend>"Your first mill"</legend>
         for choice in Start.all {
@@ -50,9 +48,12 @@ pub view NewRiver(on.close) {
           </label>
         }
       </fieldset>
+      // A short window opens scrolled down to Cancel, so the warning is kept near it.
+      <p id="new-game-warning">"This replaces your saved game."</p>
       <footer>
         <button class="primary">"Begin"</button>
-        <button type="button" class="ghost" on.click={on.close()}>"Cancel"</button>
+        // The focus starts here, so that a second Enter on New game can't replace the game.
+        <button type="button" class="ghost" autofocus on.click={on.close()}>"Cancel"</button>
       </footer>
     </form>
   </dialog.Dialog>
