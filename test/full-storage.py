@@ -4,6 +4,8 @@
 A page test can't see this. Its full storage refuses every save, but Chromium's refuses only those
 that need more room, so it can take one part of a save and refuse another.
 """
+import random
+
 from browser import Tab, chromium
 
 
@@ -23,7 +25,9 @@ def plans(tab):
     found = {}
     for site in tab.texts(".plate:has(.has-plan) b"):
         tab.press(site)
-        found[site] = tab.run("""[control("Height of the dam").value,
+
+        # A letter hides the drawing board.
+        found[site] = tab.run("""[control("Height of the dam")?.value,
           ...all(".choice[aria-pressed=true]").map(it => it.dataset.choice),
           ...all(".dam :checked").map(it => it.ariaLabel ?? "Pond")]""")
     return found
@@ -54,7 +58,96 @@ def a_build_that_cannot_be_saved(tab):
     assert tab.texts(".choice[aria-pressed=true] b") == ["Undershot", "Gristmill"]
 
 
+def on_show(tab):
+    return {"game": tab.texts("header dd, .card-panel td, .gazette li"), "plans": plans(tab)}
+
+
+# The presses for each way to change the game or its plans.
+DEEDS = [
+    ["End "],
+    ["Undo"],
+    ["Heron Bend", "Carry out the plan"],
+    ["Otter Leap", "Buy Thayer out"],
+    ["Heron Bend", "Pull it down"],
+    ["New game", "Begin"],
+    ["Heron Bend", "Discard"],
+    ["Heron Bend", "Clear Middle Ford"],
+    ["Alder Fork", "Draw a plan here"],
+    ["Heron Bend", "Overshot"],
+]
+ANSWERS = [["Refuse"], ["Agree"]]
+
+
+def with_a_move_to_undo(tab):
+    """You're rich, and your plans mark a rival's mill and your own."""
+    tab.open_first_game(1831)
+    tab.run("""localStorage.campaign = localStorage.campaign.replace("[1741,", "[99999,")""")
+    tab.reload()
+    tab.draw_dam(7)
+    tab.press("Clear Middle Ford", "Long Meadow", "Buy the site and build")
+    tab.draw_dam(12)
+    tab.press("Clear Heron Bend")
+
+
+def on_a_first_visit(tab):
+    """Only a plan has been saved, so there's no room even for a new game."""
+    tab.open_first_game(1830)
+    tab.draw_dam(7)
+
+
+def with_a_letter(tab):
+    """It asks for a mill that you've marked."""
+    tab.open_first_game(1840)
+    tab.press("Two Waters", "Draw a plan here")
+    tab.draw_dam(12)
+    tab.press("Clear Heron Bend", "End 1840")
+
+
+def attempt(tab, deed):
+    for label in deed:
+        if not tab.can_press(label):
+            return False
+        tab.press(label)
+    return True
+
+
+def a_reload_gives_what_was_last_saved(tab, visitor, first_deed, rng):
+    """After a deed with the storage full come others at random, and then some with room again."""
+    fill_storage(tab)
+    visitor.reload()
+    saved = on_show(visitor)
+    done = []
+    for is_full in [True, True, True, False]:
+        if not is_full:
+            tab.run("localStorage.removeItem('filler')")
+        before, plans_text = on_show(tab), tab.run("localStorage.plans")
+        for deed in rng.sample(DEEDS + ANSWERS, len(DEEDS + ANSWERS)) if done else [first_deed]:
+            if attempt(tab, deed) and on_show(tab) != before:
+                break
+        else:
+            assert False, ("nothing could be done", done)
+        done.append(deed)
+        visitor.reload()
+        shown, reloaded = on_show(tab), on_show(visitor)
+        if not is_full:
+            assert reloaded == shown, (done, reloaded, shown)
+        elif reloaded["game"] != shown["game"]:
+            assert reloaded == saved, (done, reloaded, saved)
+        else:
+            assert reloaded == shown or tab.run("localStorage.plans") == plans_text, done
+        saved = reloaded
+
+
 with chromium() as browser:
     tab = Tab(browser)
     a_year_that_cannot_be_saved(tab)
     a_build_that_cannot_be_saved(tab)
+    visitor, rng = Tab(browser), random.Random(1)
+    for start, first_deeds in [
+        (with_a_move_to_undo, DEEDS),
+        (on_a_first_visit, [["New game", "Begin"]]),
+        (with_a_letter, ANSWERS),
+    ]:
+        for deed in first_deeds:
+            start(tab)
+            a_reload_gives_what_was_last_saved(tab, visitor, deed, rng)
