@@ -59,7 +59,7 @@ These protect a neighbor one move at a time. A [free move](#consent-and-damages)
 - A bill's separate lines, the figure beside each mark, what you lack, and the first year in which you could pay. That a free switch doesn't make a plan's purchases cheaper by changing their order.
 - That every mill that a dam backs water onto can be marked and cleared, that an unchanged design isn't built, and that the chronicle tells of each step.
 - That plans are kept, discarded and dropped as they should be, and that marks lapse.
-- Saving, Undo and play in two tabs. That neither a reload nor Undo mends an offense or loses a friend, and that a new game and an old save have no friends. That a reload keeps your free switches, and Undo takes them back.
+- Saving, Undo and play in two tabs. That a save that fails loses nothing, which is tried with Chromium's storage really full. That neither a reload nor Undo mends an offense or loses a friend, and that a new game and an old save have no friends. That a reload keeps your free switches, and Undo takes them back.
 - All that the page draws and says, including its notes on sluices, lost fall, friends and an unreadable save.
 - An interrupted drag, a double click, a key that's pressed again in the dialog that it opened, reduced motion, and that a plan works by keyboard, on a phone and at 1366 by 800.
 
@@ -128,6 +128,7 @@ Each price that you'd pay for a mill, and each neighbor's loss from your work, i
 - A mill that wouldn't cover its upkeep earns nothing, so nobody goes into debt.
 - Undo takes back your moves in the current year, but not an offer of damages or anything before it.
 - If your saved game can't be read, the page opens the first game and says so, until you play on or start a new one. Either replaces the save.
+- A save that fails loses nothing that was already saved. The page says that it failed, and you can play on. Until the game is saved, its plans aren't either, so a reload gives the game as last saved, with the plans and marks that it had. Each move or drawing tries again. If another tab saves plans meanwhile, they replace any that this one couldn't save.
 - The dialog for a new game opens with the focus on Cancel.
 - A double click makes one move, or ends one year.
 

@@ -5,12 +5,14 @@ A page test can't see this. Its full storage refuses every save, but Chromium's 
 that need more room, so it can take one part of a save and refuse another.
 """
 import random
+import time
 
 from browser import Tab, chromium
 
 
 def fill_storage(tab):
-    tab.run("""let size = 0;
+    tab.run("""localStorage.bulk = "x".repeat(5_000_000);
+      let size = 0;
       for (let step = 1 << 23; step >= 1; step /= 2) {
         try { localStorage.filler = "x".repeat(size + step); size += step } catch {}
       }""")
@@ -60,6 +62,15 @@ def a_build_that_cannot_be_saved(tab):
 
 def on_show(tab):
     return {"game": tab.texts("header dd, .card-panel td, .gazette li"), "plans": plans(tab)}
+
+
+def after_a_reload(tab, visitor):
+    """What a reload would show. Chromium takes a moment to pass one tab's saves on to another."""
+    saves = "[localStorage.campaign, localStorage.plans]"
+    while visitor.run(saves) != tab.run(saves):
+        time.sleep(0.02)
+    visitor.reload()
+    return on_show(visitor)
 
 
 # The presses for each way to change the game or its plans.
@@ -114,12 +125,11 @@ def attempt(tab, deed):
 def a_reload_gives_what_was_last_saved(tab, visitor, first_deed, rng):
     """After a deed with the storage full come others at random, and then some with room again."""
     fill_storage(tab)
-    visitor.reload()
-    saved = on_show(visitor)
+    saved = after_a_reload(tab, visitor)
     done = []
     for is_full in [True, True, True, False]:
         if not is_full:
-            tab.run("localStorage.removeItem('filler')")
+            tab.run("localStorage.removeItem('bulk')")
         before, plans_text = on_show(tab), tab.run("localStorage.plans")
         for deed in rng.sample(DEEDS + ANSWERS, len(DEEDS + ANSWERS)) if done else [first_deed]:
             if attempt(tab, deed) and on_show(tab) != before:
@@ -127,14 +137,13 @@ def a_reload_gives_what_was_last_saved(tab, visitor, first_deed, rng):
         else:
             assert False, ("nothing could be done", done)
         done.append(deed)
-        visitor.reload()
-        shown, reloaded = on_show(tab), on_show(visitor)
+        shown, reloaded = on_show(tab), after_a_reload(tab, visitor)
         if not is_full:
             assert reloaded == shown, (done, reloaded, shown)
         elif reloaded["game"] != shown["game"]:
             assert reloaded == saved, (done, reloaded, saved)
         else:
-            assert reloaded == shown or tab.run("localStorage.plans") == plans_text, done
+            assert reloaded == shown or tab.run("localStorage.plans") == plans_text, (done, reloaded, shown)
         saved = reloaded
 
 

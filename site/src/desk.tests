@@ -134,6 +134,48 @@ test "a tab that can't save still draws, and keeps the years that it has played"
   expect tab.screen().split_text("couldn't be saved").list().size == 2
 }
 
+test "once there's room, the next move or drawing saves the game with the plans that it has by then" {
+  tab = two_plans()
+  tab.set_storage_full(true)
+  tab.click("Build it")
+  tab.click("End 1830")
+  tab.click("High Force")
+  choose(tab, "Breast")
+  expect planned_sites(tab) == "High Force | Two Waters"
+  tab.set_storage_full(false)
+  is_a_move = each(false, true)
+  if is_a_move { tab.click("End 1831") } else { choose(tab, "Overshot") }
+  tab.reload()
+  expect planned_sites(tab) == "High Force | Two Waters"
+  expect text_of(tab, "#years-left") == (if is_a_move { "18" } else { "19" })
+}
+
+test "plans that couldn't be saved never replace what another tab has saved since" {
+  tab = two_plans()
+  tab.set_storage_full(true)
+  tab.click("End 1830")
+  tab.click("Discard")
+  tab.set_storage_full(false)
+  plans = tab.stored(:local, "plans") else panic("no plan is saved")
+  tab.store(:local, "plans", plans.replace(`"site":6`, `"site":7`), is_heard: each(false, true))
+  tab.click("End 1831")
+  tab.reload()
+  expect tab.is_visible("End 1832") and planned_sites(tab) == "Heron Bend | Long Meadow"
+}
+
+test "a tab whose save failed erases neither the game that another has played on, nor its plans" {
+  tab = two_plans()
+  tab.set_storage_full(true)
+  tab.click("Build it")
+  tab.set_storage_full(false)
+  play_elsewhere(tab, each(false, true), other => other.click("End 1830"))
+  if each(false, true) { tab.click("End 1830") } else { choose(tab, "Breast") }
+  tab.reload()
+  expect text_of(tab, "#cash") == "$10,438" and planned_sites(tab) == "Heron Bend | Two Waters"
+  tab.click("Heron Bend")
+  expect height(tab) == "9"
+}
+
 test "a mark lapses once its site is empty, whether it's pulled down or undone" {
   tab = open_game([(5, :you)])
   tab.click("Middle Ford")

@@ -23,11 +23,15 @@ live saved = storage.slot(
   on.outside_change: catch_up(),
 )
 
-live saved_plans = storage.slot("plans", KeptPlans(), on.outside_change: count_outside_change())
+live saved_plans = storage.slot("plans", KeptPlans(), on.outside_change: catch_up_with_plans())
+
+// The plans for a game that couldn't be saved. The saved plans belong with the saved game, so these
+// wait until their own game is saved, even if there's room for them.
+var waiting_plans: KeptPlans? = none
 
 pub live current = @saved.value
 pub live game = @current.game
-pub live plans = @saved_plans.value.for_game(@game)
+pub live plans = (@waiting_plans else @saved_plans.value).for_game(@game)
 pub live proposal = @current.proposal()
 pub live outputs = earnings.outputs(@game.river)
 pub live income = earnings.income(@outputs, :you, @game.year())
@@ -38,10 +42,13 @@ pub live is_unreadable = @saved.is_unreadable and not @saved.has_failed
 
 fn catch_up() {
   @history.clear()
-  count_outside_change()
+  catch_up_with_plans()
 }
 
-fn count_outside_change() { @outside_changes += 1 }
+fn catch_up_with_plans() {
+  @waiting_plans = none
+  @outside_changes += 1
+}
 
 fn say_it_has_moved_on() {
   toasts.show("The game has moved on in another tab, so that wasn't done.", kind: :warning)
@@ -58,8 +65,25 @@ fn save(next: Campaign) -> Bool {
     true
   })
 
-  if is_newest { @saved_plans.change(it => it.follow(shown, next)) } else { say_it_has_moved_on() }
+  if is_newest { save_plans(it => it.follow(shown, next)) } else { say_it_has_moved_on() }
   is_newest
+}
+
+// Changes the plans, and saves them if their game is saved. Plans that another tab has saved, even
+// unheard, replace any that are waiting.
+fn save_plans(make_change: pure fn(edit KeptPlans)) {
+  @saved_plans.read_again()
+  waiting = @waiting_plans.take()
+  if @saved.has_failed {
+    var next = waiting else @saved_plans.value
+    make_change(edit next)
+    @waiting_plans = next
+  } else {
+    @saved_plans.change(newest => {
+      newest = waiting else newest
+      make_change(edit newest)
+    })
+  }
 }
 
 // Like `save`, this only catches up if another tab has played on unheard.
@@ -67,7 +91,13 @@ fn change_plans(make_change: pure fn(edit KeptPlans)) {
   shown = copy @game
   @saved.read_again()
   if @game != shown { return say_it_has_moved_on() }
-  @saved_plans.change(newest => {
+
+  // There may be room for the game by now. Unlike `set`, this won't erase another tab's.
+  if @saved.has_failed {
+    @saved.change(_ => {})
+  }
+
+  save_plans(newest => {
     newest = newest.for_game(shown)
     make_change(edit newest)
   })
@@ -125,5 +155,10 @@ pub fn answer(agrees: Bool) {
 pub fn start_over(start: Start, rivalry: Rivalry) {
   @history.clear()
   @saved.set(Campaign(opening.new_game(u32(Random.below(1_000_000_000)), start), rivalry))
-  @saved_plans.set(KeptPlans())
+  if @saved.has_failed {
+    @waiting_plans = KeptPlans()
+  } else {
+    @waiting_plans = none
+    @saved_plans.set(KeptPlans())
+  }
 }
