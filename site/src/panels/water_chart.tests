@@ -1,5 +1,6 @@
 import test_tabs { css }
-import ../helpers { open_game, text_of }
+import ../helpers { bill, draw, open_first_game, open_game, text_of }
+import ../rules/helpers as rule_helpers { giant }
 
 with test_tabs
 
@@ -26,4 +27,17 @@ test "a pond's water can be followed through the day, and down to the wheel that
   expect tab.count(below) == 0 and text_of(tab, ".bubble") == "Low water!"
   tab.type("Time of day", "7")
   expect tab.count(below) == 1 and tab.count(css(".bubble")) == 0
+}
+
+test "a pond waits while its wheel can't turn, and then runs it flat out" {
+  tab = open_first_game(1839)
+  draw(tab, giant(6, :breast, :fulling_mill))
+  tab.click("Summer drought")
+
+  // From 6 am, there arrive 0, 21, 9, 21, 23 and 23.
+  expect tab.texts(css("text.stored"))[5..] == ["11", "11", "11", "0", "0", "0", "0"]
+  expect tab.texts(css("text.leaving"))[6..] == ["0", "21", "20", "21", "23", "23"]
+  expect tab.texts(css("text.power"))[6..] == ["0", "70", "70", "70", "70", "70"]
+  expect text_of(tab, "#water-totals span") == "108 arrive | 100 turn the wheel | 8 go by unused"
+  expect bill(tab).has("Your income: $260 → $451")
 }

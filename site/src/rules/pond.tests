@@ -22,3 +22,19 @@ test "water that's too little to turn the machines is spilled" {
   expect day[night_watches..].map(it => it.used) == [20, 20, 15, 0, 0, 0]
   expect day[night_watches..].map(it => it.spilled) == [0, 0, 0, 10, 10, 10]
 }
+
+// The pond fills to 11 in the night, for a mill that needs 12 units to turn and can use 20.
+fn leaving_by_day(arriving: List<Units>) -> List<Units> {
+  night: List<Units> = List.filled(night_watches, 2)
+  day = run_day(night + arriving, Thirst { least: 12, most: 20, storage: 11 })
+  expect day[night_watches - 1].stored == 11
+  day[night_watches..].map(it => it.leaving())
+}
+
+test "a pond waits for a watch in which it can help, and what's left goes in the last" {
+  expect leaving_by_day([0, 20, 17, 20, 20, 20]) == [0, 20, 20, 20, 20, 28]
+}
+
+test "a pond that can't help later is drawn at once" {
+  expect leaving_by_day([0, 20, 20, 20, 20, 20]) == [11, 20, 20, 20, 20, 20]
+}
