@@ -40,6 +40,28 @@ pub spec fn is_balanced(day: Day) -> Bool {
   }
 }
 
+// How much of some water would go through the wheel in a working watch.
+spec fn usable(units: Int, thirst: Thirst) -> Int {
+  if min(units, thirst.most) >= thirst.least { min(units, thirst.most) } else { 0 }
+}
+
+// Whether the wheel would get more in some later watch, if the pond were kept for it.
+spec fn would_help_later(day: Day, watch: Int, pond: Int, thirst: Thirst) -> Bool {
+  any later in watch + 1..watch_count {
+    usable(day[later].arriving + pond, thirst) > usable(day[later].arriving, thirst)
+  }
+}
+
+// In each working watch, the wheel gets all that it can from the river and the pond together. While
+// it stands still, the pond lets nothing go that could help to turn it later.
+pub spec fn is_thrifty(day: Day, thirst: Thirst) -> Bool {
+  every watch in night_watches..watch_count {
+    (pond, now) = (day[watch - 1].stored, day[watch])
+    now.used == usable(now.arriving + pond, thirst)
+      and (now.used > 0 or now.stored == pond or not would_help_later(day, watch, pond, thirst))
+  }
+}
+
 fn shortfall(arriving: Units, thirst: Thirst) -> Units { max(0, thirst.most - arriving) }
 
 // The pond keeps only as much of the night's water as the wheel will lack the next day. So it's
@@ -48,6 +70,7 @@ fn shortfall(arriving: Units, thirst: Thirst) -> Units { max(0, thirst.most - ar
 pub fn run_day(arriving: Stream, thirst: Thirst) -> Day {
   claim every watch in 0..watch_count { result[watch].arriving == arriving[watch] }
   claim is_balanced(result)
+  claim is_thrifty(result, thirst)
   claim every passage in result {
     passage.stored <= thirst.storage and passage.used <= thirst.most
   }

@@ -115,6 +115,9 @@ pub fn flow(river: River, season: Season) -> List<Day> {
     }
   }
 
+  // No miller's pond is wasted on a wheel that's standing still.
+  claim every site in 0..site_count { pond.is_thrifty(result[site], thirst(river, site)) }
+
   var days = List<Day>()
   for site in 0..site_count {
     // A site adds no more to a watch than its brook and a full pond.
