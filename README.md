@@ -21,7 +21,8 @@ A move is one build, one purchase or one pulling down. A miller's *loss* is what
 **The river**
 
 - **No stretch of fall powers two wheels.** A wheel has the drop from its dam's crest to the highest water backed up from below, and no foot of that is another wheel's. Its power is never more than that fall times the water through it. (fall.stet, earnings.stet, design.stet)
-- **All water is stored or passed downstream, in whole units.** That holds at each dam in each two hours. What leaves one site reaches the next two hours later, and each day the sea gets all that the brooks brought. Only a mill that ponds holds any back, up to the square of its fall. Only a mill uses any, in working hours, and no more than its wheel can take. (pond.stet, river.stet)
+- **All water is stored or passed downstream, in whole units.** That holds at each dam in each two hours, and every pond is empty by evening. What leaves one site reaches the next two hours later, and each day the sea gets all that the brooks brought. Only a mill that ponds holds any back, up to the square of its fall. Only a mill uses any, in working hours, and no more than its wheel can take. (pond.stet, river.stet)
+- **A pond never spills water past a standing wheel while that water could help to turn it later that day.** And in working hours, a wheel always gets all that it can use from the river and its pond together. (pond.stet, river.stet)
 
 **Money and consent**
 
@@ -32,7 +33,7 @@ A move is one build, one purchase or one pulling down. A miller's *loss* is what
 - **A move changes only its own site, and each purse by just what's due.** A builder pays the cost and the damages, and each neighbor gets what they were offered. A seller gets a mill's whole price, and pulling down your own mill fetches its worth. A refused move changes no mill and no purse. (game.stet)
 - **No move adds to its maker's present fortune, or takes from another's.** That's cash and the worth of mills. Future earnings aren't in it, so a buyout can still leave the seller poorer in 1850. (game.stet)
 
-These protect a neighbor one move at a time. A [free move](#consent-and-damages) before or after a dam is raised can still leave them poorer, and can cut the damages or a mill's price. That includes pulling down the mills in your own plan, which the damages on its bill don't cover. REVIEWS.md has examples.
+These protect a neighbor one move at a time. A [free move](#consent-and-damages) before or after a dam is raised can still leave them poorer, and can cut the damages or a mill's price. That includes pulling down the mills in your own plan, which the damages on its bill don't cover. REVIEWS.md has examples, with figures from before ponds could wait.
 
 **Rivals and their letters**
 
@@ -54,7 +55,7 @@ These protect a neighbor one move at a time. A [free move](#consent-and-damages)
 
 **Only tested**
 
-- The figures for costs, worth, power and earnings, which the proofs take as they're written, and when a pond fills and empties.
+- The figures for costs, worth, power and earnings, which the proofs take as they're written. That includes how much water a mill needs and can use. When a pond fills, how much it keeps, and when it lets go of water that its wheel can't use.
 - Which plan a rival chooses, and that your friendships change neither that nor a letter's figures. That their letters reach you, and that they never write one that has to be withdrawn.
 - A bill's separate lines, the figure beside each mark, what you lack, and the first year in which you could pay. That a free switch doesn't make a plan's purchases cheaper by changing their order.
 - That every mill that a dam backs water onto can be marked and cleared, that an unchanged design isn't built, and that the chronicle tells of each step.
@@ -64,6 +65,17 @@ These protect a neighbor one move at a time. A [free move](#consent-and-damages)
 - An interrupted drag, a double click, a key that's pressed again in the dialog that it opened, reduced motion, and that a plan works by keyboard, on a phone and at 1366 by 800.
 
 One rule is checked on every press: a move, a drawing, an answer, Undo or the end of a year counts only if the tab is showing the newest saved game. Otherwise the tab catches up, and says so. The check itself is only tested, but the compiler makes sure that nothing except New game can save without going through it.
+
+## Ponds
+
+These rules go for every miller, and in a saved game of any age. Working hours are from 6 am to 6 pm, and water is counted in each two hours.
+
+- A pond fills as late in the night as it can. It keeps what its wheel will lack over the next day, up to the square of its fall. It takes nothing in by day.
+- In working hours, it makes up what the wheel lacks, as far as it can.
+- But when the arriving water and the whole pond together can't turn the wheel, the pond waits, provided that it could help later that day. That means a later two hours in which less arrives than the wheel can use, and in which that and the whole pond would turn it.
+- Whatever is left goes in the day's last two hours.
+
+Say that a mill needs 12 units to turn and can use 20, and its pond holds 11 at dawn. If 0, 20, 17, 20, 20 and 20 arrive, there leave 0, 20, 20, 20, 20 and 28. If 0, 20, 20, 20, 20 and 20 arrive, the pond can't help, and there leave 11, 20, 20, 20, 20 and 20.
 
 ## Plans
 

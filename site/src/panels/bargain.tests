@@ -109,7 +109,7 @@ fn draw_a_tall_pond_open() -> BrowserTab {
   tab.type("Height of the dam", "14")
   choose(tab, "Flour mill")
   tab.click("Pond the night's water")
-  expect asks(tab) == "Thayer asks | $12,420 | Pike asks | $16,644"
+  expect asks(tab) == "Thayer asks | $12,970 | Pike asks | $16,644"
   tab.click("Make an offer…")
   tab.click("Offer and build")
   tab.click("Pond the night's water")
@@ -129,7 +129,7 @@ test "opening a tall dam's sluice needs the consent of those who'd lose by it" {
 test "lowering a tall pond as it's opened is free only at the natural fall" {
   tab = draw_a_tall_pond_open()
   tab.type("Height of the dam", "13")
-  expect asks(tab) == "Crane asks | $2,736 | Pike asks | $2,646 | Lyman asks | $5,787"
+  expect asks(tab) == "Crane asks | $2,934 | Pike asks | $2,673 | Lyman asks | $5,787"
   tab.type("Height of the dam", "6")
   expect asks(tab) == "" and tab.is_visible("Build it")
 }
@@ -153,7 +153,7 @@ test "of two neighbors who are owed, only the friend takes anything off" {
   tab.type("Height of the dam", "14")
   choose(tab, "Flour mill")
   tab.click("Pond the night's water")
-  expect asks(tab) == "Thayer asks | $9,936 | Pike asks | $16,644"
+  expect asks(tab) == "Thayer asks | $10,376 | Pike asks | $16,644"
   tab.click("Make an offer…")
-  expect text_of(tab, ".favor") == "As your friend, Thayer has taken off $2,484."
+  expect text_of(tab, ".favor") == "As your friend, Thayer has taken off $2,594."
 }

@@ -152,12 +152,12 @@ test "ponding and then raising a dam costs what both would at once, and settles 
 
 test "a plan that's too dear is priced in full, with the first year in which you could pay" {
   (cash, lacking, chance) = each(
-    (10_000, "$4,086", "1839. Your fortune would change by +$9,108."),
-    (2526, "$11,560", "1847. Your fortune would change by +$2,436."),
+    (10_000, "$4,086", "1839. Your fortune would change by +$9,959."),
+    (2526, "$11,560", "1847. Your fortune would change by +$2,610."),
   )
   tab = open_saved(first_game(1834, cash: cash))
   draw(tab, giant(12, :overshot, :woolen_mill), marks: ["Middle Ford"])
-  expect bill(tab).has("Total: $14,086") and bill(tab).has("Your fortune in 1850: +$13,662")
+  expect bill(tab).has("Total: $14,086") and bill(tab).has("Your fortune in 1850: +$14,840")
   expect tab.is_visible("You need {lacking} more.") and tab.is_disabled("Carry out the plan")
   expect text_of(tab, "#first-chance") == "Saving up, you could first pay what's asked in {chance}"
 }
@@ -184,7 +184,7 @@ test "a plan buys a friend's mill at a friend's price, and Undo keeps the friend
   expect bill(tab)[..2] == ["Buy Middle Ford: $4,944", "Buy Otter Leap: $11,010"]
   expect bill(tab).has("Total: $24,856") and bill(tab).has("Your fortune in 1850: +$16,003")
   tab.click("Carry out the plan")
-  expect text_of(tab, "#cash") == "$5,144" and game_in(tab).purse(:thayer) == 16_437
+  expect text_of(tab, "#cash") == "$5,144" and game_in(tab).purse(:thayer) == 16_455
   tab.click("Undo")
   expect text_of(tab, "#cash") == "$30,000" and friends(tab) == "Thayer"
 }

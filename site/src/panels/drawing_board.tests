@@ -17,41 +17,41 @@ test "each mill that the dam reaches can be marked, and says what changing that 
   tab = heron_giant([])
   expect text_of(tab, ".mark .named") == "Otter Leap | Middle Ford"
   expect not tab.is_checked("Clear Otter Leap") and not tab.is_checked("Clear Middle Ford")
-  expect asks(tab) == "Thayer asks | $12,420 | Pike asks | $16,644"
-  expect bill(tab).last() == "Your fortune in 1850: +$10,876"
-  expect text_of(tab, ".mark small") == "+$10,879 if cleared | +$5,548 if cleared"
+  expect asks(tab) == "Thayer asks | $12,970 | Pike asks | $16,644"
+  expect bill(tab).last() == "Your fortune in 1850: +$10,329"
+  expect text_of(tab, ".mark small") == "+$11,311 if cleared | +$5,548 if cleared"
   tab.click("Clear Otter Leap")
   expect asks(tab) == "Pike asks | $15,307"
 
-  // Clearing both gains $25,966, which is $4,211 more than $10,876 + $10,879.
-  expect text_of(tab, ".mark small") == "−$10,879 if left | +$4,211 if cleared"
+  // Clearing both gains $25,851, which is $4,211 more than $10,329 + $11,311.
+  expect text_of(tab, ".mark small") == "−$11,311 if left | +$4,211 if cleared"
 }
 
 test "one press carries out the plan on the bill, and one Undo takes it all back" {
   tab = heron_giant(both)
   before = game_in(tab)
   expect bill(tab) == [
-    "Buy Otter Leap: $3,580",
+    "Buy Otter Leap: $3,698",
     "Buy Middle Ford: $11,976",
     "Pull down Otter Leap: −$702",
     "Pull down Middle Ford: −$880",
     "Building, less trade-ins: $7,690",
-    "Total: $21,664",
-    "Your income: $252 → $3,643",
-    "Your fortune in 1850: +$25,966",
+    "Total: $21,782",
+    "Your income: $251 → $3,643",
+    "Your fortune in 1850: +$25,851",
   ]
 
   shown = text_of(tab, ".owner, .figures:not(.vacant), #water-totals span")
   expect text_of(tab, "[aria-pressed=true] .earns") == "earns $3,643 | earns $3,643"
   tab.click("Carry out the plan")
-  expect [Miller.you, :thayer, :pike].map(it => game_in(tab).purse(it)) == [8336, 5882, 13_579]
+  expect [Miller.you, :thayer, :pike].map(it => game_in(tab).purse(it)) == [8218, 6000, 13_584]
   expect text_of(tab, ".owner, .figures:not(.vacant), #water-totals span") == shown
   expect text_of(tab, "#income") == "$3,643" and planned_sites(tab) == ""
   tab.click("Chronicle")
   expect tab.count(css(".chronicle li")) == 5
   tab.click("Undo")
   expect game_in(tab) == before and tab.is_disabled("Undo")
-  expect text_of(tab, "#plate-3 .owner, #plate-4 .owner, #income") == "$252 | Thayer | Pike"
+  expect text_of(tab, "#plate-3 .owner, #plate-4 .owner, #income") == "$251 | Thayer | Pike"
 }
 
 test "a mark counts only while the dam reaches its mill" {
@@ -63,7 +63,7 @@ test "a mark counts only while the dam reaches its mill" {
   tab.type("Height of the dam", "6")
   tab.reload()
   tab.type("Height of the dam", "13")
-  expect text_of(tab, "#bill-total") == "$20,889" and tab.is_checked("Clear Otter Leap")
+  expect text_of(tab, "#bill-total") == "$21,007" and tab.is_checked("Clear Otter Leap")
 }
 
 test "you need the cash for the purchases before anything is pulled down" {
@@ -110,6 +110,6 @@ test "the figure beside each mark is at a friend's prices" {
   draw(tab, giant(18))
 
   // Pike takes $3,328 off his ask. He'd take $3,061 off it with Otter Leap cleared, or $2,395 off
-  // Middle Ford. So the $10,879 and $5,548 of a stranger fall by $267 and $933.
-  expect text_of(tab, ".mark small") == "+$10,612 if cleared | +$4,615 if cleared"
+  // Middle Ford. So the $11,311 and $5,548 of a stranger fall by $267 and $933.
+  expect text_of(tab, ".mark small") == "+$11,044 if cleared | +$4,615 if cleared"
 }

@@ -40,7 +40,8 @@ pub view Help(on.close) {
         "So your pond can leave the mill below dry at dawn. "
         "You only owe them for it if your dam is taller than its natural fall, or if you're raising a standing dam. "
         "Stopping a pond needs consent too, whoever does it, if it leaves the dam taller than its natural fall. "
-        "Lowering a dam to that or less is always free."
+        "Lowering a dam to that or less is always free. "
+        "A pond that can't turn its wheel yet waits, if it could help later that day, and every pond is empty by evening."
       </p>
       <p>
         <b>"A free switch saves you nothing this year. "</b>

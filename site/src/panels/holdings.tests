@@ -92,7 +92,7 @@ test "a pond can raise a mill's price, until it's undone" {
   expect terms_for(tab, "Two Waters") == "Buy Pike out for $11,931"
   expect text_of(tab, "#terms").contains("the best mill I have") and text_of(tab, ".put-back") == ""
   tab.click("Undo")
-  expect terms_for(tab, "Two Waters") == "Buy Pike out for $4,199"
+  expect terms_for(tab, "Two Waters") == "Buy Pike out for $4,212"
   expect terms_for(tab, "Middle Ford") == "Buy Pike out for $11,718"
     and text_of(tab, ".put-back") == ""
 }
@@ -143,38 +143,38 @@ fn two_waters_giant() -> BrowserTab {
 test "a plan buys the lesser mill first, and can't be undone once damages are paid" {
   tab = two_waters_giant()
   expect bill(tab)[..8] == [
-    "Buy Two Waters: $4,199",
+    "Buy Two Waters: $4,212",
     "Buy Middle Ford: $11,718",
     "Pull down Middle Ford: −$730",
     "Pull down Heron Bend: −$390",
     "Building, less trade-ins: $7,548",
-    "Crane asks: $489",
-    "Lyman asks: $601",
-    "Total: $23,435",
+    "Crane asks: $435",
+    "Lyman asks: $724",
+    "Total: $23,517",
   ]
 
-  expect bill(tab).last() == "Your fortune in 1850: +$42,527"
+  expect bill(tab).last() == "Your fortune in 1850: +$45,139"
   tab.click("Make an offer…")
   tab.click("Offer and build")
-  expect text_of(tab, "#cash, #site-name") == "$6,565 | Two Waters" and tab.is_disabled("Undo")
+  expect text_of(tab, "#cash, #site-name") == "$6,483 | Two Waters" and tab.is_disabled("Undo")
 }
 
 test "a plan that's refused changes nothing and is kept, and its mill can be bought by itself" {
   tab = two_waters_giant()
   before = game_in(tab)
   tab.click("Make an offer…")
-  tab.type("Offer to Crane", "325")
+  tab.type("Offer to Crane", "289")
   tab.click("Offer and build")
   expect tab.is_visible("Josiah Crane turns you down. Nothing was paid or built.")
-  expect game_in(tab) == before and text_of(tab, "#bill-total") == "$23,435"
+  expect game_in(tab) == before and text_of(tab, "#bill-total") == "$23,517"
   expect tab.is_visible("Crane won't hear another offer this year.")
   expect tab.is_disabled("Make an offer…")
   tab.click("Buy it by itself…")
   expect text_of(tab, "#plate-5 .owner, #plate-6 .owner") == "You | Pike"
   tab.click("Back to your plan")
   tab.click("Buy it by itself…")
-  tab.click("Buy Pike out for $4,199")
-  expect bill(tab)[0] == "Buy Middle Ford: $11,718" and text_of(tab, "#bill-total") == "$19,236"
+  tab.click("Buy Pike out for $4,212")
+  expect bill(tab)[0] == "Buy Middle Ford: $11,718" and text_of(tab, "#bill-total") == "$19,305"
 }
 
 test "a kept plan is priced on the river as it is now" {
@@ -212,7 +212,7 @@ test "a friend takes a fifth off their mill, and nobody else does" {
   expect terms_for(tab, "Raven Gorge") == "Buy Thayer out for $10,503"
   expect text_of(tab, "#favor") == "As your friend, Thayer has taken off $2,625."
   tab.click("Buy Thayer out for $10,503")
-  expect text_of(tab, "#cash") == "$19,497" and game_in(tab).purse(:thayer) == 15_930
+  expect text_of(tab, "#cash") == "$19,497" and game_in(tab).purse(:thayer) == 15_948
   expect saved_game(tab).contains("At Raven Gorge, you bought Thayer out for $10,503.")
 }
 

@@ -328,6 +328,6 @@ test "a save from before there were friends has none" {
   tab = open_letter_of(1844)
   tab.click("Agree")
   rewrite_save(tab, `,"friends":["thayer"]`, "")
-  expect friends(tab) == "" and text_of(tab, "#cash") == "$4,862"
+  expect friends(tab) == "" and text_of(tab, "#cash") == "$4,861"
   expect terms_for(tab, "Raven Gorge") == "Buy Thayer out for $13,128"
 }

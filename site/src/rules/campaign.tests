@@ -138,9 +138,9 @@ test "a plan's steps are all made, and the chronicle tells of each" {
   var campaign = Campaign(first_game(1834, cash: 30_000), :keen)
   plan = SitePlan { site: 5, design: giant(18), marks: [4, 3] }
   expect campaign.attempt_plan(plan, millers.no_payments) is none
-  expect [Miller.you, :thayer, :pike].map(it => campaign.game.purse(it)) == [8336, 5882, 13_579]
+  expect [Miller.you, :thayer, :pike].map(it => campaign.game.purse(it)) == [8218, 6000, 13_584]
   expect campaign.entries.map(entry => entry.text) == [
-    "At Otter Leap, you bought Thayer out for $3,580.",
+    "At Otter Leap, you bought Thayer out for $3,698.",
     "At Middle Ford, you bought Pike out for $11,976.",
     "At Otter Leap, you pulled down the mill.",
     "At Middle Ford, you pulled down the mill.",
@@ -152,9 +152,9 @@ test "a neighbor who refuses a plan is offended, and nothing else changes" {
   before = Campaign(first_game(1832, cash: 30_000), :keen)
   var campaign = copy before
   plan = SitePlan { site: 6, design: giant(17), marks: [4, 5] }
-  expect campaign.attempt_plan(plan, [0, 325, 0, 0, 601]) == Refusal.declined(:crane)
+  expect campaign.attempt_plan(plan, [0, 289, 0, 0, 724]) == Refusal.declined(:crane)
   expect campaign == Campaign { ..before, offended: [:crane] }
-  expect campaign.attempt_plan(plan, [0, 489, 0, 0, 601]) == Refusal.declined(:crane)
+  expect campaign.attempt_plan(plan, [0, 435, 0, 0, 724]) == Refusal.declined(:crane)
   expect campaign == Campaign { ..before, offended: [:crane] }
 }
 
@@ -176,7 +176,8 @@ test "a plan does just what its steps do one at a time, or else nothing" (seed: 
 }
 
 test "your friends are just the rivals whose last letter you agreed to" {
-  (seed, rivalry) = each<(u32, Rivalry)>((1, :keen), (7, :ruthless))
+  (seed, rivalry, fewest) =
+    each<(u32, Rivalry, Int)>((1, :keen, 2), (9, :keen, 3), (7, :ruthless, 3))
   var campaign = Campaign(opening.new_game(seed, :middle), rivalry)
   var last_answers = Map<Miller, Bool>(), letters = 0
   while not campaign.game.is_over() {
@@ -191,7 +192,7 @@ test "your friends are just the rivals whose last letter you agreed to" {
     expect campaign.game.friends == Miller.all.filter(it => last_answers.get(it) == true)
   }
 
-  expect letters >= 3
+  expect letters >= fewest
 }
 
 test "you can have several friends, a second letter adds nothing, and one refusal ends it" {

@@ -25,10 +25,10 @@ fn prices(estimate: Estimate) -> List<Int> { estimate.lines.map(line => line.pri
 
 test "each mark changes what the neighbors ask, and the gain" {
   (marks, asks, gain) = each<(List<Site>, Amounts, Int)>(
-    ([], [0, 0, 12_420, 16_644, 0], 10_876),
-    ([3], [0, 0, 0, 15_307, 0], 10_876 + 10_879),
-    ([4], [0, 0, 12_420, 0, 0], 10_876 + 5548),
-    ([3, 4], [0, 0, 0, 0, 0], 25_966),
+    ([], [0, 0, 12_970, 16_644, 0], 10_329),
+    ([3], [0, 0, 0, 15_307, 0], 10_329 + 11_311),
+    ([4], [0, 0, 12_970, 0, 0], 10_329 + 5548),
+    ([3, 4], [0, 0, 0, 0, 0], 25_851),
   )
   estimate = Estimate(first_game(1834), SitePlan { ..heron_giant, marks })
   expect estimate.asks == asks and estimate.gain == gain
@@ -37,9 +37,9 @@ test "each mark changes what the neighbors ask, and the gain" {
 test "each step is priced on the river that the ones before it leave, whatever your cash" {
   game = first_game(1832, cash: each(0, 30_000))
   estimate = Estimate(game, SitePlan { site: 6, design: giant(17), marks: [4, 5] })
-  expect prices(estimate) == [4199, 11_718, -730, -390] and estimate.building == 7548
-  expect estimate.asks == [0, 489, 0, 0, 601]
-  expect estimate.total() == 23_435 and estimate.gain == 42_527
+  expect prices(estimate) == [4212, 11_718, -730, -390] and estimate.building == 7548
+  expect estimate.asks == [0, 435, 0, 0, 724]
+  expect estimate.total() == 23_517 and estimate.gain == 45_139
 }
 
 test "the purchases are paid for before anything is pulled down" {
@@ -67,9 +67,9 @@ test "a friend's fifth comes off a line after its free switch is put back" {
 
 test "the first year in which a plan could be paid for has that year's prices" {
   expect first_chance(first_game(1834, cash: 10_000), heron_woolen)
-    == Prospect { date: 1839, gain: 9108 }
+    == Prospect { date: 1839, gain: 9959 }
   expect first_chance(first_game(1834, cash: 2526), heron_woolen)
-    == Prospect { date: 1847, gain: 2436 }
+    == Prospect { date: 1847, gain: 2610 }
   expect first_chance(first_game(1834, cash: 2526), heron_giant) is none
 }
 

@@ -64,9 +64,18 @@ pub spec fn is_thrifty(day: Day, thirst: Thirst) -> Bool {
 
 fn shortfall(arriving: Units, thirst: Thirst) -> Units { max(0, thirst.most - arriving) }
 
-// The pond keeps only as much of the night's water as the wheel will lack the next day. So it's
-// empty again by evening, and every day of a season is the same. The sluice is shut as late in the
-// night as will fill it, which is what leaves the mill below dry at dawn.
+// What the pond lets out in a working watch. It makes up what the wheel lacks, unless that wouldn't
+// turn it now and could later. Whatever is left goes in the last watch.
+fn drawn(arriving: Stream, watch: Watch, stored: Units, thirst: Thirst) -> Units {
+  if stored == 0 or watch == watch_count - 1 { return stored }
+  waits = arriving[watch] + stored < thirst.least
+    and arriving[watch + 1..].any(units => units < thirst.most and units + stored >= thirst.least)
+  if waits { 0 } else { min(stored, shortfall(arriving[watch], thirst)) }
+}
+
+// The pond keeps only as much of the night's water as the wheel will lack the next day. It's empty
+// again by evening, so every day of a season is the same. The sluice is shut as late in the night
+// as will fill it, which is what leaves the mill below dry at dawn.
 pub fn run_day(arriving: Stream, thirst: Thirst) -> Day {
   claim every watch in 0..watch_count { result[watch].arriving == arriving[watch] }
   claim is_balanced(result)
@@ -85,7 +94,7 @@ pub fn run_day(arriving: Stream, thirst: Thirst) -> Day {
   var day = List<Passage>(), stored = 0
   for watch, units in arriving {
     held = if is_working(watch) {
-      -min(stored, shortfall(units, thirst))
+      -drawn(arriving, watch, stored, thirst)
     } else {
       still_to_come = arriving[watch + 1..night_watches].sum()
       (goal - stored - still_to_come).clamp(0, units)

@@ -38,3 +38,13 @@ test "a pond waits for a watch in which it can help, and what's left goes in the
 test "a pond that can't help later is drawn at once" {
   expect leaving_by_day([0, 20, 20, 20, 20, 20]) == [11, 20, 20, 20, 20, 20]
 }
+
+test "a pond waits only for water that it could make enough" {
+  expect leaving_by_day([0, 0, 0, 0, 0, 0]) == [11, 0, 0, 0, 0, 0]
+  expect leaving_by_day([0, 0, 0, 0, 0, 1]) == [0, 0, 0, 0, 0, 12]
+  expect leaving_by_day([1, 0, 0, 0, 0, 9]) == [12, 0, 0, 0, 0, 9]
+
+  // The 3 that are left after 8 am could make 9 enough, but not 8.
+  expect leaving_by_day([0, 12, 5, 9, 20, 20]) == [0, 20, 5, 12, 20, 20]
+  expect leaving_by_day([0, 12, 5, 8, 20, 20]) == [0, 20, 8, 8, 20, 20]
+}
