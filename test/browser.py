@@ -92,6 +92,20 @@ class Tab:
             assert self.can_press(label), label
             self.run(f"control({label!r}).click()")
 
+    def click(self, label, *times):
+        """Clicks where a control is, in one run, at these many seconds from the first click."""
+        x, y = self.run(f"""const box = control({label!r}).getBoundingClientRect();
+          [box.x + box.width / 2, box.y + box.height / 2]""")
+
+        # The clicks carry their own times, so a slow machine doesn't spread them out.
+        start = time.time()
+        for earlier, at in enumerate(times):
+            time.sleep(max(0, start + at - time.time()))
+            for step in ["mousePressed", "mouseReleased"]:
+                self.call("Input.dispatchMouseEvent", type=step, x=x, y=y, button="left",
+                          clickCount=earlier + 1, timestamp=start + at)
+        self.run("0")
+
     def draw_dam(self, feet):
         self.run(f"""const slider = control("Height of the dam"); slider.value = {feet};
           slider.dispatchEvent(new Event("input", {{ bubbles: true }}))""")

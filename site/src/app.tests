@@ -1,6 +1,6 @@
 import test_tabs { css, open_blank_tab, open_tab }
 
-import ./helpers { open_game, open_saved, saved_game, text_of }
+import ./helpers { choose, open_game, open_saved, saved_game, text_of }
 import ./rules/helpers as rule_helpers { fair_game, gristmill }
 
 with test_tabs
@@ -35,6 +35,18 @@ test "a double click ends one year" {
   tab = open_game([(5, :you)])
   tab.double_click("End 1830")
   expect text_of(tab, "#years-left") == "19"
+}
+
+test "a double click on Undo takes back one move" {
+  tab = open_tab("/")
+  for title in ["Breast", "Flour mill"] {
+    choose(tab, title)
+    tab.click("Build it")
+  }
+
+  expect text_of(tab, "#cash") == "$350"
+  tab.double_click("Undo")
+  expect text_of(tab, "#cash, .choice[aria-pressed=true] b") == "$1,150 | Breast | Gristmill"
 }
 
 test "the keyboard can end one year after another" {
