@@ -92,7 +92,7 @@ class Tab:
             assert self.can_press(label), label
             self.run(f"control({label!r}).click()")
 
-    def click(self, label, *times):
+    def click(self, label, *times, by_touch=False):
         """Clicks where a control is, in one run, at these many seconds from the first click."""
         x, y = self.run(f"""const box = control({label!r}).getBoundingClientRect();
           [box.x + box.width / 2, box.y + box.height / 2]""")
@@ -101,10 +101,17 @@ class Tab:
         start = time.time()
         for earlier, at in enumerate(times):
             time.sleep(max(0, start + at - time.time()))
-            for step in ["mousePressed", "mouseReleased"]:
-                self.call("Input.dispatchMouseEvent", type=step, x=x, y=y, button="left",
-                          clickCount=earlier + 1, timestamp=start + at)
-        self.run("0")
+            if by_touch:
+                for step, points in [("touchStart", [{"x": x, "y": y}]), ("touchEnd", [])]:
+                    self.call("Input.dispatchTouchEvent",
+                              type=step, touchPoints=points, timestamp=start + at)
+            else:
+                for step in ["mousePressed", "mouseReleased"]:
+                    self.call("Input.dispatchMouseEvent", type=step, x=x, y=y, button="left",
+                              clickCount=earlier + 1, timestamp=start + at)
+
+        # This lets the last click arrive, and the run end.
+        self.run("new Promise(done => requestAnimationFrame(() => setTimeout(done, 500)))")
 
     def draw_dam(self, feet):
         self.run(f"""const slider = control("Height of the dam"); slider.value = {feet};
