@@ -62,7 +62,7 @@ These protect a neighbor one move at a time. A [free move](#consent-and-damages)
 - That plans are kept, discarded and dropped as they should be, and that marks lapse.
 - Saving, Undo and play in two tabs. That a save that fails loses nothing, which is tried with Chromium's storage really full. That neither a reload nor Undo mends an offense or loses a friend, and that a new game and an old save have no friends. That a reload keeps your free switches, and Undo takes them back.
 - All that the page draws and says, including its notes on sluices, lost fall, friends and an unreadable save.
-- An interrupted drag, a double click, a key that's pressed again in the dialog that it opened, reduced motion, and that a plan works by keyboard, on a phone and at 1366 by 800.
+- An interrupted drag, a double click, a run of clicks, a key that's pressed again in the dialog that it opened, reduced motion, and that a plan works by keyboard, on a phone and at 1366 by 800.
 
 One rule is checked on every press: a move, a drawing, an answer, Undo or the end of a year counts only if the tab is showing the newest saved game. Otherwise the tab catches up, and says so. The check itself is only tested, but the compiler makes sure that nothing except New game can save without going through it.
 
@@ -142,7 +142,7 @@ Each price that you'd pay for a mill, and each neighbor's loss from your work, i
 - If your saved game can't be read, the page opens the first game and says so, until you play on or start a new one. Either replaces the save.
 - A save that fails loses nothing that was already saved. The page says that it failed, and you can play on. Until the game is saved, its plans aren't either, so a reload gives the game as last saved, with the plans and marks that it had. Each move or drawing tries again. If another tab saves plans meanwhile, they replace any that this one couldn't save.
 - The dialog for a new game opens with the focus on Cancel.
-- A double click makes one move, or ends one year.
+- A double click makes one move. In a run of quick clicks or taps on End or Undo, the first counts, and then each that comes half a second or more after the last that counted. Separate clicks and keys all count.
 
 ## The code
 

@@ -49,6 +49,20 @@ test "a double click on Undo takes back one move" {
   expect text_of(tab, "#cash, .choice[aria-pressed=true] b") == "$1,150 | Breast | Gristmill"
 }
 
+test "separate clicks and keys each take back a move, however quick" {
+  tab = open_game([(5, :you)])
+  for feet in [5, 4, 3, 2] {
+    tab.type("Height of the dam", "{feet}")
+    tab.click("Build it")
+  }
+
+  tab.click("Undo")
+  tab.click("Undo")
+  tab.press_in("Undo", "enter")
+  tab.press("space")
+  expect tab.value("Height of the dam") == "6"
+}
+
 test "the keyboard can end one year after another" {
   tab = open_game([(5, :you)])
   tab.press_in("End 1830", "enter")
