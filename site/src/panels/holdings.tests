@@ -1,7 +1,7 @@
 import test_tabs { BrowserTab, open_tab }
 import ../helpers {
-  agree_in, bill, draw, game_in, open_game, open_saved, planned_sites, saved_game, switch_sluice,
-  terms_for, text_of,
+  agree_in, bill, draw, game_in, open_first_game, open_game, open_saved, planned_sites,
+  rewrite_save, saved_game, switch_sluice, terms_for, text_of,
 }
 import ../rules/design { Design }
 import ../rules/helpers as rule_helpers { fair_game, first_game, giant, gristmill }
@@ -236,4 +236,26 @@ test "a friend's fifth comes off the price with your free switch put back, and b
   expect terms_for(tab, "Middle Ford") == "Buy Pike out for $9,375"
   expect text_of(tab, "#favor") == "As your friend, Pike has taken off $2,343."
   expect text_of(tab, ".put-back").starts_with("This counts Heron Bend's sluice as it was")
+}
+
+test "a finished giant is told just what holds it back" {
+  tab = open_first_game(1844)
+  rewrite_save(tab, `"cash":[` + "{game_in(tab).purse(:you)},", `"cash":[30000,`)
+  draw(tab, giant(24, :turbine), marks: ["Otter Leap", "Middle Ford"])
+  tab.click("Make an offer…")
+  tab.click("Offer and build")
+  (season, note) = each(
+    ("Spring freshet", "The works run flat out all day."),
+    ("Ordinary water", "The works run flat out all day."),
+    ("Summer drought", "The works could use more power, but there's too little water."),
+  )
+  tab.click(season)
+  expect text_of(tab, "#verdict") == note
+}
+
+test "a first gristmill in the freshet is advised to get larger works" {
+  tab = open_first_game(1830)
+  tab.click("Spring freshet")
+  expect text_of(tab, "#verdict")
+    == "The works run flat out all day. Larger ones could use more of the river's power."
 }
