@@ -61,7 +61,7 @@ These protect a neighbor one move at a time. A [free move](#consent-and-damages)
 - That every mill that a dam backs water onto can be marked and cleared, that an unchanged design isn't built, and that the chronicle tells of each step.
 - That plans are kept, discarded and dropped as they should be, and that marks lapse.
 - Saving, Undo and play in two tabs. That a save that fails loses nothing, which is tried with Chromium's storage really full. That neither a reload nor Undo mends an offense or loses a friend, and that a new game and an old save have no friends. That a reload keeps your free switches, and Undo takes them back.
-- All that the page draws and says, including its notes on sluices, lost fall, friends and an unreadable save.
+- All that the page draws and says, including its advice on your mill, and its notes on sluices, lost fall, friends and an unreadable save.
 - An interrupted drag, a double click, a run of clicks, a key that's pressed again in the dialog that it opened, reduced motion, and that a plan works by keyboard, on a phone and at 1366 by 800.
 
 One rule is checked on every press: a move, a drawing, an answer, Undo or the end of a year counts only if the tab is showing the newest saved game. Otherwise the tab catches up, and says so. The check itself is only tested, but the compiler makes sure that nothing except New game can save without going through it.
@@ -139,6 +139,7 @@ Each price that you'd pay for a mill, and each neighbor's loss from your work, i
 - A rival sells a lesser mill for its worth and six years' earnings, and their best for its worth and all its remaining earnings, less what a friend takes off. So a buyout, unlike a higher dam, can leave the seller poorer in the end. You can always refuse one.
 - A mill that wouldn't cover its upkeep earns nothing, so nobody goes into debt.
 - Undo takes back your moves in the current year, but not an offer of damages or anything before it.
+- The note on your mill says what holds it back in the season shown. It advises larger works only if some can use more horsepower, a higher dam only if the site allows one, and another wheel only if one that's been invented would give more power there over the day. It doesn't ask whether you can pay.
 - If your saved game can't be read, the page opens the first game and says so, until you play on or start a new one. Either replaces the save.
 - A save that fails loses nothing that was already saved. The page says that it failed, and you can play on. Until the game is saved, its plans aren't either, so a reload gives the game as last saved, with the plans and marks that it had. Each move or drawing tries again. If another tab saves plans meanwhile, they replace any that this one couldn't save.
 - The dialog for a new game opens with the focus on Cancel.

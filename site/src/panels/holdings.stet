@@ -5,17 +5,18 @@ import ../rules/chronicle { dollars }
 import ../rules/earnings { Output }
 import ../rules/game { years_purchase }
 import ../rules/river { Mill, setting }
-import ../rules/survey { verdict }
+import ../rules/survey
 import ../session
 import ./bill { Outcome, PutBack }
 
 pub view OwnMill(made: Output) {
   live design = made.mill.design
+  live seat = setting(desk.shown, desk.site)
 
   <div>
     <h3>"In {daylight.season.title.lower_ascii()}"</h3>
     <p id="verdict">
-      {verdict(@design, setting(desk.shown, desk.site), desk.days[desk.site]).advice}
+      {survey.note(desk.site, @design, @seat, desk.days[desk.site], session.game.date())}
     </p>
   </div>
   <p class="muted">"Try any change, and watch the valley. Nothing is spent until you build."</p>
