@@ -64,7 +64,7 @@ These protect a neighbor one move at a time. A [free move](#consent-and-damages)
 - All that the page draws and says, including its advice on your mill, and its notes on sluices, lost fall, friends and an unreadable save.
 - An interrupted drag, a double click, a run of clicks, a key that's pressed again in the dialog that it opened, reduced motion, and that a plan works by keyboard, on a phone and at 1366 by 800.
 
-One rule is checked on every press: a move, a drawing, an answer, Undo or the end of a year counts only if the tab is showing the newest saved game. Otherwise the tab catches up, and says so. The check itself is only tested, but the compiler makes sure that nothing except New game can save without going through it.
+One rule is checked on every press: a move, a drawing, an answer, Undo or the end of a year counts only if the tab is showing the newest saved game. Otherwise the tab catches up, and says so. A tab whose last save failed plays on with its own game, but doesn't save it over another tab's. The check itself is only tested, but the compiler makes sure that nothing except New game can save without going through it.
 
 ## Ponds
 
@@ -87,7 +87,7 @@ A plan is a mill drawn at one site, and the mills above it that you've marked to
 - The bill is shown whether or not you can pay. You need the cash for all the purchases before anything is pulled down, and for the whole plan with each neighbor paid their bare loss.
 - If the bill doesn't fit the window, its total, last figures and button stay in view, and scrolling down shows the rest.
 - If you can't pay what's asked, the bill gives the first year in which you could, and the gain then, or says that there's none. That's at that year's prices and asks, with your income saved and nothing else changing.
-- A neighbor who refuses your offer is offended, and nothing is bought, pulled down or built.
+- A neighbor who refuses your offer is offended, and nothing is bought, pulled down or built. Neighbors hear your offers in turn, in the order that the bill lists them, so only the first to refuse is offended.
 - One Undo takes back all of a plan's steps, unless you offered damages. Drawing isn't a move, so it leaves Undo as it was, and Undo leaves your plans as they are. It doesn't bring back one that you carried out, or a mark that lapsed.
 - Each site keeps its plan until you carry it out or discard it, and it's always priced on the river as it is now. Drawing your own mill back as it stands, with no marks, discards it too. A new game drops them all, and an old save has none. Plans are saved apart from the game, so if they can't be read, it opens without them.
 - A mark follows its mill if that's sold or rebuilt. It lapses once the site is empty, even if a rival builds there again before your next turn.
@@ -138,7 +138,7 @@ Each price that you'd pay for a mill, and each neighbor's loss from your work, i
 - Fall is measured from the crest, however far the pond is drawn down.
 - A rival sells a lesser mill for its worth and six years' earnings, and their best for its worth and all its remaining earnings, less what a friend takes off. So a buyout, unlike a higher dam, can leave the seller poorer in the end. You can always refuse one.
 - A mill that wouldn't cover its upkeep earns nothing, so nobody goes into debt.
-- Undo takes back your moves in the current year, but not an offer of damages or anything before it.
+- Undo takes back your moves in the current year, but not an offer of damages or anything before it. A reload ends Undo, so the moves before it can't be taken back.
 - The note on your mill says what holds it back in the season shown. It advises larger works only if some can use more horsepower, a higher dam only if the site allows one, and another wheel only if one that's been invented would give more power there over the day. It doesn't ask whether you can pay.
 - If your saved game can't be read, the page opens the first game and says so, until you play on or start a new one. Either replaces the save.
 - A save that fails loses nothing that was already saved. The page says that it failed, and you can play on. Until the game is saved, its plans aren't either, so a reload gives the game as last saved, with the plans and marks that it had. Each move or drawing tries again. If another tab saves plans meanwhile, they replace any that this one couldn't save.
@@ -147,7 +147,7 @@ Each price that you'd pay for a mill, and each neighbor's loss from your work, i
 
 ## The code
 
-In site/src, rules/ has the game and its claims, with no page in it. There, site_plan.stet has your plans, and planner.stet the rivals'. session.stet, desk.stet and daylight.stet hold the state. picture/ draws the valley, and panels/ has the rest of the page.
+In site/src, rules/ has the game and its claims, with no page in it. There, site_plan.stet has your plans, and planner.stet the rivals'. session.stet, desk.stet and daylight.stet hold the state. picture/ draws the valley, and panels/ has the rest of the page. The scripts in test/ check what only a real Chromium shows.
 
 It uses Stet's look, icons, dialog, toasts, tabs, data_table and undo. It leaves out these parts:
 

@@ -104,6 +104,13 @@ test "a double click does just what one click does" {
   expect once != before and saved_game(tab) == once
 }
 
+test "a reload ends Undo" {
+  tab = game_under_way()
+  expect not tab.is_disabled("Undo")
+  tab.reload()
+  expect tab.is_disabled("Undo")
+}
+
 test "a tab that can't save isn't taken to be behind, and plays on" {
   tab = open_game([(5, :you)])
   if each(false, true) { tab.store(:local, "campaign", "?") }

@@ -1,5 +1,7 @@
 import test_tabs { BrowserTab, open_tab }
-import ../helpers { agree_in, asks, bill, choose, friends, open_game, open_saved, text_of }
+import ../helpers {
+  agree_in, asks, bill, choose, friends, open_game, open_saved, saved_game, text_of,
+}
 import ../rules/helpers as rule_helpers { fair_game, first_game, flour_mill, gristmill }
 import ../rules/millers { Dollars }
 
@@ -156,4 +158,14 @@ test "of two neighbors who are owed, only the friend takes anything off" {
   expect asks(tab) == "Thayer asks | $10,376 | Pike asks | $16,644"
   tab.click("Make an offer…")
   expect text_of(tab, ".favor") == "As your friend, Thayer has taken off $2,594."
+}
+
+test "neighbors hear your offers in turn, so only the first to refuse is offended" {
+  tab = open_saved(first_game(1834))
+  tab.type("Height of the dam", "14")
+  expect text_of(tab, ".slip dt.named").contains("Thayer asks | Pike asks")
+  tab.click("Make an offer…")
+  for name in ["Thayer", "Pike"] { tab.type("Offer to {name}", "0") }
+  tab.click("Offer and build")
+  expect saved_game(tab).contains(`"offended":["thayer"]`)
 }
