@@ -134,3 +134,37 @@ test "clicking about at random breaks nothing" {
   set_time_limit(120s)
   open_tab("/").run_random_steps(150)
 }
+
+test "the first game, played to its end with no move and every letter refused" {
+  set_time_limit(120s)
+  tab = open_tab("/")
+  var letters = List<Text>()
+  for date in 1831..=1850 {
+    tab.click("End {date - 1}")
+    if date == 1837 {
+      expect text_of(tab, ".gazette h2") == "1837. Panic! The price of cloth collapses"
+    }
+
+    if tab.is_visible("Refuse") {
+      letters.push("{date}: {text_of(tab, "#letter-title")}")
+      tab.click("Refuse")
+    }
+  }
+
+  expect letters == [
+    "1841: A letter from Ezra Pike",
+    "1842: A letter from Mercy Lyman",
+    "1844: A letter from Abigail Thayer",
+    "1845: A letter from Ezra Pike",
+    "1846: A letter from Mercy Lyman",
+    "1847: A letter from Josiah Crane",
+    "1848: A letter from Abigail Thayer",
+  ]
+
+  expect text_of(tab, ".gazette h2") == "1850. The books are closed"
+  expect text_of(tab, "#winner") == "Josiah Crane rules the river"
+  expect text_of(tab, "#result")
+    == "You finish 5th, with a fortune of $6,628 to the winner's $47,066."
+  expect text_of(tab, "#legacy")
+    == "The valley ends with 7 mills. The greatest fall is 16 ft, at Raven Gorge."
+}

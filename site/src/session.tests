@@ -1,5 +1,8 @@
 import test_tabs { BrowserTab, open_tab }
-import ./helpers { choose, open_game, play_elsewhere, saved_game, text_of }
+import ./helpers {
+  bill, choose, open_first_game, open_game, planned_sites, play_elsewhere, saved_game,
+  switch_sluice, text_of,
+}
 
 with test_tabs
 
@@ -168,4 +171,45 @@ test "any save that can't be read is told of, and kept, until a move or a new ga
   }
 
   expect not says_unreadable(other) and not says_unreadable(tab)
+}
+
+test "an offer from a tab that has fallen behind isn't heard, so it offends nobody" {
+  tab = open_first_game(1832)
+  tab.type("Height of the dam", "7")
+  tab.click("Make an offer…")
+  tab.type("Offer to Pike", "0")
+  play_elsewhere(tab, false, other => other.click("End 1832"))
+  tab.click("Offer and build")
+  expect tab.is_visible("The game has moved on in another tab, so that wasn't done.")
+  expect not tab.screen().contains("turns you down")
+  expect tab.is_visible("End 1833") and saved_game(tab).contains(`"offended":[]`)
+  expect planned_sites(tab) == "Heron Bend" and tab.value("Height of the dam") == "7"
+}
+
+// What the page saved in January 2027, after the presses in the second test below. These stand for
+// the saves that players have, so don't make them again from a newer page.
+const old_campaign: [u8] = embed "old_save/campaign.json"
+const old_plans: [u8] = embed "old_save/plans.json"
+
+test "an earlier page's save opens with its plan, its mark, its free switch and its offense" {
+  tab = open_tab("/")
+  tab.store(:local, "campaign", old_campaign.utf8_lossy())
+  tab.store(:local, "plans", old_plans.utf8_lossy())
+  tab.reload()
+  expect text_of(tab, "#cash") == "$2,003" and tab.value("Height of the dam") == "7"
+  expect tab.is_checked("Clear Middle Ford") and bill(tab)[0] == "Buy Middle Ford: $11,718"
+  tab.click("Clear Middle Ford")
+  expect tab.is_visible("Pike won't hear another offer this year.")
+}
+
+test "the same presses save just what that page saved" {
+  tab = open_first_game(1832)
+  switch_sluice(tab)
+  tab.type("Height of the dam", "7")
+  tab.click("Make an offer…")
+  tab.type("Offer to Pike", "0")
+  tab.click("Offer and build")
+  tab.click("Clear Middle Ford")
+  expect saved_game(tab) == old_campaign.utf8_lossy()
+  expect tab.stored(:local, "plans") == old_plans.utf8_lossy()
 }

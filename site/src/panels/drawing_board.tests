@@ -1,5 +1,7 @@
-import test_tabs { BrowserTab, css }
-import ../helpers { asks, bill, draw, game_in, open_saved, planned_sites, switch_sluice, text_of }
+import test_tabs { BrowserTab, css, open_tab }
+import ../helpers {
+  asks, bill, choose, draw, game_in, open_saved, planned_sites, switch_sluice, text_of,
+}
 import ../rules/helpers as rule_helpers { fair_game, first_game, giant, gristmill }
 import ../rules/millers { Dollars, Miller }
 
@@ -112,4 +114,33 @@ test "the figure beside each mark is at a friend's prices" {
   // Pike takes $3,328 off his ask. He'd take $3,061 off it with Otter Leap cleared, or $2,395 off
   // Middle Ford. So the $11,311 and $5,548 of a stranger fall by $267 and $933.
   expect text_of(tab, ".mark small") == "+$11,044 if cleared | +$4,615 if cleared"
+}
+
+test "a wheel with too little fall is warned of, and can still be built" {
+  tab = open_tab("/")
+  choose(tab, "Overshot")
+  expect text_of(tab, "[data-choice='Overshot'] .loss") == "Needs 8 ft of fall"
+  expect tab.is_visible("8 am to 10 am") and text_of(tab, ".bubble") == "Can't turn!"
+  expect bill(tab) == [
+    "Building, less trade-ins: $350",
+    "Total: $350",
+    "Your income: $241 → $0",
+    "Your fortune in 1850: −$4,925",
+  ]
+
+  tab.click("Build it")
+  expect text_of(tab, "#verdict")
+    == "This wheel can't turn here. It has too little fall, or too much backwater."
+}
+
+test "an empty site's notes allow for the pond below it" {
+  tab = open_tab("/")
+  tab.type("Height of the dam", "8")
+  expect bill(tab).has("Total: $140") and bill(tab).has("Your income: $241 → $267")
+  tab.click("Build it")
+  expect text_of(tab, "#cash, #income") == "$1,360 | $267"
+  tab.click("Middle Ford")
+  expect text_of(tab, "#dam-note")
+    .ends_with("The pond below stands 2 ft deep here, leaving 4 ft of fall.")
+  expect text_of(tab, "#pond-note").starts_with("It saves up to 16 units ")
 }

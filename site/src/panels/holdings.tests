@@ -259,3 +259,29 @@ test "a first gristmill in the freshet is advised to get larger works" {
   expect text_of(tab, "#verdict")
     == "The works run flat out all day. Larger ones could use more of the river's power."
 }
+
+test "a mill that your new pond starves is priced as it was, on its terms and on the bill" {
+  tab = open_tab("/")
+  switch_sluice(tab)
+  note = "counts Heron Bend's sluice as it was, before you switched it this year."
+  expect terms_for(tab, "Tide End") == "Buy Lyman out for $5,527"
+  expect text_of(tab, "#price dd") == "$436 | $5,091 | −$362"
+  expect text_of(tab, ".put-back") == "This {note}"
+  tab.click("Draw a plan here")
+  expect bill(tab) == [
+    "Buy Tide End: $5,527",
+    "Total: $5,527",
+    "Your income: $277 → $519",
+    "Your fortune in 1850: −$362",
+  ]
+
+  expect text_of(tab, ".put-back") == "The price of Tide End {note}"
+}
+
+test "with fewer than six years left, a lesser mill costs just the earnings of those" {
+  tab = open_first_game(1847)
+  expect terms_for(tab, "Tide End") == "Buy Lyman out for $1,226"
+  expect text_of(tab, "#terms")
+    == "“I could spare it, for what it's worth and up to 6 years of its earnings.”"
+  expect text_of(tab, "#price dd") == "$436 | $790 | $0"
+}
