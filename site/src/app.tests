@@ -1,6 +1,6 @@
 import test_tabs { css, open_blank_tab, open_tab }
 
-import ./helpers { choose, open_game, open_saved, saved_game, text_of }
+import ./helpers { choose, open_game, open_saved, rewrite_save, saved_game, text_of }
 import ./rules/helpers as rule_helpers { fair_game, gristmill }
 
 with test_tabs
@@ -117,9 +117,7 @@ test "on a phone, the page fits and the valley scrolls to the selected site" {
 
 test "a save that can't be read gives a new game" {
   tab = open_game([(5, :you)], cash: 77)
-  saved = tab.stored(:local, "campaign") else panic("nothing is saved")
-  tab.store(:local, "campaign", saved.replace("[77,", each("[", "[-1,", "?")))
-  tab.reload()
+  rewrite_save(tab, "[77,", each("[", "[-1,", "?"))
   expect text_of(tab, "#cash") == "$1,500"
 }
 

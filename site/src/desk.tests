@@ -2,7 +2,7 @@ import test_tabs { BrowserTab, css, open_tab }
 import ./helpers {
   choose, open_game, open_saved, planned_sites, play_elsewhere, saved_game, text_of,
 }
-import ./rules/helpers as rule_helpers { fair_game, game_with, rewritten }
+import ./rules/helpers as rule_helpers { fair_game, game_with, with_your_cash }
 
 with test_tabs
 
@@ -11,8 +11,7 @@ fn height(tab: BrowserTab) -> Text { tab.value("Height of the dam") }
 // You have mills at High Force and Heron Bend, and plans for Heron Bend and Two Waters. No rival
 // has the money to build.
 fn two_plans() -> BrowserTab {
-  game = game_with([(0, :you), (5, :you)], cash: 0)
-  tab = open_saved(rewritten(game, `"cash":[0,`, `"cash":[10000,`))
+  tab = open_saved(with_your_cash(game_with([(0, :you), (5, :you)], cash: 0), 10_000))
   tab.click("Two Waters")
   tab.type("Height of the dam", "4")
   tab.click("Heron Bend")

@@ -3,41 +3,47 @@ import test_tabs { BrowserTab, css, open_tab }
 import ./rules/campaign { Campaign }
 import ./rules/design { Design }
 import ./rules/game { Game }
-import ./rules/helpers { fair_game, first_campaign, gristmill }
+import ./rules/helpers { fair_game, first_campaign, little_mills, with_your_cash }
 import ./rules/millers { Dollars, Miller }
 import ./rules/valley { Site }
 
 // Opens a game of little mills in which every year is fair. The mills at sites 4 and 5 each earn
 // $217 a year, as rules/earnings.tests shows.
 pub fn open_game(owners: [(Site, Miller)], cash: Dollars = 10_000) -> BrowserTab {
-  open_saved(fair_game(owners.map(((site, owner)) => (site, owner, gristmill(site))), cash: cash))
+  open_saved(fair_game(little_mills(owners), cash: cash))
 }
 
 pub fn open_saved(game: Game) -> BrowserTab { open_campaign(Campaign(game, :keen)) }
 
 fn open_campaign(campaign: Campaign) -> BrowserTab {
   tab = open_tab("/")
-  tab.store(:local, "campaign", json.encode(campaign))
-  tab.reload()
+  load(tab, json.encode(campaign))
   tab
 }
 
-// Opens the first game in a year that has a letter. You've refused those before it.
-pub fn open_letter_of(date: Int) -> BrowserTab { open_campaign(first_campaign(date)) }
+fn load(tab: BrowserTab, saved: Str) {
+  tab.store(:local, "campaign", saved)
+  tab.reload()
+}
 
-// Opens the first game in a later year. You've made no move, and refused every letter so far.
-pub fn open_first_game(date: Int) -> BrowserTab {
-  var campaign = first_campaign(date)
-  campaign.answer(false)
-  open_campaign(campaign)
+// Opens the first game in a later year. rules/helpers.tests says what that game is.
+pub fn open_first_game(date: Int) -> BrowserTab { open_campaign(first_campaign(date)) }
+
+// Opens it with that year's letter still to be answered.
+pub fn open_letter_of(date: Int) -> BrowserTab {
+  open_campaign(first_campaign(date, leaves_letter: true))
 }
 
 // Agrees to the first game's letter of a year, and then gives you this much cash.
 pub fn agree_in(date: Int, cash: Dollars = 30_000) -> BrowserTab {
   tab = open_letter_of(date)
   tab.click("Agree")
-  rewrite_save(tab, `"cash":[` + "{game_in(tab).purse(:you)},", `"cash":[` + "{cash},")
+  set_cash(tab, cash)
   tab
+}
+
+pub fn set_cash(tab: BrowserTab, cash: Dollars) {
+  load(tab, json.encode(with_your_cash(campaign_in(tab), cash)))
 }
 
 // The button that would buy a rival's mill by itself.
@@ -48,8 +54,7 @@ pub fn terms_for(tab: BrowserTab, site: Str) -> Text {
 
 pub fn rewrite_save(tab: BrowserTab, from: Str, to: Str) {
   expect saved_game(tab).contains(from)
-  tab.store(:local, "campaign", saved_game(tab).replace(from, to))
-  tab.reload()
+  load(tab, saved_game(tab).replace(from, to))
 }
 
 pub fn text_of(tab: BrowserTab, selector: Str) -> Text { tab.texts(css(selector)).join(" | ") }
@@ -89,9 +94,11 @@ pub fn saved_game(tab: BrowserTab) -> Text {
   tab.stored(:local, "campaign") else panic("nothing is saved")
 }
 
-pub fn game_in(tab: BrowserTab) -> Game {
-  json.try_decode<Campaign>(saved_game(tab))?.game else panic("the save can't be read")
+fn campaign_in(tab: BrowserTab) -> Campaign {
+  json.try_decode<Campaign>(saved_game(tab)) else panic("the save can't be read")
 }
+
+pub fn game_in(tab: BrowserTab) -> Game { campaign_in(tab).game }
 
 // Plays on in another tab. A tab that's frozen, or that Back returns to, hasn't heard of that.
 pub fn play_elsewhere(tab: BrowserTab, is_heard: Bool, steps: fn(BrowserTab)) {

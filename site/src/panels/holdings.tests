@@ -1,7 +1,7 @@
 import test_tabs { BrowserTab, open_tab }
 import ../helpers {
   agree_in, bill, draw, game_in, open_first_game, open_game, open_saved, planned_sites,
-  rewrite_save, saved_game, switch_sluice, terms_for, text_of,
+  rewrite_save, saved_game, set_cash, switch_sluice, terms_for, text_of,
 }
 import ../rules/design { Design }
 import ../rules/helpers as rule_helpers { fair_game, first_game, giant, gristmill }
@@ -108,10 +108,7 @@ test "a pond that was started last year can cut a mill's price" {
 
 test "a game that was saved before switches were recorded has nothing to put back" {
   tab = pond_heron_bend_in_1832()
-  record = `,"switched":[false,false,false,false,false,true,false,false,false,false]`
-  expect saved_game(tab).contains(record)
-  tab.store(:local, "campaign", saved_game(tab).replace(record, ""))
-  tab.reload()
+  rewrite_save(tab, `,"switched":[false,false,false,false,false,true,false,false,false,false]`, "")
   expect terms_for(tab, "Middle Ford") == "Buy Pike out for $4,647"
 }
 
@@ -240,7 +237,7 @@ test "a friend's fifth comes off the price with your free switch put back, and b
 
 test "a finished giant is told just what holds it back" {
   tab = open_first_game(1844)
-  rewrite_save(tab, `"cash":[` + "{game_in(tab).purse(:you)},", `"cash":[30000,`)
+  set_cash(tab, 30_000)
   draw(tab, giant(24, :turbine), marks: ["Otter Leap", "Middle Ford"])
   tab.click("Make an offer…")
   tab.click("Offer and build")

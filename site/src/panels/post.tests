@@ -1,12 +1,12 @@
 import json
 import test_tabs { BrowserTab, open_tab }
 import ../helpers {
-  friends, open_game, open_letter_of, open_saved, planned_sites, rewrite_save, saved_game,
+  friends, game_in, open_game, open_letter_of, open_saved, planned_sites, rewrite_save, saved_game,
   terms_for, text_of,
 }
-import ../rules/campaign { Campaign, Letter }
+import ../rules/campaign { Letter }
 import ../rules/helpers as rule_helpers {
-  below_thayer, fair_game, first_game, flour_mill, gristmill, ponding, thayers_giant,
+  below_thayer, fair_game, first_game, flour_mill, gristmill, higher, ponding, thayers_giant,
 }
 import ../rules/millers { Dollars, no_payments }
 import ../rules/river { setting }
@@ -14,12 +14,9 @@ import ../rules/valley { Site }
 
 with test_tabs
 
-const higher = Design { dam: 8, wheel: :undershot, works: :gristmill }
-
 fn deliver(tab: BrowserTab, letter: Letter) {
-  saved = tab.stored(:local, "campaign") else panic("nothing is saved")
   field = `"letter":` + json.encode(letter)
-  tab.store(:local, "campaign", saved.replace(`"rivalry"`, field + `,"rivalry"`))
+  tab.store(:local, "campaign", saved_game(tab).replace(`"rivalry"`, field + `,"rivalry"`))
 }
 
 fn letter_from_crane(moves: List<Move>) -> BrowserTab {
@@ -231,7 +228,7 @@ test "a letter tells of just the fall that agreeing would take, and warns of jus
 
   (text, has_warning) = (text_of(tab, "#letter-text"), is_warned(tab))
   tab.click("Agree")
-  after = json.decode<Campaign>(saved_game(tab)).game.river
+  after = game_in(tab).river
   var losers = 0
   for (site, _, _) in mills {
     if after[site]?.owner != :you { continue }
@@ -248,7 +245,7 @@ test "a letter tells of just the fall that agreeing would take, and warns of jus
 
 // Changes the saved game as another tab might have, before this one has heard of it.
 fn change_unheard(tab: BrowserTab, from: Str, to: Str) {
-  saved = tab.stored(:local, "campaign") else panic("nothing is saved")
+  saved = saved_game(tab)
   expect saved.contains(from)
   tab.store(:local, "campaign", saved.replace(from, to), is_heard: false)
 }
@@ -256,13 +253,13 @@ fn change_unheard(tab: BrowserTab, from: Str, to: Str) {
 test "a letter that's open in two tabs is answered once" {
   tab = letter_from_crane([:build(5, higher, [1975, 0, 0, 0, 0])])
   other = open_tab("/")
-  unanswered = tab.stored(:local, "campaign") else panic("nothing is saved")
+  unanswered = saved_game(tab)
   expect other.is_visible("Agree")
   tab.click("Agree")
   expect not other.is_visible("Agree") and text_of(other, "#cash") == "$11,975"
 
   // The same goes for a tab that's still showing the letter.
-  answered = tab.stored(:local, "campaign") else panic("nothing is saved")
+  answered = saved_game(tab)
   tab.store(:local, "campaign", unanswered)
   change_unheard(tab, unanswered, answered)
   tab.click(each("Agree", "Refuse"))

@@ -1,5 +1,5 @@
 import test_tabs { css }
-import ../helpers { friends, open_game, open_saved, text_of }
+import ../helpers { friends, open_game, open_saved, saved_game, text_of }
 import ../rules/helpers as rule_helpers { first_game }
 
 with test_tabs
@@ -39,8 +39,7 @@ test "the fortunes and the chronicle grow with the years" {
 
 test "a dry year is forecast, and earns less" {
   tab = open_game([(5, :you)])
-  saved = tab.stored(:local, "campaign") else panic("nothing is saved")
-  tab.store(:local, "campaign", saved.replace("fair", "dry"))
+  tab.store(:local, "campaign", saved_game(tab).replace("fair", "dry"))
   expect text_of(tab, "#this-year").contains("dry year, with 1 month of freshet and 6 of drought")
   expect text_of(tab, "#income") == "$179"
 }

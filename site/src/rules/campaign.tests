@@ -1,18 +1,19 @@
 import ./design { Design }
 import ./helpers {
-  crowded_game, fair_game, first_game, flour_mill, game_with, giant, gristmill, likely_plan,
+  crowded_game, fair_game, first_game, flour_mill, game_with, giant, gristmill, higher, likely_plan,
   ponding,
 }
 import ./opening { Start }
 import ./river { setting }
 import ./valley { Site, all_sites }
 
-const higher = Design { ..gristmill(5), dam: 8, wheel: :overshot }
+const higher_overshot = Design { ..higher, wheel: :overshot }
 
 test "a neighbor who is offered too little won't deal again until next year" {
   var campaign = Campaign(game_with([(4, :crane), (5, :you)]), :sleepy)
-  expect campaign.attempt(:build(5, higher, [0, 1, 0, 0, 0])) == Refusal.declined(:crane)
-  expect campaign.attempt(:build(5, higher, [0, 9000, 0, 0, 0])) == Refusal.declined(:crane)
+  expect campaign.attempt(:build(5, higher_overshot, [0, 1, 0, 0, 0])) == Refusal.declined(:crane)
+  expect campaign.attempt(:build(5, higher_overshot, [0, 9000, 0, 0, 0]))
+    == Refusal.declined(:crane)
   expect campaign.game.purse(:you) == 10_000 and campaign.entries.is_empty()
   campaign.end_year()
   expect campaign.offended.is_empty()
@@ -20,7 +21,7 @@ test "a neighbor who is offered too little won't deal again until next year" {
 
 test "the chronicle says what was done" {
   var campaign = Campaign(game_with([(4, :crane), (5, :you)]), :keen)
-  expect campaign.attempt(:build(5, higher, [0, 3000, 0, 0, 0])) is none
+  expect campaign.attempt(:build(5, higher_overshot, [0, 3000, 0, 0, 0])) is none
   price = campaign.game.buyout_price(4)
   expect campaign.attempt(:buy_out(4)) is none and campaign.attempt(:pull_down(4)) is none
   expect campaign.entries.map(entry => entry.text) == [
@@ -213,7 +214,7 @@ const friendships: List<(Miller, Site, Bool, List<Miller>)> = [
 
 test "a letter that's withdrawn neither makes a friend nor loses one" {
   game = game_with([(4, :you), (5, :crane)]).with_friend(:crane, each(false, true))
-  letter = Letter { writer: :crane, moves: [:build(5, higher, [1, 0, 0, 0, 0])] }
+  letter = Letter { writer: :crane, moves: [:build(5, higher_overshot, [1, 0, 0, 0, 0])] }
   var campaign = Campaign { ..Campaign(game, :keen), letter }
   campaign.answer(each(false, true))
   expect campaign.game == game

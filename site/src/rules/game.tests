@@ -1,10 +1,8 @@
 import random
 import ./helpers {
-  crowded_game, fair_game, flour_mill, game_with, gristmill, likely_design, ponding,
+  crowded_game, fair_game, flour_mill, game_with, gristmill, higher, likely_design, ponding,
 }
 import ./millers { no_payments }
-
-const higher = Design { ..gristmill(5), dam: 8 }
 
 fn neighbors() -> Game { game_with([(4, :crane), (5, :you)]) }
 

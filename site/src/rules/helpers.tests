@@ -1,4 +1,4 @@
-import json
+import json { Json }
 import random
 import ./almanac { first_year }
 import ./campaign { Campaign }
@@ -20,10 +20,22 @@ pub fn flour_mill(site: Site) -> Design {
 
 pub fn ponding(design: Design) -> Design { Design { ..design, ponds_at_night: true } }
 
-pub fn game_with(owners: [(Site, Miller)], cash: Dollars = 10_000) -> Game {
+// Heron Bend's gristmill with two more feet of dam, which back water onto Middle Ford.
+pub const higher = Design { ..gristmill(5), dam: 8 }
+
+pub fn little_mills(owners: [(Site, Miller)]) -> List<(Site, Miller, Design)> {
+  owners.map(((site, owner)) => (site, owner, gristmill(site)))
+}
+
+fn game_on(mills: [(Site, Miller, Design)], cash: Dollars) -> Game {
   var river: River = List.filled(site_count, none)
-  for (site, owner) in owners { river[site] = Mill { owner, design: gristmill(site) } }
+  for (site, owner, design) in mills { river[site] = Mill { owner, design } }
   Game(1, river, List.filled(5, cash))
+}
+
+// A game of little mills, with the first game's weather and prices.
+pub fn game_with(owners: [(Site, Miller)], cash: Dollars = 10_000) -> Game {
+  game_on(little_mills(owners), cash)
 }
 
 // Every year is fair, with grain at 10¢ and cloth at 15¢, so figures can be worked out by hand.
@@ -32,9 +44,7 @@ pub fn fair_game(
   date: Int = first_year,
   cash: Dollars = 10_000,
 ) -> Game {
-  var river: River = List.filled(site_count, none)
-  for (site, owner, design) in mills { river[site] = Mill { owner, design } }
-  game = Game(1, river, List.filled(5, cash))
+  game = game_on(mills, cash)
   steady = List.filled(20, `{"weather":"fair","grain":10,"cloth":15}`).join(",")
   saved = json.encode(game)
     .replace(json.encode(game.almanac), "[{steady}]")
@@ -64,30 +74,30 @@ pub fn crowded_game(seed: u32, cash: Dollars = 100_000) -> Game {
   fair_game(mills, date: 1830 + rng.below(20), cash: cash)
 }
 
-// The game that a first visit opens, in a later year. You've made no move.
-pub fn first_game(date: Int, cash: Dollars = 100_000) -> Game {
-  var campaign = Campaign(opening.new_game(1, :middle), :keen)
-  while campaign.game.date() < date { campaign.end_year() }
-  game = campaign.game
-  rewritten(game, `"cash":[` + "{game.purse(:you)},", `"cash":[` + "{cash},")
-}
-
-// The game that a first visit opens, as a later year begins. You've refused every letter before it.
-pub fn first_campaign(date: Int) -> Campaign {
+// "The first game" is the one that a first visit opens, played with no move of yours and with every
+// letter refused. This plays it to a year, and can leave that year's letter waiting.
+pub fn first_campaign(date: Int, leaves_letter: Bool = false) -> Campaign {
   var campaign = Campaign(opening.new_game(1, :middle), :keen)
   while campaign.game.date() < date {
     campaign.answer(false)
     campaign.end_year()
   }
 
+  if not leaves_letter { campaign.answer(false) }
   campaign
 }
 
-// A game as it would open if its save had been edited.
-pub fn rewritten(game: Game, from: Str, to: Str) -> Game {
-  saved = json.encode(game)
-  expect saved.contains(from)
-  json.try_decode<Game>(saved.replace(from, to)) else panic("the game can't be read back")
+pub fn first_game(date: Int, cash: Dollars = 100_000) -> Game {
+  with_your_cash(first_campaign(date).game, cash)
+}
+
+// A Game or a Campaign in which you have this much cash. No move could do that, so this edits its
+// save, where your purse comes first.
+pub fn with_your_cash<T: Json + Owned>(played: T, cash: Dollars) -> T {
+  saved = json.encode(played)
+  (before, some(purses)) = saved.cut_text(`"cash":[`) else panic("the save has no cash")
+  (_, some(after)) = purses.cut(',') else panic("the save has only one purse")
+  json.try_decode<T>(before + `"cash":[` + "{cash},{after}") else panic("it can't be read back")
 }
 
 // In 1836, Thayer ponds at Middle Ford and Heron Bend, and you have one mill.
