@@ -10,10 +10,11 @@ import ./panels/standings { Standings }
 import ./panels/water_chart { WaterChart }
 import ./picture/gazette { Gazette }
 import ./picture/panorama { Panorama }
+import ./saving
 import ./session
 
 // No handler goes round the check that its tab is showing the newest game, unless it starts afresh.
-claim never uses Storage.set except [session.save, session.change_plans, session.start_over]
+claim never uses Storage.set except [saving.save_game, saving.change_plans, saving.start_over]
 
 type Popup = help | new_game
 
@@ -22,7 +23,7 @@ view Page() {
 
   <div class="page light">
     <Masthead on.help={@popup = :help} on.new_game={@popup = :new_game}/>
-    if session.is_unreadable {
+    if saving.is_unreadable {
       <p class="alert warning" role="alert">
         "Your saved game couldn't be read. Playing on will replace it."
       </p>

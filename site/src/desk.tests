@@ -198,3 +198,15 @@ test "the valley shows no plan once the game is over" {
   tab.click("End 1849")
   expect planned_sites(tab) == "" and tab.count(css(".building")) == 0
 }
+
+test "a new game drops another tab's plans, even after this tab's couldn't be saved" {
+  tab = two_plans()
+  plans = tab.stored(:local, "plans") else panic("no plan is saved")
+  tab.set_storage_full(true)
+  tab.click("Discard")
+  tab.set_storage_full(false)
+  tab.store(:local, "plans", plans.replace(`"site":6`, `"site":7`), is_heard: each(false, true))
+  tab.click("New game")
+  tab.click("Begin")
+  expect tab.stored(:local, "plans") == `{"seed":0,"turn":0,"kept":[]}`
+}

@@ -20,7 +20,7 @@ pub view Bill() {
 
   fn build(payments: Amounts) {
     @is_bargaining = false
-    if session.carry_out(desk.plan, payments) is some(:declined(rival)) {
+    if session.carry_out(desk.plan, payments) is :refused(:declined(rival)) {
       toasts.show("{rival.full_name} turns you down. Nothing was paid or built.", kind: :warning)
     }
   }

@@ -1,4 +1,5 @@
 // The bar along the top, with the player's money and the button that ends the year.
+import ../history
 import ../rules/almanac { final_year }
 import ../rules/chronicle { dollars, ordinal }
 import ../session
@@ -24,7 +25,7 @@ pub view Masthead(on.help, on.new_game) {
     <div class="buttons">
       <button class="ghost" on.click={on.help()}>"How to play"</button>
       <button class="ghost" on.click={on.new_game()}>"New game"</button>
-      <PacedButton class="ghost" disabled={not session.can_undo} on.press={session.take_back()}>
+      <PacedButton class="ghost" disabled={not history.can_undo} on.press={session.take_back()}>
         "Undo"
       </PacedButton>
       if not @game.is_over() {

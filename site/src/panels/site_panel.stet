@@ -2,6 +2,7 @@
 import icons { Icon }
 import ../desk
 import ../rules/valley { natural_fall, places, site_count }
+import ../saving
 import ../session
 import ./bill { Bill }
 import ./drawing_board { DamChoice, WheelChoice, WorksChoice }
@@ -55,7 +56,7 @@ pub view SitePanel() {
             <OwnMill made={made}/>
           } else {
             // Another tab's move or drawing can change the bill, so any talks about it end.
-            <Bill key={session.outside_changes}/>
+            <Bill key={saving.outside_changes}/>
           }
         </div>
       } else if @output is some(made) {
