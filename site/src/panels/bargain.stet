@@ -1,12 +1,13 @@
-// Where the player makes an offer to each neighbor whom a higher dam would hurt.
+// Where the player offers damages to each neighbor who would lose by work that needs consent. That
+// may be a higher dam, or work on a tall one that ponds or did.
 import widgets/dialog
 import ../rules/almanac { final_year }
-import ../rules/chronicle { dollars }
 import ../rules/estimate { Estimate }
 import ../rules/game { full_ask }
 import ../rules/millers { Amounts, Dollars, Miller }
 import ../rules/valley { Site }
-import ./bill { PutBack }
+import ../rules/words { dollars }
+import ./figures { PutBack }
 
 pub view Bargain(estimate: Estimate, purse: Int, on.offer: Amounts, on.close) {
   var offers = estimate.asks

@@ -1,13 +1,13 @@
 // What the plan would cost and earn, and the button that carries it out.
 import widgets/toasts
 import ../desk
-import ../rules/almanac { final_year }
-import ../rules/chronicle { dollars, listed, signed_dollars }
 import ../rules/estimate { Line, first_chance }
 import ../rules/millers { Amounts, no_payments }
-import ../rules/valley { Site, places }
+import ../rules/valley { places }
+import ../rules/words { dollars, listed, signed_dollars }
 import ../session
 import ./bargain { Bargain }
+import ./figures { IncomeChange, Outcome, PutBack }
 
 pub view Bill() {
   var is_bargaining = false
@@ -127,28 +127,3 @@ view FirstChance() {
 }
 
 fn name_of(line: Line) -> Text { places[line.step.site()].name }
-
-// Says why a figure is more than the river as it stands would make it.
-pub view PutBack(figure: Str, sites: List<Site>) {
-  live names = sites.map(site => places[site].name)
-
-  <p class="put-back muted">
-    if @names.size == 1 {
-      "{figure} counts {listed(@names)}'s sluice as it was, before you switched it this year."
-    } else {
-      "{figure} counts the sluices at {listed(@names)} as they were, before you switched them this year."
-    }
-  </p>
-}
-
-pub view IncomeChange(to: Int) {
-  <div><dt>"Your income"</dt><dd>"{dollars(session.income)} → {dollars(to)}"</dd></div>
-}
-
-// The last line of a list of figures, which says whether the move is worth making.
-pub view Outcome(gain: Int) {
-  <div>
-    <dt>"Your fortune in {final_year}" <small>"if nothing else changes"</small></dt>
-    <dd class.gain={gain > 0} class.loss={gain < 0}>{signed_dollars(gain)}</dd>
-  </div>
-}

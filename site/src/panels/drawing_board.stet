@@ -2,12 +2,12 @@
 import ../desk
 import ../picture/wheels { WheelDrawing }
 import ../rules/almanac { final_year, is_invented, turbine_year }
-import ../rules/chronicle { dollars, signed_dollars }
 import ../rules/design { Design, Wheel, Works, pond_capacity }
 import ../rules/earnings { outputs }
 import ../rules/estimate { Estimate }
 import ../rules/river { setting }
 import ../rules/valley { Site, all_sites, dam_limit, natural_fall, places }
+import ../rules/words { dollars, signed_dollars }
 import ../session
 
 pub view DamChoice() {

@@ -1,8 +1,8 @@
 // The result of a game that's over.
-import ../rules/chronicle { dollars, listed, ordinal }
 import ../rules/millers { Miller }
 import ../rules/river { setting }
 import ../rules/valley { all_sites, places }
+import ../rules/words { dollars, listed, ordinal }
 import ../session
 
 pub view Finale(on.again) {

@@ -1,13 +1,13 @@
 // A mill as it stands, which the player can pull down if it's theirs, or buy if it isn't.
 import ../daylight
 import ../desk
-import ../rules/chronicle { dollars }
 import ../rules/earnings { Output }
 import ../rules/game { years_purchase }
 import ../rules/river { Mill, setting }
 import ../rules/survey
+import ../rules/words { dollars }
 import ../session
-import ./bill { Outcome, PutBack }
+import ./figures { Outcome, PutBack }
 
 pub view OwnMill(made: Output) {
   live design = made.mill.design

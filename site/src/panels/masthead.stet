@@ -1,7 +1,7 @@
 // The bar along the top, with the player's money and the button that ends the year.
 import ../history
 import ../rules/almanac { final_year }
-import ../rules/chronicle { dollars, ordinal }
+import ../rules/words { dollars, ordinal }
 import ../session
 
 pub view Masthead(on.help, on.new_game) {

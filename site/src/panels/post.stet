@@ -1,15 +1,15 @@
 // A rival's letter, which asks for the player's consent or for one of their mills.
 import ../desk
 import ../rules/almanac { final_year }
-import ../rules/chronicle { dollars, listed, with_article }
 import ../rules/design { Design }
 import ../rules/earnings { income }
 import ../rules/game { Game, Move }
 import ../rules/millers { Miller }
 import ../rules/proposal { Proposal }
 import ../rules/valley { places }
+import ../rules/words { dollars, listed, with_article }
 import ../session
-import ./bill { IncomeChange, Outcome }
+import ./figures { IncomeChange, Outcome }
 
 pub view LetterPanel(letter: Proposal) {
   live year = session.game.year()

@@ -2,11 +2,11 @@
 import fields { Fields }
 import extra/data_table
 import ../rules/almanac { first_year, year_count }
-import ../rules/chronicle { dollars }
 import ../rules/earnings { income }
 import ../rules/millers { Miller }
 import ../rules/river { setting }
 import ../rules/valley { all_sites }
+import ../rules/words { dollars }
 import ../session
 
 pub data Standing {

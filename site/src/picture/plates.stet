@@ -1,8 +1,8 @@
 // A button over each site, with a plate that gives its owner, its fall and this year's earnings.
 import ../desk
-import ../rules/chronicle { dollars, signed_dollars }
 import ../rules/river { setting }
 import ../rules/valley { Site, places }
+import ../rules/words { dollars, signed_dollars }
 import ../session
 import ./layout { across, bed_y, dam_x, down, site_spacing }
 

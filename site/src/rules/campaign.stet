@@ -7,6 +7,7 @@ import ./game { Game, Move, Refusal }
 import ./millers { Amounts, Miller }
 import ./planner
 import ./proposal { Proposal }
+import ./rehearsal
 import ./river { River, dam_height, setting }
 import ./site_plan { SitePlan }
 import ./valley { all_sites, site_count }
@@ -78,7 +79,7 @@ pub fn Campaign.attempt(edit self, move: Move) -> Refusal? {
     and any neighbor in old @offended { payments[Int(neighbor)] > 0 }
   claim (result is none) == (old @game.allows(:you, move) and not is_unheard)
   claim if result is none {
-    @game == planner.played(old @game, :you, move)
+    @game == rehearsal.played(old @game, :you, move)
   } else {
     identical(@game, old @game)
   }
@@ -114,7 +115,7 @@ pub fn Campaign.attempt(edit self, move: Move) -> Refusal? {
 
 // Makes all of a plan's moves for the player, or else none of them, and says why not.
 pub fn Campaign.attempt_plan(edit self, plan: SitePlan, payments: Amounts) -> Refusal? {
-  spec stepped = planner.outcome(old @game, :you, plan.steps(old @game, payments))
+  spec stepped = rehearsal.outcome(old @game, :you, plan.steps(old @game, payments))
   spec is_unheard = plan.builds(old @game.river)
     and any neighbor in old @offended { payments[Int(neighbor)] > 0 }
   claim (result is none) == (stepped is not none and not is_unheard)
@@ -132,7 +133,7 @@ pub fn Campaign.attempt_plan(edit self, plan: SitePlan, payments: Amounts) -> Re
   steps = plan.steps(@game, payments)
   var trial = copy self
   for done, move in steps {
-    invariant planner.outcome(trial.game, :you, steps[done..]) == stepped
+    invariant rehearsal.outcome(trial.game, :you, steps[done..]) == stepped
     invariant every neighbor: Miller { trial.offended.has(neighbor) == @offended.has(neighbor) }
     invariant if done == steps.size { not is_unheard }
 
@@ -149,7 +150,7 @@ pub fn Campaign.attempt_plan(edit self, plan: SitePlan, payments: Amounts) -> Re
 fn Campaign.play(edit self, miller: Miller, move: Move) {
   claim succeeds == old @game.allows(miller, move)
   claim if fails { identical(self, old self) }
-  claim if succeeds { @game == planner.played(old @game, miller, move) }
+  claim if succeeds { @game == rehearsal.played(old @game, miller, move) }
 
   entry = chronicle.entry(@game, miller, move)
   @game.play(miller, move)
@@ -163,8 +164,8 @@ fn Campaign.move_rival(edit self, rival: Miller, move: Move) {
 }
 
 fn Campaign.carry_out(edit self, rival: Miller, moves: [Move]) {
-  proved require planner.outcome(@game, rival, moves) is not none
-  claim @game == planner.outcome(old @game, rival, moves)
+  proved require rehearsal.outcome(@game, rival, moves) is not none
+  claim @game == rehearsal.outcome(old @game, rival, moves)
   claim @game.turn == old @game.turn
 
   spec is_unasked = rival != :you and not planner.needs_your_consent(old @game, moves)
@@ -182,8 +183,8 @@ fn Campaign.carry_out(edit self, rival: Miller, moves: [Move]) {
   ]
 
   for done, move in moves {
-    invariant planner.outcome(@game, rival, moves[done..])
-      == planner.outcome(old @game, rival, moves)
+    invariant rehearsal.outcome(@game, rival, moves[done..])
+      == rehearsal.outcome(old @game, rival, moves)
     invariant if is_unasked {
       keeps_clear(old @game.river, @game.river) and @game.purse(:you) == old @game.purse(:you)
     }
@@ -280,7 +281,7 @@ pub fn Campaign.answer(edit self, agrees: Bool) {
   } else if planner.best_plan(@game, letter.writer) is some(plan) {
     // A letter that was saved under older rules can ask for work that's now free.
     is_what_was_refused =
-      planner.rehearse(@game, letter.writer, plan.moves)?.river == letter.agreed.river
+      rehearsal.rehearse(@game, letter.writer, plan.moves)?.river == letter.agreed.river
     if not is_what_was_refused { @carry_out(letter.writer, plan.moves) }
   }
 

@@ -1,35 +1,13 @@
 // Puts what the millers do into words.
 import json { Json }
-import ./design { Design, Wheel }
+import ./design { Design }
 import ./game { Game, Move }
 import ./millers { Amounts, Miller }
 import ./valley { Site, places }
+import ./words { dollars, listed, with_article }
 
 pub data Entry { date: Int, miller: Miller, site: Site, text: Text, empties_site: Bool = false }
 pub Entry is Json
-
-pub fn dollars(amount: Int) -> Text {
-  if amount < 0 { "−${amount.abs().with_commas()}" } else { "${amount.with_commas()}" }
-}
-
-pub fn signed_dollars(amount: Int) -> Text {
-  if amount > 0 { "+{dollars(amount)}" } else { dollars(amount) }
-}
-
-pub fn ordinal(rank: Int) -> Text {
-  match rank {
-    1 => "1st"
-    2 => "2nd"
-    3 => "3rd"
-    else => "{rank}th"
-  }
-}
-
-// Joins phrases as in "a, b and c".
-pub fn listed(phrases: [Text]) -> Text {
-  if phrases.size < 2 { return phrases.join("") }
-  "{phrases[..phrases.size - 1].join(", ")} and {phrases[phrases.size - 1]}"
-}
 
 // `game` is as it was before the move.
 pub fn entry(game: Game, miller: Miller, move: Move) -> Entry {
@@ -50,13 +28,6 @@ pub fn entry(game: Game, miller: Miller, move: Move) -> Entry {
     text: "At {places[site].name}, {miller.mid_sentence()} {deed}.",
     empties_site: move is :pull_down(_),
   }
-}
-
-pub table with_article(wheel: Wheel) -> Str {
-  :undershot => "an undershot wheel"
-  :breast    => "a breast wheel"
-  :overshot  => "an overshot wheel"
-  :turbine   => "a turbine"
 }
 
 fn work(standing: Design?, design: Design) -> List<Text> {
@@ -81,5 +52,3 @@ fn paid(payments: Amounts) -> List<Text> {
   owed = Miller.all.filter(miller => payments[Int(miller)] > 0)
   owed.map(miller => "paid {miller.mid_sentence()} {dollars(payments[Int(miller)])}")
 }
-
-expect (dollars(-1200), signed_dollars(5), signed_dollars(0)) == ("−$1,200", "+$5", "$0")

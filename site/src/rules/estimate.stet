@@ -3,7 +3,7 @@ import ./almanac
 import ./earnings { income, outputs }
 import ./game { Game, Move, like_games_have_like_prices, river_and_sluices_make_games_alike }
 import ./millers { Amounts, Dollars, Miller, no_payments }
-import ./planner { outcome }
+import ./rehearsal { outcome }
 import ./river { Mill, with_mill }
 import ./site_plan { SitePlan }
 import ./valley { Site, site_count }
@@ -143,7 +143,7 @@ fn price_clearing(game: Game, plan: SitePlan) -> (List<Line>, Game) {
     }
 
     prove steps[..done + 1] == steps[..done] + [step]
-    proof planner.one_more_move(game, :you, steps[..done], step)
+    proof rehearsal.one_more_move(game, :you, steps[..done], step)
     (line, next) = price_step(cleared, step)
     proof if outcome(game, :you, steps[..done]) is some(real)
         and outcome(real, :you, [step]) is some(after) {
@@ -182,7 +182,7 @@ proof fn the_building_comes_true(game: Game, plan: SitePlan, asks: Amounts, afte
 
   spec build = Move.build(plan.site, plan.design, asks)
   if plan.builds(game.river) {
-    planner.one_more_move(game, :you, plan.clearing(game), build)
+    rehearsal.one_more_move(game, :you, plan.clearing(game), build)
     if outcome(game, :you, plan.clearing(game)) is some(real) {
       prove outcome(real, :you, [build]) == after
     }

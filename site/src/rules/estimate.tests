@@ -1,7 +1,7 @@
 import random
 import ./design { Design }
 import ./helpers { crowded_game, first_game, game_with, giant, gristmill, likely_plan, ponding }
-import ./planner { rehearse }
+import ./rehearsal { rehearse }
 import ./river { with_sluice }
 import ./valley { all_sites, places }
 

@@ -2,7 +2,7 @@
 import ./earnings { outputs }
 import ./game { Game, Move, stake }
 import ./millers { Miller }
-import ./planner
+import ./rehearsal
 import ./river { setting }
 import ./valley { Site, all_sites, site_count }
 
@@ -61,13 +61,13 @@ spec fn offers_enough(game: Game, moves: [Move], agreed: Game) -> Bool {
 pub fn Proposal.of(game: Game, writer: Miller, moves: [Move]) -> Proposal? {
   claim (result is not none)
     == (writer != :you
-      and planner.outcome(game, writer, moves) is some(after)
+      and rehearsal.outcome(game, writer, moves) is some(after)
       and offers_enough(game, moves, after))
 
   claim if result is some(letter) {
     letter.writer == writer
       and letter.moves == moves
-      and letter.agreed == planner.outcome(game, writer, moves)?.with_friend(writer, true)
+      and letter.agreed == rehearsal.outcome(game, writer, moves)?.with_friend(writer, true)
       and letter.payment == letter.agreed.purse(:you) - game.purse(:you)
       and letter.loss
         == game.loss_to(:you, letter.agreed.river) + game.forgone(:you, letter.agreed.river)
@@ -92,7 +92,7 @@ pub fn Proposal.of(game: Game, writer: Miller, moves: [Move]) -> Proposal? {
   }
 
   if writer == :you { return none }
-  agreed = (try planner.rehearse(game, writer, moves)).with_friend(writer, true)
+  agreed = (try rehearsal.rehearse(game, writer, moves)).with_friend(writer, true)
   sale = sale_of(game, agreed)
   loss = game.loss_to(:you, agreed.river)
   payment = agreed.purse(:you) - game.purse(:you)
