@@ -33,7 +33,7 @@ view Page() {
       <Gazette/>
       if session.game.is_over() { <Finale on.again={@popup = :new_game}/> }
       if session.proposal is some(proposal) {
-        <LetterPanel letter={proposal}/>
+        <LetterPanel proposal={proposal}/>
       } else {
         <SitePanel/>
       }

@@ -4,8 +4,8 @@ import ./rules/design { Design }
 import ./rules/earnings
 import ./rules/estimate { Estimate }
 import ./rules/opening { little_mill }
+import ./rules/player_plan { PlayerPlan }
 import ./rules/river { Mill, River, flow }
-import ./rules/site_plan { SitePlan }
 import ./rules/valley { Site, all_sites }
 import ./session
 
@@ -26,9 +26,9 @@ pub live is_drawing =
 pub live kept = session.plans.at(@site)
 
 pub live plan = @kept
-  else SitePlan { site: @site, design: @standing?.design else little_mill(@site) }
+  else PlayerPlan { site: @site, design: @standing?.design else little_mill(@site) }
 
-pub live draft = @plan.design
+pub live design = @plan.design
 pub live has_changes = @is_drawing and @plan.leaves(session.game.river) != session.game.river
 pub live bill = Estimate(session.game, @plan)
 
@@ -36,7 +36,7 @@ pub live bill = Estimate(session.game, @plan)
 pub live proposed: River? = if session.proposal is some(proposal) {
   proposal.agreed.river
 } else if @has_changes {
-  with_draft(@draft)
+  river_with(@design)
 } else {
   none
 }
@@ -50,8 +50,9 @@ pub live shown = @proposed else session.game.river
 pub live outputs = earnings.outputs(@shown)
 pub live days = flow(@shown, daylight.season)
 
-pub fn with_draft(design: Design) -> River {
-  SitePlan { ..@plan, design }.leaves(session.game.river)
+// The river as the plan would leave it, if this design were drawn.
+pub fn river_with(design: Design) -> River {
+  PlayerPlan { ..@plan, design }.leaves(session.game.river)
 }
 
 pub fn select(chosen: Site) {
@@ -65,11 +66,11 @@ pub fn turn_over() {
   if @kept is none { draw(@plan) }
 }
 
-pub fn revise(design: Design) { draw(SitePlan { ..@plan, design }) }
+pub fn revise(design: Design) { draw(PlayerPlan { ..@plan, design }) }
 
 pub fn mark(above: Site, is_marked: Bool) { draw(@plan.with_mark(above, is_marked)) }
 
-fn draw(drawn: SitePlan) {
+fn draw(drawn: PlayerPlan) {
   @chosen_site = @site
   is_as_it_stands =
     @standing == Mill { owner: :you, design: drawn.design } and drawn.marks.is_empty()

@@ -5,7 +5,7 @@ import ./rules/earnings
 import ./rules/game { Move, Refusal }
 import ./rules/millers { Amounts }
 import ./rules/opening { Start }
-import ./rules/site_plan { SitePlan }
+import ./rules/player_plan { PlayerPlan }
 import ./rules/valley { Site }
 import ./saving
 
@@ -16,7 +16,7 @@ pub live proposal = @current.proposal()
 pub live outputs = earnings.outputs(@game.river)
 pub live income = earnings.income(@outputs, :you, @game.year())
 
-pub fn keep_plan(plan: SitePlan) { saving.change_plans(it => it.keep(plan)) }
+pub fn keep_plan(plan: PlayerPlan) { saving.change_plans(it => it.keep(plan)) }
 
 pub fn discard_plan(site: Site) { saving.change_plans(it => it.discard(site)) }
 
@@ -40,7 +40,7 @@ fn attempt(move: Move) {
 // was never put to them.
 pub type PlanResult = done | refused(Refusal) | tab_was_behind
 
-pub fn carry_out(plan: SitePlan, payments: Amounts) -> PlanResult {
+pub fn carry_out(plan: PlayerPlan, payments: Amounts) -> PlanResult {
   before = copy @current
   var next = copy before
   refusal = next.attempt_plan(plan, payments)

@@ -29,7 +29,7 @@ test "a site that's for sale can be bought and built on" {
   expect text_of(tab, "#cash, #income") == "$9,240 | $434"
 }
 
-test "a draft that's too dear waits on the board until there's money for it" {
+test "a plan that's too dear waits on the board until there's money for it" {
   tab = open_game([(5, :you)], cash: 200)
   choose(tab, "Breast")
   expect tab.is_visible("You need $150 more.") and tab.is_disabled("Build it")
@@ -38,7 +38,7 @@ test "a draft that's too dear waits on the board until there's money for it" {
   expect text_of(tab, "#cash") == "$67"
 }
 
-test "a draft can be discarded, and doesn't follow you to another site" {
+test "a plan can be discarded, and doesn't follow you to another site" {
   tab = open_game([(0, :you), (5, :you)])
   tab.click("Heron Bend")
   tab.type("Height of the dam", "20")

@@ -12,8 +12,8 @@ import ../session
 
 pub view DamChoice() {
   live seat = setting(desk.shown, desk.site)
-  live overreach = desk.draft.dam - natural_fall(desk.site)
-  live crest = places[desk.site].bed + desk.draft.dam
+  live overreach = desk.design.dam - natural_fall(desk.site)
+  live crest = places[desk.site].bed + desk.design.dam
   live farthest = places.find_where(place => place.bed < @crest) else desk.site
 
   <fieldset class="dam">
@@ -25,10 +25,10 @@ pub view DamChoice() {
         key={desk.site}
         min="1"
         max={dam_limit(desk.site)}
-        value={desk.draft.dam}
-        on.input={desk.revise(Design { ..desk.draft, dam: value })}
+        value={desk.design.dam}
+        on.input={desk.revise(Design { ..desk.design, dam: value })}
       />
-      <b>"{desk.draft.dam} ft"</b>
+      <b>"{desk.design.dam} ft"</b>
     </div>
     <p id="dam-note">
       if @overreach > 0 {
@@ -50,8 +50,8 @@ pub view DamChoice() {
       <input
         type="checkbox"
         role="switch"
-        checked={desk.draft.ponds_at_night}
-        on.change={desk.revise(Design { ..desk.draft, ponds_at_night: checked })}
+        checked={desk.design.ponds_at_night}
+        on.change={desk.revise(Design { ..desk.design, ponds_at_night: checked })}
       />
       "Pond the night's water"
     </label>
@@ -111,11 +111,11 @@ pub view WheelChoice() {
       <Choice
         title={wheel.title}
         cost={wheel.cost}
-        design={Design { ..desk.draft, wheel }}
+        design={Design { ..desk.design, wheel }}
         is_ready={is_ready}
       >
         <svg viewBox="-25 -23 48 46" aria-hidden="true">
-          <WheelDrawing wheel={wheel} is_turning={wheel == desk.draft.wheel}/>
+          <WheelDrawing wheel={wheel} is_turning={wheel == desk.design.wheel}/>
         </svg>
         <small>{advice(wheel)}</small>
         if @seat.fall < wheel.least_fall {
@@ -132,7 +132,7 @@ pub view WorksChoice() {
   <fieldset class="works">
     <legend>"Works"</legend>
     for works in Works.all {
-      <Choice title={works.title} cost={works.cost} design={Design { ..desk.draft, works }}>
+      <Choice title={works.title} cost={works.cost} design={Design { ..desk.design, works }}>
         <small>
           match works.trade {
             :grain => "Grain, up to {works.most_power} hp"
@@ -145,14 +145,14 @@ pub view WorksChoice() {
   </fieldset>
 }
 
-// A card that changes the draft to `design`, and says what that would earn this year.
+// A card that draws `design`, and says what that would earn this year.
 view Choice(title: Str, cost: Int, design: Design, is_ready: Bool = true, children: view()) {
-  live earned = outputs(desk.with_draft(design))[desk.site]?.earnings(session.game.year()) else 0
+  live earned = outputs(desk.river_with(design))[desk.site]?.earnings(session.game.year()) else 0
 
   <button
     class="plain choice"
     data-choice={title}
-    aria-pressed={design == desk.draft}
+    aria-pressed={design == desk.design}
     disabled={not is_ready}
     on.click={desk.revise(design)}
   >

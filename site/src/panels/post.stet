@@ -11,44 +11,46 @@ import ../rules/words { dollars, listed, with_article }
 import ../session
 import ./figures { IncomeChange, Outcome }
 
-pub view LetterPanel(letter: Proposal) {
+pub view LetterPanel(proposal: Proposal) {
   live year = session.game.year()
 
-  <section aria-labelledby="letter-title" class="miller-{letter.writer.name}">
+  <section aria-labelledby="letter-title" class="miller-{proposal.writer.name}">
     <article class="letter" role="status">
-      <h2 id="letter-title">"A letter from {letter.writer.full_name}"</h2>
+      <h2 id="letter-title">"A letter from {proposal.writer.full_name}"</h2>
       <p id="letter-text">
         "Neighbor, "
-        for index, move in letter.moves key index { {request(session.game, letter.writer, move)} }
-        for mill in letter.lost_fall key mill.site {
+        for index, move in proposal.moves key index {
+          {request(session.game, proposal.writer, move)}
+        }
+        for mill in proposal.lost_fall key mill.site {
           "Your mill at {places[mill.site].name} would lose {mill.loses} of its {mill.has} ft of fall. "
         }
-        "I reckon it would take {dollars(letter.loss)} from your earnings by {final_year}, and I offer you "
-        <b>{dollars(letter.payment)}</b>
+        "I reckon it would take {dollars(proposal.loss)} from your earnings by {final_year}, and I offer you "
+        <b>{dollars(proposal.payment)}</b>
         "."
       </p>
       <p class="signature">
-        {letter.writer.full_name}
-        <span class="seal" aria-hidden="true">{letter.writer.title.first_bytes(1)}</span>
+        {proposal.writer.full_name}
+        <span class="seal" aria-hidden="true">{proposal.writer.title.first_bytes(1)}</span>
       </p>
     </article>
     <div class="slip">
       <dl class="figures-list">
-        <div><dt>"Paid to you now"</dt><dd>{dollars(letter.payment)}</dd></div>
+        <div><dt>"Paid to you now"</dt><dd>{dollars(proposal.payment)}</dd></div>
         <IncomeChange to={income(desk.outputs, :you, @year)}/>
-        <Outcome gain={letter.agreed.outlook(:you) - session.game.outlook(:you)}/>
+        <Outcome gain={proposal.agreed.outlook(:you) - session.game.outlook(:you)}/>
       </dl>
       <p class="muted">
         "The valley shows what's proposed. "
-        if letter.takes_a_mill or not letter.lost_fall.is_empty() {
+        if proposal.takes_a_mill or not proposal.lost_fall.is_empty() {
           "Fall that you give up is hard to get back."
         }
       </p>
       <p id="friendship">
-        if session.game.is_friend(letter.writer) {
-          "{letter.writer.title} is your friend. Agreeing would keep it so, and refusing would end that."
+        if session.game.is_friend(proposal.writer) {
+          "{proposal.writer.title} is your friend. Agreeing would keep it so, and refusing would end that."
         } else {
-          "Agreeing would make {letter.writer.title} your friend, who takes up to a fifth off what you pay them."
+          "Agreeing would make {proposal.writer.title} your friend, who takes up to a fifth off what you pay them."
         }
       </p>
       <div class="row">

@@ -25,8 +25,8 @@ pub view Gazette() {
     } else if @news.is_empty() and not session.game.is_over() {
       <p>"Your rivals have built nothing this year."</p>
     }
-    if session.proposal is some(letter) {
-      <p><b>"{letter.writer.full_name} has written to you, and awaits your answer below."</b></p>
+    if session.proposal is some(proposal) {
+      <p><b>"{proposal.writer.full_name} has written to you, and awaits your answer below."</b></p>
     }
     <ul>
       for index, entry in @news key index {

@@ -21,14 +21,14 @@ pub view DamHandle() {
     one_foot = F64(pixels_per_foot) * picture.width / F64(layout.width)
     feet = F64(start.dam) + (start.screen_y - screen_y) / one_foot
     dam = feet.round().to_int_clamped(1, dam_limit(desk.site))
-    if dam != desk.draft.dam { desk.revise(Design { ..desk.draft, dam }) }
+    if dam != desk.design.dam { desk.revise(Design { ..desk.design, dam }) }
   }
 
   fn abandon(pointer: Int) {
     if @grip?.pointer != pointer { return }
     start = @grip.take() else return
     if start.had_plan {
-      desk.revise(Design { ..desk.draft, dam: start.dam })
+      desk.revise(Design { ..desk.design, dam: start.dam })
     } else {
       desk.discard()
     }
@@ -38,11 +38,11 @@ pub view DamHandle() {
     class="handle"
     aria-hidden="true"
     style.left="{across(dam_x(desk.site) - 18)}%"
-    style.top="{down(bed_y(desk.site) - desk.draft.dam * pixels_per_foot)}%"
+    style.top="{down(bed_y(desk.site) - desk.design.dam * pixels_per_foot)}%"
     on.pointerdown={
       if event.button == 0 and (@grip is none or @grip?.pointer == event.id) {
         had_plan = desk.kept is not none
-        @grip = Grip { pointer: event.id, screen_y: event.client_y, dam: desk.draft.dam, had_plan }
+        @grip = Grip { pointer: event.id, screen_y: event.client_y, dam: desk.design.dam, had_plan }
       }
     }
     on.pointermove={drag(event.id, event.client_y)}
@@ -51,7 +51,7 @@ pub view DamHandle() {
   >
     <Icon name={icons.chevrons_up_down}/>
     if desk.has_changes {
-      <span>"{desk.draft.dam} ft, proposed"</span>
+      <span>"{desk.design.dam} ft, proposed"</span>
     } else if session.game.turn == 0 {
       <span>"Drag to raise"</span>
     }

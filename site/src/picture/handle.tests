@@ -3,7 +3,7 @@ import ../helpers { open_game, planned_sites, text_of }
 
 with test_tabs
 
-test "dragging the crest drafts a higher dam, up to the limit, until it's let go" {
+test "dragging the crest draws a higher dam, up to the limit, until it's let go" {
   tab = open_game([(5, :you)])
   tab.resize(1440, 1400)
   picture = css(".panorama")
@@ -17,7 +17,7 @@ test "dragging the crest drafts a higher dam, up to the limit, until it's let go
   expect text_of(tab, "#cash, .handle") == "$10,000 | 24 ft, proposed"
 }
 
-// Drafts a dam of 8 feet, and then drags it to 12 with a finger that stays down.
+// Draws a dam of 8 feet, and then drags it to 12 with a finger that stays down.
 fn drag_under_way() -> BrowserTab {
   tab = open_game([(5, :you)])
   tab.resize(1440, 1400)
@@ -28,13 +28,13 @@ fn drag_under_way() -> BrowserTab {
   tab
 }
 
-test "a finger that's lifted leaves the draft where it was dragged" {
+test "a finger that's lifted leaves the dam where it was dragged" {
   tab = drag_under_way()
   tab.finger_up()
   expect text_of(tab, "#cash, .handle") == "$10,000 | 12 ft, proposed"
 }
 
-test "an interrupted drag puts the draft back as it was, and lets go of the dam" {
+test "an interrupted drag puts the plan back as it was, and lets go of the dam" {
   tab = drag_under_way()
   tab.cancel_touch()
   expect text_of(tab, "#cash, .handle") == "$10,000 | 8 ft, proposed"

@@ -5,11 +5,11 @@ import ./chronicle { Entry }
 import ./earnings { income, outputs }
 import ./game { Game, Move, Refusal }
 import ./millers { Amounts, Miller }
-import ./planner
+import ./player_plan { PlayerPlan }
 import ./proposal { Proposal }
 import ./rehearsal
+import ./rival_plan
 import ./river { River, dam_height, setting }
-import ./site_plan { SitePlan }
 import ./valley { all_sites, site_count }
 
 // In any two years, each rival carries out this many plans at most.
@@ -21,7 +21,8 @@ pub table Rivalry | title: Str | plans: Int | character: Str {
 
 pub Rivalry is Json
 
-// Moves that a rival will make if the player agrees.
+// Moves that a rival will make if the player agrees. This is all that's saved of a letter, and a
+// Proposal has the figures that are worked out from it.
 pub data Letter { writer: Miller, moves: List<Move> }
 pub Letter is Json
 
@@ -65,7 +66,7 @@ spec fn keeps_clear(before: River, after: River) -> Bool {
   every site in 0..site_count {
     (after[site] == before[site] or (before[site]?.owner != :you and after[site]?.owner != :you))
       and (dam_height(after[site]) <= dam_height(before[site])
-        or not planner.takes_your_fall(before, site, dam_height(after[site])))
+        or not rival_plan.takes_your_fall(before, site, dam_height(after[site])))
   }
 }
 
@@ -114,7 +115,7 @@ pub fn Campaign.attempt(edit self, move: Move) -> Refusal? {
 }
 
 // Makes all of a plan's moves for the player, or else none of them, and says why not.
-pub fn Campaign.attempt_plan(edit self, plan: SitePlan, payments: Amounts) -> Refusal? {
+pub fn Campaign.attempt_plan(edit self, plan: PlayerPlan, payments: Amounts) -> Refusal? {
   spec stepped = rehearsal.outcome(old @game, :you, plan.steps(old @game, payments))
   spec is_unheard = plan.builds(old @game.river)
     and any neighbor in old @offended { payments[Int(neighbor)] > 0 }
@@ -157,18 +158,18 @@ fn Campaign.play(edit self, miller: Miller, move: Move) {
   @entries.push(entry)
 }
 
-fn Campaign.move_rival(edit self, rival: Miller, move: Move) {
+fn Campaign.make_rival_move(edit self, rival: Miller, move: Move) {
   proved require @game.allows(rival, move)
 
   @play(rival, move) catch _ { panic("a rehearsed move was refused") }
 }
 
-fn Campaign.carry_out(edit self, rival: Miller, moves: [Move]) {
+fn Campaign.make_rival_moves(edit self, rival: Miller, moves: [Move]) {
   proved require rehearsal.outcome(@game, rival, moves) is not none
   claim @game == rehearsal.outcome(old @game, rival, moves)
   claim @game.turn == old @game.turn
 
-  spec is_unasked = rival != :you and not planner.needs_your_consent(old @game, moves)
+  spec is_unasked = rival != :you and not rival_plan.needs_your_consent(old @game, moves)
   claim if is_unasked {
     spares_your_mills(old @game.river, @game.river) and @game.purse(:you) == old @game.purse(:you)
   }
@@ -189,7 +190,7 @@ fn Campaign.carry_out(edit self, rival: Miller, moves: [Move]) {
       keeps_clear(old @game.river, @game.river) and @game.purse(:you) == old @game.purse(:you)
     }
 
-    @move_rival(rival, move)
+    @make_rival_move(rival, move)
   }
 
   proof keeping_clear_spares_you(old @game.river, @game.river)
@@ -229,7 +230,7 @@ fn Campaign.take_turn(edit self, rival: Miller, may_write: Bool) {
   for site in all_sites {
     invariant keeps_clear(old @game.river, @game.river)
 
-    if planner.is_drowned(@game, rival, site) { @move_rival(rival, :pull_down(site)) }
+    if rival_plan.is_drowned(@game, rival, site) { @make_rival_move(rival, :pull_down(site)) }
   }
 
   proof keeping_clear_spares_you(old @game.river, @game.river)
@@ -237,13 +238,13 @@ fn Campaign.take_turn(edit self, rival: Miller, may_write: Bool) {
   for _ in 0..(@rivalry.plans + (if is_busy_year { 1 } else { 0 })) / 2 {
     invariant spares_your_mills(old @game.river, @game.river)
 
-    plan = planner.best_plan(@game, rival, may_ask_you: may_write) else return
-    if planner.needs_your_consent(@game, plan.moves) {
+    plan = rival_plan.best_plan(@game, rival, may_ask_you: may_write) else return
+    if rival_plan.needs_your_consent(@game, plan.moves) {
       @letter = Letter { writer: rival, moves: plan.moves }
       return
     }
 
-    @carry_out(rival, plan.moves)
+    @make_rival_moves(rival, plan.moves)
   }
 }
 
@@ -274,16 +275,16 @@ pub fn Campaign.answer(edit self, agrees: Bool) {
     spares_your_mills(old @game.river, @game.river) and @game.purse(:you) == old @game.purse(:you)
   }
 
-  letter = @proposal() else return
+  proposal = @proposal() else return
   @letter = none
   if agrees {
-    @carry_out(letter.writer, letter.moves)
-  } else if planner.best_plan(@game, letter.writer) is some(plan) {
+    @make_rival_moves(proposal.writer, proposal.moves)
+  } else if rival_plan.best_plan(@game, proposal.writer) is some(plan) {
     // A letter that was saved under older rules can ask for work that's now free.
     is_what_was_refused =
-      rehearsal.rehearse(@game, letter.writer, plan.moves)?.river == letter.agreed.river
-    if not is_what_was_refused { @carry_out(letter.writer, plan.moves) }
+      rehearsal.rehearse(@game, proposal.writer, plan.moves)?.river == proposal.agreed.river
+    if not is_what_was_refused { @make_rival_moves(proposal.writer, plan.moves) }
   }
 
-  @game = @game.with_friend(letter.writer, agrees)
+  @game = @game.with_friend(proposal.writer, agrees)
 }

@@ -93,12 +93,13 @@ test "no letter is withdrawn, and none that leaves you your mills costs you" {
   while not campaign.game.is_over() {
     campaign.end_year()
     expect (campaign.proposal() is none) == (campaign.letter is none)
-    letter = campaign.proposal() else continue
+    proposal = campaign.proposal() else continue
     before = copy campaign.game
-    agrees = not letter.moves.any(it => it is :buy_out(site) and before.river[site]?.owner == :you)
+    agrees =
+      not proposal.moves.any(it => it is :buy_out(site) and before.river[site]?.owner == :you)
     campaign.answer(agrees)
     if agrees {
-      expect campaign.game.purse(:you) - before.purse(:you) == letter.payment >= letter.loss
+      expect campaign.game.purse(:you) - before.purse(:you) == proposal.payment >= proposal.loss
       expect campaign.game.outlook(:you) >= before.outlook(:you)
     }
   }
@@ -106,7 +107,7 @@ test "no letter is withdrawn, and none that leaves you your mills costs you" {
 
 test "refusing an old letter stops its plan, even if that work is now free" {
   game = game_with([(0, :you)], cash: 1000)
-  plan = planner.best_plan(game, :crane) else panic("no plan")
+  plan = rival_plan.best_plan(game, :crane) else panic("no plan")
   [:build(site, design, _)] = plan.moves else panic("not a build")
   expect not game.needs_consent(site, design)
   letter = Letter { writer: :crane, moves: [:build(site, design, [50, 0, 0, 0, 0])] }
@@ -137,7 +138,7 @@ test "a rival asks before taking fall, even from a mill that wouldn't miss it" {
 
 test "a plan's steps are all made, and the chronicle tells of each" {
   var campaign = Campaign(first_game(1834, cash: 30_000), :keen)
-  plan = SitePlan { site: 5, design: giant(18), marks: [4, 3] }
+  plan = PlayerPlan { site: 5, design: giant(18), marks: [4, 3] }
   expect campaign.attempt_plan(plan, millers.no_payments) is none
   expect [Miller.you, :thayer, :pike].map(it => campaign.game.purse(it)) == [8218, 6000, 13_584]
   expect campaign.entries.map(entry => entry.text) == [
@@ -152,7 +153,7 @@ test "a plan's steps are all made, and the chronicle tells of each" {
 test "a neighbor who refuses a plan is offended, and nothing else changes" {
   before = Campaign(first_game(1832, cash: 30_000), :keen)
   var campaign = copy before
-  plan = SitePlan { site: 6, design: giant(17), marks: [4, 5] }
+  plan = PlayerPlan { site: 6, design: giant(17), marks: [4, 5] }
   expect campaign.attempt_plan(plan, [0, 289, 0, 0, 724]) == Refusal.declined(:crane)
   expect campaign == Campaign { ..before, offended: [:crane] }
   expect campaign.attempt_plan(plan, [0, 435, 0, 0, 724]) == Refusal.declined(:crane)
@@ -184,8 +185,8 @@ test "your friends are just the rivals whose last letter you agreed to" {
   while not campaign.game.is_over() {
     campaign.end_year()
     agrees = letters % 2 == 1
-    if campaign.proposal() is some(letter) {
-      last_answers[letter.writer] = agrees
+    if campaign.proposal() is some(proposal) {
+      last_answers[proposal.writer] = agrees
       letters += 1
     }
 

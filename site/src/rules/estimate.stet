@@ -3,9 +3,9 @@ import ./almanac
 import ./earnings { income, outputs }
 import ./game { Game, Move, like_games_have_like_prices, river_and_sluices_make_games_alike }
 import ./millers { Amounts, Dollars, Miller, no_payments }
+import ./player_plan { PlayerPlan }
 import ./rehearsal { outcome }
 import ./river { Mill, with_mill }
-import ./site_plan { SitePlan }
 import ./valley { Site, site_count }
 
 // A step that comes before the building. A mill that's pulled down has a negative price.
@@ -81,7 +81,7 @@ spec fn is_allowed_in_turn(game: Game, steps: [Move], index: Int) -> Bool {
 }
 
 // The lines for the steps that clear the way, and the game with the river as they leave it.
-fn price_clearing(game: Game, plan: SitePlan) -> (List<Line>, Game) {
+fn price_clearing(game: Game, plan: PlayerPlan) -> (List<Line>, Game) {
   spec made = outcome(game, :you, plan.clearing(game))
   claim result.0.map(line => line.step) == plan.clearing(game)
   claim result.1.cash == game.cash
@@ -167,7 +167,7 @@ spec fn left_at(standing: Mill?, is_bought: Bool, is_pulled_down: Bool) -> Mill?
   Mill { owner: if is_bought { :you } else { mill.owner }, design: mill.design }
 }
 
-proof fn the_building_comes_true(game: Game, plan: SitePlan, asks: Amounts, after: Game) {
+proof fn the_building_comes_true(game: Game, plan: PlayerPlan, asks: Amounts, after: Game) {
   require outcome(game, :you, plan.steps(game, asks)) == after, asks[Int(Miller.you)] == 0
   claim outcome(game, :you, plan.clearing(game)) is some(real)
     and if plan.builds(game.river) {
@@ -194,13 +194,13 @@ proof fn only_cash_parts_outlooks(game: Game, other: Game) {
   claim game.outlook(:you) - game.purse(:you) == other.outlook(:you) - other.purse(:you)
 }
 
-spec fn is_lawful(game: Game, plan: SitePlan) -> Bool {
+spec fn is_lawful(game: Game, plan: PlayerPlan) -> Bool {
   not game.is_over()
     and 1 <= plan.design.dam <= valley.dam_limit(plan.site)
     and almanac.is_invented(plan.design.wheel, game.date())
 }
 
-proof fn the_asks_are_enough(real: Game, cleared: Game, plan: SitePlan, asks: Amounts) {
+proof fn the_asks_are_enough(real: Game, cleared: Game, plan: PlayerPlan, asks: Amounts) {
   spec mill = Mill { owner: :you, design: plan.design }
 
   require real.is_like(cleared), is_lawful(cleared, plan)
@@ -213,7 +213,7 @@ proof fn the_asks_are_enough(real: Game, cleared: Game, plan: SitePlan, asks: Am
   like_games_have_like_prices(real, cleared, plan.site, mill)
 }
 
-pub fn Estimate.new(game: Game, plan: SitePlan) -> Estimate {
+pub fn Estimate.new(game: Game, plan: PlayerPlan) -> Estimate {
   // If the player pays what's asked, they get just what the bill and the picture showed.
   spec done = outcome(game, :you, plan.steps(game, result.asks))
   claim if done is some(after) { after.river == plan.leaves(game.river) }
@@ -300,15 +300,16 @@ pub fn Estimate.cash_needed(self, damages: Amounts) -> Int {
   max(@purchases(), @cost() + damages.sum())
 }
 
-pub data Prospect { date: Int, gain: Int }
+// A year in which a plan could be paid for, and what it would gain then.
+pub data Chance { date: Int, gain: Int }
 
 // The first year in which the player could pay what's asked, if they save their income and nothing
 // else changes.
-pub fn first_chance(take game: Game, plan: SitePlan) -> Prospect? {
+pub fn first_chance(take game: Game, plan: PlayerPlan) -> Chance? {
   while not game.is_over() {
     estimate = Estimate(game, plan)
     if estimate.cash_needed(estimate.asks) <= game.purse(:you) {
-      return Prospect { date: game.date(), gain: estimate.gain }
+      return Chance { date: game.date(), gain: estimate.gain }
     }
 
     game.end_year()

@@ -8,7 +8,7 @@ import ./valley { all_sites, places }
 test "an estimate comes true" (design: Design) {
   var game = game_with([(3, :you), (4, :crane), (5, :you), (7, :pike)], cash: 1_000_000)
   site: Site = each(5, 6)
-  estimate = Estimate(game, SitePlan { site, design })
+  estimate = Estimate(game, PlayerPlan { site, design })
   before = game.outlook(:you)
   if game.obstacle(site, Mill { owner: :you, design }, 0) is not none { return }
   game.play(:you, :build(site, design, estimate.asks))
@@ -18,8 +18,8 @@ test "an estimate comes true" (design: Design) {
   expect game.fortune(:you) == before + estimate.gain
 }
 
-const heron_giant = SitePlan { site: 5, design: giant(18), marks: [3, 4] }
-const heron_woolen = SitePlan { site: 5, design: giant(12, :overshot, :woolen_mill), marks: [4] }
+const heron_giant = PlayerPlan { site: 5, design: giant(18), marks: [3, 4] }
+const heron_woolen = PlayerPlan { site: 5, design: giant(12, :overshot, :woolen_mill), marks: [4] }
 
 fn prices(estimate: Estimate) -> List<Int> { estimate.lines.map(line => line.price) }
 
@@ -30,20 +30,20 @@ test "each mark changes what the neighbors ask, and the gain" {
     ([4], [0, 0, 12_970, 0, 0], 10_329 + 5548),
     ([3, 4], [0, 0, 0, 0, 0], 25_851),
   )
-  estimate = Estimate(first_game(1834), SitePlan { ..heron_giant, marks })
+  estimate = Estimate(first_game(1834), PlayerPlan { ..heron_giant, marks })
   expect estimate.asks == asks and estimate.gain == gain
 }
 
 test "each step is priced on the river that the ones before it leave, whatever your cash" {
   game = first_game(1832, cash: each(0, 30_000))
-  estimate = Estimate(game, SitePlan { site: 6, design: giant(17), marks: [4, 5] })
+  estimate = Estimate(game, PlayerPlan { site: 6, design: giant(17), marks: [4, 5] })
   expect prices(estimate) == [4212, 11_718, -730, -390] and estimate.building == 7548
   expect estimate.asks == [0, 435, 0, 0, 724]
   expect estimate.total() == 23_517 and estimate.gain == 45_139
 }
 
 test "the purchases are paid for before anything is pulled down" {
-  plan = SitePlan { site: 5, design: Design { ..gristmill(5), dam: 7 }, marks: [4] }
+  plan = PlayerPlan { site: 5, design: Design { ..gristmill(5), dam: 7 }, marks: [4] }
   estimate = Estimate(first_game(1834), plan)
   expect estimate.total() == 11_161 and estimate.cash_needed(estimate.losses) == 11_976
 }
@@ -54,7 +54,7 @@ test "a free switch is put back for a plan, unless the plan pulls its mill down 
   kept = Estimate(game, heron_woolen)
   expect kept.lines[0] == Line { step: :buy_out(4), price: 11_718, is_put_back: true }
   expect kept.asks == [0, 436, 0, 69, 279] and kept.total() == 14_762 and kept.put_back == [5]
-  cleared = Estimate(game, SitePlan { site: 6, design: giant(17), marks: [4, 5] })
+  cleared = Estimate(game, PlayerPlan { site: 6, design: giant(17), marks: [4, 5] })
   expect cleared.lines.any(line => line.is_put_back) and cleared.put_back.is_empty()
 }
 
@@ -67,14 +67,14 @@ test "a friend's fifth comes off a line after its free switch is put back" {
 
 test "the first year in which a plan could be paid for has that year's prices" {
   expect first_chance(first_game(1834, cash: 10_000), heron_woolen)
-    == Prospect { date: 1839, gain: 9959 }
+    == Chance { date: 1839, gain: 9959 }
   expect first_chance(first_game(1834, cash: 2526), heron_woolen)
-    == Prospect { date: 1847, gain: 2610 }
+    == Chance { date: 1847, gain: 2610 }
   expect first_chance(first_game(1834, cash: 2526), heron_giant) is none
 }
 
 // The ticket's steps, made one at a time with what's asked. It's none if the cash runs short.
-fn by_hand(take game: Game, plan: SitePlan) -> Game? {
+fn by_hand(take game: Game, plan: PlayerPlan) -> Game? {
   crest = places[plan.site].bed + plan.design.dam
   marked = all_sites.filter(site => {
     plan.marks.has(site) and site < plan.site and places[site].bed < crest
@@ -138,7 +138,7 @@ test "the first chance is the first year in which the steps can be made" (seed: 
   chance = first_chance(game, plan)
   while not game.is_over() and by_hand(game, plan) is none { game.end_year() }
   expect chance == by_hand(game, plan)
-    .map(after => Prospect { date: game.date(), gain: after.outlook(:you) - game.outlook(:you) })
+    .map(after => Chance { date: game.date(), gain: after.outlook(:you) - game.outlook(:you) })
 }
 
 test "no free switch makes a plan's purchases cheaper, though it can change their order" (

@@ -6,8 +6,8 @@ import ./design { Design, Wheel, Works }
 import ./game { Game }
 import ./millers { Dollars, Miller }
 import ./opening
+import ./player_plan { PlayerPlan }
 import ./river { Mill, River }
-import ./site_plan { SitePlan }
 import ./valley { Site, all_sites, dam_limit, natural_fall, site_count }
 
 pub fn gristmill(site: Site) -> Design {
@@ -127,7 +127,7 @@ pub fn giant(dam: Int, wheel: Wheel = :breast, works: Works = :cotton_factory) -
 
 // A plan for any site of a game, with marks that its dam may not reach. One in four keeps the
 // design that's standing.
-pub fn likely_plan(game: Game, seed: u32) -> SitePlan {
+pub fn likely_plan(game: Game, seed: u32) -> PlayerPlan {
   var rng = random.new(seed)
   site = rng.below(site_count)
   drawn = Design { ..likely_design(site, edit rng), dam: 1 + rng.below(dam_limit(site)) }
@@ -137,5 +137,5 @@ pub fn likely_plan(game: Game, seed: u32) -> SitePlan {
     if rng.below(4) > 0 { marks.push(marked) }
   }
 
-  SitePlan { site, design, marks }
+  PlayerPlan { site, design, marks }
 }

@@ -3,14 +3,14 @@
 import json { Json }
 import ./campaign { Campaign }
 import ./game { Game }
-import ./site_plan { SitePlan }
+import ./player_plan { PlayerPlan }
 import ./valley { Site }
 
 pub type KeptPlans {
   // The game that they're kept for, and how far it had got.
   seed: u32 = 0,
   turn: Int = 0,
-  kept: List<SitePlan> = [],
+  kept: List<PlayerPlan> = [],
 }
 
 pub KeptPlans is Json
@@ -23,11 +23,13 @@ pub fn KeptPlans.for_game(take self, game: Game) -> KeptPlans {
   KeptPlans { seed: game.seed, turn: game.turn, kept: if is_its_own { @kept } else { [] } }
 }
 
-pub fn KeptPlans.at(self, site: Site) -> SitePlan? { @kept.first_where(plan => plan.site == site) }
+pub fn KeptPlans.at(self, site: Site) -> PlayerPlan? {
+  @kept.first_where(plan => plan.site == site)
+}
 
 pub fn KeptPlans.discard(edit self, site: Site) { @kept.retain(plan => plan.site != site) }
 
-pub fn KeptPlans.keep(edit self, plan: SitePlan) {
+pub fn KeptPlans.keep(edit self, plan: PlayerPlan) {
   @discard(plan.site)
   @kept.push(plan)
 }

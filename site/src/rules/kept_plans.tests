@@ -7,7 +7,7 @@ test "a mark lasts just until its site is empty, even if a rival builds there ag
     before = Campaign(crowded_game(u32(seed), cash: 10_000), :ruthless)
     marks = all_sites.filter(site => before.game.river[site] is not none)
     var plans = KeptPlans().for_game(before.game), after = copy before
-    plans.keep(SitePlan { site: site_count - 1, design: giant(24), marks })
+    plans.keep(PlayerPlan { site: site_count - 1, design: giant(24), marks })
     after.end_year()
     plans.follow(before, after)
     gone = after.entries.filter(it => it.text.ends_with("pulled down the mill.")).map(it => it.site)

@@ -64,31 +64,32 @@ pub fn Proposal.of(game: Game, writer: Miller, moves: [Move]) -> Proposal? {
       and rehearsal.outcome(game, writer, moves) is some(after)
       and offers_enough(game, moves, after))
 
-  claim if result is some(letter) {
-    letter.writer == writer
-      and letter.moves == moves
-      and letter.agreed == rehearsal.outcome(game, writer, moves)?.with_friend(writer, true)
-      and letter.payment == letter.agreed.purse(:you) - game.purse(:you)
-      and letter.loss
-        == game.loss_to(:you, letter.agreed.river) + game.forgone(:you, letter.agreed.river)
+  claim if result is some(proposal) {
+    proposal.writer == writer
+      and proposal.moves == moves
+      and proposal.agreed == rehearsal.outcome(game, writer, moves)?.with_friend(writer, true)
+      and proposal.payment == proposal.agreed.purse(:you) - game.purse(:you)
+      and proposal.loss
+        == game.loss_to(:you, proposal.agreed.river) + game.forgone(:you, proposal.agreed.river)
   }
 
-  claim if result is some(letter) {
-    letter.lost_fall == fall_lost(game, letter.agreed)
-      and letter.takes_a_mill == any site in 0..site_count { is_sold(game, letter.agreed, site) }
+  claim if result is some(proposal) {
+    proposal.lost_fall == fall_lost(game, proposal.agreed)
+      and proposal.takes_a_mill
+        == any site in 0..site_count { is_sold(game, proposal.agreed, site) }
   }
 
   // A letter hides no cost. The player gives up no more than its loss, and the mills that are sold.
-  claim if result is some(letter) {
-    letter.agreed.outlook(:you)
-      >= game.outlook(:you) + letter.payment - letter.loss - worth_sold(game, letter.agreed)
+  claim if result is some(proposal) {
+    proposal.agreed.outlook(:you)
+      >= game.outlook(:you) + proposal.payment - proposal.loss - worth_sold(game, proposal.agreed)
   }
 
   // A letter that leaves the player all their mills can't be a bad bargain.
-  claim if result is some(letter) and leaves_your_mills(game, letter.agreed) {
-    letter.loss == game.loss_to(:you, letter.agreed.river)
-      and letter.payment >= letter.loss + letter.loss / 4
-      and letter.agreed.outlook(:you) >= game.outlook(:you)
+  claim if result is some(proposal) and leaves_your_mills(game, proposal.agreed) {
+    proposal.loss == game.loss_to(:you, proposal.agreed.river)
+      and proposal.payment >= proposal.loss + proposal.loss / 4
+      and proposal.agreed.outlook(:you) >= game.outlook(:you)
   }
 
   if writer == :you { return none }

@@ -2,8 +2,8 @@ import ./helpers { below_thayer, flour_mill, game_with }
 
 test "a plain buyout offers the mill's price, and states all that it had left to earn" {
   game = game_with([(4, :you), (5, :crane)])
-  letter = Proposal.of(game, :crane, [:buy_out(4), :pull_down(4)]) else panic("withdrawn")
-  expect (letter.loss, letter.payment) == (game.prospects(:you), 380 + game.prospects(:you))
+  proposal = Proposal.of(game, :crane, [:buy_out(4), :pull_down(4)]) else panic("withdrawn")
+  expect (proposal.loss, proposal.payment) == (game.prospects(:you), 380 + game.prospects(:you))
 }
 
 test "a letter can't cheapen your mill first, and then buy it" {

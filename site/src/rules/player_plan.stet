@@ -9,25 +9,25 @@ import ./river { Mill, River, dams }
 import ./valley { Site, all_sites, places, site_count }
 
 // A mark that the dam doesn't reach is kept, and counts again if the dam is drawn higher.
-pub data SitePlan { site: Site, design: Design, marks: List<Site> = [] }
-pub SitePlan is Json
+pub data PlayerPlan { site: Site, design: Design, marks: List<Site> = [] }
+pub PlayerPlan is Json
 
 // Whether there's a mill at a site, and the drawn dam backs water onto it.
-pub fn SitePlan.reaches(self, river: River, above: Site) -> Bool {
+pub fn PlayerPlan.reaches(self, river: River, above: Site) -> Bool {
   above < @site and river[above] is not none and places[above].bed < places[@site].bed + @design.dam
 }
 
-pub fn SitePlan.clears(self, river: River, above: Site) -> Bool {
+pub fn PlayerPlan.clears(self, river: River, above: Site) -> Bool {
   @marks.has(above) and @reaches(river, above)
 }
 
-pub fn SitePlan.with_mark(self, above: Site, is_marked: Bool) -> SitePlan {
+pub fn PlayerPlan.with_mark(self, above: Site, is_marked: Bool) -> PlayerPlan {
   marks = all_sites.filter(site => if site == above { is_marked } else { @marks.has(site) })
-  SitePlan { ..self, marks }
+  PlayerPlan { ..self, marks }
 }
 
 // The river as the whole plan leaves it.
-pub fn SitePlan.leaves(self, river: River) -> River {
+pub fn PlayerPlan.leaves(self, river: River) -> River {
   // The only mills that go are marked ones that the dam would back water onto.
   claim every site in 0..site_count {
     site == @site
@@ -44,7 +44,7 @@ pub fn SitePlan.leaves(self, river: River) -> River {
   })
 }
 
-pub fn SitePlan.buys(self, river: River, site: Site) -> Bool {
+pub fn PlayerPlan.buys(self, river: River, site: Site) -> Bool {
   (site == @site or @clears(river, site)) and river[site] is some(mill) and mill.owner != :you
 }
 
@@ -54,7 +54,7 @@ spec fn left_to_earn(game: Game, site: Site) -> Int {
 }
 
 // The rivals' mills that it needs, beginning with the one that has least left to earn.
-fn SitePlan.purchases(self, game: Game) -> List<Site> {
+fn PlayerPlan.purchases(self, game: Game) -> List<Site> {
   claim every site in 0..site_count { result.has(site) == @buys(game.river, site) }
   claim every later in 0..result.size {
     every earlier in 0..later { result[earlier] != result[later] }
@@ -71,7 +71,7 @@ fn SitePlan.purchases(self, game: Game) -> List<Site> {
 }
 
 // The steps that come before the building.
-pub fn SitePlan.clearing(self, game: Game) -> List<Move> {
+pub fn PlayerPlan.clearing(self, game: Game) -> List<Move> {
   claim every step in result { step is not :build(_, _, _) }
   claim every site in 0..site_count {
     result.has(:buy_out(site)) == @buys(game.river, site)
@@ -99,9 +99,9 @@ pub fn SitePlan.clearing(self, game: Game) -> List<Move> {
   @purchases(game).map(site => Move.buy_out(site)) + cleared.map(site => Move.pull_down(site))
 }
 
-pub fn SitePlan.builds(self, river: River) -> Bool { river[@site]?.design != @design }
+pub fn PlayerPlan.builds(self, river: River) -> Bool { river[@site]?.design != @design }
 
-pub fn SitePlan.steps(self, game: Game, payments: Amounts) -> List<Move> {
+pub fn PlayerPlan.steps(self, game: Game, payments: Amounts) -> List<Move> {
   var steps = @clearing(game)
   if @builds(game.river) { steps.push(:build(@site, @design, payments)) }
   steps

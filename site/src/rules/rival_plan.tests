@@ -43,8 +43,8 @@ test "a rival who would stop a tall pond must write to you, and pay the others" 
   payments = settlement(game, game, 1, Mill { ..standing, design: opened })
   moves = [Move.build(1, opened, payments)]
   expect needs_your_consent(game, moves) and payments[Int(Miller.lyman)] >= 820
-  letter = Proposal.of(game, :thayer, moves) else panic("withdrawn")
-  expect (letter.loss, letter.payment) == (73, 91)
+  proposal = Proposal.of(game, :thayer, moves) else panic("withdrawn")
+  expect (proposal.loss, proposal.payment) == (73, 91)
 }
 
 fn earnings_at(game: Game, site: Site) -> Int {

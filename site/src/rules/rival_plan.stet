@@ -1,4 +1,5 @@
-// How a miller decides what to do next. A plan is only a proposal, which Game.play still judges.
+// How a rival decides what to do next. Game.play still judges each move of the plan that they
+// choose.
 import ./almanac
 import ./design { Design, Wheel, Works }
 import ./earnings
@@ -11,7 +12,7 @@ import ./river { Mill, River, Season, dam_height, dams, flow, setting, with_mill
 import ./valley { DamHeight, Site, all_sites, dam_limit, places, site_count }
 
 // `gain` is what the moves would add to their maker's final fortune.
-pub data Plan { moves: List<Move>, gain: Int }
+pub data RivalPlan { moves: List<Move>, gain: Int }
 
 // A plan ends with a build. If that needs consent, it pays the player what the whole plan takes
 // from the mills that they'd keep, and a quarter more.
@@ -28,7 +29,7 @@ spec fn covers_your_loss(game: Game, miller: Miller, moves: [Move]) -> Bool {
 
 // The most profitable plan that a miller can afford now. Unless `may_ask_you`, it leaves out those
 // that need the player's consent.
-pub fn best_plan(game: Game, miller: Miller, may_ask_you: Bool = false) -> Plan? {
+pub fn best_plan(game: Game, miller: Miller, may_ask_you: Bool = false) -> RivalPlan? {
   claim if result is some(plan) { outcome(game, miller, plan.moves) is not none }
   claim if result is some(plan) { may_ask_you or not needs_your_consent(game, plan.moves) }
   claim if result is some(plan) { covers_your_loss(game, miller, plan.moves) }
@@ -69,7 +70,7 @@ pub fn takes_your_fall(river: River, site: Site, dam: DamHeight) -> Bool {
 }
 
 // A plan has to gain a fair part of what it costs, or the money is better saved for a larger one.
-fn appraise(game: Game, miller: Miller, moves: [Move]) -> Plan? {
+fn appraise(game: Game, miller: Miller, moves: [Move]) -> RivalPlan? {
   claim if result is some(plan) {
     plan.moves == moves and outcome(game, miller, moves) is not none
   }
@@ -78,7 +79,7 @@ fn appraise(game: Game, miller: Miller, moves: [Move]) -> Plan? {
   gain = after.outlook(miller) - game.outlook(miller)
   outlay = game.purse(miller) - after.purse(miller)
   if gain <= max(0, outlay / 5) { return none }
-  Plan { moves, gain }
+  RivalPlan { moves, gain }
 }
 
 // Plans that clear away the next mill upstream, and take its fall.
