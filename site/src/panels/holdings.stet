@@ -51,19 +51,14 @@ pub view TurnOver() {
 pub view RivalMill(made: Output) {
   live game = session.game
   live owner = made.mill.owner
-  live price = @game.price_to(:you, desk.site)
-  live full_price = @game.full_price_to(:you, desk.site)
-  live taken_off = @full_price - @price
-  live is_put_back = @full_price > @game.buyout_price(desk.site)
-  live reckoned = if @is_put_back { @game.unswitched() } else { @game }
-  live worth = made.mill.design.worth(desk.site)
-  live lacking = @price - @game.purse(:you)
+  live quote = @game.quote(:you, desk.site)
+  live lacking = @quote.price - @game.purse(:you)
 
   <Particulars made={made}/>
   <div class="slip">
     <h3>"{@owner.title}'s terms"</h3>
     <p id="terms">
-      if @reckoned.is_best_mill(desk.site) {
+      if @quote.is_best_mill {
         "“It's the best mill I have. You'll pay what it's worth, and all it would ever have earned me.”"
       } else {
         "“I could spare it, for what it's worth and up to {years_purchase} years of its earnings.”"
@@ -71,8 +66,10 @@ pub view RivalMill(made: Output) {
     </p>
     if @game.is_friend(@owner) {
       <p id="favor">
-        "As your friend, {@owner.title} has taken off {dollars(@taken_off)}."
-        if @price == @worth { " Even a friend won't sell a mill for less than it's worth." }
+        "As your friend, {@owner.title} has taken off {dollars(@quote.taken_off())}."
+        if @quote.price == @quote.worth {
+          " Even a friend won't sell a mill for less than it's worth."
+        }
       </p>
     }
     <p class="muted">
@@ -81,17 +78,17 @@ pub view RivalMill(made: Output) {
   </div>
   <div class="slip">
     <dl class="figures-list" id="price">
-      <div><dt>"Land and buildings"</dt><dd>{dollars(@worth)}</dd></div>
-      <div><dt>"Earnings given up"</dt><dd>{dollars(@full_price - @worth)}</dd></div>
-      if @taken_off > 0 {
-        <div><dt>"Off for a friend"</dt><dd>{dollars(-@taken_off)}</dd></div>
+      <div><dt>"Land and buildings"</dt><dd>{dollars(@quote.worth)}</dd></div>
+      <div><dt>"Earnings given up"</dt><dd>{dollars(@quote.earnings_given_up())}</dd></div>
+      if @quote.taken_off() > 0 {
+        <div><dt>"Off for a friend"</dt><dd>{dollars(-@quote.taken_off())}</dd></div>
       }
-      <Outcome gain={made.earnings_over(@game.years_left()) + @worth - @price}/>
+      <Outcome gain={@quote.gain()}/>
     </dl>
-    if @is_put_back { <PutBack figure="This" sites={@game.switched_sites()}/> }
+    if @quote.is_put_back { <PutBack figure="This" sites={@game.switched_sites()}/> }
     if @lacking > 0 { <p class="loss">"You need {dollars(@lacking)} more."</p> }
     <button class="primary" disabled={@lacking > 0} on.click={session.buy_out(desk.site)}>
-      "Buy {@owner.title} out for {dollars(@price)}"
+      "Buy {@owner.title} out for {dollars(@quote.price)}"
     </button>
   </div>
 }

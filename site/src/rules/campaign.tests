@@ -22,7 +22,7 @@ test "a neighbor who is offered too little won't deal again until next year" {
 test "the chronicle says what was done" {
   var campaign = Campaign(game_with([(4, :crane), (5, :you)]), :keen)
   expect campaign.attempt(:build(5, higher_overshot, [0, 3000, 0, 0, 0])) is none
-  price = campaign.game.buyout_price(4)
+  price = campaign.game.valuation(4).price
   expect campaign.attempt(:buy_out(4)) is none and campaign.attempt(:pull_down(4)) is none
   expect campaign.entries.map(entry => entry.text) == [
     "At Heron Bend, you raised the dam to 8 ft, put in an overshot wheel and paid Crane $3,000.",

@@ -46,11 +46,12 @@ fn price_step(game: Game, step: Move) -> (Line, Game) {
 
   match step {
     :buy_out(site) => {
-      full = game.full_price_to(:you, site)
-      price = game.favored_price(:you, site, full)
-      is_put_back = full > game.buyout_price(site)
+      quote = game.quote(:you, site)
       bought = game.river[site].map(mill => Mill { ..mill, owner: :you })
-      (Line { step, price, is_put_back }, game.supposing(site, bought))
+      (
+        Line { step, price: quote.price, is_put_back: quote.is_put_back },
+        game.supposing(site, bought),
+      )
     }
     :pull_down(site) => {
       worth: Int = game.river[site]?.design.worth(site) else 0

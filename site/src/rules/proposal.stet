@@ -167,7 +167,7 @@ fn sale_of(game: Game, agreed: Game) -> Sale {
 
     if made[site] is some(sold) and sold.mill.owner == :you and agreed.river[site]?.owner != :you {
       sale.mills += 1
-      sale.price += game.buyout_price(site)
+      sale.price += game.valuation(site).price
       sale.earnings += sold.earnings_over(game.years_left())
     }
   }

@@ -64,7 +64,7 @@ test "any plan whose dam needs consent offers you its whole loss, and a quarter 
       var loss = 0, price = 0
       for yours in all_sites.filter(it => game.river[it]?.owner == :you) {
         if after.river[yours] is none {
-          price += game.buyout_price(yours)
+          price += game.valuation(yours).price
         } else {
           loss += max(0, earnings_at(game, yours) - earnings_at(after, yours))
         }

@@ -4,7 +4,7 @@ test "buying a friend's mill and pulling it down never makes money" {
   // In 1849 this mill is worth $1,480, and has $66 left to earn. A fifth off would leave $1,237.
   design = Design { ..gristmill(4), works: :merchant_mill }
   var game = fair_game([(4, :crane, design)], date: 1849).with_friend(:crane, true)
-  expect game.full_price_to(:you, 4) == 1546
+  expect game.quote(:you, 4).full_price == 1546
   game.play(:you, :buy_out(4))
   game.play(:you, :pull_down(4))
   expect (game.purse(:you), game.purse(:crane)) == (10_000, 11_480)

@@ -1,8 +1,33 @@
-// What it costs to buy another miller's mill.
+// What it costs to buy another miller's mill. A Valuation is what its owner makes of it on one
+// river. A Quote is what one buyer has to pay, once free switches and friendship are allowed for.
 part of game
 
 // A miller sells a lesser mill for this many years of its earnings, on top of what it's worth.
 pub const years_purchase = 6
+
+pub data Valuation { price: Dollars, is_best_mill: Bool, left_to_earn: Int }
+
+// A mill's price with the reasons for it, so that nothing that shows them has to reckon it again.
+pub data Quote {
+  // What the buyer pays.
+  price: Dollars,
+  // The price before a friend takes anything off.
+  full_price: Dollars,
+  worth: Dollars,
+  // Whether the full price is larger with the player's free switches put back.
+  is_put_back: Bool,
+  // Whether it's priced as its owner's best mill, on the river that gave the full price.
+  is_best_mill: Bool,
+  // All that it would earn on the river as it stands, which is the one that the buyer gets.
+  left_to_earn: Int,
+}
+
+pub fn Quote.earnings_given_up(self) -> Int { @full_price - @worth }
+
+pub fn Quote.taken_off(self) -> Int { @full_price - @price }
+
+// What buying the mill would add to the buyer's final fortune, if nothing else changes.
+pub fn Quote.gain(self) -> Int { @left_to_earn + @worth - @price }
 
 spec fn Game.earns_most(self, site: Site, made: Outputs) -> Bool {
   owner = made[site]?.mill.owner else return false
@@ -19,10 +44,9 @@ pub spec fn Game.price_at(self, site: Site, made: Outputs) -> Int {
 }
 
 // Whether no other mill of the same owner has more left to earn.
-pub fn Game.is_best_mill(self, site: Site) -> Bool {
-  claim result == @earns_most(site, outputs(@river))
+fn Game.is_best_mill(self, site: Site, all: Outputs) -> Bool {
+  claim result == @earns_most(site, all)
 
-  all = outputs(@river)
   this = all[site] else return false
   not all.any(it => {
     it is some(other)
@@ -31,41 +55,55 @@ pub fn Game.is_best_mill(self, site: Site) -> Bool {
   })
 }
 
-// A mill's price on the river as it stands. A miller only parts with their best mill for all that
-// it would ever have earned.
-pub fn Game.buyout_price(self, site: Site) -> Dollars {
-  claim result == @price_at(site, outputs(@river))
-  claim if @river[site] is some(mill) { result >= mill.design.worth(site) }
+// A miller only parts with their best mill for all that it would ever have earned. An empty site is
+// valued at nothing.
+pub fn Game.valuation(self, site: Site) -> Valuation {
+  claim result.price == @price_at(site, outputs(@river))
+  claim result.is_best_mill == @earns_most(site, outputs(@river))
+  claim if @river[site] is some(mill) { result.price >= mill.design.worth(site) }
   claim never panics
 
-  made = outputs(@river)[site] else return 0
+  all = outputs(@river)
+  made = all[site] else return Valuation { price: 0, is_best_mill: false, left_to_earn: 0 }
   left = @years_left()
-  years = if @is_best_mill(site) { left.size } else { min(left.size, years_purchase) }
-  made.mill.design.worth(site) + made.earnings_over(left[..years])
+  is_best_mill = @is_best_mill(site, all)
+  years = if is_best_mill { left.size } else { min(left.size, years_purchase) }
+  price = made.mill.design.worth(site) + made.earnings_over(left[..years])
+  Valuation { price, is_best_mill, left_to_earn: made.earnings_over(left) }
 }
 
-// A mill's price before a friend takes anything off. It's reckoned twice for the player.
-pub fn Game.full_price_to(self, buyer: Miller, site: Site) -> Dollars {
+// For the player, a mill is valued twice, and the larger figure counts. A friend's fifth comes off
+// that, but even a friend wants the mill's worth, which pulling it down fetches.
+pub fn Game.quote(self, buyer: Miller, site: Site) -> Quote {
   spec now = @price_at(site, outputs(@river))
-  spec put_back = @unswitched().price_at(site, outputs(@unswitched().river))
-  claim result == (if buyer == :you { max(now, put_back) } else { now })
-  claim if @river[site] is some(mill) { result >= mill.design.worth(site) }
+  spec unswitched = @unswitched().price_at(site, outputs(@unswitched().river))
+  claim result.full_price == (if buyer == :you { max(now, unswitched) } else { now })
+  claim result.is_put_back == (result.full_price > now)
+  claim if @river[site] is some(mill) { result.full_price >= mill.design.worth(site) }
 
-  as_it_stands = @buyout_price(site)
-  if buyer == :you { max(as_it_stands, @unswitched().buyout_price(site)) } else { as_it_stands }
-}
+  as_it_stands = @valuation(site)
+  put_back = if buyer == :you { @unswitched().valuation(site) } else { as_it_stands }
+  is_put_back = put_back.price > as_it_stands.price
+  larger = if is_put_back { put_back } else { as_it_stands }
+  worth: Dollars = @river[site]?.design.worth(site) else 0
+  price = match @river[site] {
+    some(mill) => @after_favor(buyer, mill.owner, larger.price, worth)
+    none => larger.price
+  }
 
-// What's left of a mill's full price. Even a friend wants its worth, which pulling it down fetches.
-pub fn Game.favored_price(self, buyer: Miller, site: Site, full: Dollars) -> Dollars {
-  proved require if @river[site] is some(mill) { full >= mill.design.worth(site) }
-
-  mill = @river[site] else return full
-  @after_favor(buyer, mill.owner, full, mill.design.worth(site))
+  Quote {
+    price,
+    full_price: larger.price,
+    worth,
+    is_put_back,
+    is_best_mill: larger.is_best_mill,
+    left_to_earn: as_it_stands.left_to_earn,
+  }
 }
 
 // What a buyer pays for a mill.
 pub fn Game.price_to(self, buyer: Miller, site: Site) -> Dollars {
-  spec figure = @full_price_to(buyer, site)
+  spec figure = @quote(buyer, site).full_price
   claim if buyer == :you and @river[site] is some(mill) and @is_friend(mill.owner) {
     result == max(mill.design.worth(site), figure - figure / 5)
   } else {
@@ -74,5 +112,5 @@ pub fn Game.price_to(self, buyer: Miller, site: Site) -> Dollars {
 
   claim if @river[site] is some(mill) { result >= mill.design.worth(site) }
 
-  @favored_price(buyer, site, @full_price_to(buyer, site))
+  @quote(buyer, site).price
 }

@@ -7,5 +7,5 @@ test "a lesser mill sells for six years' earnings, and the best for all that are
   game.play(:you, :buy_out(0))
   expect (game.purse(:you), game.purse(:crane)) == (10_000 - price, 10_000 + price)
   expect game.river[0]?.owner == :you
-  expect game.buyout_price(4) == 380 + game.prospects(:crane)
+  expect game.valuation(4).price == 380 + game.prospects(:crane)
 }
