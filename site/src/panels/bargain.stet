@@ -3,16 +3,14 @@
 import widgets/dialog
 import ../rules/almanac { final_year }
 import ../rules/estimate { Estimate }
-import ../rules/game { full_ask }
 import ../rules/millers { Amounts, Dollars, Miller }
-import ../rules/valley { Site }
 import ../rules/words { dollars }
 import ./figures { PutBack }
 
 pub view Bargain(estimate: Estimate, purse: Int, on.offer: Amounts, on.close) {
   var offers = estimate.asks
 
-  live total = estimate.cost() + @offers.sum()
+  live total = estimate.total_with(@offers)
   live rest = if estimate.lines.is_empty() { "building" } else { "rest of the plan" }
 
   <dialog.Dialog aria-label="Settle with your neighbors" on.close={on.close()}>
@@ -23,13 +21,7 @@ pub view Bargain(estimate: Estimate, purse: Int, on.offer: Amounts, on.close) {
       </p>
       for rival in estimate.owed() {
         // allow(old-index): each miller's place in the offers is fixed.
-        <Offer
-          rival={rival}
-          loss={estimate.losses[Int(rival)]}
-          ask={estimate.asks[Int(rival)]}
-          put_back={if estimate.owed_more.has(rival) { estimate.put_back } else { [] }}
-          offer={edit @offers[Int(rival)]}
-        />
+        <Offer rival={rival} estimate={estimate} offer={edit @offers[Int(rival)]}/>
       }
       <p id="total" class.loss={@total > purse}>
         "With the {@rest}, that comes to {dollars(@total)}. You have {dollars(purse)}."
@@ -44,29 +36,31 @@ pub view Bargain(estimate: Estimate, purse: Int, on.offer: Amounts, on.close) {
   </dialog.Dialog>
 }
 
-view Offer(rival: Miller, loss: Dollars, ask: Dollars, put_back: List<Site>, edit offer: Dollars) {
-  live taken_off = full_ask(loss) - ask
+view Offer(rival: Miller, estimate: Estimate, edit offer: Dollars) {
+  live loss = estimate.losses[Int(rival)]
+  live ask = estimate.asks[Int(rival)]
+  live taken_off = estimate.taken_off(rival)
 
   <div class="offer miller-{rival.name}">
     <p><b class="named">{rival.full_name}</b>" {rival.temper}."</p>
-    <p class="terms">"Would lose {dollars(loss)} by {final_year}, and asks {dollars(ask)}."</p>
+    <p class="terms">"Would lose {dollars(@loss)} by {final_year}, and asks {dollars(@ask)}."</p>
     if @taken_off > 0 {
       <p class="favor">"As your friend, {rival.title} has taken off {dollars(@taken_off)}."</p>
     }
-    if not put_back.is_empty() { <PutBack figure="This" sites={put_back}/> }
+    if estimate.owed_more.has(rival) { <PutBack figure="This" sites={estimate.put_back}/> }
     <div class="amount">
       <input
         type="range"
         aria-label="Offer to {rival.title}"
         min="0"
-        max={ask}
+        max={@ask}
         value={edit @offer}
       />
       <b>{dollars(@offer)}</b>
     </div>
-    if @offer < loss {
+    if @offer < @loss {
       <p class="loss">"That doesn't cover the loss, so it will be refused."</p>
-    } else if @offer < ask {
+    } else if @offer < @ask {
       <p>"That covers the loss, and might do."</p>
     } else {
       <p class="gain">"That's sure to be accepted."</p>

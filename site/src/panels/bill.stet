@@ -15,7 +15,7 @@ pub view Bill() {
   live estimate = desk.bill
   live owed = @estimate.owed()
   live offended = @owed.first_where(rival => session.current.offended.has(rival))
-  live lacking = @estimate.cash_needed(@estimate.losses) - session.game.purse(:you)
+  live lacking = @estimate.least_cash() - session.game.purse(:you)
   live repriced = @estimate.lines.filter(line => line.is_put_back).map(line => name_of(line))
 
   fn build(payments: Amounts) {
@@ -69,12 +69,10 @@ pub view Bill() {
     } else if @lacking > 0 {
       <p class="loss" role="status">
         "You need {if @owed.is_empty() { "" } else { "at least " }}{dollars(@lacking)} more."
-        if @estimate.purchases() > @estimate.cost() + @estimate.losses.sum() {
-          " Purchases are paid for first."
-        }
+        if @estimate.is_bound_by_purchases() { " Purchases are paid for first." }
       </p>
     }
-    if @estimate.cash_needed(@estimate.asks) > session.game.purse(:you) { <FirstChance/> }
+    if not @estimate.can_pay_asks(session.game.purse(:you)) { <FirstChance/> }
     <div class="row">
       if @owed.is_empty() {
         <button class="primary" disabled={@lacking > 0} on.click={build(no_payments)}>

@@ -38,7 +38,7 @@ pub view LetterPanel(proposal: Proposal) {
       <dl class="figures-list">
         <div><dt>"Paid to you now"</dt><dd>{dollars(proposal.payment)}</dd></div>
         <IncomeChange to={income(desk.outputs, :you, @year)}/>
-        <Outcome gain={proposal.agreed.outlook(:you) - session.game.outlook(:you)}/>
+        <Outcome gain={proposal.gain(session.game)}/>
       </dl>
       <p class="muted">
         "The valley shows what's proposed. "

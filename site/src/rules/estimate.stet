@@ -1,7 +1,9 @@
 // What a plan would mean for the player, worked out before they commit to it.
 import ./almanac
 import ./earnings { income, outputs }
-import ./game { Game, Move, like_games_have_like_prices, river_and_sluices_make_games_alike }
+import ./game {
+  Game, Move, full_ask, like_games_have_like_prices, river_and_sluices_make_games_alike,
+}
 import ./millers { Amounts, Dollars, Miller, no_payments }
 import ./player_plan { PlayerPlan }
 import ./rehearsal { outcome }
@@ -288,18 +290,33 @@ pub fn Estimate.new(game: Game, plan: PlayerPlan) -> Estimate {
 
 pub fn Estimate.owed(self) -> List<Miller> { Miller.all.filter(miller => @losses[Int(miller)] > 0) }
 
-// What the plan costs before any damages are paid.
-pub fn Estimate.cost(self) -> Int { @lines.sum(line => line.price) + (@building else 0) }
+// What a neighbor has taken off their ask, as the player's friend.
+pub fn Estimate.taken_off(self, neighbor: Miller) -> Int {
+  full_ask(@losses[Int(neighbor)]) - @asks[Int(neighbor)]
+}
 
-pub fn Estimate.total(self) -> Int { @cost() + @asks.sum() }
+// What the plan costs if the neighbors are paid these damages.
+pub fn Estimate.total_with(self, damages: Amounts) -> Int {
+  @lines.sum(line => line.price) + (@building else 0) + damages.sum()
+}
+
+pub fn Estimate.total(self) -> Int { @total_with(@asks) }
 
 pub fn Estimate.purchases(self) -> Int { @lines.sum(line => max(0, line.price)) }
 
 // The cash that the player has to start with, to pay these damages. The purchases are paid for
 // before anything is pulled down.
 pub fn Estimate.cash_needed(self, damages: Amounts) -> Int {
-  max(@purchases(), @cost() + damages.sum())
+  max(@purchases(), @total_with(damages))
 }
+
+// The player can try a plan once they could pay each neighbor their bare loss.
+pub fn Estimate.least_cash(self) -> Int { @cash_needed(@losses) }
+
+// Whether it's the purchases that set that figure, and not the plan as a whole.
+pub fn Estimate.is_bound_by_purchases(self) -> Bool { @purchases() > @total_with(@losses) }
+
+pub fn Estimate.can_pay_asks(self, purse: Dollars) -> Bool { @cash_needed(@asks) <= purse }
 
 // A year in which a plan could be paid for, and what it would gain then.
 pub data Chance { date: Int, gain: Int }
@@ -309,7 +326,7 @@ pub data Chance { date: Int, gain: Int }
 pub fn first_chance(take game: Game, plan: PlayerPlan) -> Chance? {
   while not game.is_over() {
     estimate = Estimate(game, plan)
-    if estimate.cash_needed(estimate.asks) <= game.purse(:you) {
+    if estimate.can_pay_asks(game.purse(:you)) {
       return Chance { date: game.date(), gain: estimate.gain }
     }
 

@@ -21,6 +21,9 @@ pub type Proposal {
   pub readonly takes_a_mill: Bool,
 }
 
+// What agreeing would add to the player's final fortune. `game` is the one that it was proposed in.
+pub fn Proposal.gain(self, game: Game) -> Int { @agreed.outlook(:you) - game.outlook(:you) }
+
 spec fn leaves_your_mills(game: Game, agreed: Game) -> Bool {
   every site in 0..site_count {
     game.river[site]?.owner != :you or agreed.river[site] == game.river[site]
