@@ -18,6 +18,9 @@ pub data Line {
   is_put_back: Bool = false,
 }
 
+// What a line pays for a mill. Only a purchase has a price above nothing, as `price_step` claims.
+fn purchase_price(line: Line) -> Int { max(0, line.price) }
+
 pub data Estimate {
   lines: List<Line>,
   // This is none if the design is unchanged.
@@ -84,8 +87,14 @@ spec fn is_allowed_in_turn(game: Game, steps: [Move], index: Int) -> Bool {
 }
 
 // The lines for the steps that clear the way, and the game with the river as they leave it.
+//
+// The work is three lines near the loop's end, which price each step on the river that the one
+// before it left. The rest is proof. A bill is shown whether or not the player can pay, so the
+// steps are only supposed, in `cleared`. The proof shows that the `real` game goes the same way.
 fn price_clearing(game: Game, plan: PlayerPlan) -> (List<Line>, Game) {
   spec made = outcome(game, :you, plan.clearing(game))
+
+  // There's a line for each step, and nothing changes but the mills that are bought or cleared.
   claim result.0.map(line => line.step) == plan.clearing(game)
   claim result.1.cash == game.cash
     and result.1.almanac == game.almanac
@@ -95,13 +104,15 @@ fn price_clearing(game: Game, plan: PlayerPlan) -> (List<Line>, Game) {
       == left_at(game.river[site], plan.buys(game.river, site), plan.clears(game.river, site))
   }
 
+  // If the steps are really made, they leave that river, and cost what the lines say.
   claim if made is some(real) {
     real.is_like(result.1)
       and real.purse(:you) == game.purse(:you) - result.0.sum(line => line.price)
   }
 
-  claim if made is not none { result.0.sum(line => max(0, line.price)) <= game.purse(:you) }
-  claim if not game.is_over() and result.0.sum(line => max(0, line.price)) <= game.purse(:you) {
+  // They can be made just if the player has the cash for the purchases.
+  claim if made is not none { result.0.sum(purchase_price) <= game.purse(:you) }
+  claim if not game.is_over() and result.0.sum(purchase_price) <= game.purse(:you) {
     every index in 0..plan.clearing(game).size {
       is_allowed_in_turn(game, plan.clearing(game), index)
     }
@@ -110,6 +121,7 @@ fn price_clearing(game: Game, plan: PlayerPlan) -> (List<Line>, Game) {
   steps = plan.clearing(game)
   var cleared = copy game, lines = List<Line>()
   for done, step in steps {
+    // The next three are the first claims above, for the steps so far.
     invariant lines.map(line => line.step) == steps[..done]
     invariant cleared.cash == game.cash
       and cleared.almanac == game.almanac
@@ -122,22 +134,26 @@ fn price_clearing(game: Game, plan: PlayerPlan) -> (List<Line>, Game) {
       )
     }
 
+    // The real game keeps step with the supposed one, so the next step has the same price in both.
     invariant if outcome(game, :you, steps[..done]) is some(real) {
       real.is_like(cleared) and real.purse(:you) == game.purse(:you) - lines.sum(line => line.price)
     }
 
+    // Purchases come first, so no mill that's pulled down helps to pay for one.
     invariant if done < steps.size and steps[done] is :buy_out(_) {
-      lines.sum(line => line.price) == lines.sum(line => max(0, line.price))
+      lines.sum(line => line.price) == lines.sum(purchase_price)
     }
 
+    // So the steps so far need the cash for their purchases, and that much is enough.
     invariant if outcome(game, :you, steps[..done]) is not none {
-      lines.sum(line => max(0, line.price)) <= game.purse(:you)
+      lines.sum(purchase_price) <= game.purse(:you)
     }
 
-    invariant if not game.is_over() and lines.sum(line => max(0, line.price)) <= game.purse(:you) {
+    invariant if not game.is_over() and lines.sum(purchase_price) <= game.purse(:you) {
       every index in 0..done { is_allowed_in_turn(game, steps, index) }
     }
 
+    // The step finds the mill that it expects, at the same price in the real game.
     prove cleared.river[step.site()] is some(mill)
       and (mill.owner == :you) == (step is :pull_down(_))
     proof if outcome(game, :you, steps[..done]) is some(real)
@@ -145,25 +161,28 @@ fn price_clearing(game: Game, plan: PlayerPlan) -> (List<Line>, Game) {
       like_games_have_like_prices(real, cleared, step.site(), mill)
     }
 
+    // Making it there does just what its line will say.
     prove steps[..done + 1] == steps[..done] + [step]
     proof rehearsal.one_more_move(game, :you, steps[..done], step)
-    (line, next) = price_step(cleared, step)
     proof if outcome(game, :you, steps[..done]) is some(real)
         and outcome(real, :you, [step]) is some(after) {
       a_line_comes_true(real, after, cleared, step)
     }
 
+    (line, next) = price_step(cleared, step)
     lines.push(line)
-    prove if not game.is_over() and lines.sum(it => max(0, it.price)) <= game.purse(:you) {
+    cleared = next
+
+    // With the cash for the purchases so far, this step isn't refused either.
+    prove if not game.is_over() and lines.sum(purchase_price) <= game.purse(:you) {
       is_allowed_in_turn(game, steps, done)
     }
-
-    cleared = next
   }
 
   (lines, cleared)
 }
 
+// What stands at a site once the way is clear.
 spec fn left_at(standing: Mill?, is_bought: Bool, is_pulled_down: Bool) -> Mill? {
   mill = try standing
   if is_pulled_down { return none }
@@ -254,6 +273,8 @@ pub fn Estimate.new(game: Game, plan: PlayerPlan) -> Estimate {
   total = lines.sum(line => line.price) + (building else 0) + asks.sum()
   finished = cleared.supposing(site, mill)
   gain = finished.outlook(:you) - game.outlook(:you) - total
+
+  // These steps carry what `price_clearing` claims over the building, which comes last.
   prove finished.river == plan.leaves(game.river)
   prove builds or finished.river == cleared.river
   prove asks[Int(Miller.you)] == 0
@@ -262,7 +283,7 @@ pub fn Estimate.new(game: Game, plan: PlayerPlan) -> Estimate {
     prove after.river == finished.river
     prove after.almanac == game.almanac and after.turn == game.turn
     prove after.purse(:you) == game.purse(:you) - total
-    prove total <= game.purse(:you) and lines.sum(line => max(0, line.price)) <= game.purse(:you)
+    prove total <= game.purse(:you) and lines.sum(purchase_price) <= game.purse(:you)
     if after.outlook(:you) returns outlook {
       only_cash_parts_outlooks(after, finished)
       prove outlook == game.outlook(:you) + gain
@@ -302,7 +323,7 @@ pub fn Estimate.total_with(self, damages: Amounts) -> Int {
 
 pub fn Estimate.total(self) -> Int { @total_with(@asks) }
 
-pub fn Estimate.purchases(self) -> Int { @lines.sum(line => max(0, line.price)) }
+pub fn Estimate.purchases(self) -> Int { @lines.sum(purchase_price) }
 
 // The cash that the player has to start with, to pay these damages. The purchases are paid for
 // before anything is pulled down.

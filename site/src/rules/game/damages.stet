@@ -124,6 +124,9 @@ pub fn Game.settling_price(self, builder: Miller, neighbor: Miller, loss: Dollar
   claim loss <= result <= @asking_price(builder, neighbor, loss) <= loss + loss / 2
   claim if neighbor == :you { result == loss + loss / 4 }
 
+  // A mood is hashed from the game, the year and the neighbor, so a reload or Undo can't draw it
+  // again. This is Knuth's multiplicative hash. Its factor is a prime near 2^32 over the golden
+  // ratio, which scatters consecutive numbers, and the high bits are the best mixed.
   mood = ((@seed +% u32(@turn * miller_count + Int(neighbor))) *% 2_654_435_761) >> 16
   margin = neighbor.least_margin + mood % (neighbor.most_margin - neighbor.least_margin + 1)
   @after_favor(builder, neighbor, loss + loss * margin / 100, loss)
