@@ -1,6 +1,5 @@
 import test_tabs { css, open_blank_tab, open_tab }
-
-import ./helpers { choose, open_game, open_saved, rewrite_save, saved_game, text_of }
+import ./helpers { choose, open_game, open_saved, saved_game, text_of }
 import ./rules/helpers as rule_helpers { fair_game, gristmill }
 
 with test_tabs
@@ -113,19 +112,6 @@ test "on a phone, the page fits and the valley scrolls to the selected site" {
   expect 100.0 < tab.bounding_box(css("#plate-5")).x < 200.0
   tab.click("Next site downstream")
   expect 100.0 < tab.bounding_box(css("#plate-6")).x < 200.0
-}
-
-test "a save that can't be read gives a new game" {
-  tab = open_game([(5, :you)], cash: 77)
-  rewrite_save(tab, "[77,", each("[", "[-1,", "?"))
-  expect text_of(tab, "#cash") == "$1,500"
-}
-
-test "a plan is kept when another tab changes the game" {
-  tab = open_game([(5, :you)])
-  tab.type("Height of the dam", "9")
-  open_tab("/").click("End 1830")
-  expect tab.value("Height of the dam") == "9"
 }
 
 test "clicking about at random breaks nothing" {

@@ -1,9 +1,9 @@
 import json
 import test_tabs { BrowserTab, css, open_tab }
-import ./rules/campaign { Campaign }
+import ./rules/campaign { Campaign, Letter }
 import ./rules/design { Design }
-import ./rules/game { Game }
-import ./rules/helpers { fair_game, first_campaign, little_mills, with_your_cash }
+import ./rules/game { Game, Move }
+import ./rules/helpers { fair_game, first_campaign, game_with, little_mills, with_your_cash }
 import ./rules/millers { Dollars, Miller }
 import ./rules/valley { Site }
 
@@ -114,3 +114,64 @@ pub fn planned_sites(tab: BrowserTab) -> Text { text_of(tab, ".plate:has(.has-pl
 
 // The millers whom the standings show as your friends.
 pub fn friends(tab: BrowserTab) -> Text { text_of(tab, "tbody tr:has(.badge) b") }
+
+pub fn height(tab: BrowserTab) -> Text { tab.value("Height of the dam") }
+
+// You have mills at High Force and Heron Bend, and plans for Heron Bend and Two Waters. No rival
+// has the money to build.
+pub fn two_plans() -> BrowserTab {
+  tab = open_saved(with_your_cash(game_with([(0, :you), (5, :you)], cash: 0), 10_000))
+  tab.click("Two Waters")
+  tab.type("Height of the dam", "4")
+  tab.click("Heron Bend")
+  tab.type("Height of the dam", "9")
+  tab
+}
+
+pub fn deliver(tab: BrowserTab, letter: Letter) {
+  field = `"letter":` + json.encode(letter)
+  tab.store(:local, "campaign", saved_game(tab).replace(`"rivalry"`, field + `,"rivalry"`))
+}
+
+pub fn letter_from_crane(moves: List<Move>) -> BrowserTab {
+  tab = open_game([(4, :you), (5, :crane), (8, :you)])
+  deliver(tab, Letter { writer: :crane, moves })
+  tab
+}
+
+// Each way to change the game, apart from answering a letter.
+pub type Deed = refit | settle | offend | buy_out | pull_down | undo | end_year
+
+// There's one move to undo, and each deed is open to the player.
+pub fn game_under_way() -> BrowserTab {
+  tab = open_game([(0, :you), (4, :crane), (5, :you), (8, :you)])
+  tab.click("Raven Gorge")
+  tab.click("Buy the site and build")
+  tab
+}
+
+// Takes every step of a deed but the last, and gives the label of the button that's left to press.
+pub fn prepare(tab: BrowserTab, deed: Deed) -> Text {
+  tab.click(if deed == :buy_out { "Middle Ford" } else { "Heron Bend" })
+  match deed {
+    :refit => {
+      choose(tab, "Breast")
+      "Build it"
+    }
+    :settle | :offend => {
+      tab.type("Height of the dam", "8")
+      tab.click("Make an offer…")
+      if deed == :offend { tab.type("Offer to Crane", "0") }
+      "Offer and build"
+    }
+    :buy_out => "Buy Crane out for $4,720"
+    :pull_down => "Pull it down, and get $390"
+    :undo => "Undo"
+    :end_year => "End 1830"
+  }
+}
+
+// A tab that's just been opened has nothing to undo.
+pub fn any_deed_but_undo() -> Deed {
+  each(Deed.refit, Deed.settle, Deed.offend, Deed.buy_out, Deed.pull_down, Deed.end_year)
+}

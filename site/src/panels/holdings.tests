@@ -1,7 +1,7 @@
 import test_tabs { BrowserTab, open_tab }
 import ../helpers {
-  agree_in, bill, draw, game_in, open_first_game, open_game, open_saved, planned_sites,
-  rewrite_save, saved_game, set_cash, switch_sluice, terms_for, text_of,
+  agree_in, bill, draw, game_in, open_first_game, open_game, open_saved, planned_sites, saved_game,
+  set_cash, switch_sluice, terms_for, text_of,
 }
 import ../rules/design { Design }
 import ../rules/helpers as rule_helpers { fair_game, first_game, giant, gristmill }
@@ -35,38 +35,6 @@ test "a double click pulls down one mill, and not your next one too" {
   tab = open_game([(4, :you), (5, :you)])
   tab.double_click("Pull it down, and get $380")
   expect text_of(tab, "#cash, #plate-5 .figures") == "$10,380 | 6 ft · $217"
-}
-
-test "a move can be undone, but not once the year has ended" {
-  tab = open_game([(5, :you)], cash: 0)
-  tab.click("Pull it down, and get $390")
-  expect text_of(tab, "#cash, #income") == "$390 | $0"
-  tab.click("Undo")
-  expect text_of(tab, "#cash, #income") == "$0 | $217" and tab.is_disabled("Undo")
-  tab.click("Pull it down, and get $390")
-  tab.click("End 1830")
-  expect tab.is_disabled("Undo")
-}
-
-test "an offer can't be undone, whether it's taken or not" {
-  tab = open_game([(0, :you), (4, :crane), (5, :you)])
-  tab.click("Pull it down, and get $346")
-  tab.type("Height of the dam", "8")
-  tab.click("Make an offer…")
-  tab.type("Offer to Crane", each("0", "2370"))
-  tab.click("Offer and build")
-  expect tab.is_disabled("Undo")
-}
-
-test "two tabs play the same game, and neither can undo the other's move" {
-  tab = open_game([(5, :you)])
-  other = open_tab("/")
-  other.click("Middle Ford")
-  tab.click("Middle Ford")
-  tab.click("Buy the site and build")
-  expect not other.is_visible("Buy the site and build")
-  other.click("Pull it down, and get $380")
-  expect text_of(tab, "#cash") == "$9,620" and tab.is_disabled("Undo")
 }
 
 fn pond_heron_bend_in_1832() -> BrowserTab {
@@ -104,12 +72,6 @@ test "a pond that was started last year can cut a mill's price" {
   tab.click("Heron Bend")
   switch_sluice(tab)
   expect terms_for(tab, "Alder Fork") == "Buy Lyman out for $10,769"
-}
-
-test "a game that was saved before switches were recorded has nothing to put back" {
-  tab = pond_heron_bend_in_1832()
-  rewrite_save(tab, `,"switched":[false,false,false,false,false,true,false,false,false,false]`, "")
-  expect terms_for(tab, "Middle Ford") == "Buy Pike out for $4,647"
 }
 
 test "a plan at a rival's mill starts from its design, and buys it" {

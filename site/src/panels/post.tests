@@ -1,8 +1,7 @@
-import json
 import test_tabs { BrowserTab, open_tab }
 import ../helpers {
-  friends, game_in, open_game, open_letter_of, open_saved, planned_sites, rewrite_save, saved_game,
-  terms_for, text_of,
+  deliver, friends, game_in, letter_from_crane, open_game, open_letter_of, open_saved,
+  planned_sites, rewrite_save, terms_for, text_of,
 }
 import ../rules/campaign { Letter }
 import ../rules/helpers as rule_helpers {
@@ -13,17 +12,6 @@ import ../rules/river { setting }
 import ../rules/valley { Site }
 
 with test_tabs
-
-fn deliver(tab: BrowserTab, letter: Letter) {
-  field = `"letter":` + json.encode(letter)
-  tab.store(:local, "campaign", saved_game(tab).replace(`"rivalry"`, field + `,"rivalry"`))
-}
-
-fn letter_from_crane(moves: List<Move>) -> BrowserTab {
-  tab = open_game([(4, :you), (5, :crane), (8, :you)])
-  deliver(tab, Letter { writer: :crane, moves })
-  tab
-}
 
 fn letter_from_thayer(game: Game, offer: Dollars) -> BrowserTab {
   tab = open_saved(game)
@@ -243,38 +231,6 @@ test "a letter tells of just the fall that agreeing would take, and warns of jus
   expect has_warning == (losers > 0 or is_sold)
 }
 
-// Changes the saved game as another tab might have, before this one has heard of it.
-fn change_unheard(tab: BrowserTab, from: Str, to: Str) {
-  saved = saved_game(tab)
-  expect saved.contains(from)
-  tab.store(:local, "campaign", saved.replace(from, to), is_heard: false)
-}
-
-test "a letter that's open in two tabs is answered once" {
-  tab = letter_from_crane([:build(5, higher, [1975, 0, 0, 0, 0])])
-  other = open_tab("/")
-  unanswered = saved_game(tab)
-  expect other.is_visible("Agree")
-  tab.click("Agree")
-  expect not other.is_visible("Agree") and text_of(other, "#cash") == "$11,975"
-
-  // The same goes for a tab that's still showing the letter.
-  answered = saved_game(tab)
-  tab.store(:local, "campaign", unanswered)
-  change_unheard(tab, unanswered, answered)
-  tab.click(each("Agree", "Refuse"))
-  expect text_of(tab, "#cash, #plate-4 .figures") == "$11,975 | 4 ft · $138"
-}
-
-test "a tab that has fallen behind can't agree to a letter that it hasn't shown" {
-  shown = Move.build(5, higher, [1975, 0, 0, 0, 0])
-  tab = letter_from_crane([shown])
-  change_unheard(tab, json.encode(shown), json.encode(Move.buy_out(4)))
-  tab.click("Agree")
-  expect text_of(tab, "#cash, #income") == "$10,000 | $459"
-  expect text_of(tab, "#letter-text").ends_with("I offer you $1,682.")
-}
-
 test "the valley shows a letter in place of your plan, which is kept if you sell its mill" {
   tab = open_game([(3, :pike), (4, :you), (5, :crane), (8, :you)])
   tab.type("Height of the dam", "7")
@@ -319,12 +275,4 @@ test "a friend's letter has the same figures, and says that refusing would end t
     == "Thayer is your friend. Agreeing would keep it so, and refusing would end that."
   tab.click("Refuse")
   expect friends(tab) == "" and terms_for(tab, "Raven Gorge") == "Buy Thayer out for $6,209"
-}
-
-test "a save from before there were friends has none" {
-  tab = open_letter_of(1844)
-  tab.click("Agree")
-  rewrite_save(tab, `,"friends":["thayer"]`, "")
-  expect friends(tab) == "" and text_of(tab, "#cash") == "$4,861"
-  expect terms_for(tab, "Raven Gorge") == "Buy Thayer out for $13,128"
 }
