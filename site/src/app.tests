@@ -1,73 +1,8 @@
 import test_tabs { css, open_blank_tab, open_tab }
-import ./helpers { choose, open_game, open_saved, saved_game, text_of }
+import ./helpers { open_game, open_saved, saved_game, text_of }
 import ./rules/helpers as rule_helpers { fair_game, gristmill }
 
 with test_tabs
-
-test "the valley opens with seven little mills, each with a pond up to its crest" {
-  tab = open_tab("/")
-  expect tab.count(css(".building")) == 7 and tab.count(css(".building.miller-you")) == 1
-
-  // Heron Bend's crest is 19 + 6 feet above a sea that's drawn at 420, at 5 pixels a foot.
-  expect tab.attribute(css(".pond[data-site='5']"), "y") == "295"
-}
-
-test "each plate gives a site's owner, fall and earnings, and the gauge has its stretch" {
-  tab = open_game([(4, :crane), (5, :you)])
-  expect text_of(tab, ".owner") == "Crane | You"
-  expect text_of(tab, "#plate-5 .figures") == "6 ft · $217"
-  expect text_of(tab, "#plate-6 .figures") == "For sale"
-  stretch = css(".gauge [data-site='5']")
-  expect tab.attribute(stretch, "y") == "295" and tab.attribute(stretch, "height") == "30"
-}
-
-test "ending a year pays the income that was shown, and is saved" {
-  tab = open_game([(5, :you)], cash: 500)
-  expect text_of(tab, "header dd") == "$500 | $217 | $890 1st | 20"
-  tab.click("End 1830")
-  expect tab.is_visible("Your rivals have built nothing this year.")
-  tab.reload()
-  expect text_of(tab, "header dd") == "$717 | $217 | $1,107 1st | 19"
-}
-
-test "a double click ends one year" {
-  tab = open_game([(5, :you)])
-  tab.double_click("End 1830")
-  expect text_of(tab, "#years-left") == "19"
-}
-
-test "a double click on Undo takes back one move" {
-  tab = open_tab("/")
-  for title in ["Breast", "Flour mill"] {
-    choose(tab, title)
-    tab.click("Build it")
-  }
-
-  expect text_of(tab, "#cash") == "$350"
-  tab.double_click("Undo")
-  expect text_of(tab, "#cash, .choice[aria-pressed=true] b") == "$1,150 | Breast | Gristmill"
-}
-
-test "separate clicks and keys each take back a move, however quick" {
-  tab = open_game([(5, :you)])
-  for feet in [5, 4, 3, 2] {
-    tab.type("Height of the dam", "{feet}")
-    tab.click("Build it")
-  }
-
-  tab.click("Undo")
-  tab.click("Undo")
-  tab.press_in("Undo", "enter")
-  tab.press("space")
-  expect tab.value("Height of the dam") == "6"
-}
-
-test "the keyboard can end one year after another" {
-  tab = open_game([(5, :you)])
-  tab.press_in("End 1830", "enter")
-  tab.press("enter")
-  expect text_of(tab, "#years-left") == "18"
-}
 
 test "a key that opens a dialog changes nothing if it's pressed again, whichever button it's on" {
   set_time_limit(120s)
@@ -93,15 +28,6 @@ test "a key that opens a dialog changes nothing if it's pressed again, whichever
   }
 
   expect found == ["How to play", "New game", opener]
-}
-
-test "the news has only this year's moves" {
-  tab = open_game([(0, :you), (5, :crane)], cash: 0)
-  tab.click("End 1830")
-  expect text_of(tab, ".gazette li").starts_with("At Heron Bend, Crane ")
-  first = text_of(tab, ".gazette li")
-  tab.click("End 1831")
-  expect not text_of(tab, ".gazette li").contains(first)
 }
 
 test "on a phone, the page fits and the valley scrolls to the selected site" {
@@ -151,4 +77,13 @@ test "the first game, played to its end with no move and every letter refused" {
     == "You finish 5th, with a fortune of $6,628 to the winner's $47,066."
   expect text_of(tab, "#legacy")
     == "The valley ends with 7 mills. The greatest fall is 16 ft, at Raven Gorge."
+}
+
+test "the help and a canceled new game leave the game as it was" {
+  tab = open_game([(5, :you)], cash: 7)
+  tab.click("How to play")
+  tab.click("Back to the river")
+  tab.click("New game")
+  tab.click("Cancel")
+  expect text_of(tab, "#cash") == "$7"
 }

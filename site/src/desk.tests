@@ -75,3 +75,17 @@ test "the valley shows no plan once the game is over" {
   tab.click("End 1849")
   expect planned_sites(tab) == "" and tab.count(css(".building")) == 0
 }
+
+test "a plan can be discarded, and doesn't follow you to another site" {
+  tab = open_game([(0, :you), (5, :you)])
+  tab.click("Heron Bend")
+  tab.type("Height of the dam", "20")
+  expect text_of(tab, "#dam-note")
+    == "It backs 14 ft of water onto Middle Ford, and reaches Alder Fork."
+  expect text_of(tab, "#plate-2 .figures") == "Under water"
+  tab.click("Discard")
+  expect tab.value("Height of the dam") == "6"
+  tab.type("Height of the dam", "20")
+  tab.click("High Force")
+  expect tab.value("Height of the dam") == "8" and text_of(tab, "#plate-2 .figures") == "For sale"
+}

@@ -3,7 +3,9 @@ import test_tabs { BrowserTab, css, open_tab }
 import ./rules/campaign { Campaign, Letter }
 import ./rules/design { Design }
 import ./rules/game { Game, Move }
-import ./rules/helpers { fair_game, first_campaign, game_with, little_mills, with_your_cash }
+import ./rules/helpers {
+  fair_game, first_campaign, first_game, game_with, giant, little_mills, with_your_cash,
+}
 import ./rules/millers { Dollars, Miller }
 import ./rules/valley { Site }
 
@@ -174,4 +176,11 @@ pub fn prepare(tab: BrowserTab, deed: Deed) -> Text {
 // A tab that's just been opened has nothing to undo.
 pub fn any_deed_but_undo() -> Deed {
   each(Deed.refit, Deed.settle, Deed.offend, Deed.buy_out, Deed.pull_down, Deed.end_year)
+}
+
+// In 1834 of the first game, draws a dam at Heron Bend that reaches Otter Leap and Middle Ford.
+pub fn draw_heron_giant(marks: [Str], cash: Dollars = 30_000) -> BrowserTab {
+  tab = open_saved(first_game(1834, cash: cash))
+  draw(tab, giant(18), marks: marks)
+  tab
 }

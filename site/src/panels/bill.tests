@@ -1,9 +1,10 @@
 import test_tabs { BrowserTab, css, open_tab }
 import ../helpers {
-  agree_in, asks, bill, choose, draw, friends, game_in, open_game, open_saved, switch_sluice,
-  text_of,
+  agree_in, asks, bill, choose, draw, draw_heron_giant, friends, game_in, open_game, open_saved,
+  planned_sites, switch_sluice, text_of,
 }
-import ../rules/helpers as rule_helpers { first_game, giant }
+import ../rules/helpers as rule_helpers { fair_game, first_game, giant, gristmill }
+import ../rules/millers { Miller }
 
 with test_tabs
 
@@ -36,20 +37,6 @@ test "a plan that's too dear waits on the board until there's money for it" {
   tab.click("End 1830")
   tab.click("Build it")
   expect text_of(tab, "#cash") == "$67"
-}
-
-test "a plan can be discarded, and doesn't follow you to another site" {
-  tab = open_game([(0, :you), (5, :you)])
-  tab.click("Heron Bend")
-  tab.type("Height of the dam", "20")
-  expect text_of(tab, "#dam-note")
-    == "It backs 14 ft of water onto Middle Ford, and reaches Alder Fork."
-  expect text_of(tab, "#plate-2 .figures") == "Under water"
-  tab.click("Discard")
-  expect tab.value("Height of the dam") == "6"
-  tab.type("Height of the dam", "20")
-  tab.click("High Force")
-  expect tab.value("Height of the dam") == "8" and text_of(tab, "#plate-2 .figures") == "For sale"
 }
 
 test "a higher dam shows what it takes from the mill above" {
@@ -195,4 +182,151 @@ test "what you lack, and the first year in which you could pay, are at a friend'
   tab.click("Draw a plan here")
   expect tab.is_visible("You need $5,641 more.")
   expect text_of(tab, "#first-chance").ends_with("in 1848. Your fortune would change by +$1,241.")
+}
+
+test "one press carries out the plan on the bill, and one Undo takes it all back" {
+  tab = draw_heron_giant(["Otter Leap", "Middle Ford"])
+  before = game_in(tab)
+  expect bill(tab) == [
+    "Buy Otter Leap: $3,698",
+    "Buy Middle Ford: $11,976",
+    "Pull down Otter Leap: −$702",
+    "Pull down Middle Ford: −$880",
+    "Building, less trade-ins: $7,690",
+    "Total: $21,782",
+    "Your income: $251 → $3,643",
+    "Your fortune in 1850: +$25,851",
+  ]
+
+  shown = text_of(tab, ".owner, .figures:not(.vacant), #water-totals span")
+  expect text_of(tab, "[aria-pressed=true] .earns") == "earns $3,643 | earns $3,643"
+  tab.click("Carry out the plan")
+  expect [Miller.you, :thayer, :pike].map(it => game_in(tab).purse(it)) == [8218, 6000, 13_584]
+  expect text_of(tab, ".owner, .figures:not(.vacant), #water-totals span") == shown
+  expect text_of(tab, "#income") == "$3,643" and planned_sites(tab) == ""
+  tab.click("Chronicle")
+  expect tab.count(css(".chronicle li")) == 5
+  tab.click("Undo")
+  expect game_in(tab) == before and tab.is_disabled("Undo")
+  expect text_of(tab, "#plate-3 .owner, #plate-4 .owner, #income") == "$251 | Thayer | Pike"
+}
+
+test "you need the cash for the purchases before anything is pulled down" {
+  cash = each(11_975, 11_976)
+  tab = open_saved(first_game(1834, cash: cash))
+  tab.type("Height of the dam", "7")
+  tab.click("Clear Middle Ford")
+  expect bill(tab).has("Buy Middle Ford: $11,976") and bill(tab).has("Total: $11,161")
+  expect tab.is_visible("You need $1 more. Purchases are paid for first.") == (cash == 11_975)
+  expect tab.is_disabled("Carry out the plan") == (cash == 11_975)
+  if cash == 11_975 { return }
+  tab.click("Carry out the plan")
+  expect text_of(tab, "#cash") == "$815"
+}
+
+test "a plan's price has the note about a sluice that's put back" {
+  tab = open_saved(first_game(1832, cash: 30_000))
+  switch_sluice(tab)
+  draw(tab, giant(12, :overshot, :woolen_mill), marks: ["Middle Ford"])
+  expect bill(tab).has("Buy Middle Ford: $11,718") and bill(tab).has("Total: $14,762")
+  expect asks(tab) == "Crane asks | $436 | Pike asks | $69 | Lyman asks | $279"
+  expect tab.texts(css(".put-back")).first()
+    == "The price of Middle Ford counts Heron Bend's sluice as it was, before you switched it this year."
+  tab.click("Make an offer…")
+  expect text_of(tab, "#total")
+    == "With the rest of the plan, that comes to $14,762. You have $30,000."
+  tab.click("Offer and build")
+  expect text_of(tab, "#cash") == "$15,238"
+}
+
+test "a plan that only clears your own mill builds nothing, and pays you" {
+  tab = open_saved(fair_game([(4, :you, gristmill(4)), (5, :you, giant(12))], cash: 0))
+  tab.click("Heron Bend")
+  tab.click("Clear Middle Ford")
+  expect bill(tab)[..2] == ["Pull down Middle Ford: −$380", "Total: −$380"]
+  tab.click("Carry out the plan")
+  tab.click("Chronicle")
+  expect text_of(tab, "#cash, .chronicle li")
+    == "$380 | 1830 At Middle Ford, you pulled down the mill."
+}
+
+test "a plan at a rival's mill starts from its design, and buys it" {
+  tab = open_game([(4, :crane), (5, :you)])
+  tab.click("Middle Ford")
+  tab.double_click("Draw a plan here")
+  expect text_of(tab, "[aria-pressed=true].choice b, #plate-4 .owner")
+    == "You | Undershot | Gristmill"
+  expect bill(tab) == [
+    "Buy Middle Ford: $4,720",
+    "Total: $4,720",
+    "Your income: $217 → $434",
+    "Your fortune in 1850: $0",
+  ]
+
+  tab.click("Discard")
+  expect tab.is_visible("Buy Crane out for $4,720") and planned_sites(tab) == ""
+}
+
+fn two_waters_giant() -> BrowserTab {
+  tab = open_saved(first_game(1832, cash: 30_000))
+  tab.click("Two Waters")
+  tab.click("Draw a plan here")
+  draw(tab, giant(17), marks: ["Middle Ford", "Heron Bend"])
+  tab
+}
+
+test "a plan buys the lesser mill first, and can't be undone once damages are paid" {
+  tab = two_waters_giant()
+  expect bill(tab)[..8] == [
+    "Buy Two Waters: $4,212",
+    "Buy Middle Ford: $11,718",
+    "Pull down Middle Ford: −$730",
+    "Pull down Heron Bend: −$390",
+    "Building, less trade-ins: $7,548",
+    "Crane asks: $435",
+    "Lyman asks: $724",
+    "Total: $23,517",
+  ]
+
+  expect bill(tab).last() == "Your fortune in 1850: +$45,139"
+  tab.click("Make an offer…")
+  tab.click("Offer and build")
+  expect text_of(tab, "#cash, #site-name") == "$6,483 | Two Waters" and tab.is_disabled("Undo")
+}
+
+test "a plan that's refused changes nothing and is kept, and its mill can be bought by itself" {
+  tab = two_waters_giant()
+  before = game_in(tab)
+  tab.click("Make an offer…")
+  tab.type("Offer to Crane", "289")
+  tab.click("Offer and build")
+  expect tab.is_visible("Josiah Crane turns you down. Nothing was paid or built.")
+  expect game_in(tab) == before and text_of(tab, "#bill-total") == "$23,517"
+  expect tab.is_visible("Crane won't hear another offer this year.")
+  expect tab.is_disabled("Make an offer…")
+  tab.click("Buy it by itself…")
+  expect text_of(tab, "#plate-5 .owner, #plate-6 .owner") == "You | Pike"
+  tab.click("Back to your plan")
+  tab.click("Buy it by itself…")
+  tab.click("Buy Pike out for $4,212")
+  expect bill(tab)[0] == "Buy Middle Ford: $11,718" and text_of(tab, "#bill-total") == "$19,305"
+}
+
+test "a kept plan is priced on the river as it is now" {
+  tab = open_saved(first_game(1838, cash: 30_000))
+  tab.click("Alder Fork")
+  tab.click("Draw a plan here")
+  draw(tab, giant(23, :overshot), marks: ["High Force", "Raven Gorge"])
+  expect text_of(tab, "#bill-total") == "$29,187"
+  tab.click("Heron Bend")
+  tab.reload()
+  tab.click("End 1838")
+  expect text_of(tab, ".gazette li").contains("At High Force, Thayer pulled down the mill.")
+  expect planned_sites(tab) == "Alder Fork"
+  tab.click("Alder Fork")
+  expect bill(tab)[..2] == ["Buy Alder Fork: $8,508", "Buy Raven Gorge: $20,698"]
+  expect text_of(tab, ".mark .named, #bill-total") == "Raven Gorge | $35,088"
+  tab.click("New game")
+  tab.click("Begin")
+  expect planned_sites(tab) == ""
 }

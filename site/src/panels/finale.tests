@@ -30,12 +30,3 @@ test "a player with no mill loses to a rival" {
   expect text_of(tab, "#result")
     .starts_with("You finish 2nd, with a fortune of $0 to the winner's $")
 }
-
-test "the help and a canceled new game leave the game as it was" {
-  tab = open_game([(5, :you)], cash: 7)
-  tab.click("How to play")
-  tab.click("Back to the river")
-  tab.click("New game")
-  tab.click("Cancel")
-  expect text_of(tab, "#cash") == "$7"
-}

@@ -1,7 +1,7 @@
 import test_tabs { BrowserTab, open_tab }
 import ../helpers {
-  agree_in, bill, draw, game_in, open_first_game, open_game, open_saved, planned_sites, saved_game,
-  set_cash, switch_sluice, terms_for, text_of,
+  agree_in, bill, draw, game_in, open_first_game, open_game, open_saved, saved_game, set_cash,
+  switch_sluice, terms_for, text_of,
 }
 import ../rules/design { Design }
 import ../rules/helpers as rule_helpers { fair_game, first_game, giant, gristmill }
@@ -72,87 +72,6 @@ test "a pond that was started last year can cut a mill's price" {
   tab.click("Heron Bend")
   switch_sluice(tab)
   expect terms_for(tab, "Alder Fork") == "Buy Lyman out for $10,769"
-}
-
-test "a plan at a rival's mill starts from its design, and buys it" {
-  tab = open_game([(4, :crane), (5, :you)])
-  tab.click("Middle Ford")
-  tab.double_click("Draw a plan here")
-  expect text_of(tab, "[aria-pressed=true].choice b, #plate-4 .owner")
-    == "You | Undershot | Gristmill"
-  expect bill(tab) == [
-    "Buy Middle Ford: $4,720",
-    "Total: $4,720",
-    "Your income: $217 → $434",
-    "Your fortune in 1850: $0",
-  ]
-
-  tab.click("Discard")
-  expect tab.is_visible("Buy Crane out for $4,720") and planned_sites(tab) == ""
-}
-
-fn two_waters_giant() -> BrowserTab {
-  tab = open_saved(first_game(1832, cash: 30_000))
-  tab.click("Two Waters")
-  tab.click("Draw a plan here")
-  draw(tab, giant(17), marks: ["Middle Ford", "Heron Bend"])
-  tab
-}
-
-test "a plan buys the lesser mill first, and can't be undone once damages are paid" {
-  tab = two_waters_giant()
-  expect bill(tab)[..8] == [
-    "Buy Two Waters: $4,212",
-    "Buy Middle Ford: $11,718",
-    "Pull down Middle Ford: −$730",
-    "Pull down Heron Bend: −$390",
-    "Building, less trade-ins: $7,548",
-    "Crane asks: $435",
-    "Lyman asks: $724",
-    "Total: $23,517",
-  ]
-
-  expect bill(tab).last() == "Your fortune in 1850: +$45,139"
-  tab.click("Make an offer…")
-  tab.click("Offer and build")
-  expect text_of(tab, "#cash, #site-name") == "$6,483 | Two Waters" and tab.is_disabled("Undo")
-}
-
-test "a plan that's refused changes nothing and is kept, and its mill can be bought by itself" {
-  tab = two_waters_giant()
-  before = game_in(tab)
-  tab.click("Make an offer…")
-  tab.type("Offer to Crane", "289")
-  tab.click("Offer and build")
-  expect tab.is_visible("Josiah Crane turns you down. Nothing was paid or built.")
-  expect game_in(tab) == before and text_of(tab, "#bill-total") == "$23,517"
-  expect tab.is_visible("Crane won't hear another offer this year.")
-  expect tab.is_disabled("Make an offer…")
-  tab.click("Buy it by itself…")
-  expect text_of(tab, "#plate-5 .owner, #plate-6 .owner") == "You | Pike"
-  tab.click("Back to your plan")
-  tab.click("Buy it by itself…")
-  tab.click("Buy Pike out for $4,212")
-  expect bill(tab)[0] == "Buy Middle Ford: $11,718" and text_of(tab, "#bill-total") == "$19,305"
-}
-
-test "a kept plan is priced on the river as it is now" {
-  tab = open_saved(first_game(1838, cash: 30_000))
-  tab.click("Alder Fork")
-  tab.click("Draw a plan here")
-  draw(tab, giant(23, :overshot), marks: ["High Force", "Raven Gorge"])
-  expect text_of(tab, "#bill-total") == "$29,187"
-  tab.click("Heron Bend")
-  tab.reload()
-  tab.click("End 1838")
-  expect text_of(tab, ".gazette li").contains("At High Force, Thayer pulled down the mill.")
-  expect planned_sites(tab) == "Alder Fork"
-  tab.click("Alder Fork")
-  expect bill(tab)[..2] == ["Buy Alder Fork: $8,508", "Buy Raven Gorge: $20,698"]
-  expect text_of(tab, ".mark .named, #bill-total") == "Raven Gorge | $35,088"
-  tab.click("New game")
-  tab.click("Begin")
-  expect planned_sites(tab) == ""
 }
 
 test "a double click on Discard doesn't buy the mill whose terms take the plan's place" {

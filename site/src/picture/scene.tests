@@ -1,4 +1,4 @@
-import test_tabs { css }
+import test_tabs { css, open_tab }
 import ../helpers { open_game }
 
 with test_tabs
@@ -32,4 +32,12 @@ test "a marked mill is crossed out, and the river is drawn without it" {
   // Another site shows the river as it stands.
   tab.click("Otter Leap")
   expect tab.count(css(".doomed")) == 0 and tab.count(css(".machinery")) == 3
+}
+
+test "the valley opens with seven little mills, each with a pond up to its crest" {
+  tab = open_tab("/")
+  expect tab.count(css(".building")) == 7 and tab.count(css(".building.miller-you")) == 1
+
+  // Heron Bend's crest is 19 + 6 feet above a sea that's drawn at 420, at 5 pixels a foot.
+  expect tab.attribute(css(".pond[data-site='5']"), "y") == "295"
 }
