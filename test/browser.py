@@ -131,7 +131,8 @@ class Tab:
 
 
 @contextlib.contextmanager
-def chromium():
+def chromium(reduces_motion=True):
+    """Serves the site, and starts a browser. Reduced motion keeps the page's clock stopped."""
     program = os.environ.get("CHROME_PATH") or shutil.which("chromium")
     if not program:
         with open(os.environ["SKIP_FILE"], "w") as skip:
@@ -146,10 +147,11 @@ def chromium():
         os.dup2(spares[0], 3)
         os.dup2(spares[1], 4)
 
+    motion = "--force-prefers-reduced-motion" if reduces_motion else "--force-prefers-no-reduced-motion"
     profile = tempfile.mkdtemp()
     process = subprocess.Popen(
         [program, "--headless", "--no-sandbox", "--disable-background-networking",
-         "--force-prefers-reduced-motion", "--remote-debugging-pipe", f"--user-data-dir={profile}"],
+         motion, "--remote-debugging-pipe", f"--user-data-dir={profile}"],
         preexec_fn=connect, close_fds=False,
         stdout=subprocess.DEVNULL, stderr=subprocess.DEVNULL, start_new_session=True)
     os.close(its_commands)
