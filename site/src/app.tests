@@ -1,8 +1,25 @@
 import test_tabs { css, open_blank_tab, open_tab }
-import ./helpers { open_game, open_saved, saved_game, text_of }
+import ./helpers { bill, choose, open_game, open_saved, saved_game, text_of }
 import ./rules/helpers as rule_helpers { fair_game, gristmill }
 
 with test_tabs
+
+test "the first turn in README.md comes out as it's shown there" {
+  tab = open_tab("/")
+  expect text_of(tab, "#cash, #income, #site-name") == "$1,500 | $241 | Heron Bend"
+  choose(tab, "Breast")
+  expect bill(tab)[1..3] == ["Total: $350", "Your income: $241 → $280"]
+  choose(tab, "Fulling mill")
+  expect bill(tab)[1..3] == ["Total: $850", "Your income: $241 → $383"]
+  tab.click("Pond the night's water")
+  expect bill(tab)[1..]
+    == ["Total: $850", "Your income: $241 → $510", "Your fortune in 1850: +$5,612"]
+  expect text_of(tab, "#plate-9 b, #plate-9 .change") == "Tide End | −$17 a year"
+  tab.click("Build it")
+  expect text_of(tab, "#cash") == "$650"
+  tab.click("End 1830")
+  expect text_of(tab, "#cash, #income") == "$1,160 | $448" and tab.count(css(".gazette li")) == 4
+}
 
 test "a key that opens a dialog changes nothing if it's pressed again, whichever button it's on" {
   set_time_limit(120s)

@@ -163,3 +163,13 @@ test "with fewer than six years left, a lesser mill costs just the earnings of t
     == "“I could spare it, for what it's worth and up to 6 years of its earnings.”"
   expect text_of(tab, "#price dd") == "$436 | $790 | $0"
 }
+
+test "work that needs consent but hurts nobody can cut a mill's price, as README.md admits" {
+  tab = open_first_game(1832)
+  tab.type("Height of the dam", "5")
+  tab.click("Build it")
+  tab.type("Height of the dam", "6")
+  switch_sluice(tab)
+  expect text_of(tab, "#cash") == dollars(2003 - 55)
+  expect terms_for(tab, "Middle Ford") == "Buy Pike out for $4,647"
+}
