@@ -73,9 +73,9 @@ test "the first year in which a plan could be paid for has that year's prices" {
   expect first_chance(first_game(1834, cash: 2526), heron_giant) is none
 }
 
-// A slow model of a plan, from README.md's words under "Your plans". It makes the steps one at a time,
-// paying what's asked, and is none if the cash runs short. It's kept apart from PlayerPlan.steps
-// and Estimate, which it checks, so that one slip can't change both.
+// A slow model of a plan, from README.md's words under "Your plans". It makes the steps one at a
+// time, paying what's asked, and is none if the cash runs short. It's kept apart from
+// PlayerPlan.steps and Estimate, which it checks, so that one slip can't change both.
 fn by_hand(take game: Game, plan: PlayerPlan) -> Game? {
   crest = places[plan.site].bed + plan.design.dam
   marked = all_sites.filter(site => {
